@@ -1,0 +1,30 @@
+# Notes
+
+## Open questions about the spec
+- **Do pumping limits change in steps or along a curve?** In steps: the planner enters bands of
+  stock, each with its own limits. Steps can leave gaps in a week's range, so gaps are shown.
+- **Is a promise a minimum or an exact amount?** A minimum. It has to come out of the cavern in its
+  own week, and can't be bought in. All gas that's withdrawn, promised or not, earns that week's
+  price.
+- **Do trial quantities narrow the ranges?** No. A range says where the promises can still be kept
+  from, if the later weeks are free to do whatever that takes.
+- **What is gas worth when the season ends?** Nothing. The planner can ask for a final stock, which
+  then counts as one more promise. It's 0 unless they do.
+- **How large can a season be?** The spec gives no sizes, but an exact plan weighs every stock in
+  every week. So a cavern holds at most 100,000 units, of whatever size the planner picks, and a
+  season has at most 156 weeks. A price is within €999,999.99 of zero.
+
+## Rules that must always hold
+1. No gas appears or vanishes. A week closes with its opening stock plus gas added, less gas
+   withdrawn, and the next week opens with that.
+2. I'm never told to pump more than the week's opening stock allows, to pump through a closure, or
+   to take the stock below empty or above full.
+3. I'm never offered a plan that misses a promise or changes a week that I locked. If there's no
+   plan I'm told so, and I'm only told so if there really is none.
+4. No other plan in whole units earns more than the one that I'm offered.
+5. A stock is in a row's range exactly when the remaining promises can be kept from it.
+6. The saved schedule is the one for the figures that are saved with it, and my work isn't lost
+   without my being told.
+
+## Other rules
+- A week either adds gas or withdraws it, and never both. Pumping itself costs nothing.
