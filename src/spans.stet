@@ -1,0 +1,54 @@
+// Sets of whole numbers, held as ranges. Pumping limits change in steps, so the stocks that work
+// for a week needn't be one unbroken range.
+
+// Both ends count. It's empty if `low` is above `high`.
+pub data Span { low: Int, high: Int }
+
+pub fn Span.is_empty(self) -> Bool { @low > @high }
+
+pub fn Span.has(self, n: Int) -> Bool { @low <= n <= @high }
+
+pub fn Span.overlap(self, other: Span) -> Span {
+  Span { low: max(@low, other.low), high: min(@high, other.high) }
+}
+
+// The parts are in rising order, with a gap after each.
+pub type Spans { pub readonly parts: List<Span> = [] }
+
+pub fn Spans.new() -> Spans { Spans {} }
+
+pub fn Spans.of(span: Span) -> Spans {
+  Spans { parts: if span.is_empty() { [] } else { [span] } }
+}
+
+pub fn Spans.is_empty(self) -> Bool { @parts.is_empty() }
+
+pub fn Spans.has(self, n: Int) -> Bool { @parts.any(part => part.has(n)) }
+
+pub fn Spans.add(edit self, span: Span) {
+  claim every n: Int { @has(n) == ((old self).has(n) or span.has(n)) }
+
+  if span.is_empty() { return }
+  var joined = span, below = List<Span>(), above = List<Span>()
+  for at, part in @parts {
+    invariant not joined.is_empty()
+    invariant every n: Int {
+      (covers(below, n) or joined.has(n) or covers(above, n))
+        == (span.has(n) or covers(@parts[..at], n))
+    }
+
+    if part.high + 1 < joined.low {
+      below.push(part)
+    } else if joined.high + 1 < part.low {
+      above.push(part)
+    } else {
+      joined = Span { low: min(joined.low, part.low), high: max(joined.high, part.high) }
+    }
+  }
+
+  @parts = below + [joined] + above
+}
+
+spec fn covers(parts: [Span], n: Int) -> Bool {
+  any part in parts { part.low <= n <= part.high }
+}

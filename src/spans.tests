@@ -1,0 +1,19 @@
+type Small = Int where -12 <= it <= 12
+
+test "spans that touch are joined, and a gap of one is kept" {
+  var spans = Spans.of(Span { low: 7, high: 9 })
+  spans.add(Span { low: 0, high: 2 })
+  spans.add(Span { low: 3, high: 5 })
+  expect spans.parts == [Span { low: 0, high: 5 }, Span { low: 7, high: 9 }]
+}
+
+test "the parts hold what was added, in order and with real gaps" (ends: List<(Small, Small)>) {
+  var spans = Spans.new()
+  for (low, high) in ends { spans.add(Span { low, high }) }
+  for n in -13..=13 {
+    expect spans.has(n) == ends.any(((low, high)) => low <= n <= high)
+  }
+
+  expect spans.parts.all(part => not part.is_empty())
+  for at in 1..spans.parts.size { expect spans.parts[at - 1].high + 1 < spans.parts[at].low }
+}
