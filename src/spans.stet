@@ -12,6 +12,8 @@ pub fn Span.overlap(self, other: Span) -> Span {
   Span { low: max(@low, other.low), high: min(@high, other.high) }
 }
 
+pub fn Span.negated(self) -> Span { Span { low: -@high, high: -@low } }
+
 // The parts are in rising order, with a gap after each.
 pub type Spans { pub readonly parts: List<Span> = [] }
 
@@ -47,6 +49,48 @@ pub fn Spans.add(edit self, span: Span) {
   }
 
   @parts = below + [joined] + above
+}
+
+// Adds those of `others` that are within `bounds`.
+pub fn Spans.add_within(edit self, others: Spans, bounds: Span) {
+  claim every n: Int {
+    @has(n) == ((old self).has(n) or (others.has(n) and bounds.has(n)))
+  }
+
+  for at, part in others.parts {
+    invariant every n: Int {
+      @has(n) == ((old self).has(n) or (covers(others.parts[..at], n) and bounds.has(n)))
+    }
+
+    @add(part.overlap(bounds))
+  }
+}
+
+// Returns every sum of one of these numbers and one of the steps.
+pub fn Spans.plus(self, steps: Span) -> Spans {
+  claim every sum: Int {
+    result.has(sum) == any n: Int { @has(n) and steps.low <= sum - n <= steps.high }
+  }
+
+  var sums = Spans.new()
+  if steps.is_empty() { return sums }
+  for at, part in @parts {
+    invariant every sum: Int {
+      sums.has(sum) == any n: Int {
+        covers(@parts[..at], n) and steps.low <= sum - n <= steps.high
+      }
+    }
+
+    if part.is_empty() { continue }
+    reached = Span { low: part.low + steps.low, high: part.high + steps.high }
+    prove every sum: Int {
+      if reached.has(sum) { covers(@parts[..at + 1], max(part.low, sum - steps.high)) }
+    }
+
+    sums.add(reached)
+  }
+
+  sums
 }
 
 spec fn covers(parts: [Span], n: Int) -> Bool {

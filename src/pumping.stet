@@ -1,0 +1,29 @@
+// What one week may pump.
+import ./rules
+import ./season { Band, Cavern, Week }
+import ./spans { Span }
+
+// Returns the stocks that this band's limits apply to. There are none if it's above the capacity.
+pub fn stocks_in(cavern: Cavern, band: Size) -> Span {
+  require band < cavern.bands.size
+  claim every stock: Int {
+    result.has(stock) == (rules.is_in_band(cavern, band, stock) and stock <= cavern.capacity)
+  }
+
+  top = if cavern.bands.get(band + 1) is some(next) { next.from - 1 } else { cavern.capacity }
+  Span { low: cavern.bands[band].from, high: min(top, cavern.capacity) }
+}
+
+// Returns the flows that the band and the week's closure allow, whatever was promised.
+pub fn limits(band: Band, week: Week) -> Span {
+  Span {
+    low: if week.closure.stops_withdrawing { 0 } else { -band.max_withdrawn },
+    high: if week.closure.stops_adding { 0 } else { band.max_added },
+  }
+}
+
+// Returns the flows that also keep the week's promise.
+pub fn flows(band: Band, week: Week) -> Span {
+  possible = limits(band, week)
+  if week.promise == 0 { possible } else { Span { ..possible, high: -week.promise } }
+}

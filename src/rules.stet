@@ -1,0 +1,52 @@
+// The rules, in the spec's words. Claims elsewhere compare the code with these, so nothing here
+// calls the code that plans.
+import ./season { Cavern, Season, Week }
+
+pub spec fn is_in_band(cavern: Cavern, band: Int, stock: Int) -> Bool {
+  0 <= band < cavern.bands.size
+    and cavern.bands[band].from <= stock
+    and (band + 1 == cavern.bands.size or stock < cavern.bands[band + 1].from)
+}
+
+// Pumping limits follow the week's opening stock.
+pub spec fn is_within_limits(cavern: Cavern, opening: Int, flow: Int) -> Bool {
+  any at, band in cavern.bands {
+    is_in_band(cavern, at, opening) and -band.max_withdrawn <= flow <= band.max_added
+  }
+}
+
+pub spec fn respects_closure(week: Week, flow: Int) -> Bool {
+  match week.closure {
+    :open => true
+    :injection => flow <= 0
+    :withdrawal => flow >= 0
+    :both => flow == 0
+  }
+}
+
+pub spec fn keeps_promise(week: Week, flow: Int) -> Bool { max(-flow, 0) >= week.promise }
+
+pub spec fn follows_trial(week: Week, flow: Int) -> Bool {
+  week.trial is none or week.trial == flow
+}
+
+// Whether a week can take the stock from `opening` to `closing`, and keep its promise.
+pub spec fn is_allowed(cavern: Cavern, week: Week, opening: Int, closing: Int) -> Bool {
+  0 <= opening <= cavern.capacity
+    and 0 <= closing <= cavern.capacity
+    and is_within_limits(cavern, opening, closing - opening)
+    and respects_closure(week, closing - opening)
+    and keeps_promise(week, closing - opening)
+}
+
+// Whether every promise from this week on can be kept, if the week opens with this stock.
+pub spec fn can_keep_promises(season: Season, week: Int, stock: Int) -> Bool {
+  require 0 <= week <= season.weeks.size
+  decreases season.weeks.size - week
+
+  if week == season.weeks.size { return season.final_stock <= stock <= season.cavern.capacity }
+  any closing in 0..=season.cavern.capacity {
+    is_allowed(season.cavern, season.weeks[week], stock, closing)
+      and can_keep_promises(season, week + 1, closing)
+  }
+}
