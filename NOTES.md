@@ -28,3 +28,5 @@
 
 ## Other rules
 - A week either adds gas or withdraws it, and never both. Pumping itself costs nothing.
+- Of plans that earn the same, the one that pumps least in the first week where they differ is
+  offered. If that's a tie too, it withdraws rather than adds.

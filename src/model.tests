@@ -74,3 +74,9 @@ pub fn all_plans(season: Season, week: Size, stock: Int) -> List<List<Int>> {
 
   plans
 }
+
+pub fn cents_earned(season: Season, flows: [Int]) -> Int {
+  var cents = 0
+  for week, flow in flows { cents -= season.weeks[week].price.units * flow }
+  cents
+}

@@ -1,6 +1,6 @@
 // What one week may pump.
 import ./rules
-import ./season { Band, Cavern, Week }
+import ./season { Band, Cavern, Units, Week }
 import ./spans { Span }
 
 // Returns the stocks that this band's limits apply to. There are none if it's above the capacity.
@@ -26,4 +26,23 @@ pub fn limits(band: Band, week: Week) -> Span {
 pub fn flows(band: Band, week: Week) -> Span {
   possible = limits(band, week)
   if week.promise == 0 { possible } else { Span { ..possible, high: -week.promise } }
+}
+
+// Returns the flows that also follow the week's trial, if it has one.
+pub fn flows_with_trial(band: Band, week: Week) -> Span {
+  trial = week.trial else return flows(band, week)
+  flows(band, week).overlap(Span { low: trial, high: trial })
+}
+
+// Returns the stocks that a week can close on, keeping its promise and following its trial.
+pub fn closings(cavern: Cavern, week: Week, opening: Units) -> Span {
+  require opening <= cavern.capacity
+  claim every closing: Int {
+    result.has(closing)
+      == (rules.is_allowed(cavern, week, opening, closing)
+        and rules.follows_trial(week, closing - opening))
+  }
+
+  steps = flows_with_trial(cavern.band_at(opening), week)
+  Span { low: max(opening + steps.low, 0), high: min(opening + steps.high, cavern.capacity) }
 }

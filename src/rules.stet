@@ -1,6 +1,6 @@
 // The rules, in the spec's words. Claims elsewhere compare the code with these, so nothing here
 // calls the code that plans.
-import ./season { Cavern, Season, Week }
+import ./season { Cavern, Move, Plan, Season, Week }
 
 pub spec fn is_in_band(cavern: Cavern, band: Int, stock: Int) -> Bool {
   0 <= band < cavern.bands.size
@@ -49,4 +49,45 @@ pub spec fn can_keep_promises(season: Season, week: Int, stock: Int) -> Bool {
     is_allowed(season.cavern, season.weeks[week], stock, closing)
       and can_keep_promises(season, week + 1, closing)
   }
+}
+
+// The stock that these moves leave for a week, or for the season's end.
+pub spec fn stock_before(season: Season, moves: [Move], week: Int) -> Int {
+  if 0 < week <= moves.size { moves[week - 1].closing } else { season.opening_stock }
+}
+
+pub spec fn is_move(cavern: Cavern, week: Week, move: Move) -> Bool {
+  move.closing == move.opening + move.added - move.withdrawn
+    and (move.added == 0 or move.withdrawn == 0)
+    and is_allowed(cavern, week, move.opening, move.closing)
+    and follows_trial(week, move.added - move.withdrawn)
+}
+
+// Whether these moves keep every rule, promise and trial.
+pub spec fn is_plan(season: Season, moves: [Move]) -> Bool {
+  moves.size == season.weeks.size
+    and stock_before(season, moves, moves.size) >= season.final_stock
+    and every week, move in moves {
+      move.opening == stock_before(season, moves, week)
+        and is_move(season.cavern, season.weeks[week], move)
+    }
+}
+
+// What the moves from this week on earn, in cents: sales less purchases.
+pub spec fn profit_from(season: Season, moves: [Move], week: Int) -> Int {
+  decreases moves.size - week
+
+  if week < 0 or week >= moves.size or week >= season.weeks.size { return 0 }
+  season.weeks[week].price.units * (moves[week].withdrawn - moves[week].added)
+    + profit_from(season, moves, week + 1)
+}
+
+// Whether this is a most profitable plan, or is none because there's no plan at all.
+pub spec fn is_best(season: Season, answer: Plan?) -> Bool {
+  plan = answer else return every moves: List<Move> { not is_plan(season, moves) }
+  is_plan(season, plan.moves)
+    and plan.profit.units == profit_from(season, plan.moves, 0)
+    and every moves: List<Move> {
+      if is_plan(season, moves) { profit_from(season, moves, 0) <= plan.profit.units }
+    }
 }

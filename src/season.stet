@@ -1,4 +1,5 @@
-// What the planner enters: the cavern, and each week's price, closure, promise and trial.
+// What the planner enters, which is the cavern and each week's price, closure, promise and trial,
+// and the plan that they get back.
 import time { Date }
 
 // An exact plan weighs every stock in every week, so these two bound its time and memory.
@@ -76,3 +77,10 @@ pub fn Cavern.band_at(self, stock: Units) -> Band {
 pub fn Season.start_of(self, week: Size) -> Date {
   @first_day.plus_days(7 * week) else panic("a season ends long before the year 9999")
 }
+
+// One week of a plan.
+pub data Move { opening: Units, added: Units, withdrawn: Units, closing: Units }
+
+pub fn Move.flow(self) -> Flow { @added - @withdrawn }
+
+pub data Plan { moves: List<Move>, profit: Euros }

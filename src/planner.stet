@@ -1,0 +1,117 @@
+// Finds the most profitable plan. Limits that change in steps defeat any greedy rule, so this works
+// backward through the weeks and finds what every whole stock is worth in each.
+part proofs/planner
+
+import ./peaks { Peaks }
+import ./pumping
+import ./rules
+import ./season { Cavern, Euros, Move, Plan, Season, Units, Week }
+
+// For each stock, the most cents that the rest of the season can earn from it. That's none if no
+// plan goes on from there.
+type Worth = List<Int?>
+
+// Returns none if no plan keeps every promise and trial.
+pub fn best_plan(season: Season) -> Plan? {
+  claim rules.is_best(season, result)
+
+  worths = worth_by_week(season)
+  prove every other: List<Move> {
+    if rules.is_plan(season, other) { is_no_better(season, worths, other, 0) }
+  } by {
+    no_plan_does_better(season, worths, other, 0)
+  }
+
+  cents = worths[0][season.opening_stock] else return none
+  var moves = List<Move>(), stock = season.opening_stock
+  for at, week in season.weeks {
+    invariant moves.size == at and stock <= season.cavern.capacity
+    invariant stock == rules.stock_before(season, moves, at) and worths[at][stock] is not none
+    invariant every done in 0..at { is_best_move(season, worths, moves, done) }
+
+    closing = best_closing(season.cavern, week, stock, worths[at], worths[at + 1])
+    moves.push(Move {
+      opening: stock,
+      added: max(closing - stock, 0),
+      withdrawn: max(stock - closing, 0),
+      closing,
+    })
+
+    stock = closing
+  }
+
+  proof best_moves_earn_the_worth(season, worths, moves, 0)
+  Plan { moves, profit: Euros.units(cents) }
+}
+
+// Returns the worth of each week's opening stocks, and then that of the season's closing stocks.
+fn worth_by_week(season: Season) -> List<Worth> {
+  claim are_worths_from(season, result, 0)
+
+  var worths = List.filled(season.weeks.size + 1, Worth())
+  worths[season.weeks.size] = List.filled_by(season.cavern.capacity + 1, stock => {
+    if stock >= season.final_stock { 0 } else { none }
+  })
+
+  for week in reverse 0..season.weeks.size {
+    invariant are_worths_from(season, worths, week)
+
+    worths[week] = worth_before(season.cavern, season.weeks[week], worths[week + 1])
+  }
+
+  worths
+}
+
+// A week earns price × (opening − closing). Once the price of the closing stock is taken off its
+// worth, the best closing is simply the highest one in reach.
+fn worth_before(cavern: Cavern, week: Week, later: Worth) -> Worth {
+  require later.size == cavern.capacity + 1
+  claim is_worth(cavern, week, result, later)
+
+  price = week.price.units
+  var net = Peaks.new(less_cost(later, price)), worth = Worth()
+  spec values = net.values
+  worth.reserve(later.size)
+  for opening in 0..later.size {
+    invariant worth.size == opening and net.values == values
+    invariant every done in 0..opening { is_worth_of(cavern, week, done, worth[done], later) }
+
+    reach = pumping.closings(cavern, week, opening)
+    var best: Int? = none
+    if not reach.is_empty() {
+      closing = net.find(reach.low, reach.high)
+      if net.values[closing] is some(cents) { best = cents + price * opening }
+      prove can_close(cavern, week, opening, closing)
+        and best == worth_via(week, opening, closing, later)
+    }
+
+    prove is_worth_of(cavern, week, opening, best, later)
+    worth.push(best)
+  }
+
+  worth
+}
+
+fn less_cost(worth: Worth, price: Int) -> List<Int?> {
+  List.filled_by(worth.size, stock => worth[stock].map(cents => cents - price * stock))
+}
+
+// Of the closings that earn all that the opening stock is worth, returns the one that pumps least,
+// or the lower of two such.
+fn best_closing(cavern: Cavern, week: Week, opening: Units, worth: Worth, later: Worth) -> Units {
+  proved require opening <= cavern.capacity and is_worth(cavern, week, worth, later)
+  proved require worth[opening] is not none
+  claim can_close(cavern, week, opening, result)
+  claim worth[opening] == worth_via(week, opening, result, later)
+
+  reach = pumping.closings(cavern, week, opening)
+  var best: Units? = none
+  for closing in reach.low..reach.high + 1 {
+    rest = later[closing] else continue
+    if worth[opening] != rest + week.price.units * (opening - closing) { continue }
+    if best is some(other) and (other - opening).abs() <= (closing - opening).abs() { continue }
+    best = closing
+  }
+
+  best else panic("a stock's worth comes from one of its closings")
+}

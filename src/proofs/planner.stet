@@ -1,0 +1,98 @@
+// Why following the worths gives a most profitable plan.
+part of planner
+
+spec fn can_close(cavern: Cavern, week: Week, opening: Int, closing: Int) -> Bool {
+  rules.is_allowed(cavern, week, opening, closing) and rules.follows_trial(week, closing - opening)
+}
+
+// What a week and those after it earn, if it closes on this stock.
+spec fn worth_via(week: Week, opening: Int, closing: Int, later: [Int?]) -> Int? {
+  if closing < 0 or closing >= later.size { return none }
+  rest = try later[closing]
+  rest + week.price.units * (opening - closing)
+}
+
+// No closing earns more than `best`, and some closing earns that much.
+spec fn is_worth_of(cavern: Cavern, week: Week, opening: Int, best: Int?, later: [Int?]) -> Bool {
+  (every closing in 0..=cavern.capacity {
+    if can_close(cavern, week, opening, closing) {
+      peaks.is_at_most(worth_via(week, opening, closing, later), best)
+    }
+  })
+    and (best is none or any closing in 0..=cavern.capacity {
+      can_close(cavern, week, opening, closing) and best == worth_via(week, opening, closing, later)
+    })
+}
+
+spec fn is_worth(cavern: Cavern, week: Week, worth: [Int?], later: [Int?]) -> Bool {
+  worth.size == cavern.capacity + 1
+    and later.size == worth.size
+    and every opening, best in worth { is_worth_of(cavern, week, opening, best, later) }
+}
+
+spec fn are_worths_from(season: Season, worths: [Worth], first: Int) -> Bool {
+  0 <= first <= season.weeks.size
+    and worths.size == season.weeks.size + 1
+    and worths[season.weeks.size].size == season.cavern.capacity + 1
+    and (every stock, best in worths[season.weeks.size] {
+      if stock >= season.final_stock { best == 0 } else { best is none }
+    })
+    and every week in first..season.weeks.size {
+      is_worth(season.cavern, season.weeks[week], worths[week], worths[week + 1])
+    }
+}
+
+// The worth of the stock that these moves leave for a week.
+spec fn worth_at(season: Season, worths: [Worth], moves: [Move], week: Int) -> Int? {
+  try (try worths.get(week)).get(rules.stock_before(season, moves, week))
+}
+
+spec fn is_no_better(season: Season, worths: [Worth], moves: [Move], week: Int) -> Bool {
+  worth_at(season, worths, moves, week) is some(best)
+    and rules.profit_from(season, moves, week) <= best
+}
+
+proof fn no_plan_does_better(season: Season, worths: [Worth], moves: [Move], week: Int) {
+  require are_worths_from(season, worths, 0) and rules.is_plan(season, moves)
+  require 0 <= week <= moves.size
+  decreases moves.size - week
+  claim is_no_better(season, worths, moves, week)
+
+  if week < moves.size {
+    no_plan_does_better(season, worths, moves, week + 1)
+    move = moves[week]
+    prove can_close(season.cavern, season.weeks[week], move.opening, move.closing)
+    prove is_worth_of(
+      season.cavern,
+      season.weeks[week],
+      move.opening,
+      worths[week][move.opening],
+      worths[week + 1],
+    )
+  }
+}
+
+spec fn is_best_move(season: Season, worths: [Worth], moves: [Move], week: Int) -> Bool {
+  0 <= week < moves.size <= season.weeks.size < worths.size
+    and moves[week].opening == rules.stock_before(season, moves, week)
+    and rules.is_move(season.cavern, season.weeks[week], moves[week])
+    and worth_at(season, worths, moves, week) is not none
+    and worth_at(season, worths, moves, week)
+      == worth_via(season.weeks[week], moves[week].opening, moves[week].closing, worths[week + 1])
+}
+
+proof fn best_moves_earn_the_worth(season: Season, worths: [Worth], moves: [Move], week: Int) {
+  require are_worths_from(season, worths, 0) and moves.size == season.weeks.size
+  require every at in 0..moves.size { is_best_move(season, worths, moves, at) }
+  require 0 <= week <= moves.size
+  decreases moves.size - week
+  claim worth_at(season, worths, moves, week) is some(best)
+    and best == rules.profit_from(season, moves, week)
+
+  if week < moves.size {
+    best_moves_earn_the_worth(season, worths, moves, week + 1)
+    prove is_best_move(season, worths, moves, week)
+  } else {
+    prove is_best_move(season, worths, moves, week - 1)
+  }
+}
