@@ -27,6 +27,14 @@ pub fn Spans.is_empty(self) -> Bool { @parts.is_empty() }
 
 pub fn Spans.has(self, n: Int) -> Bool { @parts.any(part => part.has(n)) }
 
+pub fn Spans.highest(self) -> Int? { @parts.last()?.high }
+
+pub fn Spans.overlap(self, other: Spans) -> Spans {
+  var both = Spans.new()
+  for part in other.parts { both.add_within(self, part) }
+  both
+}
+
 pub fn Spans.add(edit self, span: Span) {
   claim every n: Int { @has(n) == ((old self).has(n) or span.has(n)) }
 
