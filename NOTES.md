@@ -30,3 +30,7 @@
 - A week either adds gas or withdraws it, and never both. Pumping itself costs nothing.
 - Of plans that earn the same, the one that pumps least in the first week where they differ is
   offered. If that's a tie too, it withdraws rather than adds.
+- If there's no plan, no flows or stocks are shown at all, not even for locked weeks. The earliest
+  promise that can't be kept is blamed. A trial is blamed only if the promises could be kept without
+  trials.
+- A narrow screen leaves out the gauge, then the limits, then the dates.

@@ -1,0 +1,49 @@
+import ./model
+import ./season { Season, Week }
+
+fn lines(season: Season, width: Int) -> List<Text> {
+  forecast = Forecast.new(season)
+  layout = Layout.new(forecast, width)
+  [layout.header()] + List.filled_by(season.weeks.size, week => {
+    layout.row(forecast, week, none).map(run => run.text).join("")
+  })
+}
+
+fn three_weeks() -> Season {
+  weeks = [
+    Week { price: 20, trial: 9 },
+    Week { price: 25, closure: :injection },
+    Week { price: 30.50, promise: 8 },
+  ]
+
+  model.two_bands(weeks, opening_stock: 45)
+}
+
+test "a row has the week's figures, its range and the plan" {
+  expect lines(three_weeks(), 80) == [
+    "Wk Starts Price Closed Promise Trial Safe open Open Limits Flow Close Stock",
+    " 1  5 Apr 20.00      ·       ·    +9    40–100   45 +10/-5   +9    54 ···░█░░░░░",
+    " 2 12 Apr 25.00     in       ·     ·    50–100   54  0/-10   -4    50 ····░█░░░░",
+    " 3 19 Apr 30.50      ·       8     ·    50–100   50 +5/-10  -10    40 ····█░░░░░",
+  ]
+}
+
+test "a narrow screen loses the gauge, then the limits, then the dates" {
+  expect lines(three_weeks(), 69)[0].ends_with("Open Limits Flow Close")
+  expect lines(three_weeks(), 68)[0]
+    == "Wk Starts Price Closed Promise Trial Safe open Open Flow Close"
+  expect lines(three_weeks(), 61)[0] == "Wk Price Closed Promise Trial Safe open Open Flow Close"
+}
+
+test "with no plan, the week to blame is marked, and only the ranges are left" {
+  var season = three_weeks()
+  season.weeks[0].trial = 4
+  expect lines(season, 55)[1].trim_end() == "!1 20.00      ·       ·    +4    40–100"
+}
+
+test "a range never spans a gap" {
+  for (opening_stock, shown) in [(48, "*48–49"), (60, "*53–100"), (51, "*53–100")] {
+    forecast = Forecast.new(model.two_bands([Week {}], opening_stock, final_stock: 58))
+    expect cell(forecast, 0, :safe) == shown
+  }
+}

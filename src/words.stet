@@ -1,0 +1,68 @@
+// How figures and findings are put to the planner.
+import zone
+import ./advice { Obstacle }
+import ./forecast { Forecast }
+import ./season { Closure, Euros, Season }
+import ./spans { Span, Spans }
+
+pub fn signed(flow: Int) -> Text {
+  if flow > 0 { "+{flow}" } else { "{flow}" }
+}
+
+pub fn euros(amount: Euros) -> Text {
+  "{if amount < 0 { "-" } else { "" }}€{amount.abs().text().with_commas()}"
+}
+
+// A closure is named after the direction that's closed.
+pub table closure(closed: Closure) -> Str {
+  :open       => ""
+  :injection  => "in"
+  :withdrawal => "out"
+  :both       => "both"
+}
+
+pub fn day(season: Season, week: Size) -> Text {
+  zone.format("%-d %b", season.start_of(week).start_of_day())
+}
+
+pub fn week_name(season: Season, week: Size) -> Text { "week {week + 1} ({day(season, week)})" }
+
+pub fn stock_range(span: Span) -> Text {
+  if span.low == span.high { "{span.low}" } else { "{span.low}–{span.high}" }
+}
+
+fn flow_range(span: Span) -> Text {
+  if span.low == span.high { signed(span.low) } else { "{signed(span.low)} to {signed(span.high)}" }
+}
+
+pub fn stocks(spans: Spans) -> Text {
+  if spans.is_empty() { "none" } else { spans.parts.map(stock_range).join(", ") }
+}
+
+pub fn flows(spans: Spans) -> Text {
+  if spans.is_empty() { "none" } else { spans.parts.map(flow_range).join(", ") }
+}
+
+pub fn verdict(forecast: Forecast) -> Text {
+  match forecast.outcome {
+    :planned(plan) => "Every promise is kept. Best profit: {euros(plan.profit)}"
+    :blocked(obstacle) => no_plan(forecast.season, obstacle)
+  }
+}
+
+fn no_plan(season: Season, obstacle: Obstacle) -> Text {
+  match obstacle {
+    :promise(week, most) => {
+      "No plan: the promises can't all be met. In {week_name(season, week)}, "
+        + "{season.weeks[week].promise} is promised, but at most {most} can be delivered."
+    }
+    :final_stock(most) => {
+      "No plan: the season has to end with {season.final_stock} in stock, "
+        + "but at most {most} can be left once the promises are kept."
+    }
+    :trial(week, workable) => {
+      "No plan: the trial in {week_name(season, week)} breaks a limit or a promise. "
+        + "After the earlier trials, that week needs {flows(workable)}."
+    }
+  }
+}

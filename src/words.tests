@@ -1,0 +1,30 @@
+import ./model
+import ./season { Week }
+
+fn verdict_on(season: Season) -> Text { verdict(Forecast.new(season)) }
+
+test "a plan is announced with its profit, or its loss" {
+  expect verdict_on(model.two_bands([Week { price: 1234.50 }], 80))
+    == "Every promise is kept. Best profit: €12,345.00"
+  expect verdict_on(model.two_bands([Week { price: 0.25, trial: 2 }]))
+    == "Every promise is kept. Best profit: -€0.50"
+}
+
+test "each obstacle is explained" {
+  expect verdict_on(model.two_bands([Week {}, Week { promise: 8 }]))
+    == "No plan: the promises can't all be met. In week 2 (12 Apr), 8 is promised, "
+      + "but at most 5 can be delivered."
+  expect verdict_on(model.two_bands([Week {}], final_stock: 11))
+    == "No plan: the season has to end with 11 in stock, "
+      + "but at most 10 can be left once the promises are kept."
+  expect verdict_on(model.two_bands([Week { trial: 11 }], 3))
+    == "No plan: the trial in week 1 (5 Apr) breaks a limit or a promise. "
+      + "After the earlier trials, that week needs -3 to +10."
+}
+
+test "every part of a range with gaps is listed" {
+  var spans = Spans.of(Span { low: 4, high: 4 })
+  spans.add(Span { low: 6, high: 9 })
+  expect stocks(spans) == "4, 6–9" and flows(spans) == "+4, +6 to +9"
+  expect stocks(Spans.new()) == "none"
+}
