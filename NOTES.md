@@ -34,3 +34,8 @@
   promise that can't be kept is blamed. A trial is blamed only if the promises could be kept without
   trials.
 - A narrow screen leaves out the gauge, then the limits, then the dates.
+- An entry that doesn't fit is refused, and never rounded. A price may use a comma as its decimal
+  mark. "1.000" and "1,000" are refused, since they could mean a thousand.
+- Bands may have any limits, even if a fuller one fills faster. One that starts above the capacity
+  is kept, and never applies.
+- Shortening a season drops its last weeks.

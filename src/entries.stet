@@ -1,0 +1,169 @@
+// Turns what the planner types into changes to the season. What doesn't fit is refused, and never
+// rounded or cut down to size.
+import time { Date }
+import ./season { Band, Cavern, Closure, FirstDay, Flow, Price, Euros, Season, Units, Week }
+
+pub data Refusal { message: Text }
+
+pub table Setting | title: Str {
+  first_day       | "First day"
+  week_count      | "Weeks"
+  capacity        | "Capacity"
+  opening_stock   | "Opening stock"
+  final_stock     | "Final stock"
+}
+
+pub table BandField | title: Str {
+  from              | "From stock"
+  max_added         | "Most added"
+  max_withdrawn     | "Most withdrawn"
+}
+
+pub type WeekField = price | closure | promise | trial
+
+// A place that the planner can type into.
+pub type Cell = week(Size, WeekField) | setting(Setting) | band(Size, BandField)
+
+// Returns what would be typed to give this cell its value.
+pub fn text_in(season: Season, cell: Cell) -> Text {
+  match cell {
+    :week(at, :price) => "{season.weeks[at].price}"
+    :week(at, :closure) => season.weeks[at].closure.name
+    :week(at, :promise) => "{season.weeks[at].promise}"
+    :week(at, :trial) => if season.weeks[at].trial is some(trial) { "{trial}" } else { "" }
+    :setting(:first_day) => "{season.first_day}"
+    :setting(:week_count) => "{season.weeks.size}"
+    :setting(:capacity) => "{season.cavern.capacity}"
+    :setting(:opening_stock) => "{season.opening_stock}"
+    :setting(:final_stock) => "{season.final_stock}"
+    :band(at, :from) => "{season.cavern.bands[at].from}"
+    :band(at, :max_added) => "{season.cavern.bands[at].max_added}"
+    :band(at, :max_withdrawn) => "{season.cavern.bands[at].max_withdrawn}"
+  }
+}
+
+// Returns the season with this text in the cell. An empty text clears one of a week's cells.
+pub fn with_entry(season: Season, cell: Cell, text: Str) -> Season {
+  var changed = copy season
+  match cell {
+    :week(at, field) => changed.weeks[at] = week_with(season.weeks[at], field, text)
+    :setting(setting) => changed = with_setting(season, setting, text)
+    :band(at, field) => {
+      var bands = copy season.cavern.bands
+      match field {
+        :from => bands[at].from = read_units(text)
+        :max_added => bands[at].max_added = read_units(text)
+        :max_withdrawn => bands[at].max_withdrawn = read_units(text)
+      }
+
+      changed = with_bands(season, bands)
+    }
+  }
+
+  changed
+}
+
+fn week_with(week: Week, field: WeekField, text: Str) -> Week {
+  match field {
+    :price => Week { ..week, price: if text.is_empty() { 0 } else { read_price(text) } }
+    :closure => Week { ..week, closure: if text.is_empty() { :open } else { read_closure(text) } }
+    :promise => Week { ..week, promise: if text.is_empty() { 0 } else { read_units(text) } }
+    :trial => Week { ..week, trial: if text.is_empty() { none } else { read_flow(text) } }
+  }
+}
+
+fn with_setting(current: Season, setting: Setting, text: Str) -> Season {
+  match setting {
+    :first_day => Season { ..current, first_day: read_first_day(text) }
+    :week_count => {
+      count = read_week_count(text)
+      Season { ..current, weeks: List.filled_by(count, at => current.weeks.get(at) else Week {}) }
+    }
+    :capacity => {
+      capacity = read_units(text)
+      if capacity < max(current.opening_stock, current.final_stock) {
+        fail Refusal { message: "The capacity can't be below the opening or the final stock." }
+      }
+
+      Season { ..current, cavern: Cavern { ..current.cavern, capacity } }
+    }
+    :opening_stock => Season { ..current, opening_stock: read_stock(current.cavern, text) }
+    :final_stock => Season { ..current, final_stock: read_stock(current.cavern, text) }
+  }
+}
+
+// Adds a band with the same limits as this one, which starts halfway up it.
+pub fn with_band_split(current: Season, at: Size) -> Season {
+  var bands = copy current.cavern.bands
+  end = bands.get(at + 1)?.from else current.cavern.capacity + 1
+  from = (bands[at].from + end) / 2
+  if from <= bands[at].from {
+    fail Refusal { message: "This band is too narrow to split." }
+  }
+
+  bands.insert(at + 1, Band { ..bands[at], from })
+  with_bands(current, bands)
+}
+
+pub fn without_band(current: Season, at: Size) -> Season {
+  var bands = copy current.cavern.bands
+  _ = bands.remove(at)
+  with_bands(current, bands)
+}
+
+fn with_bands(current: Season, take bands: List<Band>) -> Season {
+  if bands.first()?.from != 0 {
+    fail Refusal { message: "The first band has to start at 0." }
+  }
+
+  if not season.is_rising(bands) {
+    fail Refusal { message: "Each band has to start above the one before it." }
+  }
+
+  Season { ..current, cavern: Cavern { ..current.cavern, bands } }
+}
+
+// A comma is a decimal mark, as it is in Germany. Three digits after either mark could be meant as
+// thousands, so even "1.000" is refused.
+fn read_price(text: Str) -> Price {
+  dotted = text.replace(",", ".")
+  places = dotted.cut('.').1?.size else 0
+  if places <= 2 and Euros.read(dotted) is some(amount) and Price.of(amount) is some(price) {
+    return price
+  }
+
+  fail Refusal { message: "A price is from -999999.99 to 999999.99, with at most two decimals." }
+}
+
+fn read_closure(text: Str) -> Closure {
+  Closure.from_name(text) else fail Refusal { message: "Press c to change a closure." }
+}
+
+fn read_units(text: Str) -> Units {
+  if text.to_int() is some(number) and Units.of(number) is some(units) { return units }
+  fail Refusal { message: "Enter whole units, from 0 to {season.max_units}." }
+}
+
+fn read_flow(text: Str) -> Flow {
+  if text.to_int() is some(number) and Flow.of(number) is some(flow) { return flow }
+  fail Refusal { message: "Enter up to {season.max_units} whole units, with - to withdraw." }
+}
+
+fn read_stock(cavern: Cavern, text: Str) -> Units {
+  stock = read_units(text)
+  if stock > cavern.capacity {
+    fail Refusal { message: "The cavern only holds {cavern.capacity}." }
+  }
+
+  stock
+}
+
+fn read_week_count(text: Str) -> Size {
+  if text.to_int() is some(count) and 1 <= count <= season.max_weeks { return count }
+  fail Refusal { message: "A season has from 1 to {season.max_weeks} weeks." }
+}
+
+fn read_first_day(text: Str) -> FirstDay {
+  if Date.parse(text) is some(date) and FirstDay.of(date) is some(first_day) { return first_day }
+  fail Refusal { message: "Enter a date such as 2027-03-29, in a year from 1900 to 9000." }
+}
