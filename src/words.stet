@@ -1,6 +1,7 @@
 // How figures and findings are put to the planner.
 import zone
 import ./advice { Obstacle }
+import ./entries { Cell }
 import ./forecast { Forecast }
 import ./season { Closure, Euros, Season }
 import ./spans { Span, Spans }
@@ -65,4 +66,20 @@ fn no_plan(season: Season, obstacle: Obstacle) -> Text {
         + "After the earlier trials, that week needs {flows(workable)}."
     }
   }
+}
+
+// Says what belongs in a cell.
+pub table prompt(cell: Cell) -> Str {
+  :week(_, :price)         => "Price, in euros for each unit"
+  :week(_, :closure)       => "Closed for maintenance (press c for in, out or both)"
+  :week(_, :promise)       => "Units promised for delivery"
+  :week(_, :trial)         => "Trial that locks the week (+ adds, - withdraws)"
+  :setting(:first_day)     => "First day of week 1, as YYYY-MM-DD"
+  :setting(:week_count)    => "Weeks in the season"
+  :setting(:capacity)      => "Units that the cavern holds when it's full"
+  :setting(:opening_stock) => "Units in stock when week 1 opens"
+  :setting(:final_stock)   => "Units that have to be left after the last week"
+  :band(_, :from)          => "Lowest opening stock that these limits apply to"
+  :band(_, :max_added)     => "Most units that one week can add"
+  :band(_, :max_withdrawn) => "Most units that one week can withdraw"
 }
