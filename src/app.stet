@@ -1,6 +1,6 @@
 // The state of the interface, and what the planner can do to it. This knows nothing about keys or
 // the screen.
-import ./entries { Cell, Refusal, WeekField }
+import ./entries { BandField, Cell, Refusal, Setting, WeekField }
 import ./forecast { Forecast }
 import ./season { Closure, Season, Week }
 
@@ -11,6 +11,9 @@ pub type App {
   pub readonly typed: Text? = none,
   // Why the last thing that was tried was refused.
   pub readonly notice: Text = "",
+  // The week that the cursor goes back to when it leaves the cavern's page.
+  last_week: Size = 0,
+  last_field: WeekField = :price,
   // The season and the cursor before each change, the latest last.
   history: List<Frozen<(Season, Cell)>> = [],
 }
@@ -27,15 +30,19 @@ fn App.change(edit self, take changed: Season) {
   @forecast = Forecast.new(changed)
 }
 
-// Returns false if the entry is refused.
-fn App.enter(edit self, cell: Cell, text: Str) -> Bool {
-  changed = entries.with_entry(@season(), cell, text) catch refusal {
+// Returns false if the change is refused.
+fn App.attempt(edit self, change: fn(Season) -> Season fails Refusal) -> Bool {
+  changed = change(@season()) catch refusal {
     @notice = refusal.message
     return false
   }
 
   @change(changed)
   true
+}
+
+fn App.enter(edit self, cell: Cell, text: Str) -> Bool {
+  @attempt(current => entries.with_entry(current, cell, text))
 }
 
 pub fn App.type_char(edit self, char: Char) {
@@ -71,16 +78,55 @@ pub fn App.go_to(edit self, cell: Cell) {
 // Moves by rows and columns, and stops at the edges.
 pub fn App.step(edit self, down: Int, right: Int) {
   if not @finish_entry() { return }
-  :week(week, field) = @cursor else return
-  @cursor = :week(
-    (week + down).clamp(0, @season().weeks.size - 1),
-    WeekField.all.get(Int(field) + right) else field,
-  )
+  @cursor = match @cursor {
+    :week(week, field) => :week(
+      (week + down).clamp(0, @season().weeks.size - 1),
+      WeekField.all.get(Int(field) + right) else field,
+    )
+    :setting(setting) => cavern_cell(@season(), Int(setting) + down, :from)
+    :band(band, field) => cavern_cell(
+      @season(),
+      Setting.all.size + band + down,
+      BandField.all.get(Int(field) + right) else field,
+    )
+  }
 }
 
-pub fn App.clear_cell(edit self) {
+// The cavern's page has a row for each setting, and then one for each band.
+pub fn cavern_cell(season: Season, row: Int, field: BandField) -> Cell {
+  if row < Setting.all.size { return :setting(Setting.all[max(row, 0)]) }
+  :band(min(row - Setting.all.size, season.cavern.bands.size - 1), field)
+}
+
+pub fn App.switch_page(edit self) {
+  if not @finish_entry() { return }
+  if @cursor is :week(week, field) {
+    (@last_week, @last_field) = (week, field)
+    @cursor = :setting(:first_day)
+  } else {
+    @cursor = :week(min(@last_week, @season().weeks.size - 1), @last_field)
+  }
+}
+
+// Splits the cursor's band in two, or the last band if the cursor is on a setting.
+pub fn App.add_band(edit self) {
+  if not @finish_entry() { return }
+  band = if @cursor is :band(at, _) { at } else { @season().cavern.bands.size - 1 }
+  if @attempt(current => entries.with_band_split(current, band)) {
+    @cursor = :band(band + 1, :from)
+  }
+}
+
+// Clears a week's cell, or removes a band. A setting can't be empty.
+pub fn App.delete(edit self) {
   @cancel()
-  _ = @enter(@cursor, "")
+  match @cursor {
+    :week(_, _) => _ = @enter(@cursor, "")
+    :setting(_) => @notice.add("Type a new value to replace this one.")
+    :band(band, field) => if @attempt(current => entries.without_band(current, band)) {
+      @cursor = :band(band - 1, field)
+    }
+  }
 }
 
 // Copies the cell to the next week, and moves there.

@@ -1,21 +1,28 @@
 // What the screen shows, and what each key does.
 import extra/term_ui as ui
-import extra/tui { Style }
+import extra/tui { Run, Style }
 import ./app { App }
-import ./entries { WeekField }
+import ./entries { BandField, Cell, Setting, WeekField }
 import ./forecast { Forecast }
+import ./pumping
 import ./sheet { Column, Layout }
 import ./words
 
 // The cursor is one cell in reverse video, so its row is only bold.
 pub const theme = ui.Theme { selection: Style { bold: true } }
 
+const cavern_cell_width = 16
 const entry_chars = "0123456789+-.,"
 
 pub fn show(edit state: App) {
   ui.label("Filling the Gas Cavern", style: Style { bold: true })
   verdict(state.forecast)
-  if state.cursor is :week(week, field) { weeks_page(edit state, week, field) }
+  match state.cursor {
+    :week(week, field) => weeks_page(edit state, week, field)
+    :setting(setting) => cavern_page(edit state, Int(setting), :from)
+    :band(band, field) => cavern_page(edit state, Setting.all.size + band, field)
+  }
+
   entry_line(state)
   ui.key_help()
 
@@ -61,6 +68,7 @@ fn weeks_page(edit state: App, week: Size, field: WeekField) {
   if ui.is_pressed(:char('l'), help: "lock") { state.toggle_lock() }
   if ui.is_pressed(:char('d'), help: "copy down") { state.copy_down() }
   if ui.is_pressed(:char('x')) { state.unlock_all() }
+  if ui.is_pressed(:tab, help: "cavern") { state.switch_page() }
 }
 
 fn week_details(forecast: Forecast, week: Size) -> Text {
@@ -68,6 +76,47 @@ fn week_details(forecast: Forecast, week: Size) -> Text {
   "Safe opening stock for {words.week_name(forecast.season, week)}: "
     + "{words.stocks(forecast.safe[week])}.{limits}\n"
     + "Trials that work here: {words.flows(forecast.workable_trials[week])}."
+}
+
+fn cavern_page(edit state: App, row: Size, field: BandField) {
+  count = Setting.all.size + state.season().cavern.bands.size
+  selected = ui.list("cavern", count, row, at => {
+    if at == Setting.all.size { bands_header() }
+    ui.styled_text(cavern_row(state, at), wraps: false)
+  })
+
+  if selected != row {
+    state.go_to(app.cavern_cell(state.season(), selected, field))
+  }
+
+  if ui.is_pressed(:char('a'), help: "add a band") { state.add_band() }
+  if state.cursor is :band(_, _) and ui.is_pressed(:delete, help: "remove it") { state.delete() }
+  if ui.is_pressed(:tab, help: "weeks") { state.switch_page() }
+}
+
+fn bands_header() {
+  ui.label("")
+  ui.label("Weekly pumping limits, by the stock that the week opens with")
+  titles = BandField.all.map(field => field.title.pad_start(cavern_cell_width)).join("")
+  ui.label(titles, style: Style { bold: true, underline: true })
+}
+
+fn cavern_row(state: App, row: Size) -> List<Run> {
+  if Setting.all.get(row) is some(setting) {
+    title = Run { text: setting.title.pad_start(cavern_cell_width) }
+    return [title, cavern_value(state, :setting(setting))]
+  }
+
+  band = row - Setting.all.size
+  stocks = pumping.stocks_in(state.season().cavern, band)
+  note = if stocks.is_empty() { "above the capacity" } else { "for {words.stock_range(stocks)}" }
+  BandField.all.map(field => cavern_value(state, :band(band, field)))
+    + [Run { text: "   {note}", style: Style { dim: true } }]
+}
+
+fn cavern_value(state: App, cell: Cell) -> Run {
+  text = entries.text_in(state.season(), cell).pad_start(cavern_cell_width)
+  Run { text, style: Style { reverse: cell == state.cursor } }
 }
 
 fn entry_line(state: App) {
@@ -90,7 +139,7 @@ fn entry_keys(edit state: App) {
 
   if ui.is_pressed(:backspace) { state.erase_char() }
   if ui.is_pressed(:escape) { state.cancel() }
-  if ui.is_pressed(:delete) { state.clear_cell() }
+  if ui.is_pressed(:delete) { state.delete() }
   if ui.is_pressed(:enter) { state.step(1, 0) }
   if ui.is_pressed(:left) { state.step(0, -1) }
   if ui.is_pressed(:right) { state.step(0, 1) }

@@ -109,3 +109,56 @@ test "the table scrolls to the last week" {
   typed = typing(end, starting.example(model.monday))
   expect typed.screen.contains("52 27 Mar") and typed.highlighted == "32.95"
 }
+
+const to_second_band = "\t" + end
+
+test "Tab goes to the cavern's page, and back to the same cell" {
+  typed = typing("{down}{right}\t")
+  expect typed.screen.contains("Opening stock              45")
+    and typed.highlighted == "2027-04-05"
+  expect typed.screen.contains("50               5              10   for 50–100")
+  expect typing("{down}{right}\t\t").state.cursor == :week(1, :closure)
+}
+
+test "the settings are entered like any other cell" {
+  season = typing("\t2028-01-03\r5\r200\r60\r70\r").state.season()
+  expect "{season.first_day}" == "2028-01-03" and season.weeks.size == 5
+  expect season.cavern.capacity == 200 and season.opening_stock == 60 and season.final_stock == 70
+}
+
+test "a changed limit changes the verdict" {
+  expect typing("{to_second_band}{right}{right}7\r").screen.contains("at most 7 can be delivered")
+}
+
+test "bands are added and removed, but the first one stays" {
+  expect typing("\ta").state.cursor == :band(2, :from)
+  expect typing("\ta{delete}").state.season() == three_weeks()
+  typed = typing("{to_second_band}{delete}{delete}")
+  expect typed.state.season().cavern.bands.size == 1
+  expect typed.screen.contains("The first band has to start at 0.")
+}
+
+test "shortening the season moves the cursor, and can be undone" {
+  expect typing("{end}\t{down}1\t").state.cursor == :week(0, :price)
+  expect typing("{end}\t{down}1\tu").state.season() == three_weeks()
+}
+
+test "whatever is pressed, the cursor is on a cell and undo leads back" (choices: List<u8>) {
+  var state = App.new(three_weeks()), session = ui.Session.new((80, 24), theme)
+  _ = render(edit session, edit state)
+  for choice in choices {
+    events = session.active_events().filter(event => event is not :key(:char('q'), _))
+    session.send_event(events[choice % events.size])
+    _ = render(edit session, edit state)
+    _ = entries.text_in(state.season(), state.cursor)  // This panics if there's no such cell.
+  }
+
+  for _ in 0..=2 * choices.size { state.undo() }
+  expect state.season() == three_weeks()
+}
+
+test "a screen of any size can be drawn" (columns: u8, rows: u8, shows_cavern: Bool) {
+  var state = App.new(three_weeks()), session = ui.Session.new((Int(columns), Int(rows)), theme)
+  if shows_cavern { state.switch_page() }
+  _ = render(edit session, edit state)
+}
