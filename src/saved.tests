@@ -1,0 +1,55 @@
+import ./model
+import ./season { Week }
+
+const by_hand = """
+  \{"season": \{
+    "first_day": "2027-04-05",
+    "cavern": \{"capacity": 100, "bands": [
+      \{"from": 0, "max_added": 10, "max_withdrawn": 5},
+      \{"from": 50, "max_added": 5, "max_withdrawn": 10}
+    ]},
+    "opening_stock": 45,
+    "weeks": [\{"price": 20, "trial": 5}, \{"price": 30.5, "promise": 8, "closure": "injection"}]
+  }}
+  """
+
+fn schedule_in(file: Str) -> Text {
+  json.parse(file).at("schedule").json().words().list().join("")
+}
+
+test "a file that's written by hand is read, and saved with its schedule" {
+  weeks = [Week { price: 20, trial: 5 }, Week { price: 30.50, promise: 8, closure: :injection }]
+  expect decode(by_hand) == model.two_bands(weeks, opening_stock: 45)
+  expect schedule_in(encode(Forecast.new(decode(by_hand))))
+    == `{"status":"planned","profit":205.00,"weeks":[`
+      + `{"week":1,"starts":"2027-04-05","opening":45,"added":5,"withdrawn":0,"closing":50},`
+      + `{"week":2,"starts":"2027-04-12","opening":50,"added":0,"withdrawn":10,"closing":40}]}`
+}
+
+test "with no plan, the file says why and has no quantities" {
+  written = schedule_in(encode(Forecast.new(model.two_bands([Week { promise: 1 }]))))
+  expect written.starts_with(`{"status":"no_plan","reason":"Noplan:`)
+  expect not written.contains("weeks")
+}
+
+test "figures that break a rule are refused, and so is a misspelled promise" {
+  (right, wrong) = each(
+    (`"promise"`, `"promised"`),
+    (`"promise": 8`, `"promise": -8`),
+    (`"promise": 8`, `"promise": 8.5`),
+    (`"price": 20`, `"price": 20.001`),
+    (`"price": 20`, `"price": 1000000`),
+    (`"from": 0`, `"from": 1`),
+    (`"from": 50`, `"from": 0`),
+    (`"capacity": 100`, `"capacity": 44`),
+    (`"capacity": 100`, `"capacity": 100001`),
+    ("2027", "9999"),
+  )
+  expect decode(by_hand.replace(right, wrong)) fails json.Error { .. }
+}
+
+test "a saved season reads back the same" (seed: model.Seed) {
+  season = model.small_season(seed)
+  expect decode(encode(Forecast.new(season))) == season
+  expect decode(encode_figures(season)) == season
+}
