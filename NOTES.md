@@ -39,3 +39,6 @@
 - Bands may have any limits, even if a fuller one fills faster. One that starts above the capacity
   is kept, and never applies.
 - Shortening a season drops its last weeks.
+- The schedule in a file is never trusted. It's worked out again when the file is opened, and saved
+  again if it differs. A file with an unknown name in it is refused, as it may be a misspelled
+  promise.

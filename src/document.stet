@@ -1,0 +1,62 @@
+// The season's file on disk, and whether it holds what's on the screen.
+import io
+import ./forecast { Forecast }
+import ./saved
+import ./season { Season }
+
+// How long a save waits for another copy of this program to finish its own.
+const turn_wait = 1s
+
+pub type Problem = changed_elsewhere | disk(Text)
+
+pub type Document {
+  pub readonly path: Path,
+  // Why the last save failed, if it did.
+  pub readonly problem: Problem? = none,
+  // The season that the file is known to hold, along with its schedule.
+  holds: Season? = none,
+  // The contents that a save may replace. A save that failed may still have taken effect, so there
+  // can be several.
+  ours: List<List<u8>> = [],
+}
+
+pub fn Document.new(take path: Path) -> Document { Document { path } }
+
+// Returns none if there's no file yet.
+pub fn Document.load(edit self) -> Forecast? {
+  contents = io.read(@path) catch io.Error { reason: :missing, .. } { return none }
+  forecast = Forecast.new(saved.decode(contents))
+
+  // After an edit by hand the schedule may be out of date, and then the file has to be saved again.
+  if contents == saved.encode(forecast) { @holds = forecast.season }
+  @ours = [contents]
+  forecast
+}
+
+pub fn Document.is_saved(self, forecast: Forecast) -> Bool { @holds == forecast.season }
+
+// Replaces the file whole or not at all. What another program has written there is left alone,
+// unless `overwrites` is set.
+pub fn Document.save(edit self, forecast: Forecast, overwrites: Bool = false) {
+  contents = saved.encode(forecast).into_bytes()
+  @holds = none
+  io.update(@path, wait: turn_wait, found => {
+    if found is some(current) and not overwrites and not @ours.any(known => known == current) {
+      fail Problem.changed_elsewhere
+    }
+
+    contents
+  }) catch e {
+    match e {
+      Problem(problem) => @problem = problem
+      io.Error(error) => {
+        @problem = :disk("{error}")
+        @ours.push_unique(contents)
+      }
+    }
+
+    return
+  }
+
+  (@holds, @ours, @problem) = (forecast.season, [contents], none)
+}

@@ -1,0 +1,69 @@
+import system { FakeDisk }
+import ./model
+import ./season { Week }
+
+with Fs, Disk, FileInfo, FileControl = FakeDisk.new()
+
+fn promising(units: Int) -> Forecast {
+  Forecast.new(model.two_bands([Week { promise: units }], 80))
+}
+
+fn opened() -> Document {
+  var document = Document.new("plan.json")
+  _ = document.load()
+  document
+}
+
+fn promise_on_disk() -> Int { saved.decode(io.read("plan.json")).weeks[0].promise }
+
+test "what's saved is there when the file is opened again" {
+  var document = Document.new("plan.json")
+  expect document.load() is none
+  document.save(promising(3))
+  expect document.is_saved(promising(3)) and not document.is_saved(promising(4))
+  expect opened().is_saved(promising(3))
+}
+
+test "a file whose figures were edited by hand needs its schedule saved again" {
+  io.save("plan.json", saved.encode(promising(3)).replace(`"promise": 3`, `"promise": 11`))
+  var document = opened()
+  expect not document.is_saved(promising(11))
+  document.save(promising(11))
+  expect io.read("plan.json").contains("no_plan")
+}
+
+test "another copy's work is only overwritten on request" {
+  var first = opened(), second = opened()
+  first.save(promising(1))
+  second.save(promising(2))
+  expect second.problem == :changed_elsewhere and not second.is_saved(promising(2))
+  expect promise_on_disk() == 1
+
+  second.save(promising(2), overwrites: true)
+  expect second.problem is none and promise_on_disk() == 2
+}
+
+test "wherever a save fails, the file is whole and the next save works" {
+  var document = opened()
+  document.save(promising(1))
+  Fs.failing_changes = [Fs.changes_tried + each(0..10)]
+  document.save(promising(2))
+  expect promise_on_disk() is 1 | 2
+  expect document.is_saved(promising(2)) == (document.problem is none)
+  if document.problem is none { expect promise_on_disk() == 2 }
+
+  Fs.failing_changes = []
+  document.save(promising(3))
+  expect document.problem is none and promise_on_disk() == 3
+}
+
+test "a power cut leaves the old file or the new one" {
+  var document = opened()
+  document.save(promising(1))
+  Disk.power_loss_after = Fs.changes_tried + each(0..10)
+  document.save(promising(2))
+  Disk.restart(each(0..10))
+  contents = io.read("plan.json")
+  expect contents == saved.encode(promising(2))
+    or (contents == saved.encode(promising(1)) and not document.is_saved(promising(2)))
+}
