@@ -42,3 +42,5 @@
 - The schedule in a file is never trusted. It's worked out again when the file is opened, and saved
   again if it differs. A file with an unknown name in it is refused, as it may be a misspelled
   promise.
+- A save that fails is tried again every few seconds, and once more at the end. If that fails too,
+  the figures are printed and the exit code is 1. Ctrl-C saves too, apart from an unfinished entry.

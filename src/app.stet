@@ -18,7 +18,7 @@ pub type App {
   history: List<Frozen<(Season, Cell)>> = [],
 }
 
-pub fn App.new(take season: Season) -> App { App { forecast: Forecast.new(season) } }
+pub fn App.new(take forecast: Forecast) -> App { App { forecast } }
 
 pub fn App.season(self) -> read Season { @forecast.season }
 

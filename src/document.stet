@@ -7,7 +7,16 @@ import ./season { Season }
 // How long a save waits for another copy of this program to finish its own.
 const turn_wait = 1s
 
-pub type Problem = changed_elsewhere | disk(Text)
+pub type Problem = changed_elsewhere | disk(io.Error)
+
+pub Problem is Shown {
+  fn text(self) -> LogLine {
+    match self {
+      :changed_elsewhere => "another program has changed the file"
+      :disk(error) => "{error}"
+    }
+  }
+}
 
 pub type Document {
   pub readonly path: Path,
@@ -50,7 +59,7 @@ pub fn Document.save(edit self, forecast: Forecast, overwrites: Bool = false) {
     match e {
       Problem(problem) => @problem = problem
       io.Error(error) => {
-        @problem = :disk("{error}")
+        @problem = :disk(error)
         @ours.push_unique(contents)
       }
     }

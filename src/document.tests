@@ -46,7 +46,7 @@ test "another copy's work is only overwritten on request" {
 test "wherever a save fails, the file is whole and the next save works" {
   var document = opened()
   document.save(promising(1))
-  Fs.failing_changes = [Fs.changes_tried + each(0..10)]
+  Fs.failing_changes = [each(0..30)]
   document.save(promising(2))
   expect promise_on_disk() is 1 | 2
   expect document.is_saved(promising(2)) == (document.problem is none)
@@ -60,7 +60,7 @@ test "wherever a save fails, the file is whole and the next save works" {
 test "a power cut leaves the old file or the new one" {
   var document = opened()
   document.save(promising(1))
-  Disk.power_loss_after = Fs.changes_tried + each(0..10)
+  Disk.power_loss_after = each(0..30)
   document.save(promising(2))
   Disk.restart(each(0..10))
   contents = io.read("plan.json")

@@ -1,6 +1,6 @@
-// cavern
+// cavern [--example] FILE
 //
-// Plans a gas cavern's season on the terminal.
+// Plans a gas cavern's season on the terminal, and saves it in FILE as it changes.
 import cli
 import io
 import screen_io { ScreenIo }
@@ -8,23 +8,65 @@ import terminal
 import time
 import extra/term_ui as ui
 import ./app { App }
+import ./document { Document }
+import ./forecast { Forecast }
+import ./saved
 import ./starting
 import ./view
 
-// Plans a gas cavern's season.
-data Options is cli.Cli {}
+// Plans a gas cavern's season. The figures and the schedule are kept in FILE, which is created if
+// it's missing.
+data Options {
+  file: cli.File,
+  example: Bool,  // start a new FILE with made-up prices, closures and promises
+}
+
+Options is cli.Cli { file as "FILE" }
 
 // How long the program has to finish after a signal such as SIGTERM.
 const time_to_stop = 5s
 
+const save_delay = 250ms
+const retry_delay = 3s
+
+type Failure { message: LogLine }
+
+type State { app: App, document: Document }
+
+fn first_forecast(edit file: Document, wants_example: Bool) -> Forecast {
+  loaded = file.load() catch e { fail Failure { message: "can't open {file.path}: {e}" } }
+  if loaded is some(forecast) {
+    if wants_example {
+      fail Failure { message: "{file.path} exists, and --example needs a new file" }
+    }
+
+    return forecast
+  }
+
+  first_day = starting.next_first_day(time.date(Clock.now()))
+    else fail Failure { message: "this computer's clock is centuries off" }
+  Forecast.new(if wants_example { starting.example(first_day) } else { starting.blank(first_day) })
+}
+
+// Planning goes on after a save has failed, and the save is tried again.
+fn autosave(edit state: State) {
+  if state.document.is_saved(state.app.forecast) { return }
+  delay = if state.document.problem is none { save_delay } else { retry_delay }
+  if ui.every("save", delay) { state.document.save(state.app.forecast) }
+  if state.document.problem is :changed_elsewhere and ui.is_pressed(:char('O')) {
+    state.document.save(state.app.forecast, overwrites: true)
+  }
+}
+
 // Takes over the terminal, runs the view until it ends, and then puts the terminal back.
-fn run_on_screen(edit app: App) -> ui.Ending {
+fn run_on_screen(edit state: State) -> ui.Ending {
+  options = ui.Options { theme: view.theme }
   (ending, received) = terminal.full_screen(time_to_stop, screen => with ScreenIo = screen.io() {
-    ui.run(
-      edit app,
-      ui.Options { theme: view.theme },
-      (edit draft, edit provider) => with ui.View = edit provider { view.show(edit draft) },
-    )
+    ui.run(edit state, options, (edit draft, edit provider) => with ui.View = edit provider {
+      view.title_bar(draft.document, draft.app.forecast)
+      view.show(edit draft.app)
+      autosave(edit draft)
+    })
   })
 
   // If a signal stopped the program, it exits by that signal once main has returned.
@@ -32,16 +74,30 @@ fn run_on_screen(edit app: App) -> ui.Ending {
   ending
 }
 
-fn main() -> u8 {
-  _ = cli.read<Options>("cavern") catch e { return cli.report(e) }
-  first_day = starting.next_first_day(time.date(Clock.now()))
-    else return io.report(1, "cavern: this computer's clock is centuries off")
-  var app = App.new(starting.example(first_day))
-  ending = run_on_screen(edit app) catch e {
-    return io.report(1, "cavern: can't use the terminal: {e}")
+fn save_or_print(edit state: State) {
+  if state.document.is_saved(state.app.forecast) { return }
+  state.document.save(state.app.forecast)
+  if state.document.problem is some(problem) {
+    Console.print(saved.encode_figures(state.app.season()))
+    fail Failure { message: "not saved: {problem}. Put the line above in a file to open it again" }
+  }
+}
+
+fn run(options: Options) -> ui.Ending {
+  var file = Document.new(options.file.path())
+  forecast = first_forecast(edit file, options.example)
+  var state = State { app: App.new(forecast), document: file }
+  ending = run_on_screen(edit state) catch e {
+    fail Failure { message: "can't use the terminal: {e}" }
   }
 
-  // Save the user's work however it ended, but act on what they chose only after a quit.
+  save_or_print(edit state)
+  ending
+}
+
+fn main() -> u8 {
+  options = cli.read<Options>("cavern") catch e { return cli.report(e) }
+  ending = run(options) catch failure { return io.report(1, "cavern: {failure.message}") }
   match ending {
     :quit => 0
     :interrupted => 130  // as a shell reports Ctrl-C

@@ -1,37 +1,125 @@
-// These tests run the real main on a fake terminal. Time is simulated, so waiting takes no time.
-import sockets { FakeSignals }
-import system { FakeEnv, FakeLog, FakeStdin, FakeStdout }
-import unix { FakeTerminal }
-
-with Env = FakeEnv.new(),
-  Log = FakeLog.new(),
-  Signals = FakeSignals.new(),
-  Stdin = FakeStdin { input: [], stays_open: true },
-  Stdout, Console = FakeStdout.new(),
-  Terminal = FakeTerminal.new()
-
-test "q quits, and the terminal is put back" {
-  // If the q were lost, the program would rightly keep running.
-  run_as_written()
-  Stdin.after(2s, "q")
-  expect main() == 0 and Terminal.mode is :normal
-  expect Stdout.out.contains("Every promise is kept")
+// These tests run the real main on a simulated machine, where waiting takes no time.
+import extra/tui
+import server/scenarios {
+  HostProcess, becomes_true, main_host, read_file, run_command, start_command, write_file,
 }
 
-test "Ctrl-C isn't a success" {
-  run_as_written()
-  Stdin.after(1s, "\x03")
-  expect main() == 130
+fn screen(program: HostProcess) -> Text {
+  var pane = tui.Pane.new(80, 24, 0)
+  _ = pane.push(program.terminal_output().bytes)
+  pane.frame(0).text()
 }
 
-test "the terminal is put back after SIGTERM" {
-  run_as_written()  // If the signal were lost, the program would rightly keep running.
-  Signals.after(1s, :term)
-  _ = main()
-  expect Terminal.mode is :normal and Signals.exit_signal == :term
+// Types the keys, and waits for the screen to show the text.
+fn press(program: HostProcess, keys: Str, expected: Str) {
+  program.type_text(keys)
+  expect becomes_true(5s, () => screen(program).contains(expected))
 }
 
-test "it says so if there's no terminal" {
-  Terminal.attached = false
-  expect main() == 1 and Log.lines.any(line => line.contains("can't use the terminal"))
+const all_saved = "plan.json  saved"
+
+fn open(arguments: Str = "plan.json") -> HostProcess {
+  program = start_command(arguments, has_terminal: true)
+  press(program, "", all_saved)
+  program
+}
+
+fn first_price() -> Text {
+  "{saved.decode(read_file("plan.json") else panic("there's no file")).weeks[0].price}"
+}
+
+test "a change is saved without asking, and is there after a kill" with scenarios {
+  scenarios.run(main, autostart: false, () => {
+    first = open("--example plan.json")
+    first.type_text("12.34\r")
+    scenarios.wait(100ms)
+    expect screen(first).contains("not saved yet")
+    press(first, "", all_saved)
+    first.signal(:kill)
+    expect screen(open()).contains("12.34")
+  })
+}
+
+test "however it's ended, the last change is saved" with scenarios {
+  scenarios.run(main, autostart: false, () => {
+    program = open()
+    press(program, "7\r", "7.00")
+    code = each(0, 130, 143)
+    match code {
+      0 => program.type_text("q")
+      130 => program.type_text("\x03")
+      else => program.signal(:term)
+    }
+
+    expect program.wait_for_exit(5s) == code and first_price() == "7.00"
+  })
+}
+
+test "two copies on one file don't lose each other's work unasked" with scenarios {
+  scenarios.run(main, autostart: false, () => {
+    (first, second) = (open(), open())
+    first.type_text("1\r")
+    second.type_text("2\r")
+    warning = "NOT SAVED: another program has changed the file"
+    expect becomes_true(
+      5s,
+      () => screen(first).contains(warning) or screen(second).contains(warning),
+    )
+    (loser, lost, kept) = if screen(first).contains(warning) {
+      (first, "1.00", "2.00")
+    } else {
+      (second, "2.00", "1.00")
+    }
+
+    expect first_price() == kept
+    press(loser, "O", all_saved)
+    expect first_price() == lost
+  })
+}
+
+test "a full disk is reported, and the save is tried again" with scenarios {
+  scenarios.run(main, autostart: false, () => {
+    program = open()
+    main_host().edit_disk(disk => disk.free_bytes = 0)
+    press(program, "7\r", "NOT SAVED")
+    main_host().edit_disk(disk => disk.free_bytes = 1_000_000)
+    press(program, "", all_saved)
+    expect first_price() == "7.00" and not screen(program).contains("NOT SAVED")
+  })
+}
+
+test "figures that can't be saved are printed at the end" with scenarios {
+  scenarios.run(main, autostart: false, () => {
+    program = open()
+    main_host().edit_disk(disk => disk.free_bytes = 0)
+    program.type_text("7q")
+    expect program.wait_for_exit(5s) == 1 and first_price() == "0.00"
+    expect program.terminal_output().contains(`"weeks":[{"price":7.00`)
+  })
+}
+
+test "a file that isn't a season is left alone" with scenarios {
+  scenarios.run(main, autostart: false, () => {
+    write_file("plan.json", "shopping list")
+    result = run_command("plan.json")
+    expect result.exit_code == 1 and result.stderr.contains("can't open")
+    expect read_file("plan.json") == "shopping list"
+  })
+}
+
+test "the example doesn't replace a file" with scenarios {
+  scenarios.run(main, autostart: false, () => {
+    open().signal(:kill)
+    result = run_command("--example plan.json")
+    expect result.exit_code == 1 and result.stderr.contains("needs a new file")
+    expect first_price() == "0.00"
+  })
+}
+
+test "it says so if there's no terminal" with scenarios {
+  scenarios.run(main, autostart: false, () => {
+    result = run_command("plan.json")
+    expect result.exit_code == 1 and result.stderr.contains("can't use the terminal")
+    expect read_file("plan.json") is none
+  })
 }

@@ -2,6 +2,7 @@
 import extra/term_ui as ui
 import extra/tui { Run, Style }
 import ./app { App }
+import ./document { Document }
 import ./entries { BandField, Cell, Setting, WeekField }
 import ./forecast { Forecast }
 import ./pumping
@@ -14,8 +15,26 @@ pub const theme = ui.Theme { selection: Style { bold: true } }
 const cavern_cell_width = 16
 const entry_chars = "0123456789+-.,"
 
+pub fn title_bar(file: Document, forecast: Forecast) {
+  status = if file.is_saved(forecast) { "saved" } else { "not saved yet" }
+  ui.row(gap: 2, () => {
+    ui.label("Filling the Gas Cavern", style: Style { bold: true })
+    ui.label(file.path.display(), style: Style { dim: true }, align: :right, width: :fill)
+    ui.label(status)
+  })
+
+  if file.problem is some(problem) {
+    remedy = if problem is :changed_elsewhere {
+      "Press Shift-O to overwrite it"
+    } else {
+      "Still trying"
+    }
+
+    ui.text("NOT SAVED: {problem}. {remedy}.", style: Style { color: :red, bold: true })
+  }
+}
+
 pub fn show(edit state: App) {
-  ui.label("Filling the Gas Cavern", style: Style { bold: true })
   verdict(state.forecast)
   match state.cursor {
     :week(week, field) => weeks_page(edit state, week, field)

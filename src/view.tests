@@ -27,7 +27,7 @@ fn render(edit session: ui.Session, edit state: App) -> Frame {
 data Typed { state: App, screen: Text, highlighted: Text, has_quit: Bool }
 
 fn typing(keys: Str, season: Season = three_weeks()) -> Typed {
-  var state = App.new(season), session = ui.Session.new((80, 24), theme)
+  var state = App.new(Forecast.new(season)), session = ui.Session.new((80, 24), theme)
   session.send_keys(keys, uses_alt: false)
   frame = render(edit session, edit state)
   highlighted = ui.highlighted_text(frame).trim()
@@ -144,7 +144,7 @@ test "shortening the season moves the cursor, and can be undone" {
 }
 
 test "whatever is pressed, the cursor is on a cell and undo leads back" (choices: List<u8>) {
-  var state = App.new(three_weeks()), session = ui.Session.new((80, 24), theme)
+  var state = App.new(Forecast.new(three_weeks())), session = ui.Session.new((80, 24), theme)
   _ = render(edit session, edit state)
   for choice in choices {
     events = session.active_events().filter(event => event is not :key(:char('q'), _))
@@ -158,7 +158,8 @@ test "whatever is pressed, the cursor is on a cell and undo leads back" (choices
 }
 
 test "a screen of any size can be drawn" (columns: u8, rows: u8, shows_cavern: Bool) {
-  var state = App.new(three_weeks()), session = ui.Session.new((Int(columns), Int(rows)), theme)
+  var state = App.new(Forecast.new(three_weeks()))
+  var session = ui.Session.new((Int(columns), Int(rows)), theme)
   if shows_cavern { state.switch_page() }
   _ = render(edit session, edit state)
 }
