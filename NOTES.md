@@ -44,3 +44,4 @@
   promise.
 - A save that fails is tried again every few seconds, and once more at the end. If that fails too,
   the figures are printed and the exit code is 1. Ctrl-C saves too, apart from an unfinished entry.
+- A blank line in a pasted column clears its cell, so a blank price is 0.

@@ -50,6 +50,12 @@ pub fn App.type_char(edit self, char: Char) {
   @typed = "{@typed else ""}{char}"
 }
 
+pub fn App.paste(edit self, text: Str) {
+  @cancel()
+  cell = @cursor
+  _ = @attempt(current => entries.with_pasted(current, cell, text))
+}
+
 // If nothing has been typed, this starts from what the cell holds.
 pub fn App.erase_char(edit self) {
   @notice.clear()

@@ -44,10 +44,13 @@ pub fn text_in(season: Season, cell: Cell) -> Text {
 
 // Returns the season with this text in the cell. An empty text clears one of a week's cells.
 pub fn with_entry(season: Season, cell: Cell, text: Str) -> Season {
-  var changed = copy season
   match cell {
-    :week(at, field) => changed.weeks[at] = week_with(season.weeks[at], field, text)
-    :setting(setting) => changed = with_setting(season, setting, text)
+    :week(at, field) => {
+      var changed = copy season
+      changed.weeks[at] = week_with(season.weeks[at], field, text)
+      changed
+    }
+    :setting(setting) => with_setting(season, setting, text)
     :band(at, field) => {
       var bands = copy season.cavern.bands
       match field {
@@ -56,7 +59,27 @@ pub fn with_entry(season: Season, cell: Cell, text: Str) -> Season {
         :max_withdrawn => bands[at].max_withdrawn = read_units(text)
       }
 
-      changed = with_bands(season, bands)
+      with_bands(season, bands)
+    }
+  }
+}
+
+// Enters one line in each week from this cell down. If any line is refused, they all are.
+pub fn with_pasted(season: Season, cell: Cell, pasted: Str) -> Season {
+  lines = pasted.replace("\r\n", "\n").replace("\r", "\n").lines().map(line => Text(line.trim()))
+  :week(first, field) = cell else {
+    [line] = lines else fail Refusal { message: "Only one line can be pasted here." }
+    return with_entry(season, cell, line)
+  }
+
+  if first + lines.size > season.weeks.size {
+    fail Refusal { message: "{lines.size} lines from here would run past the last week." }
+  }
+
+  var changed = copy season
+  for at, line in lines {
+    changed.weeks[first + at] = week_with(season.weeks[first + at], field, line) catch refusal {
+      fail Refusal { message: "Nothing was pasted, because of line {at + 1}. {refusal.message}" }
     }
   }
 

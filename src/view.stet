@@ -162,4 +162,9 @@ fn entry_keys(edit state: App) {
   if ui.is_pressed(:enter) { state.step(1, 0) }
   if ui.is_pressed(:left) { state.step(0, -1) }
   if ui.is_pressed(:right) { state.step(0, 1) }
+  ui.on_event(event => {
+    :paste(text) = event else return false
+    state.paste(text)
+    true
+  })
 }

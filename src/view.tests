@@ -163,3 +163,23 @@ test "a screen of any size can be drawn" (columns: u8, rows: u8, shows_cavern: B
   if shows_cavern { state.switch_page() }
   _ = render(edit session, edit state)
 }
+
+fn pasted(text: Str) -> Text { "\x1b[200~{text}\x1b[201~" }
+
+test "a pasted column fills the weeks from the cursor down, as one change" {
+  keys = down + pasted(each("1,5\n2", "1.5\r2\r", " 1.5\r\n2 \r\n"))
+  expect weeks_after(keys).map(week => "{week.price}") == ["20.00", "1.50", "2.00"]
+  expect weeks_after(keys + "u") == three_weeks().weeks
+  expect typing("\t{down}{pasted("9\n")}").state.season().weeks.size == 9
+}
+
+test "a paste that doesn't fit changes nothing" {
+  (keys, notice) = each(
+    (pasted("1\nq\n3"), "because of line 2"),
+    (pasted("1\t2"), "because of line 1"),
+    (pasted("1\n2\n3\n4"), "past the last week"),
+    ("\t" + pasted("1\n2"), "Only one line"),
+  )
+  typed = typing(keys)
+  expect typed.state.season() == three_weeks() and typed.screen.contains(notice)
+}
