@@ -11,6 +11,7 @@ pub type App {
   pub readonly typed: Text? = none,
   // Why the last thing that was tried was refused.
   pub readonly notice: Text = "",
+  pub shows_help: Bool = false,
   // The week that the cursor goes back to when it leaves the cavern's page.
   last_week: Size = 0,
   last_field: WeekField = :price,

@@ -5,6 +5,7 @@ import ./app { App }
 import ./document { Document }
 import ./entries { BandField, Cell, Setting, WeekField }
 import ./forecast { Forecast }
+import ./help
 import ./pumping
 import ./sheet { Column, Layout }
 import ./words
@@ -47,7 +48,9 @@ pub fn show(edit state: App) {
 
   entry_keys(edit state)
   if ui.is_pressed(:char('u'), help: "undo") { state.undo() }
+  if ui.is_pressed(:char('?'), help: "help") { state.shows_help = true }
   if ui.is_pressed(:char('q'), help: "quit") and state.finish_entry() { ui.quit() }
+  if state.shows_help and help.show() { state.shows_help = false }
 }
 
 fn verdict(forecast: Forecast) {

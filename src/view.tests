@@ -183,3 +183,11 @@ test "a paste that doesn't fit changes nothing" {
   typed = typing(keys)
   expect typed.state.season() == three_weeks() and typed.screen.contains(notice)
 }
+
+test "? shows all of the help, which takes the keys until it's closed" {
+  typed = typing("?5\x1b[3~c")
+  expect typed.screen.contains("Maintenance stops") and typed.screen.contains("saved as it's made")
+  expect typed.state.season() == three_weeks() and typed.state.typed is none
+  closed = typing("?{each(escape, "q")}")
+  expect not closed.screen.contains("Maintenance stops") and not closed.has_quit
+}

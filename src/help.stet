@@ -1,0 +1,48 @@
+// The page that explains the table and lists every key.
+import extra/term_ui as ui
+import extra/tui { Style }
+
+const columns = [
+  ("Closed", "Maintenance stops gas going in, coming out, or both"),
+  ("Promise", "The least that has to be withdrawn that week"),
+  ("Trial", "Locks the week; the rest are filled for the best profit"),
+  ("Safe open", "Opening stocks from which the remaining promises can be kept"),
+  ("", "A * means that it has gaps, and is in full below the table"),
+  ("Limits", "The most that can go in and out, at the week's opening stock"),
+  ("Stock", "From empty to full: ░ is safe, and █ is the plan"),
+]
+
+const keys = [
+  ("Arrows", "Move, as do Page Up, Page Down, Home and End"),
+  ("0-9 + -", "Type into a cell; Enter accepts it, and Esc drops it"),
+  ("Delete", "Clear a cell, or remove a band"),
+  ("c", "Change the week's closure"),
+  ("l, x", "Lock or free the week at the plan's flow; free every week"),
+  ("d", "Copy the cell down; you can paste a whole column too"),
+  ("Tab, a", "Go to the cavern's size and limits, or back; add a band there"),
+  ("u, q", "Undo; quit. Every change is saved as it's made"),
+]
+
+// Returns true when it's dismissed.
+pub fn show() -> Bool {
+  var is_dismissed = false
+  ui.dialog("help", "Help (Esc closes it)", width: :at_most(78), () => {
+    explain(columns)
+    ui.separator()
+    explain(keys)
+    for key in [tui.Key.escape, :enter, :char('?'), :char('q')] {
+      if ui.is_pressed(key) { is_dismissed = true }
+    }
+  })
+
+  is_dismissed
+}
+
+fn explain(topics: [(Str, Str)]) {
+  for (name, meaning) in topics {
+    ui.row(() => {
+      ui.label(name, style: Style { bold: true }, width: :fixed(11))
+      ui.text(meaning, width: :fill)
+    })
+  }
+}
