@@ -69,9 +69,7 @@ pub data Season {
 
 // Returns the band whose limits apply to a week that opens with this stock.
 pub fn Cavern.band_at(self, stock: Units) -> Band {
-  var at = @bands.size - 1
-  while @bands[at].from > stock { at -= 1 }
-  @bands[at]
+  @bands[@bands.partition_point(band => band.from <= stock) - 1]
 }
 
 pub fn Season.start_of(self, week: Size) -> Date {

@@ -1,0 +1,75 @@
+#!/usr/bin/env python3
+"""Opens the largest season in the built program, $PROGRAM, and checks the schedule that it saves."""
+import fcntl
+import json
+import os
+import pty
+import struct
+import subprocess
+import termios
+import time
+from decimal import Decimal
+
+CAPACITY = 100_000
+WEEKS = 156
+BANDS = 100
+
+bands = [
+    {"from": n * CAPACITY // BANDS, "max_added": 12_000 - n * 9_000 // BANDS, "max_withdrawn": 3_000 + n * 12_000 // BANDS}
+    for n in range(BANDS)
+]
+weeks = [
+    {
+        "price": (-999_999.99, 999_999.99)[n // 26 % 2] if n % 5 else n * 7919 % 1500,
+        "closure": "both" if n % 52 == 10 else "open",
+        "promise": 2_000 if n % 52 > 35 else 0,
+    }
+    for n in range(WEEKS)
+]
+season = {
+    "first_day": "2027-03-29",
+    "cavern": {"capacity": CAPACITY, "bands": bands},
+    "opening_stock": 10_000,
+    "final_stock": 10_000,
+    "weeks": weeks,
+}
+with open("largest.json", "w") as file:
+    json.dump({"season": season}, file)
+
+keyboard, terminal = pty.openpty()
+fcntl.ioctl(terminal, termios.TIOCSWINSZ, struct.pack("4H", 24, 80, 0, 0))
+started = time.monotonic()
+program = subprocess.Popen([os.environ["PROGRAM"], "largest.json"], stdin=terminal, stdout=terminal)
+os.close(terminal)
+
+screen = b""
+while b"quit" not in screen:
+    screen += os.read(keyboard, 4096)
+assert b"Close" in screen and "…".encode() not in screen, "the table doesn't fit 80 columns"
+
+# Lock the first week at a withdrawal of 1234, and quit.
+os.write(keyboard, b"\x1b[C\x1b[C\x1b[C-1234\rq")
+try:
+    while os.read(keyboard, 4096):
+        pass
+except OSError:
+    pass  # On Linux, this is how a read says that the program has closed the terminal.
+assert program.wait() == 0
+print(f"opened, planned twice and saved in {time.monotonic() - started:.1f} s")
+
+with open("largest.json") as file:
+    schedule = json.load(file, parse_float=Decimal)["schedule"]
+assert schedule["status"] == "planned" and len(schedule["weeks"]) == WEEKS
+assert schedule["weeks"][0]["withdrawn"] == 1234
+
+stock, profit = season["opening_stock"], 0
+for week, row in zip(weeks, schedule["weeks"]):
+    band = [band for band in bands if band["from"] <= stock][-1]
+    assert row["opening"] == stock, row
+    assert 0 <= row["added"] <= band["max_added"], row
+    assert week["promise"] <= row["withdrawn"] <= band["max_withdrawn"], row
+    assert week["closure"] == "open" or row["added"] == row["withdrawn"] == 0, row
+    stock += row["added"] - row["withdrawn"]
+    assert row["closing"] == stock and 0 <= stock <= CAPACITY, row
+    profit += Decimal(str(week["price"])) * (row["withdrawn"] - row["added"])
+assert stock >= season["final_stock"] and profit == schedule["profit"] > 0
