@@ -58,12 +58,12 @@ pub proof fn no_customer_goes_short(forecast: Forecast, week: Size) {
   }
 }
 
-pub proof fn no_gas_appears_or_vanishes(forecast: Forecast, weeks: Size) {
-  require weeks < forecast.season.weeks.size
+pub proof fn no_gas_appears_or_vanishes(forecast: Forecast, week: Size) {
+  require week < forecast.season.weeks.size
   claim if forecast.outcome is :planned(plan) {
-    plan.moves[weeks].closing
+    plan.moves[week].closing
       == forecast.season.opening_stock
-        + plan.moves[..weeks + 1].sum(move => move.added - move.withdrawn)
+        + plan.moves[..week + 1].sum(move => move.added - move.withdrawn)
   }
 }
 

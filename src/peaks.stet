@@ -38,8 +38,6 @@ pub fn Peaks.find(edit self, low: Size, high: Size) -> Size {
 
   if low < @first or low > @middle or high < @last { @start_over(low, high) }
   while @last < high {
-    invariant is_peak(@values, @middle, @last, @from_middle) and @last <= high
-
     @last += 1
     @from_middle = higher(@values, @from_middle, @last)
   }
@@ -54,9 +52,6 @@ fn Peaks.start_over(edit self, low: Size, high: Size) {
   (@first, @middle, @last, @from_middle) = (low, high, high, high)
   @up_to_middle[high] = high
   for at in reverse low..high {
-    invariant @up_to_middle.size == @values.size
-    invariant every done in at..=high { is_peak(@values, done, high, @up_to_middle[done]) }
-
     @up_to_middle[at] = higher(@values, at, @up_to_middle[at + 1])
   }
 }

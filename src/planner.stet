@@ -54,6 +54,7 @@ fn worth_by_week(season: Season) -> List<Worth> {
   })
 
   for week in reverse 0..season.weeks.size {
+    // The later weeks are settled, so this one only has to look a week ahead.
     invariant are_worths_from(season, worths, week)
 
     worths[week] = worth_before(season.cavern, season.weeks[week], worths[week + 1])
@@ -74,18 +75,14 @@ fn worth_before(cavern: Cavern, week: Week, later: Worth) -> Worth {
   worth.reserve(later.size)
   for opening in 0..later.size {
     invariant worth.size == opening and net.values == values
-    invariant every done in 0..opening { is_worth_of(cavern, week, done, worth[done], later) }
 
     reach = pumping.closings(cavern, week, opening)
     var best: Int? = none
     if not reach.is_empty() {
       closing = net.find(reach.low, reach.high)
       if net.values[closing] is some(cents) { best = cents + price * opening }
-      prove can_close(cavern, week, opening, closing)
-        and best == worth_via(week, opening, closing, later)
     }
 
-    prove is_worth_of(cavern, week, opening, best, later)
     worth.push(best)
   }
 

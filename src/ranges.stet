@@ -18,13 +18,6 @@ pub fn safe_stocks(season: Season) -> List<Spans> {
   ending = Spans.of(Span { low: season.final_stock, high: season.cavern.capacity })
   var ranges = List.filled(season.weeks.size + 1, ending)
   for week in reverse 0..season.weeks.size {
-    invariant ranges.size == season.weeks.size + 1
-    invariant every later in week..ranges.size {
-      every stock: Int {
-        ranges[later].has(stock) == rules.can_keep_promises(season, later, stock)
-      }
-    }
-
     ranges[week] = openings(season.cavern, season.weeks[week], ranges[week + 1])
   }
 

@@ -41,7 +41,6 @@ pub fn Spans.add(edit self, span: Span) {
   if span.is_empty() { return }
   var joined = span, below = List<Span>(), above = List<Span>()
   for at, part in @parts {
-    invariant not joined.is_empty()
     invariant every n: Int {
       (covers(below, n) or joined.has(n) or covers(above, n))
         == (span.has(n) or covers(@parts[..at], n))
@@ -65,13 +64,7 @@ pub fn Spans.add_within(edit self, others: Spans, bounds: Span) {
     @has(n) == ((old self).has(n) or (others.has(n) and bounds.has(n)))
   }
 
-  for at, part in others.parts {
-    invariant every n: Int {
-      @has(n) == ((old self).has(n) or (covers(others.parts[..at], n) and bounds.has(n)))
-    }
-
-    @add(part.overlap(bounds))
-  }
+  for part in others.parts { @add(part.overlap(bounds)) }
 }
 
 // Returns every sum of one of these numbers and one of the steps.

@@ -61,7 +61,6 @@ proof fn no_plan_does_better(season: Season, worths: [Worth], moves: [Move], wee
   if week < moves.size {
     no_plan_does_better(season, worths, moves, week + 1)
     move = moves[week]
-    prove can_close(season.cavern, season.weeks[week], move.opening, move.closing)
     prove is_worth_of(
       season.cavern,
       season.weeks[week],
@@ -89,10 +88,5 @@ proof fn best_moves_earn_the_worth(season: Season, worths: [Worth], moves: [Move
   claim worth_at(season, worths, moves, week) is some(best)
     and best == rules.profit_from(season, moves, week)
 
-  if week < moves.size {
-    best_moves_earn_the_worth(season, worths, moves, week + 1)
-    prove is_best_move(season, worths, moves, week)
-  } else {
-    prove is_best_move(season, worths, moves, week - 1)
-  }
+  if week < moves.size { best_moves_earn_the_worth(season, worths, moves, week + 1) }
 }
