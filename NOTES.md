@@ -35,7 +35,11 @@
   trials.
 - A narrow screen leaves out the gauge, then the limits, then the dates.
 - An entry that doesn't fit is refused, and never rounded. A price may use a comma as its decimal
-  mark. "1.000" and "1,000" are refused, since they could mean a thousand.
+  mark. "1.000" and "1,000" are refused, since they could mean a thousand. So is "1e3".
+- Every character that isn't one of the page's commands becomes part of the entry, so "5k" is
+  refused. A command first enters what was typed, so "5d" enters 5 and copies it down. Alt and a key
+  count as Esc and that key.
+- A paste is refused while an entry is unfinished.
 - Bands may have any limits, even if a fuller one fills faster. One that starts above the capacity
   is kept, and never applies.
 - Shortening a season drops its last weeks.

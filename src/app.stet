@@ -51,8 +51,13 @@ pub fn App.type_char(edit self, char: Char) {
   @typed = "{@typed else ""}{char}"
 }
 
+// Dropping an unfinished entry would turn "-" and a pasted "20" into +20.
 pub fn App.paste(edit self, text: Str) {
-  @cancel()
+  if @typed is not none {
+    @notice = "Nothing was pasted. First finish this entry with Enter, or drop it with Esc."
+    return
+  }
+
   cell = @cursor
   _ = @attempt(current => entries.with_pasted(current, cell, text))
 }

@@ -147,11 +147,12 @@ fn with_bands(current: Season, take bands: List<Band>) -> Season {
 }
 
 // A comma is a decimal mark, as it is in Germany. Three digits after either mark could be meant as
-// thousands, so even "1.000" is refused.
+// thousands, so even "1.000" is refused. So is an exponent, since "1e3" may be a slip for 13.
 fn read_price(text: Str) -> Price {
   dotted = text.replace(",", ".")
   places = dotted.cut('.').1?.size else 0
-  if places <= 2 and Euros.read(dotted) is some(amount) and Price.of(amount) is some(price) {
+  is_plain = places <= 2 and not dotted.lower_ascii().has('e')
+  if is_plain and Euros.read(dotted) is some(amount) and Price.of(amount) is some(price) {
     return price
   }
 

@@ -13,6 +13,7 @@ test "a price takes a point or a comma, and may be negative" {
   expect entered(:week(0, :price), each("31.5", "31,50", "+31.50")) == "31.50"
   expect entered(:week(0, :price), "-999999.99") == "-999999.99"
   expect entered(:week(0, :price), each("1.000", "1,000", "0.125", "1000000", "-", "1.2.3")) is none
+  expect entered(:week(0, :price), each("1e3", "1E2", "1e-2", "1,e1")) is none
 }
 
 test "quantities are whole units" {

@@ -53,6 +53,10 @@ fn autosave(edit state: State) {
   if state.document.is_saved(state.app.forecast) { return }
   delay = if state.document.problem is none { save_delay } else { retry_delay }
   if ui.every("save", delay) { state.document.save(state.app.forecast) }
+}
+
+// This has to come before the view, which would type the O into a cell.
+fn overwrite_key(edit state: State) {
   if state.document.problem is :changed_elsewhere and ui.is_pressed(:char('O')) {
     state.document.save(state.app.forecast, overwrites: true)
   }
@@ -60,10 +64,12 @@ fn autosave(edit state: State) {
 
 // Takes over the terminal, runs the view until it ends, and then puts the terminal back.
 fn run_on_screen(edit state: State) -> ui.Ending {
-  options = ui.Options { theme: view.theme }
+  // Otherwise Esc and a quick 5 would be read as Alt-5, and both keys would be lost.
+  options = ui.Options { theme: view.theme, uses_alt: false }
   (ending, received) = terminal.full_screen(time_to_stop, screen => with ScreenIo = screen.io() {
     ui.run(edit state, options, (edit draft, edit provider) => with ui.View = edit provider {
       view.title_bar(draft.document, draft.app.forecast)
+      overwrite_key(edit draft)
       view.show(edit draft.app)
       autosave(edit draft)
     })

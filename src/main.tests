@@ -40,6 +40,26 @@ test "a change is saved without asking, and is there after a kill" with scenario
   })
 }
 
+test "a key right after Esc starts a new entry" with scenarios {
+  scenarios.run(main, autostart: false, () => {
+    program = open()
+    program.type_text("99\x1b50q")
+    expect program.wait_for_exit(5s) == 0 and first_price() == "50.00"
+  })
+}
+
+test "a character that isn't sent as UTF-8 is refused like any other" with scenarios {
+  scenarios.run(main, autostart: false, () => {
+    program = open()
+    program.type_bytes(['5', 0xbd])  // This is 5½ in Latin-1.
+    press(program, "\r", "A price is from")
+  })
+}
+
+test "O is an ordinary character unless there's a file to overwrite" with scenarios {
+  scenarios.run(main, autostart: false, () => press(open(), "1O0\r", "A price is from"))
+}
+
 test "however it's ended, the last change is saved" with scenarios {
   scenarios.run(main, autostart: false, () => {
     program = open()

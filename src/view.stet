@@ -14,7 +14,6 @@ import ./words
 pub const theme = ui.Theme { selection: Style { bold: true } }
 
 const cavern_cell_width = 16
-const entry_chars = "0123456789+-.,"
 
 pub fn title_bar(file: Document, forecast: Forecast) {
   status = if file.is_saved(forecast) { "saved" } else { "not saved yet" }
@@ -46,10 +45,10 @@ pub fn show(edit state: App) {
   entry_line(state)
   ui.key_help()
 
-  entry_keys(edit state)
   if ui.is_pressed(:char('u'), help: "undo") { state.undo() }
   if ui.is_pressed(:char('?'), help: "help") { state.shows_help = true }
   if ui.is_pressed(:char('q'), help: "quit") and state.finish_entry() { ui.quit() }
+  entry_keys(edit state)
   if state.shows_help and help.show() { state.shows_help = false }
 }
 
@@ -154,11 +153,9 @@ fn entry_line(state: App) {
   }
 }
 
+// Every character that isn't a command goes into the entry, even if no number has it. Dropping the
+// k of "5k" would enter 5. So this has to come after all the commands.
 fn entry_keys(edit state: App) {
-  for char in entry_chars.chars {
-    if ui.is_pressed(:char(char)) { state.type_char(char) }
-  }
-
   if ui.is_pressed(:backspace) { state.erase_char() }
   if ui.is_pressed(:escape) { state.cancel() }
   if ui.is_pressed(:delete) { state.delete() }
@@ -166,8 +163,14 @@ fn entry_keys(edit state: App) {
   if ui.is_pressed(:left) { state.step(0, -1) }
   if ui.is_pressed(:right) { state.step(0, 1) }
   ui.on_event(event => {
-    :paste(text) = event else return false
-    state.paste(text)
+    match event {
+      :key(:char(char), :plain | :shift) => state.type_char(char)
+      // A terminal that doesn't use UTF-8 sends these for a character such as ½.
+      :unknown(bytes) if not bytes.is_ascii() => state.type_char('\u{fffd}')
+      :paste(text) => state.paste(text)
+      else => return false
+    }
+
     true
   })
 }

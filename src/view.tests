@@ -71,6 +71,37 @@ test "a refused entry stays, to be corrected" {
   expect not typed.has_quit
 }
 
+test "a key that no number has is shown, and the entry is refused" {
+  (to_cell, entry) = each(
+    ("", "1e3"),
+    ("", "31€"),
+    (to_promise, "5k"),
+    (to_promise, "1 000"),
+    (to_promise, "1O0"),
+    (to_trial, "−20"),
+    ("\t{down}{down}", "1x000"),
+  )
+  typed = typing("{to_cell}{entry}\r")
+  expect typed.state.season() == three_weeks() and not typed.state.notice.is_empty()
+  expect typed.screen.contains(": {entry}_") and typed.screen.contains(typed.state.notice)
+}
+
+test "every character is either a command of its page or part of the entry" {
+  (to_page, commands) = each(("", "cldxuq?"), ("\t", "auq?"))
+  for char in printable_chars() {
+    if commands.char_list().has(char) { continue }
+    expect typing("{to_page}1{char}2").state.typed == "1{char}2"
+  }
+}
+
+fn printable_chars() -> List<Char> {
+  List.filled_by(95, at => Char(u8(32 + at))) + "ß½–−€٣５😀".char_list()
+}
+
+test "Backspace takes back a whole character" {
+  expect weeks_after("{to_trial}−{backspace}-2\r")[0].trial == -2
+}
+
 test "a trial locks its week, and the others are filled around it" {
   forecast = typing("{to_trial}3\r").state.forecast
   expect List.filled_by(3, week => forecast.move(week)?.flow() else 99) == [3, 2, -10]
@@ -148,6 +179,7 @@ test "whatever is pressed, the cursor is on a cell and undo leads back" (choices
   _ = render(edit session, edit state)
   for choice in choices {
     events = session.active_events().filter(event => event is not :key(:char('q'), _))
+      + "0123456789+-.,k".char_list().map(char => tui.Event.key(:char(char), :plain))
     session.send_event(events[choice % events.size])
     _ = render(edit session, edit state)
     _ = entries.text_in(state.season(), state.cursor)  // This panics if there's no such cell.
@@ -182,6 +214,12 @@ test "a paste that doesn't fit changes nothing" {
   )
   typed = typing(keys)
   expect typed.state.season() == three_weeks() and typed.screen.contains(notice)
+}
+
+test "a paste doesn't drop what was typed before it" {
+  typed = typing("{to_trial}-{pasted("20")}")
+  expect typed.state.season() == three_weeks() and typed.state.typed == "-"
+  expect typed.screen.contains("Nothing was pasted")
 }
 
 test "? shows all of the help, which takes the keys until it's closed" {
