@@ -44,8 +44,8 @@
   is kept, and never applies.
 - Shortening a season drops its last weeks.
 - The schedule in a file is never trusted. It's worked out again when the file is opened, and saved
-  again if it differs. A file with an unknown name in it is refused, as it may be a misspelled
-  promise.
+  again if it differs, so it can be any JSON. A file with an unknown name anywhere else is refused,
+  as it may be a misspelled promise.
 - A save that fails is tried again every few seconds, and once more at the end. If that fails too,
   the figures are printed and the exit code is 1. Ctrl-C saves too, apart from an unfinished entry.
 - A blank line in a pasted column clears its cell, so a blank price is 0.

@@ -32,6 +32,20 @@ test "a file whose figures were edited by hand needs its schedule saved again" {
   expect io.read("plan.json").contains("no_plan")
 }
 
+test "a schedule that was tampered with is replaced by the right one" {
+  right = saved.encode(promising(3))
+  (before, after) = each(
+    (`"added": 0`, `"added": -1`),
+    (`"withdrawn": 3`, `"withdrawn": 4`),
+    (`"planned"`, `"approved"`),
+  )
+  io.save("plan.json", right.replace(before, after))
+  var document = opened()
+  expect not document.is_saved(promising(3))
+  document.save(promising(3))
+  expect io.read("plan.json") == right
+}
+
 test "another copy's work is only overwritten on request" {
   var first = opened(), second = opened()
   first.save(promising(1))

@@ -11,6 +11,10 @@ import ./words
 data Saved { season: Season, schedule: Schedule? = none }
 Saved is Json { is_saved = true }
 
+// A file whose schedule has been changed into something that this program wouldn't write.
+data Edited { season: Season, schedule: json.RawJson? = none }
+Edited is Json { is_saved = true }
+
 type Schedule = planned(Planned) | no_plan(NoPlan)
 Schedule is Json { tag = :member("status") }
 
@@ -25,7 +29,10 @@ pub fn encode(forecast: Forecast) -> Text {
 // One line that `decode` reads, for when the file can't be written.
 pub fn encode_figures(season: Season) -> Text { json.encode(Saved { season }) }
 
-pub fn decode(contents: [u8]) -> Season { json.decode_saved<Saved>(contents).season }
+// Only a fault in the figures, or in the JSON itself, stops a file from being read.
+pub fn decode(contents: [u8]) -> Season {
+  json.decode_saved<Saved>(contents).season catch _ { json.decode_saved<Edited>(contents).season }
+}
 
 fn schedule(forecast: Forecast) -> Schedule {
   claim match (result, forecast.outcome) {

@@ -48,6 +48,34 @@ test "figures that break a rule are refused, and so is a misspelled promise" {
   expect decode(by_hand.replace(right, wrong)) fails json.Error { .. }
 }
 
+fn with_member(member: Str) -> Text { "{by_hand.trim_suffix("}")}, {member}}" }
+
+test "sound figures are read, whatever the schedule beside them says" {
+  schedule = each(
+    `{"status": "planned", "profit": 1, "weeks": [{"week": 1, "added": -1}]}`,
+    `{"status": "approved"}`,
+    `{"status": "no_plan", "status": "planned", "note": "checked"}`,
+    `[1e999]`,
+    `"see mail"`,
+    "null",
+  )
+  expect decode(with_member("\"schedule\": {schedule}")) == decode(by_hand)
+}
+
+test "any JSON will do as a schedule" (schedule: json.Sample) {
+  expect decode(with_member("\"schedule\": {schedule.tree().json()}")) == decode(by_hand)
+}
+
+test "a name that's unknown or repeated is refused anywhere but in the schedule" {
+  file = each(
+    with_member(`"promises": [8]`),
+    by_hand.replace(`"opening_stock"`, `"opening"`),
+    by_hand.replace(`"from": 50`, `"from": 50, "to": 80`),
+    by_hand.replace(`"promise": 8`, `"promise": 8, "promise": 0`),
+  )
+  expect decode(file) fails json.Error { .. }
+}
+
 test "a saved season reads back the same" (seed: model.Seed) {
   season = model.small_season(seed)
   expect decode(encode(Forecast.new(season))) == season
