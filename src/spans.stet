@@ -14,8 +14,16 @@ pub fn Span.overlap(self, other: Span) -> Span {
 
 pub fn Span.negated(self) -> Span { Span { low: -@high, high: -@low } }
 
-// The parts are in rising order, with a gap after each.
+// The screen shows the parts one by one, so none may be empty, and each gap has to be a real one.
 pub type Spans { pub readonly parts: List<Span> = [] }
+  claim are_apart(@parts)
+
+// Whether the parts are in rising order, with a gap after each.
+pub spec fn are_apart(parts: [Span]) -> Bool {
+  every at, part in parts {
+    part.low <= part.high and every earlier in 0..at { parts[earlier].high + 1 < part.low }
+  }
+}
 
 pub fn Spans.new() -> Spans { Spans {} }
 
@@ -23,13 +31,27 @@ pub fn Spans.of(span: Span) -> Spans {
   Spans { parts: if span.is_empty() { [] } else { [span] } }
 }
 
-pub fn Spans.is_empty(self) -> Bool { @parts.is_empty() }
+pub fn Spans.is_empty(self) -> Bool {
+  claim result == every n: Int { not @has(n) }
+
+  prove if @parts.size > 0 { @has(@parts[0].low) }
+  @parts.is_empty()
+}
 
 pub fn Spans.has(self, n: Int) -> Bool { @parts.any(part => part.has(n)) }
 
-pub fn Spans.highest(self) -> Int? { @parts.last()?.high }
+pub fn Spans.highest(self) -> Int? {
+  claim if result is some(top) { @has(top) }
+  claim every n: Int {
+    if @has(n) { result is some(top) and n <= top }
+  }
+
+  @parts.last()?.high
+}
 
 pub fn Spans.overlap(self, other: Spans) -> Spans {
+  claim every n: Int { result.has(n) == (@has(n) and other.has(n)) }
+
   var both = Spans.new()
   for part in other.parts { both.add_within(self, part) }
   both
@@ -44,6 +66,14 @@ pub fn Spans.add(edit self, span: Span) {
     invariant every n: Int {
       (covers(below, n) or joined.has(n) or covers(above, n))
         == (span.has(n) or covers(@parts[..at], n))
+    }
+
+    invariant are_apart(below) and are_apart(above) and joined.low <= joined.high
+    invariant every lower in below { lower.high + 1 < joined.low }
+    invariant every higher in above { joined.high + 1 < higher.low }
+    invariant every later in at..@parts.size {
+      (every lower in below { lower.high + 1 < @parts[later].low })
+        and every higher in above { higher.high + 1 < @parts[later].low }
     }
 
     if part.high + 1 < joined.low {
@@ -82,7 +112,6 @@ pub fn Spans.plus(self, steps: Span) -> Spans {
       }
     }
 
-    if part.is_empty() { continue }
     reached = Span { low: part.low + steps.low, high: part.high + steps.high }
     prove every sum: Int {
       if reached.has(sum) { covers(@parts[..at + 1], max(part.low, sum - steps.high)) }
