@@ -34,6 +34,16 @@ pub type Forecast {
 pub fn Forecast.new(take season: Season) -> Forecast {
   claim result.season == season
 
+  // So a season that has no plan always has an obstacle. These may still overflow.
+  claim never panics except [
+    planner.worth_before,
+    planner.best_closing,
+    planner.less_cost,
+    spans.Span.negated,
+    spans.Spans.plus,
+    spans.Spans.add,
+  ]
+
   safe = ranges.safe_stocks(season)
   outcome: Outcome = if planner.best_plan(season) is some(plan) {
     :planned(plan)

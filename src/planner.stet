@@ -14,6 +14,7 @@ type Worth = List<Int?>
 // Returns none if no plan keeps every promise and trial.
 pub fn best_plan(season: Season) -> Plan? {
   claim rules.is_best(season, result)
+  claim (result is not none) == rules.can_finish(season, 0, season.opening_stock)
 
   worths = worth_by_week(season)
   prove every other: List<Move> {
@@ -22,6 +23,7 @@ pub fn best_plan(season: Season) -> Plan? {
     no_plan_does_better(season, worths, other, 0)
   }
 
+  proof only_a_finish_has_worth(season, worths, 0)
   cents = worths[0][season.opening_stock] else return none
   var moves = List<Move>(), stock = season.opening_stock
   for at, week in season.weeks {
@@ -98,7 +100,7 @@ fn less_cost(worth: Worth, price: Int) -> List<Int?> {
 fn best_closing(cavern: Cavern, week: Week, opening: Units, worth: Worth, later: Worth) -> Units {
   proved require opening <= cavern.capacity and is_worth(cavern, week, worth, later)
   proved require worth[opening] is not none
-  claim can_close(cavern, week, opening, result)
+  claim rules.can_close(cavern, week, opening, result)
   claim worth[opening] == worth_via(week, opening, result, later)
 
   reach = pumping.closings(cavern, week, opening)

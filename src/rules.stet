@@ -39,6 +39,11 @@ pub spec fn is_allowed(cavern: Cavern, week: Week, opening: Int, closing: Int) -
     and keeps_promise(week, closing - opening)
 }
 
+// The same, if it has to follow its trial too.
+pub spec fn can_close(cavern: Cavern, week: Week, opening: Int, closing: Int) -> Bool {
+  is_allowed(cavern, week, opening, closing) and follows_trial(week, closing - opening)
+}
+
 // Whether every promise from this week on can be kept, if the week opens with this stock.
 pub spec fn can_keep_promises(season: Season, week: Int, stock: Int) -> Bool {
   require 0 <= week <= season.weeks.size
@@ -48,6 +53,32 @@ pub spec fn can_keep_promises(season: Season, week: Int, stock: Int) -> Bool {
   any closing in 0..=season.cavern.capacity {
     is_allowed(season.cavern, season.weeks[week], stock, closing)
       and can_keep_promises(season, week + 1, closing)
+  }
+}
+
+// The same, if every trial from this week on has to be followed too.
+pub spec fn can_finish(season: Season, week: Int, stock: Int) -> Bool {
+  require 0 <= week <= season.weeks.size
+  decreases season.weeks.size - week
+
+  if week == season.weeks.size { return season.final_stock <= stock <= season.cavern.capacity }
+  any closing in 0..=season.cavern.capacity {
+    can_close(season.cavern, season.weeks[week], stock, closing)
+      and can_finish(season, week + 1, closing)
+  }
+}
+
+// Whether this week can open with this stock, once the earlier weeks have kept their promises and,
+// if `with_trials` is set, followed their trials.
+pub spec fn can_reach(season: Season, week: Int, stock: Int, with_trials: Bool) -> Bool {
+  require 0 <= week <= season.weeks.size
+  decreases week
+
+  if week == 0 { return stock == season.opening_stock }
+  any opening in 0..=season.cavern.capacity {
+    can_reach(season, week - 1, opening, with_trials)
+      and is_allowed(season.cavern, season.weeks[week - 1], opening, stock)
+      and (not with_trials or follows_trial(season.weeks[week - 1], stock - opening))
   }
 }
 

@@ -1,10 +1,6 @@
 // Why following the worths gives a most profitable plan.
 part of planner
 
-spec fn can_close(cavern: Cavern, week: Week, opening: Int, closing: Int) -> Bool {
-  rules.is_allowed(cavern, week, opening, closing) and rules.follows_trial(week, closing - opening)
-}
-
 // What a week and those after it earn, if it closes on this stock.
 spec fn worth_via(week: Week, opening: Int, closing: Int, later: [Int?]) -> Int? {
   if closing < 0 or closing >= later.size { return none }
@@ -15,12 +11,13 @@ spec fn worth_via(week: Week, opening: Int, closing: Int, later: [Int?]) -> Int?
 // No closing earns more than `best`, and some closing earns that much.
 spec fn is_worth_of(cavern: Cavern, week: Week, opening: Int, best: Int?, later: [Int?]) -> Bool {
   (every closing in 0..=cavern.capacity {
-    if can_close(cavern, week, opening, closing) {
+    if rules.can_close(cavern, week, opening, closing) {
       peaks.is_at_most(worth_via(week, opening, closing, later), best)
     }
   })
     and (best is none or any closing in 0..=cavern.capacity {
-      can_close(cavern, week, opening, closing) and best == worth_via(week, opening, closing, later)
+      rules.can_close(cavern, week, opening, closing)
+        and best == worth_via(week, opening, closing, later)
     })
 }
 
@@ -89,4 +86,14 @@ proof fn best_moves_earn_the_worth(season: Season, worths: [Worth], moves: [Move
     and best == rules.profit_from(season, moves, week)
 
   if week < moves.size { best_moves_earn_the_worth(season, worths, moves, week + 1) }
+}
+
+proof fn only_a_finish_has_worth(season: Season, worths: [Worth], week: Int) {
+  require are_worths_from(season, worths, 0) and 0 <= week <= season.weeks.size
+  decreases season.weeks.size - week
+  claim every stock, best in worths[week] {
+    (best is not none) == rules.can_finish(season, week, stock)
+  }
+
+  if week < season.weeks.size { only_a_finish_has_worth(season, worths, week + 1) }
 }
