@@ -16,11 +16,35 @@ pub type Obstacle =
   // The promises can be kept, but after the earlier trials only by these flows in this week.
   | trial(week: Size, workable: Spans)
 
+// Whether all that the obstacle says of the season is so.
+pub spec fn is_true_of(obstacle: Obstacle, season: Season) -> Bool {
+  match obstacle {
+    :promise(week, most) => week < season.weeks.size
+      and most < season.weeks[week].promise
+      and rules.can_deliver(season, week, most)
+      and every units: Int {
+        if rules.can_deliver(season, week, units) { units <= most }
+      }
+    :final_stock(most) => most < season.final_stock
+      and rules.can_reach(season, season.weeks.size, most, false)
+      and every stock: Int {
+        if rules.can_reach(season, season.weeks.size, stock, false) { stock <= most }
+      }
+    :trial(week, workable) => week < season.weeks.size
+      and rules.can_keep_promises(season, 0, season.opening_stock)
+      and season.weeks[week].trial is some(trial)
+      and not workable.has(trial)
+      and (any flow: Int { workable.has(flow) })
+      and every flow: Int { workable.has(flow) == rules.is_safe_flow(season, week, flow) }
+  }
+}
+
 // `safe` has the season's ranges. Returns none if there's a plan. A trial is only blamed if the
 // promises could be kept without any.
 pub fn obstacle(season: Season, safe: [Spans]) -> Obstacle? {
   proved require are_ranges(season, safe)
   claim if result is none { rules.can_finish(season, 0, season.opening_stock) }
+  claim if result is some(found) { is_true_of(found, season) }
 
   promise_obstacle(season) else trial_obstacle(season, safe)
 }
@@ -35,6 +59,7 @@ pub spec fn are_ranges(season: Season, safe: [Spans]) -> Bool {
 
 fn promise_obstacle(season: Season) -> Obstacle? {
   claim if result is none { rules.can_keep_promises(season, 0, season.opening_stock) }
+  claim if result is some(found) { is_true_of(found, season) }
 
   var stocks = opening_stock(season)
   for at, week in season.weeks {
@@ -44,9 +69,20 @@ fn promise_obstacle(season: Season) -> Obstacle? {
 
     invariant not stocks.is_empty()
 
-    closings = stocks_after(season.cavern, Week { ..week, trial: none }, stocks)
+    free = Week { ..week, trial: none }
+    closings = stocks_after(season.cavern, free, stocks)
     if closings.is_empty() {
-      return :promise(at, most_delivered(season.cavern, week, stocks))
+      most = most_delivered(season.cavern, week, stocks)
+      prove every opening: Int {
+        if stocks.has(opening) and rules.can_withdraw(season.cavern, week, opening, most) {
+          most < week.promise
+        }
+      } by {
+        prove not closings.has(opening - most)
+        prove not rules.can_close(season.cavern, free, opening, opening - most)
+      }
+
+      return :promise(at, most)
     }
 
     stocks = closings
@@ -62,6 +98,7 @@ fn trial_obstacle(season: Season, safe: [Spans]) -> Obstacle? {
   proved require are_ranges(season, safe)
   proved require rules.can_keep_promises(season, 0, season.opening_stock)
   claim if result is none { rules.can_finish(season, 0, season.opening_stock) }
+  claim if result is some(found) { is_true_of(found, season) }
 
   var stocks = opening_stock(season)
   for at, week in season.weeks {
@@ -152,19 +189,57 @@ fn stocks_before(cavern: Cavern, week: Week, closings: Spans) -> Spans {
 
 // Returns the flows that lead from one of `openings` to one of `closings`, whatever the trial is.
 fn flows_between(cavern: Cavern, week: Week, openings: Spans, closings: Spans) -> Spans {
+  proved require are_stocks(cavern, closings)
+  claim every flow: Int {
+    result.has(flow)
+      == any opening: Int { is_step(cavern, week, openings, closings, opening, flow) }
+  }
+
   var flows = Spans.new()
   for at, band in cavern.bands {
-    for part in in_band(cavern, at, openings).parts {
-      flows.add_within(closings.plus(part.negated()), pumping.flows(band, week))
+    invariant every flow: Int {
+      flows.has(flow) == any opening: Int {
+        is_step(cavern, week, openings, closings, opening, flow)
+          and is_below_band(cavern, at, opening)
+      }
     }
+
+    flows.add_within(closings.minus(in_band(cavern, at, openings)), pumping.flows(band, week))
   }
 
   flows
 }
 
 fn most_delivered(cavern: Cavern, week: Week, openings: Spans) -> Int {
+  proved require are_stocks(cavern, openings) and any stock: Int { openings.has(stock) }
+  claim any opening: Int {
+    openings.has(opening) and rules.can_withdraw(cavern, week, opening, result)
+  }
+
+  claim every opening: Int {
+    every units: Int {
+      if openings.has(opening) and rules.can_withdraw(cavern, week, opening, units) {
+        units <= result
+      }
+    }
+  }
+
   var most = 0
   for at, band in cavern.bands {
+    invariant any opening: Int {
+      openings.has(opening) and rules.can_withdraw(cavern, week, opening, most)
+    }
+
+    invariant every opening: Int {
+      every units: Int {
+        if openings.has(opening)
+            and rules.can_withdraw(cavern, week, opening, units)
+            and is_below_band(cavern, at, opening) {
+          units <= most
+        }
+      }
+    }
+
     fullest = in_band(cavern, at, openings).highest() else continue
     most = max(most, min(fullest, -pumping.limits(band, week).low))
   }

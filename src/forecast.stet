@@ -24,6 +24,7 @@ pub type Forecast {
   pub readonly workable_trials: List<Spans>,
 }
   claim rules.is_best(@season, @outcome.plan())
+  claim if @outcome is :blocked(obstacle) { advice.is_true_of(obstacle, @season) }
   claim @safe.size == @season.weeks.size + 1
   claim every week, stocks in @safe {
     every stock: Int {

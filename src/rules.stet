@@ -82,6 +82,34 @@ pub spec fn can_reach(season: Season, week: Int, stock: Int, with_trials: Bool) 
   }
 }
 
+// Whether this week can withdraw this much, once the earlier promises are kept. Trials play no
+// part.
+pub spec fn can_deliver(season: Season, week: Int, units: Int) -> Bool {
+  require 0 <= week < season.weeks.size
+
+  any opening in 0..=season.cavern.capacity {
+    can_reach(season, week, opening, false)
+      and can_withdraw(season.cavern, season.weeks[week], opening, units)
+  }
+}
+
+pub spec fn can_withdraw(cavern: Cavern, week: Week, opening: Int, units: Int) -> Bool {
+  0 <= units <= opening <= cavern.capacity
+    and is_within_limits(cavern, opening, -units)
+    and respects_closure(week, -units)
+}
+
+// Whether this week can pump this flow after the earlier trials, and leave every promise in reach.
+pub spec fn is_safe_flow(season: Season, week: Int, flow: Int) -> Bool {
+  require 0 <= week < season.weeks.size
+
+  any opening in 0..=season.cavern.capacity {
+    can_reach(season, week, opening, true)
+      and is_allowed(season.cavern, season.weeks[week], opening, opening + flow)
+      and can_keep_promises(season, week + 1, opening + flow)
+  }
+}
+
 // The stock that these moves leave for a week, or for the season's end.
 pub spec fn stock_before(season: Season, moves: [Move], week: Int) -> Int {
   if 0 < week <= moves.size { moves[week - 1].closing } else { season.opening_stock }

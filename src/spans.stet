@@ -88,6 +88,12 @@ pub fn Spans.add(edit self, span: Span) {
   @parts = below + [joined] + above
 }
 
+fn Spans.add_all(edit self, others: Spans) {
+  claim every n: Int { @has(n) == ((old self).has(n) or others.has(n)) }
+
+  for part in others.parts { @add(part) }
+}
+
 // Adds those of `others` that are within `bounds`.
 pub fn Spans.add_within(edit self, others: Spans, bounds: Span) {
   claim every n: Int {
@@ -121,6 +127,25 @@ pub fn Spans.plus(self, steps: Span) -> Spans {
   }
 
   sums
+}
+
+// Returns every difference between one of these numbers and one of the others.
+pub fn Spans.minus(self, others: Spans) -> Spans {
+  claim every difference: Int {
+    result.has(difference) == any n: Int { @has(n) and covers(others.parts, n - difference) }
+  }
+
+  var differences = Spans.new()
+  for at, other in others.parts {
+    invariant every difference: Int {
+      differences.has(difference)
+        == any n: Int { @has(n) and covers(others.parts[..at], n - difference) }
+    }
+
+    differences.add_all(@plus(other.negated()))
+  }
+
+  differences
 }
 
 spec fn covers(parts: [Span], n: Int) -> Bool {

@@ -6,6 +6,26 @@ spec fn is_below_band(cavern: Cavern, band: Int, stock: Int) -> Bool {
   any done in 0..band { rules.is_in_band(cavern, done, stock) }
 }
 
+spec fn are_stocks(cavern: Cavern, stocks: Spans) -> Bool {
+  every stock: Int {
+    if stocks.has(stock) { 0 <= stock <= cavern.capacity }
+  }
+}
+
+// Whether this flow leads from this one of `openings` to one of `closings`.
+spec fn is_step(
+  cavern: Cavern,
+  week: Week,
+  openings: Spans,
+  closings: Spans,
+  opening: Int,
+  flow: Int,
+) -> Bool {
+  openings.has(opening)
+    and rules.is_allowed(cavern, week, opening, opening + flow)
+    and closings.has(opening + flow)
+}
+
 proof fn safe_from_the_start(season: Season, week: Int) {
   require 0 <= week <= season.weeks.size
   decreases week
