@@ -121,16 +121,39 @@ fn trial_obstacle(season: Season, safe: [Spans]) -> Obstacle? {
   none
 }
 
+pub spec fn are_workable_trials(season: Season, trials: [Spans], count: Int) -> Bool {
+  trials.size == count <= season.weeks.size and every week, flows in trials {
+    every flow: Int {
+      flows.has(flow) == rules.is_workable_trial(season, week, flow)
+    }
+  }
+}
+
 // For each week, returns the trials that leave a plan, if the other weeks' trials stay as they are.
 pub fn workable_trials(season: Season) -> List<Spans> {
+  claim are_workable_trials(season, result, season.weeks.size)
+
   ending = Spans.of(Span { low: season.final_stock, high: season.cavern.capacity })
   var needed = List.filled(season.weeks.size + 1, ending)
   for at, week in reverse season.weeks {
+    invariant needed.size == season.weeks.size + 1
+    invariant every later in at..needed.size {
+      every stock: Int {
+        needed[later].has(stock) == rules.can_finish(season, later, stock)
+      }
+    }
+
     needed[at] = stocks_before(season.cavern, week, needed[at + 1])
   }
 
   var stocks = opening_stock(season), trials = List<Spans>()
   for at, week in season.weeks {
+    invariant every stock: Int {
+      stocks.has(stock) == rules.can_reach(season, at, stock, true)
+    }
+
+    invariant are_workable_trials(season, trials, at)
+
     trials.push(flows_between(season.cavern, week, stocks, needed[at + 1]))
     stocks = stocks_after(season.cavern, week, stocks)
   }
@@ -178,8 +201,18 @@ fn stocks_after(cavern: Cavern, week: Week, openings: Spans) -> Spans {
 }
 
 fn stocks_before(cavern: Cavern, week: Week, closings: Spans) -> Spans {
+  proved require are_stocks(cavern, closings)
+  claim every opening: Int {
+    result.has(opening) == leads_to(cavern, week, opening, closings)
+  }
+
   var openings = Spans.new()
   for at, band in cavern.bands {
+    invariant every opening: Int {
+      openings.has(opening)
+        == (leads_to(cavern, week, opening, closings) and is_below_band(cavern, at, opening))
+    }
+
     sources = closings.plus(pumping.flows_with_trial(band, week).negated())
     openings.add_within(sources, pumping.stocks_in(cavern, at))
   }

@@ -1,10 +1,12 @@
 // A season together with all that's worked out from it. The screen and the saved file only get
 // plans from here, so neither can have one that's out of date.
+part proofs/forecast
+
 import ./advice { Obstacle }
 import ./planner
 import ./ranges
 import ./rules
-import ./season { Move, Plan, Season }
+import ./season { Flow, Move, Plan, Season, Week }
 import ./spans { Spans }
 
 pub type Outcome = planned(Plan) | blocked(Obstacle)
@@ -24,6 +26,8 @@ pub type Forecast {
   pub readonly workable_trials: List<Spans>,
 }
   claim rules.is_best(@season, @outcome.plan())
+  claim (@outcome is :planned(_)) == rules.can_finish(@season, 0, @season.opening_stock)
+  claim advice.are_workable_trials(@season, @workable_trials, @season.weeks.size)
   claim if @outcome is :blocked(obstacle) { advice.is_true_of(obstacle, @season) }
   claim @safe.size == @season.weeks.size + 1
   claim every week, stocks in @safe {
@@ -86,4 +90,22 @@ pub proof fn a_plan_never_leaves_the_ranges(forecast: Forecast, week: Size) {
   }
 
   if week + 1 < forecast.season.weeks.size { a_plan_never_leaves_the_ranges(forecast, week + 1) }
+}
+
+// The planner who enters a trial that was said to work gets a plan, and any other gets none.
+pub proof fn a_trial_works_as_foretold(before: Forecast, after: Forecast, week: Size, trial: Flow) {
+  require week < before.season.weeks.size
+  require is_with_trial(before.season, after.season, week, trial)
+  claim before.workable_trials[week].has(trial) == (after.outcome is :planned(_))
+
+  a_workable_trial_can_finish(before.season, after.season, week, trial)
+}
+
+// Whether `after` is `before` with this trial in this week.
+pub spec fn is_with_trial(before: Season, after: Season, week: Size, trial: Flow) -> Bool {
+  week < before.weeks.size
+    and after.cavern == before.cavern
+    and after.opening_stock == before.opening_stock
+    and after.final_stock == before.final_stock
+    and after.weeks == before.weeks.with_item_at(week, Week { ..before.weeks[week], trial })
 }

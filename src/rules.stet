@@ -110,6 +110,17 @@ pub spec fn is_safe_flow(season: Season, week: Int, flow: Int) -> Bool {
   }
 }
 
+// Whether this week can pump this flow in a plan that follows all the other weeks' trials.
+pub spec fn is_workable_trial(season: Season, week: Int, flow: Int) -> Bool {
+  require 0 <= week < season.weeks.size
+
+  any opening in 0..=season.cavern.capacity {
+    can_reach(season, week, opening, true)
+      and is_allowed(season.cavern, season.weeks[week], opening, opening + flow)
+      and can_finish(season, week + 1, opening + flow)
+  }
+}
+
 // The stock that these moves leave for a week, or for the season's end.
 pub spec fn stock_before(season: Season, moves: [Move], week: Int) -> Int {
   if 0 < week <= moves.size { moves[week - 1].closing } else { season.opening_stock }

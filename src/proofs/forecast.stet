@@ -1,0 +1,56 @@
+// Why a trial can be judged without planning the season again.
+part of forecast
+
+proof fn a_workable_trial_can_finish(before: Season, after: Season, week: Size, trial: Flow) {
+  require is_with_trial(before, after, week, trial)
+  claim rules.is_workable_trial(before, week, trial)
+    == rules.can_finish(after, 0, after.opening_stock)
+
+  the_past_is_the_same(before, after, week, trial, week)
+  the_future_is_the_same(before, after, week, trial, week + 1)
+  a_plan_passes_through(after, week)
+  prove every stock in 0..=before.cavern.capacity {
+    rules.can_finish(after, week, stock)
+      == (rules.is_allowed(before.cavern, before.weeks[week], stock, stock + trial)
+        and rules.can_finish(before, week + 1, stock + trial))
+  }
+}
+
+proof fn the_past_is_the_same(before: Season, after: Season, tried: Size, trial: Flow, week: Int) {
+  require is_with_trial(before, after, tried, trial) and 0 <= week <= tried
+  decreases week
+  claim every stock: Int {
+    rules.can_reach(before, week, stock, true) == rules.can_reach(after, week, stock, true)
+  }
+
+  if week > 0 { the_past_is_the_same(before, after, tried, trial, week - 1) }
+}
+
+proof fn the_future_is_the_same(
+  before: Season,
+  after: Season,
+  tried: Size,
+  trial: Flow,
+  week: Int,
+) {
+  require is_with_trial(before, after, tried, trial) and tried < week <= before.weeks.size
+  decreases before.weeks.size - week
+  claim every stock: Int {
+    rules.can_finish(before, week, stock) == rules.can_finish(after, week, stock)
+  }
+
+  if week < before.weeks.size {
+    the_future_is_the_same(before, after, tried, trial, week + 1)
+  }
+}
+
+proof fn a_plan_passes_through(season: Season, week: Int) {
+  require 0 <= week <= season.weeks.size
+  decreases week
+  claim rules.can_finish(season, 0, season.opening_stock)
+    == any stock in 0..=season.cavern.capacity {
+      rules.can_reach(season, week, stock, true) and rules.can_finish(season, week, stock)
+    }
+
+  if week > 0 { a_plan_passes_through(season, week - 1) }
+}
