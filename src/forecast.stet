@@ -39,15 +39,9 @@ pub type Forecast {
 pub fn Forecast.new(take season: Season) -> Forecast {
   claim result.season == season
 
-  // So a season that has no plan always has an obstacle. These may still overflow.
-  claim never panics except [
-    planner.worth_before,
-    planner.best_closing,
-    planner.less_cost,
-    spans.Span.negated,
-    spans.Spans.plus,
-    spans.Spans.add,
-  ]
+  // So no sum overflows, and a season that has no plan always has an obstacle.
+  claim never panics
+  claim terminates
 
   safe = ranges.safe_stocks(season)
   outcome: Outcome = if planner.best_plan(season) is some(plan) {
@@ -61,6 +55,9 @@ pub fn Forecast.new(take season: Season) -> Forecast {
 
 // Returns what the plan does in this week, if there's a plan.
 pub fn Forecast.move(self, week: Size) -> Move? {
+  require week < @season.weeks.size
+  claim never panics
+
   if @outcome is :planned(plan) { plan.moves[week] } else { none }
 }
 

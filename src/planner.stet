@@ -31,6 +31,7 @@ pub fn best_plan(season: Season) -> Plan? {
     invariant stock == rules.stock_before(season, moves, at) and worths[at][stock] is not none
     invariant every done in 0..at { is_best_move(season, worths, moves, done) }
 
+    proof worths_are_small(season, worths, at + 1)
     closing = best_closing(season.cavern, week, stock, worths[at], worths[at + 1])
     moves.push(Move {
       opening: stock,
@@ -59,6 +60,7 @@ fn worth_by_week(season: Season) -> List<Worth> {
     // The later weeks are settled, so this one only has to look a week ahead.
     invariant are_worths_from(season, worths, week)
 
+    proof worths_are_small(season, worths, week + 1)
     worths[week] = worth_before(season.cavern, season.weeks[week], worths[week + 1])
   }
 
@@ -69,6 +71,7 @@ fn worth_by_week(season: Season) -> List<Worth> {
 // worth, the best closing is simply the highest one in reach.
 fn worth_before(cavern: Cavern, week: Week, later: Worth) -> Worth {
   require later.size == cavern.capacity + 1
+  proved require is_earned_in(later, season.max_weeks)
   claim is_worth(cavern, week, result, later)
 
   price = week.price.units
@@ -99,13 +102,17 @@ fn less_cost(worth: Worth, price: Int) -> List<Int?> {
 // or the lower of two such.
 fn best_closing(cavern: Cavern, week: Week, opening: Units, worth: Worth, later: Worth) -> Units {
   proved require opening <= cavern.capacity and is_worth(cavern, week, worth, later)
-  proved require worth[opening] is not none
+  proved require worth[opening] is not none and is_earned_in(later, season.max_weeks)
   claim rules.can_close(cavern, week, opening, result)
   claim worth[opening] == worth_via(week, opening, result, later)
 
   reach = pumping.closings(cavern, week, opening)
   var best: Units? = none
   for closing in reach.low..reach.high + 1 {
+    invariant best is not none or every tried in reach.low..closing {
+      worth[opening] != worth_via(week, opening, tried, later)
+    }
+
     rest = later[closing] else continue
     if worth[opening] != rest + week.price.units * (opening - closing) { continue }
     if best is some(other) and (other - opening).abs() <= (closing - opening).abs() { continue }

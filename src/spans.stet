@@ -12,6 +12,9 @@ pub fn Span.overlap(self, other: Span) -> Span {
   Span { low: max(@low, other.low), high: min(@high, other.high) }
 }
 
+// Whether there's a gap between this span and a higher one. The first test keeps the sum in range.
+fn Span.is_apart_from(self, higher: Span) -> Bool { @high < higher.low and @high + 1 < higher.low }
+
 pub fn Span.negated(self) -> Span { Span { low: -@high, high: -@low } }
 
 // The screen shows the parts one by one, so none may be empty, and each gap has to be a real one.
@@ -76,9 +79,9 @@ pub fn Spans.add(edit self, span: Span) {
         and every higher in above { higher.high + 1 < @parts[later].low }
     }
 
-    if part.high + 1 < joined.low {
+    if part.is_apart_from(joined) {
       below.push(part)
-    } else if joined.high + 1 < part.low {
+    } else if joined.is_apart_from(part) {
       above.push(part)
     } else {
       joined = Span { low: min(joined.low, part.low), high: max(joined.high, part.high) }
@@ -105,6 +108,8 @@ pub fn Spans.add_within(edit self, others: Spans, bounds: Span) {
 
 // Returns every sum of one of these numbers and one of the steps.
 pub fn Spans.plus(self, steps: Span) -> Spans {
+  proved require @are_small() and is_small(steps.low) and is_small(steps.high)
+  claim never panics
   claim every sum: Int {
     result.has(sum) == any n: Int { @has(n) and steps.low <= sum - n <= steps.high }
   }
@@ -118,6 +123,7 @@ pub fn Spans.plus(self, steps: Span) -> Spans {
       }
     }
 
+    prove @has(part.low) and @has(part.high)
     reached = Span { low: part.low + steps.low, high: part.high + steps.high }
     prove every sum: Int {
       if reached.has(sum) { covers(@parts[..at + 1], max(part.low, sum - steps.high)) }
@@ -131,6 +137,8 @@ pub fn Spans.plus(self, steps: Span) -> Spans {
 
 // Returns every difference between one of these numbers and one of the others.
 pub fn Spans.minus(self, others: Spans) -> Spans {
+  proved require @are_small() and others.are_small()
+  claim never panics
   claim every difference: Int {
     result.has(difference) == any n: Int { @has(n) and covers(others.parts, n - difference) }
   }
@@ -142,10 +150,20 @@ pub fn Spans.minus(self, others: Spans) -> Spans {
         == any n: Int { @has(n) and covers(others.parts[..at], n - difference) }
     }
 
+    prove others.has(other.low) and others.has(other.high)
     differences.add_all(@plus(other.negated()))
   }
 
   differences
+}
+
+// Two such numbers can be added without overflow.
+pub spec fn is_small(n: Int) -> Bool { -(1 << 61) <= n <= 1 << 61 }
+
+pub spec fn Spans.are_small(self) -> Bool {
+  every n: Int {
+    if @has(n) { is_small(n) }
+  }
 }
 
 spec fn covers(parts: [Span], n: Int) -> Bool {

@@ -97,3 +97,19 @@ proof fn only_a_finish_has_worth(season: Season, worths: [Worth], week: Int) {
 
   if week < season.weeks.size { only_a_finish_has_worth(season, worths, week + 1) }
 }
+
+// Whether each worth is within what this many weeks could earn or cost, at the highest price.
+spec fn is_earned_in(worth: [Int?], weeks: Int) -> Bool {
+  most = weeks * season.max_units * 99_999_999
+  every best in worth {
+    if best is some(cents) { -most <= cents <= most }
+  }
+}
+
+proof fn worths_are_small(season: Season, worths: [Worth], week: Int) {
+  require are_worths_from(season, worths, week)
+  decreases season.weeks.size - week
+  claim is_earned_in(worths[week], season.weeks.size - week)
+
+  if week < season.weeks.size { worths_are_small(season, worths, week + 1) }
+}
