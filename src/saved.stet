@@ -23,11 +23,24 @@ data NoPlan { reason: Text }
 data Row { week: Int, starts: Date, opening: Units, added: Units, withdrawn: Units, closing: Units }
 
 pub fn encode(forecast: Forecast) -> Text {
+  claim any file: Saved {
+    json.means_as_saved(result, file)
+      and file.season == forecast.season
+      and file.schedule is some(written)
+      and is_schedule_of(written, forecast)
+  }
+
+  claim decode(result) == forecast.season
+
   json.pretty(json.encode(Saved { season: forecast.season, schedule: schedule(forecast) })) + "\n"
 }
 
 // One line that `decode` reads, for when the file can't be written.
-pub fn encode_figures(season: Season) -> Text { json.encode(Saved { season }) }
+pub fn encode_figures(season: Season) -> Text {
+  claim decode(result) == season
+
+  json.encode(Saved { season })
+}
 
 // Only a fault in the figures, or in the JSON itself, stops a file from being read.
 pub fn decode(contents: [u8]) -> Season {
@@ -35,12 +48,8 @@ pub fn decode(contents: [u8]) -> Season {
 }
 
 fn schedule(forecast: Forecast) -> Schedule {
-  claim match (result, forecast.outcome) {
-    (:planned(written), :planned(plan)) =>
-      written.profit == plan.profit and written.weeks.map(move_in) == plan.moves
-    (:no_plan(_), :blocked(_)) => true
-    else => false
-  }
+  claim is_schedule_of(result, forecast)
+  claim if result is :no_plan(written) { written.reason == words.verdict(forecast) }
 
   :planned(plan) = forecast.outcome else return :no_plan(NoPlan { reason: words.verdict(forecast) })
   weeks = List.filled_by(plan.moves.size, at => {
@@ -49,6 +58,19 @@ fn schedule(forecast: Forecast) -> Schedule {
   })
 
   :planned(Planned { profit: plan.profit, weeks })
+}
+
+spec fn is_schedule_of(schedule: Schedule, forecast: Forecast) -> Bool {
+  match (schedule, forecast.outcome) {
+    (:planned(written), :planned(plan)) => written.profit == plan.profit
+      and written.weeks.map(move_in) == plan.moves
+      and every at, row in written.weeks {
+        row.week == at + 1
+          and row.starts.day_number() == forecast.season.first_day.day_number() + 7 * at
+      }
+    (:no_plan(_), :blocked(_)) => true
+    else => false
+  }
 }
 
 spec fn move_in(row: Row) -> Move {

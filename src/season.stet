@@ -73,6 +73,10 @@ pub fn Cavern.band_at(self, stock: Units) -> Band {
 }
 
 pub fn Season.start_of(self, week: Size) -> Date {
+  require week < @weeks.size
+  claim never panics
+  claim result.day_number() == @first_day.day_number() + 7 * week
+
   @first_day.plus_days(7 * week) else panic("a season ends long before the year 9999")
 }
 
