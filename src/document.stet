@@ -47,6 +47,9 @@ pub fn Document.is_saved(self, forecast: Forecast) -> Bool { @holds == forecast.
 // Replaces the file whole or not at all. What another program has written there is left alone,
 // unless `overwrites` is set.
 pub fn Document.save(edit self, forecast: Forecast, overwrites: Bool = false) {
+  claim @is_saved(forecast) == (@problem is none)
+  claim if @problem is none { io.update returned _ } else { @holds is none }
+
   contents = saved.encode(forecast).into_bytes()
   @holds = none
   io.update(@path, wait: turn_wait, found => {

@@ -29,6 +29,9 @@ const time_to_stop = 5s
 const save_delay = 250ms
 const retry_delay = 3s
 
+// Nothing else touches the file, so what Document knows of it is all that this program has done.
+claim never uses files except [Document.load, Document.save]
+
 type Failure { message: LogLine }
 
 type State { app: App, document: Document }
@@ -81,6 +84,12 @@ fn run_on_screen(edit state: State) -> ui.Ending {
 }
 
 fn save_or_print(edit state: State) {
+  claim state.app.season() == old state.app.season()
+  claim if succeeds { state.document.is_saved(state.app.forecast) }
+  claim if fails {
+    any Console.print(line) returned _ { line == saved.encode_figures(state.app.season()) }
+  }
+
   if state.document.is_saved(state.app.forecast) { return }
   state.document.save(state.app.forecast)
   if state.document.problem is some(problem) {
@@ -90,6 +99,8 @@ fn save_or_print(edit state: State) {
 }
 
 fn run(options: Options) -> ui.Ending {
+  claim if succeeds { save_or_print returned _ }
+
   var file = Document.new(options.file.path())
   forecast = first_forecast(edit file, options.example)
   var state = State { app: App.new(forecast), document: file }
