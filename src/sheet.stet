@@ -1,7 +1,10 @@
 // The storage table: what each cell says, and which columns fit the screen.
 import extra/tui { Run, Style }
-import ./forecast { Forecast }
+import ./forecast { Forecast, a_plan_never_leaves_the_ranges }
 import ./pumping
+import ./rules
+import ./season { Season }
+import ./spans { Span, a_part_is_a_whole_run }
 import ./words
 
 pub table Column | title: Str  | is_entered: Bool {
@@ -57,8 +60,19 @@ pub fn Layout.header(self) -> Text {
 
 // `cursor` is the column to highlight, if the cursor is in this row.
 pub fn Layout.row(self, forecast: Forecast, week: Size, cursor: Column?) -> List<Run> {
+  require week < forecast.season.weeks.size
+  claim 2 * @columns.size - 1 <= result.size
+  claim every at, placed in @columns {
+    result[2 * at].text == cell(forecast, week, placed.0).pad_start(placed.1)
+  }
+
   var runs = List<Run>()
   for at, (column, width) in @columns {
+    invariant runs.size == max(2 * at - 1, 0)
+    invariant every done in 0..at {
+      runs[2 * done].text == cell(forecast, week, @columns[done].0).pad_start(@columns[done].1)
+    }
+
     if at > 0 { runs.push(Run { text: " " }) }
     style = Style { ..cell_style(forecast, week, column), reverse: cursor == column }
     runs.push(Run { text: cell(forecast, week, column).pad_start(width), style })
@@ -72,6 +86,17 @@ pub fn Layout.row(self, forecast: Forecast, week: Size, cursor: Column?) -> List
 }
 
 pub fn cell(forecast: Forecast, at: Size, column: Column) -> Text {
+  require at < forecast.season.weeks.size
+  claim if column is :safe { shows_safe_range(result, forecast, at) }
+  claim match (forecast.outcome, column) {
+    (:planned(plan), :opening) => parsed_int(result) == plan.moves[at].opening
+    (:planned(plan), :limits) => shows_limits(result, forecast.season, at, plan.moves[at].opening)
+    (:planned(plan), :flow) => parsed_int(result) == plan.moves[at].added - plan.moves[at].withdrawn
+    (:planned(plan), :closing) => parsed_int(result) == plan.moves[at].closing
+    (:blocked(_), :opening | :limits | :flow | :closing) => result.is_empty()
+    else => true
+  }
+
   week = forecast.season.weeks[at]
   move = forecast.move(at)
   shown: Text? = match column {
@@ -91,18 +116,74 @@ pub fn cell(forecast: Forecast, at: Size, column: Column) -> Text {
   shown else if column.is_entered { "·" } else { "" }
 }
 
+// Whether the text gives the limits of this stock's band, with 0 for a direction that's closed.
+pub spec fn shows_limits(text: [u8], season: Season, week: Size, opening: Int) -> Bool {
+  week < season.weeks.size and any at, band in season.cavern.bands {
+    added = if rules.respects_closure(season.weeks[week], 1) { band.max_added } else { 0 }
+    withdrawn = if rules.respects_closure(season.weeks[week], -1) { band.max_withdrawn } else { 0 }
+    rules.is_in_band(season.cavern, at, opening)
+      and text == "{if added > 0 { "+" } else { "" }}{added}/{-withdrawn}".bytes
+  }
+}
+
+// Whether the text gives a whole run of safe stocks, which has the plan's in it, with a star if
+// there are others. It says "none" only if no stock is safe.
+pub spec fn shows_safe_range(text: [u8], forecast: Forecast, week: Size) -> Bool {
+  if week >= forecast.season.weeks.size { return false }
+  if every stock: Int { not rules.can_keep_promises(forecast.season, week, stock) } {
+    return text == "none".bytes
+  }
+
+  any run: Span {
+    has_others = any stock: Int {
+      rules.can_keep_promises(forecast.season, week, stock) and not run.has(stock)
+    }
+
+    ends = if run.low == run.high { "{run.low}" } else { "{run.low}–{run.high}" }
+    is_safe_run(forecast.season, week, run)
+      and (if forecast.outcome is :planned(plan) { run.has(plan.moves[week].opening) })
+      and text == "{if has_others { "*" } else { "" }}{ends}".bytes
+  }
+}
+
+// Whether all these stocks are safe, and those just outside aren't.
+pub spec fn is_safe_run(season: Season, week: Size, run: Span) -> Bool {
+  week < season.weeks.size and run.low <= run.high and every stock in run.low - 1..=run.high + 1 {
+    rules.can_keep_promises(season, week, stock) == (run.low <= stock <= run.high)
+  }
+}
+
 // Spanning a gap would call unsafe stocks safe. So a range with gaps shows one of its parts, marked
 // with a star: the one that the plan is in, or else the widest.
 fn safe_range(forecast: Forecast, week: Size) -> Text {
+  require week < forecast.season.weeks.size
+  claim shows_safe_range(result, forecast, week)
+
+  proof a_plan_never_leaves_the_ranges(forecast, week)
   parts = forecast.safe[week].parts
   opening = forecast.move(week)?.opening
   shown = parts.max_by(part => (opening is some(stock) and part.has(stock), part.high - part.low))
     else return "none"
+  proof a_part_is_a_whole_run(forecast.safe[week], shown)
+  prove is_safe_run(forecast.season, week, shown)
+  prove rules.can_keep_promises(forecast.season, week, shown.low)
+  prove if forecast.outcome is :planned(plan) { shown.has(plan.moves[week].opening) }
+  prove (parts.size > 1) == any stock: Int {
+    rules.can_keep_promises(forecast.season, week, stock) and not shown.has(stock)
+  }
+
   "{if parts.size > 1 { "*" } else { "" }}{words.stock_range(shown)}"
 }
 
 // The most that the plan's opening stock and the closure let this week add and withdraw.
 pub fn limits(forecast: Forecast, week: Size) -> Text? {
+  require week < forecast.season.weeks.size
+  claim match forecast.outcome {
+    :planned(plan) =>
+      result is some(text) and shows_limits(text, forecast.season, week, plan.moves[week].opening)
+    :blocked(_) => result is none
+  }
+
   band = forecast.season.cavern.band_at(try forecast.move(week)?.opening)
   flows = pumping.limits(band, forecast.season.weeks[week])
   "{words.signed(flows.high)}/{flows.low}"

@@ -157,6 +157,20 @@ pub fn Spans.minus(self, others: Spans) -> Spans {
   differences
 }
 
+pub proof fn a_part_is_a_whole_run(spans: Spans, part: Span) {
+  require spans.parts.has(part)
+  claim part.low <= part.high
+  claim every n: Int {
+    if part.low - 1 <= n <= part.high + 1 { spans.has(n) == part.has(n) }
+  }
+
+  claim (spans.parts.size > 1) == any n: Int { spans.has(n) and not part.has(n) }
+
+  if spans.parts.size > 1 {
+    prove spans.has(spans.parts[0].low) and spans.has(spans.parts[1].low)
+  }
+}
+
 // Two such numbers can be added without overflow.
 pub spec fn is_small(n: Int) -> Bool { -(1 << 61) <= n <= 1 << 61 }
 

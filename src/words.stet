@@ -7,10 +7,14 @@ import ./season { Closure, Euros, Season }
 import ./spans { Span, Spans }
 
 pub fn signed(flow: Int) -> Text {
+  claim parsed_int(result) == flow
+
   if flow > 0 { "+{flow}" } else { "{flow}" }
 }
 
 pub fn euros(amount: Euros) -> Text {
+  claim result.starts_with("-") == (amount < 0)
+
   "{if amount < 0 { "-" } else { "" }}€{amount.abs().text().with_commas()}"
 }
 
@@ -45,6 +49,11 @@ pub fn flows(spans: Spans) -> Text {
 }
 
 pub fn verdict(forecast: Forecast) -> Text {
+  claim match forecast.outcome {
+    :planned(plan) => result == "Every promise is kept. Best profit: {euros(plan.profit)}"
+    :blocked(_) => result.starts_with("No plan: ")
+  }
+
   match forecast.outcome {
     :planned(plan) => "Every promise is kept. Best profit: {euros(plan.profit)}"
     :blocked(obstacle) => no_plan(forecast.season, obstacle)
@@ -52,6 +61,8 @@ pub fn verdict(forecast: Forecast) -> Text {
 }
 
 fn no_plan(season: Season, obstacle: Obstacle) -> Text {
+  claim result.starts_with("No plan: ")
+
   match obstacle {
     :promise(week, most) => {
       "No plan: the promises can't all be met. In {week_name(season, week)}, "
