@@ -1,0 +1,264 @@
+// Reads the screen as a planner would, and compares it with what it should say. The claims in sheet
+// and words stop at each cell's text, so these cover its way from there to the screen. Nothing here
+// calls sheet or words.
+import random
+import extra/term_ui as ui
+import ./app { App }
+import ./forecast { Forecast }
+import ./model
+import ./season { Band, Cavern, Closure, Euros, Season, Week }
+import ./view
+
+// What should be shown for a season. The lists have an item for each week.
+data Expected { season: Season, flows: List<Int>?, safe: List<List<Int>>, trials: List<List<Int>> }
+
+fn by_trying_every_plan(season: Season) -> Expected {
+  best = model.all_plans(season, 0, season.opening_stock).min_by(plan => {
+    (-model.cents_earned(season, plan), plan.map(flow => (flow.abs(), flow)))
+  })
+
+  free = model.without_trials(season)
+  safe = List.filled_by(season.weeks.size, week => {
+    up_to(0, season.cavern.capacity)
+      .filter(stock => not model.all_plans(free, week, stock).is_empty())
+  })
+
+  trials = List.filled_by(season.weeks.size, week => {
+    var freed = copy season
+    freed.weeks[week].trial = none
+    Set.of(model.all_plans(freed, 0, season.opening_stock).map(plan => plan[week])).keys().sorted()
+  })
+
+  Expected { season, flows: best, safe, trials }
+}
+
+// A large season has too many plans to try, but its forecast is proved.
+fn by_forecast(forecast: Forecast) -> Expected {
+  capacity = forecast.season.cavern.capacity
+  Expected {
+    season: forecast.season,
+    flows: forecast.outcome.plan().map(plan => plan.moves.map(move => move.closing - move.opening)),
+    safe: forecast.safe.map(safe => up_to(0, capacity).filter(stock => safe.has(stock))),
+    trials: forecast.workable_trials.map(trials => {
+      up_to(-capacity, capacity).filter(flow => trials.has(flow))
+    }),
+  }
+}
+
+fn up_to(first: Int, last: Int) -> List<Int> { List.filled_by(last - first + 1, at => first + at) }
+
+// Returns the first and last number of each unbroken run.
+fn runs_in(rising: [Int]) -> List<(Int, Int)> {
+  var runs = List<(Int, Int)>()
+  for n in rising {
+    if runs.last()?.1 == n - 1 { runs[runs.size - 1].1 = n } else { runs.push((n, n)) }
+  }
+
+  runs
+}
+
+fn signed(n: Int) -> Text {
+  if n > 0 { "+{n}" } else { "{n}" }
+}
+
+fn stock_run(run: (Int, Int)) -> Text {
+  if run.0 == run.1 { "{run.0}" } else { "{run.0}–{run.1}" }
+}
+
+fn flow_run(run: (Int, Int)) -> Text {
+  if run.0 == run.1 { signed(run.0) } else { "{signed(run.0)} to {signed(run.1)}" }
+}
+
+fn listed(items: [Text]) -> Text {
+  if items.is_empty() { "none" } else { items.join(", ") }
+}
+
+fn Expected.opening(self, week: Size) -> Int? { @season.opening_stock + (try @flows)[..week].sum() }
+
+fn Expected.limits(self, week: Size) -> Text? {
+  opening = try @opening(week)
+  band = try @season.cavern.bands.last_where(band => band.from <= opening)
+  closure = @season.weeks[week].closure
+  added = if closure is :injection | :both { 0 } else { band.max_added }
+  withdrawn = if closure is :withdrawal | :both { 0 } else { band.max_withdrawn }
+  "{signed(added)}/{-withdrawn}"
+}
+
+fn Expected.safe_cell(self, week: Size) -> Text {
+  runs = runs_in(@safe[week])
+  widest = runs.max_by(run => run.1 - run.0) else return "none"
+  shown =
+    runs.first_where(run => @opening(week) is some(stock) and run.0 <= stock <= run.1) else widest
+  "{if runs.size > 1 { "*" } else { "" }}{stock_run(shown)}"
+}
+
+const months = ["Jan", "Feb", "Mar", "Apr", "May", "Jun", "Jul", "Aug", "Sep", "Oct", "Nov", "Dec"]
+
+fn Expected.day(self, week: Size) -> Text {
+  date = @season.first_day.plus_days(7 * week) else panic("it's a date")
+  "{date.day} {months[date.month - 1]}"
+}
+
+fn Expected.cell(self, at: Size, title: Str) -> Text {
+  week = @season.weeks[at]
+  match title {
+    "Starts" => @day(at)
+    "Price" => "{week.price}"
+    "Closed" => ["·", "in", "out", "both"][Int(week.closure)]
+    "Promise" => if week.promise == 0 { "·" } else { "{week.promise}" }
+    "Trial" => week.trial.map(trial => signed(trial)) else "·"
+    "Safe open" => @safe_cell(at)
+    "Open" => @opening(at).map(stock => "{stock}") else ""
+    "Limits" => @limits(at) else ""
+    "Flow" => @flows.map(flows => signed(flows[at])) else ""
+    "Close" => @opening(at + 1).map(stock => "{stock}") else ""
+    else => panic("there's no column {title}")
+  }
+}
+
+const titles = [
+  "Starts", "Price", "Closed", "Promise", "Trial", "Safe open", "Open", "Limits", "Flow", "Close",
+]
+
+// Each figure is aligned with the right end of its column's title.
+fn check_table(screen: Str, expected: Expected, selected: Size) {
+  lines = screen.lines()
+  top = lines.find_where(line => line.trim().starts_with("Wk ")) else panic("there's no header")
+  header = lines[top]
+  var weeks = List<Int>()
+  for line in lines[top + 1..] {
+    chars = line.pad_end(header.size).char_list()
+    var start = (header.find_bytes("Wk") else 0) + 2
+    week = (text_of(chars[..start]).trim_prefix("!").to_int() else break) - 1
+    weeks.push(week)
+    is_blamed = lines[..top].join(" ").contains("week {week + 1} (")
+    expect line.trim().starts_with("!") == is_blamed
+    for title in titles {
+      found = header[start..].find_bytes(title)
+      expect found is not none or title is "Starts" | "Limits"
+      end = start + (found else continue) + title.size
+      expect text_of(chars[start..end]) == expected.cell(week, title)
+      start = end
+    }
+  }
+
+  expect weeks.has(selected) and weeks == up_to(weeks[0], weeks[0] + weeks.size - 1)
+  expect weeks.size >= min(expected.season.weeks.size, 10)
+}
+
+fn text_of(chars: [Char]) -> Text { chars.map(char => "{char}").join("").trim() }
+
+fn check_screen(screen: Str, expected: Expected, week: Size) {
+  check_table(screen, expected, week)
+  if expected.flows is some(flows) {
+    cents = model.cents_earned(expected.season, flows)
+    profit = "{(cents.abs() / 100).with_commas()}.{(cents.abs() % 100).zero_pad(2)}"
+    expect screen.lines()[0]
+      == "Every promise is kept. Best profit: {if cents < 0 { "-" } else { "" }}€{profit}"
+    expect not screen.contains("No plan")
+  } else {
+    expect screen.starts_with("No plan: ") and not screen.contains("profit")
+  }
+
+  // The details may wrap.
+  details = "Safe opening stock for week {week + 1} ({expected.day(week)}): "
+    + "{listed(runs_in(expected.safe[week]).map(stock_run))}. "
+    + (expected.limits(week).map(limits => "Limits: {limits}. ") else "")
+    + "Trials that work here: {listed(runs_in(expected.trials[week]).map(flow_run))}."
+  expect screen.words().list().join("").contains(details.replace(" ", ""))
+}
+
+fn press(edit session: ui.Session, edit state: App, keys: Str) -> Text {
+  session.send_keys(keys, uses_alt: false)
+  session.render((edit provider) => with ui.View = edit provider { view.show(edit state) }).text()
+}
+
+type Few = Int where -4 <= it <= 4
+type Edit = price(Few) | promise(Few) | trial(Few) | closure | lock | free_all | undo
+type Edits = List<(u8, Edit)> where it.size <= 8
+
+// Returns the keys that make this edit, from a cursor in the price column, and lead back there.
+table keys_for(change: Edit) -> Text {
+  :price(euros)   => "{euros}\x1b[D"
+  :promise(units) => "\x1b[C\x1b[C{units.abs()}\x1b[D\x1b[D"
+  :trial(flow)    => "\x1b[C\x1b[C\x1b[C{flow}\x1b[D\x1b[D\x1b[D"
+  :closure        => "c"
+  :lock           => "l"
+  :free_all       => "x"
+  :undo           => "u\x1b[D\x1b[D\x1b[D"
+}
+
+fn to_week(week: Size) -> Text { "\x1b[H" + "\x1b[B".repeat(week) }
+
+test "after each edit, the screen says what trying every plan does" (
+  seed: model.Seed,
+  edits: Edits,
+) {
+  var expected = by_trying_every_plan(model.small_season(seed)), earlier = List<Season>()
+  var state = App.new(Forecast.new(expected.season)), session = ui.Session.new((80, 24), view.theme)
+  check_screen(press(edit session, edit state, ""), expected, 0)
+  for (choice, change) in edits {
+    var season = copy expected.season
+    at = choice % season.weeks.size
+    match change {
+      :price(euros) => season.weeks[at].price = Euros.units(100 * euros)
+      :promise(units) => season.weeks[at].promise = units.abs()
+      :trial(flow) => season.weeks[at].trial = flow
+      :closure => season.weeks[at].closure = Closure.all[(Int(season.weeks[at].closure) + 1) % 4]
+      :lock => season.weeks[at].trial = if season.weeks[at].trial is none {
+        expected.flows.map(flows => flows[at])
+      } else {
+        none
+      }
+      :free_all => season = model.without_trials(season)
+      :undo => season = earlier.pop() else season
+    }
+
+    if change is not :undo and season != expected.season { earlier.push(expected.season) }
+    expected = by_trying_every_plan(season)
+    keys = to_week(at) + keys_for(change) + to_week(at)
+    check_screen(press(edit session, edit state, keys), expected, at)
+  }
+}
+
+// These have wide figures, or more weeks than the screen has rows.
+fn large_season(seed: model.Seed) -> Season {
+  var rng = random.new(seed)
+  (capacity, count) = [(100_000, 1), (12_000, 4), (1000, 30), (150, 156)][rng.below(4)]
+  var bands = List<Band>()
+  for at in 0..1 + rng.below(5) {
+    (max_added, max_withdrawn) = (rng.below(capacity / 4), capacity / 50 + rng.below(capacity / 4))
+    bands.push(Band { from: at * capacity / 5, max_added, max_withdrawn })
+  }
+
+  weeks = List.filled_by(count, _ => Week {
+    price: Euros.units(rng.below(199_999_999) - 99_999_999),
+    closure: if rng.below(8) == 0 { :injection } else { :open },
+    promise: if rng.below(8) == 0 { rng.below(capacity / 20) } else { 0 },
+    trial: if rng.below(2 * count) == 0 { rng.below(capacity / 10) - capacity / 20 } else { none },
+  })
+
+  Season {
+    first_day: model.monday,
+    cavern: Cavern { capacity, bands },
+    opening_stock: rng.below(capacity + 1),
+    final_stock: rng.below(capacity / 2),
+    weeks,
+  }
+}
+
+type Width = Int where 76 <= it <= 160
+
+test "a large season is shown as it's forecast" (seed: model.Seed, choice: u8, width: Width) {
+  var state = App.new(Forecast.new(large_season(seed)))
+  var session = ui.Session.new((width, 24), view.theme)
+  week = choice % state.season().weeks.size
+  state.go_to(:week(week, :price))
+  check_screen(press(edit session, edit state, ""), by_forecast(state.forecast), week)
+}
+
+test "the large seasons are a fair mix of those with a plan and those without" {
+  with_plan =
+    up_to(0, 39).count(seed => Forecast.new(large_season(u32(seed))).outcome is :planned(_))
+  expect 10 <= with_plan <= 35
+}
