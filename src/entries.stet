@@ -42,8 +42,31 @@ pub fn text_in(season: Season, cell: Cell) -> Text {
   }
 }
 
+pub spec fn holds_quantity(cell: Cell) -> Bool {
+  cell is not :week(_, :price | :closure) | :setting(:first_day)
+}
+
+pub spec fn quantity_in(season: Season, cell: Cell) -> Int? {
+  match cell {
+    :week(_, :price | :closure) | :setting(:first_day) => none
+    :week(at, :promise) => (try season.weeks.get(at)).promise
+    :week(at, :trial) => (try season.weeks.get(at)).trial
+    :setting(:week_count) => season.weeks.size
+    :setting(:capacity) => season.cavern.capacity
+    :setting(:opening_stock) => season.opening_stock
+    :setting(:final_stock) => season.final_stock
+    :band(at, :from) => (try season.cavern.bands.get(at)).from
+    :band(at, :max_added) => (try season.cavern.bands.get(at)).max_added
+    :band(at, :max_withdrawn) => (try season.cavern.bands.get(at)).max_withdrawn
+  }
+}
+
 // Returns the season with this text in the cell. An empty text clears one of a week's cells.
 pub fn with_entry(season: Season, cell: Cell, text: Str) -> Season {
+  claim if succeeds and not text.is_empty() and holds_quantity(cell) {
+    quantity_in(result, cell) is some(quantity) and parsed_int(text) == quantity
+  }
+
   match cell {
     :week(at, field) => {
       var changed = copy season

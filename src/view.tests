@@ -98,6 +98,51 @@ fn printable_chars() -> List<Char> {
   List.filled_by(95, at => Char(u8(32 + at))) + "ß½–−€٣５😀".char_list()
 }
 
+type Keys = List<u8> where 1 <= it.size <= 8
+
+// Reads a sign and digits, with one mark and at most `places` digits after it if that isn't 0. The
+// result counts in the last of those places.
+fn plain_number(chars: [Char], places: Int) -> Int? {
+  var number = 0, has_digit = false, decimals: Int? = none
+  for at, char in chars {
+    if char.to_digit(10) is some(digit) {
+      (number, has_digit, decimals) = (10 * number + digit, true, decimals.map(count => count + 1))
+    } else if char is '.' | ',' and decimals is none and places > 0 {
+      decimals = 0
+    } else if at > 0 or char is not '+' | '-' {
+      return none
+    }
+  }
+
+  if not has_digit or (decimals else 0) > places { return none }
+  number * Int(10).pow(places - (decimals else 0)) * if chars[0] == '-' { -1 } else { 1 }
+}
+
+test "keys enter just the number that they spell, or are refused with a notice" (keys: Keys) {
+  alphabet = "0123456789012345--+.,eEk −'".char_list()
+  chars = keys.map(key => alphabet[key % alphabet.size])
+  (to_cell, places, low, high) = each(
+    ("", 2, -99_999_999, 99_999_999),
+    (to_promise, 0, 0, 100_000),
+    (to_trial, 0, -100_000, 100_000),
+  )
+  state = typing(to_cell + chars.map(char => "{char}").join("") + "\r").state
+  week = state.season().weeks[0]
+  if plain_number(chars, places) is some(number) and low <= number <= high {
+    held: Int? = if places == 2 {
+      week.price.units
+    } else if low == 0 {
+      week.promise
+    } else {
+      week.trial
+    }
+
+    expect held == number and state.notice.is_empty()
+  } else {
+    expect state.season() == three_weeks() and not state.notice.is_empty()
+  }
+}
+
 test "Backspace takes back a whole character" {
   expect weeks_after("{to_trial}−{backspace}-2\r")[0].trial == -2
 }
