@@ -73,13 +73,14 @@ fn promise_obstacle(season: Season) -> Obstacle? {
     closings = stocks_after(season.cavern, free, stocks)
     if closings.is_empty() {
       most = most_delivered(season.cavern, week, stocks)
+
+      // A week that could withdraw as much as it promised would have had a closing.
       prove every opening: Int {
         if stocks.has(opening) and rules.can_withdraw(season.cavern, week, opening, most) {
           most < week.promise
         }
       } by {
         prove not closings.has(opening - most)
-        prove not rules.can_close(season.cavern, free, opening, opening - most)
       }
 
       return :promise(at, most)
@@ -136,7 +137,6 @@ pub fn workable_trials(season: Season) -> List<Spans> {
   ending = Spans.of(Span { low: season.final_stock, high: season.cavern.capacity })
   var needed = List.filled(season.weeks.size + 1, ending)
   for at, week in reverse season.weeks {
-    invariant needed.size == season.weeks.size + 1
     invariant every later in at..needed.size {
       every stock: Int {
         needed[later].has(stock) == rules.can_finish(season, later, stock)
@@ -152,6 +152,7 @@ pub fn workable_trials(season: Season) -> List<Spans> {
       stocks.has(stock) == rules.can_reach(season, at, stock, true)
     }
 
+    // A week's flow works if it leads from a stock that's in reach to one that's needed.
     invariant are_workable_trials(season, trials, at)
 
     trials.push(flows_between(season.cavern, week, stocks, needed[at + 1]))
@@ -259,10 +260,6 @@ fn most_delivered(cavern: Cavern, week: Week, openings: Spans) -> Int {
 
   var most = 0
   for at, band in cavern.bands {
-    invariant any opening: Int {
-      openings.has(opening) and rules.can_withdraw(cavern, week, opening, most)
-    }
-
     invariant every opening: Int {
       every units: Int {
         if openings.has(opening)

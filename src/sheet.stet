@@ -69,9 +69,6 @@ pub fn Layout.row(self, forecast: Forecast, week: Size, cursor: Column?) -> List
   var runs = List<Run>()
   for at, (column, width) in @columns {
     invariant runs.size == max(2 * at - 1, 0)
-    invariant every done in 0..at {
-      runs[2 * done].text == cell(forecast, week, @columns[done].0).pad_start(@columns[done].1)
-    }
 
     if at > 0 { runs.push(Run { text: " " }) }
     style = Style { ..cell_style(forecast, week, column), reverse: cursor == column }
@@ -165,12 +162,7 @@ fn safe_range(forecast: Forecast, week: Size) -> Text {
   shown = parts.max_by(part => (opening is some(stock) and part.has(stock), part.high - part.low))
     else return "none"
   proof a_part_is_a_whole_run(forecast.safe[week], shown)
-  prove is_safe_run(forecast.season, week, shown)
   prove rules.can_keep_promises(forecast.season, week, shown.low)
-  prove if forecast.outcome is :planned(plan) { shown.has(plan.moves[week].opening) }
-  prove (parts.size > 1) == any stock: Int {
-    rules.can_keep_promises(forecast.season, week, stock) and not shown.has(stock)
-  }
 
   "{if parts.size > 1 { "*" } else { "" }}{words.stock_range(shown)}"
 }

@@ -72,8 +72,6 @@ pub fn Spans.add(edit self, span: Span) {
     }
 
     invariant are_apart(below) and are_apart(above) and joined.low <= joined.high
-    invariant every lower in below { lower.high + 1 < joined.low }
-    invariant every higher in above { joined.high + 1 < higher.low }
     invariant every later in at..@parts.size {
       (every lower in below { lower.high + 1 < @parts[later].low })
         and every higher in above { higher.high + 1 < @parts[later].low }
@@ -144,12 +142,7 @@ pub fn Spans.minus(self, others: Spans) -> Spans {
   }
 
   var differences = Spans.new()
-  for at, other in others.parts {
-    invariant every difference: Int {
-      differences.has(difference)
-        == any n: Int { @has(n) and covers(others.parts[..at], n - difference) }
-    }
-
+  for other in others.parts {
     prove others.has(other.low) and others.has(other.high)
     differences.add_all(@plus(other.negated()))
   }

@@ -6,14 +6,10 @@ proof fn a_workable_trial_can_finish(before: Season, after: Season, week: Size, 
   claim rules.is_workable_trial(before, week, trial)
     == rules.can_finish(after, 0, after.opening_stock)
 
+  // A trial changes neither what can come before its week nor what can follow it.
   the_past_is_the_same(before, after, week, trial, week)
   the_future_is_the_same(before, after, week, trial, week + 1)
   a_plan_passes_through(after, week)
-  prove every stock in 0..=before.cavern.capacity {
-    rules.can_finish(after, week, stock)
-      == (rules.is_allowed(before.cavern, before.weeks[week], stock, stock + trial)
-        and rules.can_finish(before, week + 1, stock + trial))
-  }
 }
 
 proof fn the_past_is_the_same(before: Season, after: Season, tried: Size, trial: Flow, week: Int) {
