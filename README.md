@@ -38,22 +38,49 @@ any size you like, over up to 156 weeks. At that size, with up to 100 bands, a p
 a second and about 150 MB.
 
 ## What's proved
-For every season, against the rules as src/rules.stet states them:
+For every season, against the rules as src/rules.stet states them.
+
+**The plan and the ranges**
 - Each week closes with its opening stock plus gas added, less gas withdrawn, and the next week
   opens with that.
 - A plan keeps to the limits for each week's opening stock, to the closures and to the capacity. It
   keeps every promise, every trial and the final stock.
 - Its profit is added up exactly, and no other plan in whole units earns more.
-- The answer is "no plan" only if there is none.
+- The answer is "no plan" only if there is none. An obstacle is then always found, and it's true:
+  the week is at fault, and the most that could be delivered or left, or the flows that the week
+  needs, are exact.
 - A stock is in a week's range exactly when the remaining promises can be kept from it.
+- A trial is among those that work exactly when entering it leaves a plan.
 - The plan and the ranges that the program holds are always the ones for the figures that it holds.
-  The schedule that's handed to the JSON writer has that plan's quantities and profit, or says that
-  there's no plan.
+- Working all of that out always ends, with no panic or overflow, unless memory runs out.
+
+**The screen,** as far as the text that's made for the verdict and for each row
+- The verdict says that every promise is kept if there's a plan, and "No plan" otherwise.
+- A row's Open, Flow and Close are the plan's, and its Limits are those for that opening stock and
+  the week's closure. With no plan, all four are blank.
+- Safe open is a whole run of safe stocks, with the plan's stock in it. It has a `*` exactly when
+  other stocks are safe too, and says "none" only if no stock is.
+- If a typed entry is accepted as a quantity, the cell gets exactly the number that its text spells.
+
+**The file,** as far as the text that's made for it
+- It has your figures, and reads back as the same ones. Beside them is the plan for those figures,
+  with its profit and each week's number, date and quantities, or else that there's no plan.
+- A save counts as done only if the write succeeded. The last step before a normal exit makes sure
+  that the figures are saved, or else prints them, in a form that reads back, and fails.
+
+Apart from planning, these are about calls that return. Elsewhere, overflow and indexes are checked
+at run time wherever they aren't proved safe.
 
 ## What's only tested
-- The explanation of why there's no plan, the trials that would work, and which of several equally
-  good plans is picked. These are compared with a model that tries every plan for small seasons.
-- The screen, the keys and the reading of what you type.
-- Reading and writing the file, including on a full disk, in a power cut and with two copies running.
-- That planning finishes without a panic. Overflow and indexes are checked at run time wherever
-  they aren't proved safe.
+- Which of several equally good plans is picked. That's compared with a model that tries every plan
+  for small seasons.
+- The rest of the screen: that each row is drawn in its place under the right headings, the other
+  columns, the profit's digits, and the ranges and trials below the table. Those are compared with
+  that model after generated edits, and with the proved results for large seasons. The gauge, the
+  wording of an obstacle and the cavern's page are only checked on examples.
+- The keys, undo and pasting, the reading of prices and dates, and that a good entry is accepted.
+  Generated keys have to enter just the number that they spell, or be refused with a notice.
+- Files that were edited by hand, and that the text reaches the disk, including on a full disk, in a
+  power cut and with two copies running.
+- That the terminal is put back and the work is saved after `q`, Ctrl-C or a signal, and that the
+  work is saved if the terminal is closed. The built program is run for those.
