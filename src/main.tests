@@ -97,6 +97,22 @@ test "two copies on one file don't lose each other's work unasked" with scenario
   })
 }
 
+test "work that another program has overwritten isn't called saved" with scenarios {
+  scenarios.run(main, autostart: false, () => {
+    program = open()
+    press(program, "7\r", "7.00")
+    press(program, "", all_saved)
+    write_file("plan.json", "someone else's")
+    if each(true, false) {
+      press(program, "", "NOT SAVED: another program has changed the file")
+    }
+
+    program.type_text("q")
+    expect program.wait_for_exit(5s) == 1 and read_file("plan.json") == "someone else's"
+    expect program.terminal_output().contains(`"weeks":[{"price":7.00`)
+  })
+}
+
 test "a full disk is reported, and the save is tried again" with scenarios {
   scenarios.run(main, autostart: false, () => {
     program = open()
