@@ -86,6 +86,14 @@ fn run_on_screen(edit state: State) -> ui.Ending {
 fn save_or_print(edit state: State) {
   claim state.app.season() == old state.app.season()
   claim if succeeds { state.document.is_saved(state.app.forecast) }
+
+  // An earlier save won't do, since another program may have replaced the file after it.
+  claim if succeeds {
+    io.update returned _ or any io.read(path, _) returned found {
+      path == state.document.path and found == saved.encode(state.app.forecast).bytes
+    }
+  }
+
   claim if fails {
     any Console.print(line) returned _ { line == saved.encode_figures(state.app.season()) }
   }

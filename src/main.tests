@@ -1,7 +1,8 @@
 // These tests run the real main on a simulated machine, where waiting takes no time.
 import extra/tui
 import server/scenarios {
-  HostProcess, becomes_true, main_host, read_file, run_command, start_command, write_file,
+  HostProcess, becomes_true, main_host, read_file, remove_file, run_command, start_command,
+  write_file,
 }
 
 fn screen(program: HostProcess) -> Text {
@@ -110,6 +111,61 @@ test "work that another program has overwritten isn't called saved" with scenari
     program.type_text("q")
     expect program.wait_for_exit(5s) == 1 and read_file("plan.json") == "someone else's"
     expect program.terminal_output().contains(`"weeks":[{"price":7.00`)
+  })
+}
+
+// What the planner and other programs may do while the file is open.
+type Step = enter_price | insist | replace_file | remove_file | pause(u8)
+type Steps = List<Step> where it.size <= 6
+type Ending = quit | interrupt | terminate
+
+test "whatever else touches the file, the work ends up in it or printed" (
+  steps: Steps,
+  ending: Ending,
+) with scenarios {
+  scenarios.run(main, autostart: false, () => {
+    program = open()
+    theirs = "someone else's"
+    var price = 0, is_theirs = false
+    for step in steps {
+      match step {
+        :enter_price => {
+          price += 1
+          press(program, "{price}\r\x1b[A", " {price}.00")
+        }
+        :insist => if screen(program).contains("Shift-O") {
+          press(program, "O", all_saved)
+          is_theirs = false
+        }
+        :replace_file => {
+          write_file("plan.json", theirs)
+          is_theirs = true
+        }
+        :remove_file => {
+          remove_file("plan.json")
+          is_theirs = false
+        }
+        :pause(tenths) => {
+          scenarios.wait(100ms * Int(tenths))
+          if tenths >= 40 { expect screen(program).contains(all_saved) == not is_theirs }
+        }
+      }
+    }
+
+    match ending {
+      :quit => program.type_text("q")
+      :interrupt => program.type_text("\x03")
+      :terminate => program.signal(:term)
+    }
+
+    code = if ending is :terminate { 143 } else if is_theirs { 1 } else { [0, 130][Int(ending)] }
+    expect program.wait_for_exit(5s) == code
+    expect program.terminal_output().contains(`"weeks":[{"price":` + "{price}.00") == is_theirs
+    if is_theirs {
+      expect read_file("plan.json") == theirs
+    } else {
+      expect first_price() == "{price}.00"
+    }
   })
 }
 
