@@ -46,6 +46,9 @@
 - The schedule in a file is never trusted. It's worked out again when the file is opened, and saved
   again if it differs, so it can be any JSON. A file with an unknown name anywhere else is refused,
   as it may be a misspelled promise.
-- A save that fails is tried again every few seconds, and once more at the end. If that fails too,
-  the figures are printed and the exit code is 1. Ctrl-C saves too, apart from an unfinished entry.
+- The file is checked every few seconds, and once more at the end. If it's gone, or the last save
+  failed, it's saved again. If another program has changed it, the screen says "NOT SAVED", even if
+  nothing was edited here, and only Shift-O overwrites it.
+- Figures that aren't in the file at the end are printed, and the exit code is 1, or the signal's if
+  one ended the program. Ctrl-C saves too, apart from an unfinished entry.
 - A blank line in a pasted column clears its cell, so a blank price is 0.

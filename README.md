@@ -65,8 +65,9 @@ For every season, against the rules as src/rules.stet states them.
 **The file,** as far as the text that's made for it
 - It has your figures, and reads back as the same ones. Beside them is the plan for those figures,
   with its profit and each week's number, date and quantities, or else that there's no plan.
-- A save counts as done only if the write succeeded. The last step before a normal exit makes sure
-  that the figures are saved, or else prints them, in a form that reads back, and fails.
+- A save counts as done only if it wrote the file, or read that very text from it. The last step
+  before a normal exit is such a save. If that isn't done, it prints the figures, in a form that
+  reads back, and fails.
 
 Apart from planning, these are about calls that return. Elsewhere, overflow and indexes are checked
 at run time wherever they aren't proved safe.
@@ -81,6 +82,7 @@ at run time wherever they aren't proved safe.
 - The keys, undo and pasting, the reading of prices and dates, and that a good entry is accepted.
   Generated keys have to enter just the number that they spell, or be refused with a notice.
 - Files that were edited by hand, and that the text reaches the disk, including on a full disk, in a
-  power cut and with two copies running.
+  power cut and with two copies running. So is that another program's changes are noticed, and are
+  only overwritten on request.
 - That the terminal is put back and the work is saved after `q`, Ctrl-C or a signal, and that the
   work is saved if the terminal is closed. The built program is run for those.

@@ -22,7 +22,7 @@ pub type Document {
   pub readonly path: Path,
   // Why the last save failed, if it did.
   pub readonly problem: Problem? = none,
-  // The season that the file is known to hold, along with its schedule.
+  // The season that the file held when it was last looked at, along with its schedule.
   holds: Season? = none,
   // The contents that a save may replace. A save that failed may still have taken effect, so there
   // can be several.
@@ -44,13 +44,25 @@ pub fn Document.load(edit self) -> Forecast? {
 
 pub fn Document.is_saved(self, forecast: Forecast) -> Bool { @holds == forecast.season }
 
+// Whether this call has written the file, or has read this forecast's text from it.
+pub spec fn was_just_saved(path: Path, forecast: Forecast) -> Bool {
+  (any io.update(to, _, _, _) returned _ { to == path }) or any io.read(from, _) returned found {
+    from == path and found == saved.encode(forecast).bytes
+  }
+}
+
 // Replaces the file whole or not at all. What another program has written there is left alone,
-// unless `overwrites` is set.
+// unless `overwrites` is set. A file that's still as it was saved is only read, so it may be one
+// that can't be written.
 pub fn Document.save(edit self, forecast: Forecast, overwrites: Bool = false) {
   claim @is_saved(forecast) == (@problem is none)
-  claim if @problem is none { io.update returned _ } else { @holds is none }
+  claim if @problem is none { was_just_saved(@path, forecast) } else { @holds is none }
 
   contents = saved.encode(forecast).into_bytes()
+  is_intact =
+    @problem is none and @is_saved(forecast) and ((io.read(@path) == contents) catch _ { false })
+  if is_intact { return }
+
   @holds = none
   io.update(@path, wait: turn_wait, found => {
     if found is some(current) and not overwrites and not @ours.any(known => known == current) {

@@ -24,6 +24,14 @@ test "what's saved is there when the file is opened again" {
   expect opened().is_saved(promising(3))
 }
 
+test "a file that's still as it was saved isn't written to" {
+  var document = opened()
+  document.save(promising(3))
+  changes = Fs.changes_tried
+  document.save(promising(3))
+  expect document.is_saved(promising(3)) and Fs.changes_tried == changes
+}
+
 test "a file whose figures were edited by hand needs its schedule saved again" {
   io.save("plan.json", saved.encode(promising(3)).replace(`"promise": 3`, `"promise": 11`))
   var document = opened()

@@ -27,7 +27,7 @@ Options is cli.Cli { file as "FILE" }
 const time_to_stop = 5s
 
 const save_delay = 250ms
-const retry_delay = 3s
+const check_delay = 3s
 
 // Nothing else touches the file, so what Document knows of it is all that this program has done.
 claim never uses files except [Document.load, Document.save]
@@ -51,11 +51,12 @@ fn first_forecast(edit file: Document, wants_example: Bool) -> Forecast {
   Forecast.new(if wants_example { starting.example(first_day) } else { starting.blank(first_day) })
 }
 
-// Planning goes on after a save has failed, and the save is tried again.
+// Saves soon after a change, and every few seconds otherwise. That tries a failed save again, and
+// notices if another program has replaced or removed the file.
 fn autosave(edit state: State) {
-  if state.document.is_saved(state.app.forecast) { return }
-  delay = if state.document.problem is none { save_delay } else { retry_delay }
-  if ui.every("save", delay) { state.document.save(state.app.forecast) }
+  has_change = state.document.problem is none and not state.document.is_saved(state.app.forecast)
+  is_due = if has_change { ui.every("save", save_delay) } else { ui.every("check", check_delay) }
+  if is_due { state.document.save(state.app.forecast) }
 }
 
 // This has to come before the view, which would type the O into a cell.
@@ -89,16 +90,13 @@ fn save_or_print(edit state: State) {
 
   // An earlier save won't do, since another program may have replaced the file after it.
   claim if succeeds {
-    io.update returned _ or any io.read(path, _) returned found {
-      path == state.document.path and found == saved.encode(state.app.forecast).bytes
-    }
+    document.was_just_saved(state.document.path, state.app.forecast)
   }
 
   claim if fails {
     any Console.print(line) returned _ { line == saved.encode_figures(state.app.season()) }
   }
 
-  if state.document.is_saved(state.app.forecast) { return }
   state.document.save(state.app.forecast)
   if state.document.problem is some(problem) {
     Console.print(saved.encode_figures(state.app.season()))
