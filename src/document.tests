@@ -65,6 +65,13 @@ test "another copy's work is only overwritten on request" {
   expect second.problem is none and promise_on_disk() == 2
 }
 
+test "two copies that save the same figures aren't in each other's way" {
+  var first = opened(), second = opened()
+  first.save(promising(1))
+  second.save(promising(1))
+  expect second.problem is none and second.is_saved(promising(1))
+}
+
 test "wherever a save fails, the file is whole and the next save works" {
   var document = opened()
   document.save(promising(1))
