@@ -72,6 +72,26 @@ test "two copies that save the same figures aren't in each other's way" {
   expect second.problem is none and second.is_saved(promising(1))
 }
 
+type Few = Int where 0 <= it <= 2
+data Save { copy_number: Few, promise: Few, overwrites: Bool }
+type Saves = List<Save> where it.size <= 12
+
+test "a save is refused exactly when it would lose figures that its copy hasn't had" (
+  saves: Saves,
+) {
+  var copies = List.filled_by(3, _ => opened()), last_saved = List<Int?>.filled(3, none)
+  var on_disk: Int? = none
+  for step in saves {
+    at = step.copy_number
+    loses_work = on_disk is not none and on_disk != last_saved[at] and on_disk != step.promise
+    is_refused = loses_work and not step.overwrites
+    copies[at].save(promising(step.promise), step.overwrites)
+    expect copies[at].problem == if is_refused { :changed_elsewhere } else { none }
+    if not is_refused { (on_disk, last_saved[at]) = (step.promise, step.promise) }
+    expect on_disk == promise_on_disk()
+  }
+}
+
 test "wherever a save fails, the file is whole and the next save works" {
   var document = opened()
   document.save(promising(1))
