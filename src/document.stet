@@ -65,9 +65,9 @@ pub fn Document.save(edit self, forecast: Forecast, overwrites: Bool = false) {
 
   @holds = none
   io.update(@path, wait: turn_wait, found => {
-    if found is some(current) and not overwrites and not @ours.any(known => known == current) {
-      fail Problem.changed_elsewhere
-    }
+    would_lose_work =
+      found is some(current) and current != contents and not @ours.any(known => known == current)
+    if would_lose_work and not overwrites { fail Problem.changed_elsewhere }
 
     contents
   }) catch e {
