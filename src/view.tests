@@ -52,6 +52,18 @@ test "Enter goes down a column, and an arrow enters what was typed too" {
   expect weeks_after("7{right}")[0].price == 7
 }
 
+test "Backspace works on a terminal that sends it as Ctrl-H" {
+  expect weeks_after("12\x083\r")[0].price == 13
+}
+
+test "Enter works if it was typed while the program was starting, and so came as a line feed" {
+  expect weeks_after("1\n2\n").map(week => "{week.price}") == ["1.00", "2.00", "30.50"]
+}
+
+test "an arrow enters what was typed even if it has nowhere to go" {
+  expect weeks_after("{end}5{down}")[2].price == 5
+}
+
 test "the cursor stops at the table's edges" {
   expect typing("{left}{up}").state.cursor == :week(0, :price)
   expect typing("{to_trial}{right}\r\r\r").state.cursor == :week(2, :trial)
