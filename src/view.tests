@@ -64,6 +64,46 @@ test "an arrow enters what was typed even if it has nowhere to go" {
   expect weeks_after("{end}5{down}")[2].price == 5
 }
 
+const moving_keys: [tui.Key] = [
+  :enter,
+  :tab,
+  :up,
+  :down,
+  :left,
+  :right,
+  :home,
+  :end,
+  :page_up,
+  :page_down,
+]
+
+test "every key that moves enters what was typed, from any edge and with any modifier" {
+  (to_cell, entry) = each(
+    ("", "7.00"),
+    (down + to_promise, "7"),
+    (end + to_trial, "7"),
+    ("\t", "2028-01-03"),
+    ("\t" + end + right + right, "7"),
+  )
+  before = typing(to_cell + entry).state
+  for key in moving_keys {
+    for mods in [tui.Mods.plain, :shift, :ctrl, :alt] {
+      var state = copy before, session = ui.Session.new((80, 24), theme)
+      session.send_event(:key(key, mods))
+      _ = render(edit session, edit state)
+      expect state.typed is none and entries.text_in(state.season(), before.cursor) == entry
+    }
+  }
+}
+
+test "keys mean the same however a terminal sends Enter and Backspace" (keys: Keys) {
+  // This makes entries of two digits, and corrects some of them.
+  spelled = keys.map(key => "{key % 10}{if key % 3 == 0 { "9<" } else { "" }}{key / 26}>").join("")
+  usual = typing(spelled.replace(">", "\r").replace("<", backspace)).state
+  other = typing(spelled.replace(">", each("\n", "\r\n")).replace("<", "\x08")).state
+  expect other.season() == usual.season() and other.cursor == usual.cursor
+}
+
 test "the cursor stops at the table's edges" {
   expect typing("{left}{up}").state.cursor == :week(0, :price)
   expect typing("{to_trial}{right}\r\r\r").state.cursor == :week(2, :trial)
