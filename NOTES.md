@@ -39,6 +39,8 @@
 - Every character that isn't one of the page's commands becomes part of the entry, so "5k" is
   refused. A command first enters what was typed, so "5d" enters 5 and copies it down. Alt and a key
   count as Esc and that key.
+- A key that moves enters what was typed, even at the table's edge or with Shift or Ctrl held.
+  Ctrl-H is Backspace, and Ctrl-J is Enter at the end of an entry.
 - A paste is refused while an entry is unfinished.
 - Bands may have any limits, even if a fuller one fills faster. One that starts above the capacity
   is kept, and never applies.

@@ -48,6 +48,7 @@ pub fn show(edit state: App) {
   if ui.is_pressed(:char('u'), help: "undo") { state.undo() }
   if ui.is_pressed(:char('?'), help: "help") { state.shows_help = true }
   if ui.is_pressed(:char('q'), help: "quit") and state.finish_entry() { ui.quit() }
+  enter_before_moving(edit state)
   entry_keys(edit state)
   if state.shows_help and help.show() { state.shows_help = false }
 }
@@ -153,13 +154,28 @@ fn entry_line(state: App) {
   }
 }
 
+// A key that moves enters what was typed even if it has nowhere to go, or the next digit would join
+// the same entry. It goes no further if the entry is refused.
+fn enter_before_moving(edit state: App) {
+  ui.intercept_keys(event => {
+    :key(key, _) = event else return false
+    is_move =
+      key is :enter | :tab | :up | :down | :left | :right | :home | :end | :page_up | :page_down
+    is_move and not state.shows_help and not state.finish_entry()
+  })
+}
+
 // Every character that isn't a command goes into the entry, even if no number has it. Dropping the
 // k of "5k" would enter 5. So this has to come after all the commands.
 fn entry_keys(edit state: App) {
-  if ui.is_pressed(:backspace) { state.erase_char() }
+  if ui.is_pressed(:backspace) or ui.is_pressed(:char('h'), mods: :ctrl) { state.erase_char() }
   if ui.is_pressed(:escape) { state.cancel() }
   if ui.is_pressed(:delete) { state.delete() }
   if ui.is_pressed(:enter) { state.step(1, 0) }
+
+  // An Enter that's typed before the screen appears comes as a line feed, which is Ctrl-J. One that
+  // follows a carriage return mustn't skip a row.
+  if state.typed is not none and ui.is_pressed(:char('j'), mods: :ctrl) { state.step(1, 0) }
   if ui.is_pressed(:left) { state.step(0, -1) }
   if ui.is_pressed(:right) { state.step(0, 1) }
   ui.on_event(event => {
