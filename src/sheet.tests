@@ -1,5 +1,5 @@
 import ./model
-import ./season { Season, Week }
+import ./season { Band, Cavern, Season, Week }
 
 fn lines(season: Season, width: Int) -> List<Text> {
   forecast = Forecast.new(season)
@@ -46,4 +46,15 @@ test "a range never spans a gap" {
     forecast = Forecast.new(model.two_bands([Week {}], opening_stock, final_stock: 58))
     expect cell(forecast, 0, :safe) == shown
   }
+}
+
+test "a small cavern that's full is at the end of its gauge" {
+  season = Season {
+    first_day: model.monday,
+    cavern: Cavern { capacity: 10, bands: [Band { from: 0, max_added: 5, max_withdrawn: 5 }] },
+    opening_stock: 10,
+    weeks: [Week {}],
+  }
+
+  expect lines(season, 120)[1].ends_with("░█")
 }
