@@ -58,3 +58,25 @@ test "a small cavern that's full is at the end of its gauge" {
 
   expect lines(season, 120)[1].ends_with("░█")
 }
+
+type Width = Int where 80 <= it <= 140
+
+test "each mark of a gauge stands for some stocks, and says what's true of them" (
+  seed: model.Seed,
+  width: Width,
+) {
+  var season = model.small_season(seed)
+  season.cavern.capacity *= each(1, 9)
+  forecast = Forecast.new(season)
+  stocks = List.filled_by(season.cavern.capacity + 1, stock => stock)
+  for week, line in lines(season, width)[1..] {
+    marks = line.char_list().last_items(Layout.new(forecast, width).gauge_width)
+    for at, mark in marks {
+      share =
+        stocks.filter(stock => at * stocks.size <= stock * marks.size < (at + 1) * stocks.size)
+      expect not share.is_empty()
+      expect (mark == '█') == share.any(stock => forecast.move(week)?.opening == stock)
+      expect (mark == '·') == not share.any(stock => forecast.safe[week].has(stock))
+    }
+  }
+}
