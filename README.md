@@ -77,8 +77,9 @@ at run time wherever they aren't proved safe.
   for small seasons.
 - The rest of the screen: that each row is drawn in its place under the right headings, the other
   columns, the profit's digits, and the ranges and trials below the table. Those are compared with
-  that model after generated edits, and with the proved results for large seasons. The gauge, the
-  wording of an obstacle and the cavern's page are only checked on examples.
+  that model after generated edits, and with the proved results for large seasons. Each mark of the
+  gauge is compared with the proved ranges. The wording of an obstacle and the cavern's page are
+  only checked on examples.
 - The keys, undo and pasting, the reading of prices and dates, and that a good entry is accepted.
   Generated keys have to enter just the number that they spell, or be refused with a notice.
 - Files that were edited by hand, and that the text reaches the disk, including on a full disk, in a

@@ -36,10 +36,10 @@ pub fn Layout.new(forecast: Forecast, screen_width: Int) -> Layout {
   }
 
   room = screen_width - total_width(columns) - 1
-  Layout {
-    columns,
-    gauge_width: if room < min_gauge_width { 0 } else { min(room, max_gauge_width) },
-  }
+
+  // Each of the gauge's marks needs a stock of its own to stand for.
+  most_marks = min(forecast.season.cavern.capacity + 1, max_gauge_width)
+  Layout { columns, gauge_width: if room < min_gauge_width { 0 } else { min(room, most_marks) } }
 }
 
 fn width_of(forecast: Forecast, column: Column) -> Size {
