@@ -1,7 +1,7 @@
 // A Session runs the view with no terminal.
 import extra/tui { Frame }
 import ./model
-import ./season { Season, Week }
+import ./season { Band, Cavern, Season, Week }
 import ./starting
 
 const up = "\x1b[A"
@@ -236,6 +236,25 @@ test "u takes back an entry, and then each change" {
 test "the table scrolls to the last week" {
   typed = typing(end, starting.example(model.monday))
   expect typed.screen.contains("52 27 Mar") and typed.highlighted == "32.95"
+}
+
+test "a range with many gaps leaves room for the table" {
+  // Nothing can be withdrawn from a stock of 500, so each later promise makes one more gap.
+  bands: List<Band> = [
+    Band { from: 0, max_added: 2000, max_withdrawn: 7 },
+    Band { from: 500, max_added: 2000, max_withdrawn: 0 },
+    Band { from: 501, max_added: 2000, max_withdrawn: 7 },
+  ]
+
+  first = Week { trial: each(none, 1200) }
+  season = Season {
+    first_day: model.monday,
+    cavern: Cavern { capacity: 2000, bands },
+    weeks: [first] + List.filled(155, Week { promise: 7 }),
+  }
+
+  screen = typing("", season).screen
+  expect screen.contains("Wk Starts") and screen.contains("10  7 Jun")
 }
 
 const to_second_band = "\t" + end
