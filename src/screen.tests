@@ -262,3 +262,62 @@ test "the large seasons are a fair mix of those with a plan and those without" {
     up_to(0, 39).count(seed => Forecast.new(large_season(u32(seed))).outcome is :planned(_))
   expect 10 <= with_plan <= 35
 }
+
+// Narrow bands that can't withdraw, and promises that take all that the others can. Each week then
+// adds gaps to the ranges of the weeks before it.
+fn season_with_gaps(seed: model.Seed) -> Season {
+  var rng = random.new(seed)
+  (capacity, promise) = (1500, 2 + rng.below(8))
+  var bands: List<Band> = [Band { from: 0, max_added: capacity, max_withdrawn: promise }]
+  for at in 1..=1 + rng.below(6) {
+    from = 200 * at + rng.below(100)
+    bands.push(Band { from, max_added: capacity, max_withdrawn: 0 })
+    bands.push(Band { from: from + 1, max_added: capacity, max_withdrawn: promise })
+  }
+
+  first = Week { trial: if rng.below(2) == 0 { rng.below(capacity) } else { none } }
+  weeks = [first] + List.filled(1 + rng.below(40), Week { promise })
+  Season { first_day: model.monday, cavern: Cavern { capacity, bands }, weeks }
+}
+
+// Checks the list that follows `opener`, in a text with no spaces. It may leave out runs at either
+// end if it says how many, but not the one that has `wanted` in it.
+fn check_list(text: Str, opener: Str, numbers: [Int], wanted: Int?, spell: fn((Int, Int)) -> Text) {
+  list = (text.cut_text(opener).1 else panic("{opener} is missing")).cut('.').0
+  runs = runs_in(numbers)
+  lower = list.strip_prefix("(")?.cut('l').0.to_int() else 0
+  higher = list.cut_text(",(").1?.cut('h').0.to_int() else 0
+  shown = runs[lower..runs.size - higher]
+  items = left_out(lower, "lower") + shown.map(spell) + left_out(higher, "higher")
+  expect list == listed(items).replace(" ", "") and shown.is_empty() == runs.is_empty()
+  if wanted is some(n) and numbers.has(n) { expect shown.any(run => run.0 <= n <= run.1) }
+}
+
+fn left_out(count: Int, side: Str) -> List<Text> {
+  if count == 0 { [] } else { ["({count} {side} range{if count > 1 { "s" } else { "" }})"] }
+}
+
+type Height = Int where 24 <= it <= 50
+
+test "however many gaps there are, the table stays and each list is true" (
+  seed: model.Seed,
+  is_second_week: Bool,
+  width: Width,
+  height: Height,
+) {
+  var state = App.new(Forecast.new(season_with_gaps(seed)))
+  var session = ui.Session.new((width, height), view.theme)
+  (at, expected) = (if is_second_week { 1 } else { 0 }, by_forecast(state.forecast))
+  screen = press(edit session, edit state, to_week(at))
+  check_table(screen, expected, at)
+
+  text = screen.words().list().join("")
+  check_list(text, "):", expected.safe[at], expected.opening(at), stock_run)
+  flow = expected.flows.map(flows => flows[at])
+  check_list(text, "workhere:", expected.trials[at], flow, flow_run)
+
+  // Only the first week has a trial, so it needs one of the trials that work there.
+  if flow is none {
+    check_list(text, "needs", expected.trials[0], none, flow_run)
+  }
+}
