@@ -30,7 +30,8 @@ Wk Starts Price Closed Promise Trial Safe open Open  Limits Flow Close Stock
 | `u`, `?`, `q` | Undo, help, quit |
 
 Limits change in steps, so a range can have gaps. The row then shows one part with a `*`, and the
-line below the table lists them all, along with the trials that would work in that week.
+line below the table lists the parts, along with the trials that would work in that week. If they
+don't all fit, it lists those around the plan's, and says how many more there are.
 
 Every change is saved in the file, as JSON: your figures under `season`, and under `schedule` either
 each week's quantities or the reason that there's no plan. A cavern can hold up to 100,000 units, of

@@ -7,7 +7,7 @@ const columns = [
   ("Promise", "The least that has to be withdrawn that week"),
   ("Trial", "Locks the week; the rest are filled for the best profit"),
   ("Safe open", "Opening stocks from which the remaining promises can be kept"),
-  ("", "A * means that it has gaps, and is in full below the table"),
+  ("", "A * means that it has gaps, and is listed below the table"),
   ("Limits", "The most that can go in and out, at the week's opening stock"),
   ("Stock", "From empty to full: ░ is safe, and █ is the plan"),
 ]

@@ -15,6 +15,9 @@ pub const theme = ui.Theme { selection: Style { bold: true } }
 
 const cavern_cell_width = 16
 
+// The lists below the table are shortened to leave it this many rows.
+const min_weeks_shown = 10
+
 pub fn title_bar(file: Document, forecast: Forecast) {
   status = if file.is_saved(forecast) { "saved" } else { "not saved yet" }
   ui.row(gap: 2, () => {
@@ -74,7 +77,7 @@ table column_of(field: WeekField) -> Column {
 }
 
 fn weeks_page(edit state: App, week: Size, field: WeekField) {
-  ui.with_size((columns, _) => {
+  ui.with_size((columns, rows) => {
     layout = Layout.new(state.forecast, columns - 1)  // The last column is the scrollbar's.
     ui.label(layout.header(), style: Style { bold: true, underline: true })
     selected = ui.list("weeks", state.season().weeks.size, week, at => {
@@ -83,9 +86,12 @@ fn weeks_page(edit state: App, week: Size, field: WeekField) {
     })
 
     if selected != week { state.go_to(:week(selected, field)) }
+
+    spare_rows = rows - 1 - min(state.season().weeks.size, min_weeks_shown)
+    details = details_that_fit(state.forecast, week, columns, max(spare_rows, 2))
+    steady_lines(details, Style { color: :cyan })
   })
 
-  steady_lines(week_details(state.forecast, week), Style { color: :cyan })
   if ui.is_pressed(:char('c'), help: "closure") { state.cycle_closure() }
   if ui.is_pressed(:char('l'), help: "lock") { state.toggle_lock() }
   if ui.is_pressed(:char('d'), help: "copy down") { state.copy_down() }
@@ -93,11 +99,24 @@ fn weeks_page(edit state: App, week: Size, field: WeekField) {
   if ui.is_pressed(:tab, help: "cavern") { state.switch_page() }
 }
 
-fn week_details(forecast: Forecast, week: Size) -> Text {
+// Lists every part of the week's ranges if there's room, and otherwise fewer, but always one.
+fn details_that_fit(forecast: Forecast, week: Size, columns: Size, rows: Size) -> Text {
+  longest = max(forecast.safe[week].parts.size, forecast.workable_trials[week].parts.size)
+  var most = max(min(longest, columns * rows), 1)
+  loop {
+    text = week_details(forecast, week, most)
+    if most == 1 or tui.wrap([Run { text }], columns).size <= rows { return text }
+    most = most * 3 / 4
+  }
+}
+
+fn week_details(forecast: Forecast, week: Size, most: Size) -> Text {
   limits = if sheet.limits(forecast, week) is some(text) { " Limits: {text}." } else { "" }
+  stock = forecast.move(week)?.opening else forecast.season.opening_stock
+  flow = forecast.move(week)?.flow() else forecast.season.weeks[week].trial else 0
   "Safe opening stock for {words.week_name(forecast.season, week)}: "
-    + "{words.stocks(forecast.safe[week])}.{limits}\n"
-    + "Trials that work here: {words.flows(forecast.workable_trials[week])}."
+    + "{words.stocks(forecast.safe[week], stock, most)}.{limits}\n"
+    + "Trials that work here: {words.flows(forecast.workable_trials[week], flow, most)}."
 }
 
 fn cavern_page(edit state: App, row: Size, field: BandField) {

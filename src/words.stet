@@ -6,6 +6,8 @@ import ./forecast { Forecast }
 import ./season { Closure, Euros, Season }
 import ./spans { Span, Spans }
 
+const ranges_in_verdict = 6
+
 pub fn signed(flow: Int) -> Text {
   claim parsed_int(result) == flow
 
@@ -40,12 +42,25 @@ fn flow_range(span: Span) -> Text {
   if span.low == span.high { signed(span.low) } else { "{signed(span.low)} to {signed(span.high)}" }
 }
 
-pub fn stocks(spans: Spans) -> Text {
-  if spans.is_empty() { "none" } else { spans.parts.map(stock_range).join(", ") }
+pub fn stocks(spans: Spans, focus: Int, most: Size) -> Text {
+  listed(spans, focus, most, stock_range)
 }
 
-pub fn flows(spans: Spans) -> Text {
-  if spans.is_empty() { "none" } else { spans.parts.map(flow_range).join(", ") }
+pub fn flows(spans: Spans, focus: Int, most: Size) -> Text {
+  listed(spans, focus, most, flow_range)
+}
+
+// There can be thousands of parts. So this lists at most `most`, around `focus`, and counts the
+// rest.
+fn listed(spans: Spans, focus: Int, most: Size, spell: fn(Span) -> Text) -> Text {
+  if spans.is_empty() { return "none" }
+  nearest = spans.parts.partition_point(part => part.high < focus)
+  first = max(min(nearest - most / 2, spans.parts.size - most), 0)
+  var items = spans.parts[first..].first_items(most).map(spell)
+  higher = spans.parts.size - first - items.size
+  if first > 0 { items.insert(0, "({first.with_noun("lower range")})") }
+  if higher > 0 { items.push("({higher.with_noun("higher range")})") }
+  items.join(", ")
 }
 
 pub fn verdict(forecast: Forecast) -> Text {
@@ -73,8 +88,9 @@ fn no_plan(season: Season, obstacle: Obstacle) -> Text {
         + "but at most {most} can be left once the promises are kept."
     }
     :trial(week, workable) => {
+      trial = season.weeks[week].trial else panic("only a week with a trial is blamed for one")
       "No plan: the trial in {week_name(season, week)} breaks a limit or a promise. "
-        + "After the earlier trials, that week needs {flows(workable)}."
+        + "After the earlier trials, that week needs {flows(workable, trial, ranges_in_verdict)}."
     }
   }
 }

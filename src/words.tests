@@ -25,6 +25,14 @@ test "each obstacle is explained" {
 test "every part of a range with gaps is listed" {
   var spans = Spans.of(Span { low: 4, high: 4 })
   spans.add(Span { low: 6, high: 9 })
-  expect stocks(spans) == "4, 6–9" and flows(spans) == "+4, +6 to +9"
-  expect stocks(Spans.new()) == "none"
+  expect stocks(spans, 0, 2) == "4, 6–9" and flows(spans, 0, 2) == "+4, +6 to +9"
+  expect stocks(Spans.new(), 0, 2) == "none"
+}
+
+test "a list that's too long keeps the parts around its focus, and counts the rest" {
+  var spans = Spans.new()
+  for low in 0..60 by 10 { spans.add(Span { low, high: low + 5 }) }
+  expect stocks(spans, 17, 2) == "(1 lower range), 10–15, 20–25, (3 higher ranges)"
+  expect stocks(spans, -1, 1) == "0–5, (5 higher ranges)"
+  expect stocks(spans, 99, 1) == "(5 lower ranges), 50–55"
 }
