@@ -1,0 +1,64 @@
+#!/usr/bin/env python3
+"""Opens large seasons whose ranges have thousands of gaps in the built program, $PROGRAM.
+
+Keys aren't read while a plan is worked out, so a slow one looks like a hang.
+"""
+import fcntl
+import json
+import os
+import pty
+import resource
+import struct
+import subprocess
+import termios
+
+CAPACITY = 100_000
+WEEKS = 156
+
+# Each season takes about a second, so this leaves room for a slow machine.
+CPU_SECONDS = 15
+
+
+def check(name, bands, weeks):
+    cavern = {"capacity": CAPACITY, "bands": bands}
+    with open("gaps.json", "w") as file:
+        json.dump({"season": {"first_day": "2027-03-29", "cavern": cavern, "weeks": weeks}}, file)
+
+    keyboard, terminal = pty.openpty()
+    fcntl.ioctl(terminal, termios.TIOCSWINSZ, struct.pack("4H", 24, 80, 0, 0))
+    program = subprocess.Popen(
+        [os.environ["PROGRAM"], "gaps.json"],
+        stdin=terminal,
+        stdout=terminal,
+        preexec_fn=lambda: resource.setrlimit(resource.RLIMIT_CPU, (CPU_SECONDS, CPU_SECONDS)),
+    )
+    os.close(terminal)
+
+    screen = b""
+    try:
+        while b"quit" not in screen and (output := os.read(keyboard, 4096)):
+            screen += output
+        os.write(keyboard, b"q")
+        while os.read(keyboard, 4096):
+            pass
+    except OSError:
+        pass  # On Linux, this is how a read says that the program has closed the terminal.
+    os.close(keyboard)
+    assert program.wait() == 0, f"{name}: no plan within {CPU_SECONDS} s"
+    assert b"Every promise is kept" in screen and b"Close" in screen, name
+
+
+def bands_with_stalls(count, width, max_withdrawn):
+    """Every other band is `width` stocks wide, and can't withdraw."""
+    bands = []
+    for start in range(0, CAPACITY, 2 * CAPACITY // count):
+        bands.append({"from": start, "max_added": CAPACITY, "max_withdrawn": 0})
+        bands.append({"from": start + width, "max_added": CAPACITY, "max_withdrawn": max_withdrawn})
+    return bands
+
+
+def after_a_free_week(week):
+    return [{}] + [week] * (WEEKS - 1)
+
+
+check("promises at the limit", bands_with_stalls(100, 1, 7), after_a_free_week({"promise": 7}))
