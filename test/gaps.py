@@ -7,6 +7,7 @@ import fcntl
 import json
 import os
 import pty
+import random
 import resource
 import struct
 import subprocess
@@ -62,3 +63,20 @@ def after_a_free_week(week):
 
 
 check("promises at the limit", bands_with_stalls(100, 1, 7), after_a_free_week({"promise": 7}))
+
+# Gaps come from the limits, from promises and from trials, and each reaches other code.
+draw = random.Random(2027)
+for count in [20, 100, 2_000]:
+    flow = draw.randrange(2, 14)
+    narrow = bands_with_stalls(count, draw.randrange(1, flow), flow)
+    wide = bands_with_stalls(count, draw.randrange(1, flow), CAPACITY // 2)
+    if count <= 100:
+        check(f"{count} bands, promises", narrow, after_a_free_week({"promise": flow}))
+        check(f"{count} bands, trials", wide, after_a_free_week({"trial": -flow}))
+
+    rough = [
+        {"from": start, "max_added": draw.randrange(9_000), "max_withdrawn": draw.choice([0, 3_000])}
+        for start in range(0, CAPACITY, CAPACITY // count)
+    ]
+    weeks = [{"price": draw.randrange(50), "promise": 10 * (n % 4 == 3 and n > 20)} for n in range(WEEKS)]
+    check(f"{count} bands, drawn limits", rough, weeks)
