@@ -35,8 +35,10 @@ don't all fit, it lists those around the plan's, and says how many more there ar
 
 Every change is saved in the file, as JSON: your figures under `season`, and under `schedule` either
 each week's quantities or the reason that there's no plan. A cavern can hold up to 100,000 units, of
-any size you like, over up to 156 weeks. At that size, with up to 100 bands, a plan takes under half
-a second and about 150 MB.
+any size you like, over up to 156 weeks. At that size, with up to 100 bands, a plan usually takes
+under a second and about 150 MB, even if its ranges have thousands of gaps. Thousands of bands take
+seconds. The slowest season with 100 that's been found takes half a minute, and no key is read
+meanwhile. It has 155 locked weeks, and 50 evenly spaced bands that can't withdraw.
 
 ## What's proved
 For every season, against the rules as src/rules.stet states them.
@@ -83,6 +85,7 @@ at run time wherever they aren't proved safe.
   only checked on examples.
 - The keys, undo and pasting, the reading of prices and dates, and that a good entry is accepted.
   Generated keys have to enter just the number that they spell, or be refused with a notice.
+- How long planning takes, on a few large seasons.
 - Files that were edited by hand, and that the text reaches the disk, including on a full disk, in a
   power cut and with two copies running. So is that another program's changes are noticed, and are
   only overwritten on request.

@@ -194,8 +194,8 @@ fn stocks_after(cavern: Cavern, week: Week, openings: Spans) -> Spans {
       }
     }
 
-    reached = in_band(cavern, at, openings).plus(pumping.flows_with_trial(band, week))
-    closings.add_within(reached, Span { low: 0, high: cavern.capacity })
+    flows = pumping.flows_with_trial(band, week)
+    closings.add_sums(in_band(cavern, at, openings), flows, Span { low: 0, high: cavern.capacity })
   }
 
   closings
@@ -214,8 +214,8 @@ fn stocks_before(cavern: Cavern, week: Week, closings: Spans) -> Spans {
         == (leads_to(cavern, week, opening, closings) and is_below_band(cavern, at, opening))
     }
 
-    sources = closings.plus(pumping.flows_with_trial(band, week).negated())
-    openings.add_within(sources, pumping.stocks_in(cavern, at))
+    flows = pumping.flows_with_trial(band, week)
+    openings.add_sums(closings, flows.negated(), pumping.stocks_in(cavern, at))
   }
 
   openings
@@ -238,7 +238,7 @@ fn flows_between(cavern: Cavern, week: Week, openings: Spans, closings: Spans) -
       }
     }
 
-    flows.add_within(closings.minus(in_band(cavern, at, openings)), pumping.flows(band, week))
+    flows.add_differences(closings, in_band(cavern, at, openings), pumping.flows(band, week))
   }
 
   flows

@@ -42,8 +42,7 @@ fn openings(cavern: Cavern, week: Week, closings: Spans) -> Spans {
           and any done in 0..at { rules.is_in_band(cavern, done, opening) })
     }
 
-    sources = closings.plus(pumping.flows(band, week).negated())
-    found.add_within(sources, pumping.stocks_in(cavern, at))
+    found.add_sums(closings, pumping.flows(band, week).negated(), pumping.stocks_in(cavern, at))
   }
 
   found

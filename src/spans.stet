@@ -60,94 +60,118 @@ pub fn Spans.overlap(self, other: Spans) -> Spans {
   both
 }
 
+// Returns the lowest part that reaches up to `start` or beyond.
+fn Spans.first_part_from(self, start: Int) -> Span? {
+  claim if result is some(part) {
+    max(part.low, start) <= part.high and @has(part.low) and @has(part.high)
+  }
+
+  claim every n: Int {
+    if result is some(part) and part.has(n) { @has(n) }
+  }
+
+  claim every n: Int {
+    if n >= start and @has(n) { result is some(part) and part.low <= n }
+  }
+
+  @parts.get(@parts.partition_point(part => part.high < start))
+}
+
 pub fn Spans.add(edit self, span: Span) {
   claim every n: Int { @has(n) == ((old self).has(n) or span.has(n)) }
 
   if span.is_empty() { return }
-  var joined = span, below = List<Span>(), above = List<Span>()
-  for at, part in @parts {
-    invariant every n: Int {
-      (covers(below, n) or joined.has(n) or covers(above, n))
-        == (span.has(n) or covers(@parts[..at], n))
-    }
 
-    invariant are_apart(below) and are_apart(above) and joined.low <= joined.high
-    invariant every later in at..@parts.size {
-      (every lower in below { lower.high + 1 < @parts[later].low })
-        and every higher in above { higher.high + 1 < @parts[later].low }
-    }
-
-    if part.is_apart_from(joined) {
-      below.push(part)
-    } else if joined.is_apart_from(part) {
-      above.push(part)
-    } else {
-      joined = Span { low: min(joined.low, part.low), high: max(joined.high, part.high) }
-    }
+  // The parts from `first` up to `end` touch the span.
+  first = @parts.partition_point(part => part.is_apart_from(span))
+  end = @parts.partition_point(part => not span.is_apart_from(part))
+  if first == end { return @parts.insert(first, span) }
+  joined = Span {
+    low: min(span.low, @parts[first].low),
+    high: max(span.high, @parts[end - 1].high),
   }
 
-  @parts = below + [joined] + above
-}
-
-fn Spans.add_all(edit self, others: Spans) {
-  claim every n: Int { @has(n) == ((old self).has(n) or others.has(n)) }
-
-  for part in others.parts { @add(part) }
+  @parts.remove_range(first + 1, end)
+  @parts[first] = joined
 }
 
 // Adds those of `others` that are within `bounds`.
-pub fn Spans.add_within(edit self, others: Spans, bounds: Span) {
+fn Spans.add_within(edit self, others: Spans, bounds: Span) {
   claim every n: Int {
     @has(n) == ((old self).has(n) or (others.has(n) and bounds.has(n)))
   }
 
-  for part in others.parts { @add(part.overlap(bounds)) }
+  first = others.parts.partition_point(part => part.high < bounds.low)
+  for part in others.parts[first..] {
+    if part.low > bounds.high { return }
+    @add(part.overlap(bounds))
+  }
 }
 
-// Returns every sum of one of these numbers and one of the steps.
-pub fn Spans.plus(self, steps: Span) -> Spans {
-  proved require @are_small() and is_small(steps.low) and is_small(steps.high)
+// Adds every sum of one of `others` and one of the steps, if it's within `bounds`. There can be
+// thousands of parts, so this jumps over those whose sums are out of bounds or already here.
+pub fn Spans.add_sums(edit self, others: Spans, steps: Span, bounds: Span) {
+  proved require others.are_small() and is_small(steps.low) and is_small(steps.high)
+  proved require is_small(bounds.low) and is_small(bounds.high)
   claim never panics
+  claim terminates
   claim every sum: Int {
-    result.has(sum) == any n: Int { @has(n) and steps.low <= sum - n <= steps.high }
+    @has(sum) == ((old self).has(sum) or (bounds.has(sum) and is_sum(others, steps, sum)))
   }
 
-  var sums = Spans.new()
-  if steps.is_empty() { return sums }
-  for at, part in @parts {
+  if steps.is_empty() { return }
+  var next = bounds.low
+  while next <= bounds.high {
+    decreases bounds.high - next
+    invariant bounds.low <= next
     invariant every sum: Int {
-      sums.has(sum) == any n: Int {
-        covers(@parts[..at], n) and steps.low <= sum - n <= steps.high
+      if @has(sum) {
+        (old self).has(sum) or (bounds.has(sum) and is_sum(others, steps, sum))
       }
     }
 
-    prove @has(part.low) and @has(part.high)
-    reached = Span { low: part.low + steps.low, high: part.high + steps.high }
-    prove every sum: Int {
-      if reached.has(sum) { covers(@parts[..at + 1], max(part.low, sum - steps.high)) }
+    invariant every sum: Int {
+      if (old self).has(sum) or (sum < next and bounds.has(sum) and is_sum(others, steps, sum)) {
+        @has(sum)
+      }
     }
 
-    sums.add(reached)
-  }
+    part = others.first_part_from(next - steps.high) else return
+    sums = Span { low: part.low + steps.low, high: part.high + steps.high }
+    prove every sum: Int {
+      if sums.has(sum) {
+        others.has(max(part.low, sum - steps.high)) and is_sum(others, steps, sum)
+      }
+    }
 
-  sums
+    @add(sums.overlap(bounds))
+    next = min(sums.high, bounds.high) + 1
+    if @first_part_from(next) is some(known) and known.has(next) {
+      next = min(known.high, bounds.high) + 1
+    }
+  }
 }
 
-// Returns every difference between one of these numbers and one of the others.
-pub fn Spans.minus(self, others: Spans) -> Spans {
-  proved require @are_small() and others.are_small()
+pub spec fn is_sum(numbers: Spans, steps: Span, sum: Int) -> Bool {
+  any n: Int { numbers.has(n) and steps.low <= sum - n <= steps.high }
+}
+
+// Adds every difference between one of `ends` and one of `starts`, if it's within `bounds`.
+pub fn Spans.add_differences(edit self, ends: Spans, starts: Spans, bounds: Span) {
+  proved require ends.are_small() and starts.are_small()
+  proved require is_small(bounds.low) and is_small(bounds.high)
   claim never panics
   claim every difference: Int {
-    result.has(difference) == any n: Int { @has(n) and covers(others.parts, n - difference) }
+    @has(difference)
+      == ((old self).has(difference)
+        or (bounds.has(difference)
+          and any n: Int { ends.has(n) and covers(starts.parts, n - difference) }))
   }
 
-  var differences = Spans.new()
-  for other in others.parts {
-    prove others.has(other.low) and others.has(other.high)
-    differences.add_all(@plus(other.negated()))
+  for start in starts.parts {
+    prove starts.has(start.low) and starts.has(start.high)
+    @add_sums(ends, start.negated(), bounds)
   }
-
-  differences
 }
 
 pub proof fn a_part_is_a_whole_run(spans: Spans, part: Span) {

@@ -18,11 +18,17 @@ test "the parts hold what was added, in order and with real gaps" (ends: List<(S
   for at in 1..spans.parts.size { expect spans.parts[at - 1].high + 1 < spans.parts[at].low }
 }
 
+fn plus(spans: Spans, steps: Span) -> Spans {
+  var sums = Spans.new()
+  sums.add_sums(spans, steps, Span { low: -99, high: 99 })
+  sums
+}
+
 test "steps widen each part, and can close a gap" {
   var spans = Spans.of(Span { low: 0, high: 1 })
   spans.add(Span { low: 5, high: 5 })
-  expect spans.plus(Span { low: -1, high: 0 }).parts
+  expect plus(spans, Span { low: -1, high: 0 }).parts
     == [Span { low: -1, high: 1 }, Span { low: 4, high: 5 }]
-  expect spans.plus(Span { low: 0, high: 3 }).parts == [Span { low: 0, high: 8 }]
-  expect spans.plus(Span { low: 1, high: 0 }).is_empty()
+  expect plus(spans, Span { low: 0, high: 3 }).parts == [Span { low: 0, high: 8 }]
+  expect plus(spans, Span { low: 1, high: 0 }).is_empty()
 }
