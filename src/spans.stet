@@ -123,13 +123,13 @@ pub fn Spans.add_sums(edit self, others: Spans, steps: Span, bounds: Span) {
   var next = bounds.low
   while next <= bounds.high {
     decreases bounds.high - next
-    invariant bounds.low <= next
     invariant every sum: Int {
       if @has(sum) {
         (old self).has(sum) or (bounds.has(sum) and is_sum(others, steps, sum))
       }
     }
 
+    // Nothing that was here is lost, and no sum below `next` has been jumped over.
     invariant every sum: Int {
       if (old self).has(sum) or (sum < next and bounds.has(sum) and is_sum(others, steps, sum)) {
         @has(sum)

@@ -55,17 +55,7 @@ proof fn no_plan_does_better(season: Season, worths: [Worth], moves: [Move], wee
   decreases moves.size - week
   claim is_no_better(season, worths, moves, week)
 
-  if week < moves.size {
-    no_plan_does_better(season, worths, moves, week + 1)
-    move = moves[week]
-    prove is_worth_of(
-      season.cavern,
-      season.weeks[week],
-      move.opening,
-      worths[week][move.opening],
-      worths[week + 1],
-    )
-  }
+  if week < moves.size { no_plan_does_better(season, worths, moves, week + 1) }
 }
 
 spec fn is_best_move(season: Season, worths: [Worth], moves: [Move], week: Int) -> Bool {
