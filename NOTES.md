@@ -13,6 +13,15 @@
 - **How large can a season be?** The spec gives no sizes, but an exact plan weighs every stock in
   every week. So a cavern holds at most 100,000 units, of whatever size the planner picks, and a
   season has at most 156 weeks. A price is within €999,999.99 of zero.
+- **Should the number of bands be limited, or their limits have to follow the spec's slope?** Any
+  bands are accepted, so that no real cavern is refused. But the time to plan grows with them, and
+  no key is read meanwhile. README.md has the figures.
+- **Should a command letter be refused in the middle of an entry?** It isn't, so that "5d" enters 5
+  and copies it down. But a slip such as "1x000" then frees every locked week without a notice, and
+  "40l" in Trial enters 40 and frees that week again. Undo takes either back.
+- **Should shortening a season ask before it drops a promise?** It drops the last weeks without
+  asking, and the verdict is then about those that are left. Undo brings them back until the program
+  ends.
 
 ## Rules that must always hold
 1. No gas appears or vanishes. A week closes with its opening stock plus gas added, less gas
@@ -40,14 +49,13 @@
 - An entry that doesn't fit is refused, and never rounded. A price may use a comma as its decimal
   mark. "1.000" and "1,000" are refused, since they could mean a thousand. So is "1e3".
 - Every character that isn't one of the page's commands becomes part of the entry, so "5k" is
-  refused. A command first enters what was typed, so "5d" enters 5 and copies it down. Alt and a key
-  count as Esc and that key.
+  refused. A command first enters what was typed, except that `u` and Delete drop it and `?` leaves
+  it. Alt and a key count as Esc and that key.
 - A key that moves enters what was typed, even at the table's edge or with Shift or Ctrl held.
   Ctrl-H is Backspace, and Ctrl-J is Enter at the end of an entry.
 - A paste is refused while an entry is unfinished.
 - Bands may have any limits, even if a fuller one fills faster. One that starts above the capacity
   is kept, and never applies.
-- Shortening a season drops its last weeks.
 - The schedule in a file is never trusted. It's worked out again when the file is opened, and saved
   again if it differs, so it can be any JSON. A file with an unknown name anywhere else is refused,
   as it may be a misspelled promise.

@@ -83,6 +83,7 @@ at run time wherever they aren't proved safe.
   that model after generated edits, and with the proved results for large seasons. Each mark of the
   gauge is compared with the proved ranges. The wording of an obstacle and the cavern's page are
   only checked on examples.
+- That a long list of ranges leaves room for the table, and counts the parts that it leaves out.
 - The keys, undo and pasting, the reading of prices and dates, and that a good entry is accepted.
   Generated keys have to enter just the number that they spell, or be refused with a notice.
 - How long planning takes, on a few large seasons.
