@@ -43,8 +43,8 @@
   promise that can't be kept is blamed. A trial is blamed only if the promises could be kept without
   trials.
 - A narrow screen leaves out the gauge, then the limits, then the dates.
-- The lists below the table are shortened if they'd leave it fewer than ten weeks. With no plan, they
-  keep the parts around the season's opening stock and the week's trial. The verdict on a trial
+- The lists below the table are shortened if they'd leave it fewer than ten weeks. With no plan,
+  they keep the parts around the season's opening stock and the week's trial. The verdict on a trial
   lists the six parts around it, in the file too.
 - An entry that doesn't fit is refused, and never rounded. A price may use a comma as its decimal
   mark. "1.000" and "1,000" are refused, since they could mean a thousand. So is "1e3".
