@@ -61,6 +61,27 @@ test "O is an ordinary character unless there's a file to overwrite" with scenar
   scenarios.run(main, autostart: false, () => press(open(), "1O0\r", "A price is from"))
 }
 
+// Opens the example, and has another program replace its file.
+fn open_in_conflict() -> HostProcess {
+  program = open("--example plan.json")
+  write_file("plan.json", "someone else's")
+  press(program, "", "NOT SAVED")
+  program
+}
+
+test "an O in the middle of a price doesn't overwrite another program's work" with scenarios {
+  scenarios.run(main, autostart: false, () => {
+    program = open_in_conflict()
+    press(program, "3O", ": 3O_")
+    expect read_file("plan.json") == "someone else's"
+
+    program.type_text("\x1b")
+    scenarios.wait(1s)
+    press(program, "O", all_saved)
+    expect first_price() == "31.20"
+  })
+}
+
 test "however it's ended, the last change is saved" with scenarios {
   scenarios.run(main, autostart: false, () => {
     program = open()

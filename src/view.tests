@@ -138,6 +138,43 @@ test "a key that no number has is shown, and the entry is refused" {
   expect typed.screen.contains(": {entry}_") and typed.screen.contains(typed.state.notice)
 }
 
+fn example() -> Season { starting.example(model.monday) }
+
+test "an x in the middle of a price doesn't free the locked weeks" {
+  keys = "l{down}l{down}l{down}1x000\r"
+  refused = typing(keys, example())
+  expect refused.screen.contains("A price is from") and refused.screen.contains(": 1x000_")
+
+  dropped = typing(keys + escape, example())
+  weeks = dropped.state.season().weeks
+  expect weeks[3].price == 29.40 and weeks[..3].map(week => week.trial) == [-35, -35, 29]
+  expect dropped.screen.contains("€12,417.30")
+}
+
+test "a q in the middle of a price doesn't quit, and can be corrected" {
+  slipped = typing("3q", example())
+  expect not slipped.has_quit and slipped.screen.contains(": 3q_")
+
+  corrected = typing("3q{backspace}1\r", example())
+  expect corrected.state.season().weeks[0].price == 31 and corrected.screen.contains("€12,410.30")
+
+  ended = typing("3q{backspace}1\ruq", example())
+  expect ended.state.season().weeks[0].price == 31.20 and ended.has_quit
+}
+
+test "an entry with a command's letter in it is refused" {
+  (to_cell, entry) = each(
+    ("", "3u5"),
+    ("", "30ct"),
+    (to_promise, "3d0"),
+    (to_trial, "40l"),
+    ("\t{down}{down}", "15a0"),
+  )
+  typed = typing("{to_cell}{entry}\r", example())
+  expect typed.state.season() == example() and not typed.state.notice.is_empty()
+  expect typed.screen.contains(": {entry}_")
+}
+
 test "every character is either a command of its page or part of the entry" {
   (to_page, commands) = each(("", "cldxuq?"), ("\t", "auq?"))
   for char in printable_chars() {
@@ -234,7 +271,7 @@ test "u takes back an entry, and then each change" {
 }
 
 test "the table scrolls to the last week" {
-  typed = typing(end, starting.example(model.monday))
+  typed = typing(end, example())
   expect typed.screen.contains("52 27 Mar") and typed.highlighted == "32.95"
 }
 
