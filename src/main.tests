@@ -82,6 +82,17 @@ test "an O in the middle of a price doesn't overwrite another program's work" wi
   })
 }
 
+test "no letter in an entry overwrites the file or ends the program" with scenarios {
+  scenarios.run(main, autostart: false, () => {
+    program = open_in_conflict()
+    program.type_text(each("", "\t") + each("3", "\x7f"))
+    for letter in "abcdefghijklmnopqrstuvwxyzABCDEFGHIJKLMNOPQRSTUVWXYZ".chars {
+      press(program, "\x7f{letter}", "{letter}_")
+      expect read_file("plan.json") == "someone else's"
+    }
+  })
+}
+
 test "however it's ended, the last change is saved" with scenarios {
   scenarios.run(main, autostart: false, () => {
     program = open()

@@ -175,11 +175,39 @@ test "an entry with a command's letter in it is refused" {
   expect typed.screen.contains(": {entry}_")
 }
 
-test "every character is either a command of its page or part of the entry" {
+// Has something for each command to change: a locked week, a second band and a change to undo.
+fn in_use(cell: Cell) -> App {
+  var state = typing("l").state
+  state.go_to(cell)
+  state
+}
+
+fn every_kind_of_cell() -> List<Cell> {
+  WeekField.all.map(field => Cell.week(1, field))
+    + Setting.all.map(setting => Cell.setting(setting))
+    + BandField.all.map(field => Cell.band(1, field))
+}
+
+test "in an unfinished entry, every character but ? is added to it and does nothing else" {
+  var before = in_use(each(every_kind_of_cell())), session = ui.Session.new((80, 24), theme)
+
+  // The entry is begun, begun by Backspace, erased, refused, or left open behind the help.
+  session.send_keys(each("3", backspace, "3{backspace}", "3k\r", "3?{escape}"), uses_alt: false)
+  _ = render(edit session, edit before)
+  entry = before.typed else panic("the entry is unfinished")
+  for char in printable_chars().filter(char => char != '?') {
+    var state = copy before
+    session.send_keys("{char}", uses_alt: false)
+    _ = render(edit session, edit state)
+    expect state.typed == "{entry}{char}" and not session.has_quit()
+    expect state.season() == before.season() and state.cursor == before.cursor
+  }
+}
+
+test "every character that isn't a command of its page begins an entry" {
   (to_page, commands) = each(("", "cldxuq?"), ("\t", "auq?"))
   for char in printable_chars() {
-    if commands.char_list().has(char) { continue }
-    expect typing("{to_page}1{char}2").state.typed == "1{char}2"
+    expect (typing("{to_page}{char}").state.typed == "{char}") == not commands.char_list().has(char)
   }
 }
 
