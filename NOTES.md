@@ -16,9 +16,6 @@
 - **Should the number of bands be limited, or their limits have to follow the spec's slope?** Any
   bands are accepted, so that no real cavern is refused. But the time to plan grows with them, and
   no key is read meanwhile. README.md has the figures.
-- **Should a command letter be refused in the middle of an entry?** It isn't, so that "5d" enters 5
-  and copies it down. But a slip such as "1x000" then frees every locked week without a notice, and
-  "40l" in Trial enters 40 and frees that week again. Undo takes either back.
 - **Should shortening a season ask before it drops a promise?** It drops the last weeks without
   asking, and the verdict is then about those that are left. Undo brings them back until the program
   ends.
@@ -34,6 +31,7 @@
 5. A stock is in a row's range exactly when the remaining promises can be kept from it.
 6. The saved schedule is the one for the figures that are saved with it, and my work isn't lost
    without my being told.
+7. While I'm typing an entry, no letter changes my figures, overwrites the file or ends the program.
 
 ## Other rules
 - A week either adds gas or withdraws it, and never both. Pumping itself costs nothing.
@@ -48,9 +46,11 @@
   lists the six parts around it, in the file too.
 - An entry that doesn't fit is refused, and never rounded. A price may use a comma as its decimal
   mark. "1.000" and "1,000" are refused, since they could mean a thousand. So is "1e3".
-- Every character that isn't one of the page's commands becomes part of the entry, so "5k" is
-  refused. A command first enters what was typed, except that `u` and Delete drop it and `?` leaves
-  it. Alt and a key count as Esc and that key.
+- An entry is unfinished from its first character or Backspace until it's entered or dropped.
+  Meanwhile every character but `?` becomes part of it, so "5k" and "5d" are refused, and the line
+  of keys offers Enter and Esc in place of the letters. Delete drops the entry, and `?` leaves it.
+- Any character that isn't one of the page's commands begins an entry. Alt and a key count as Esc
+  and that key.
 - A key that moves enters what was typed, even at the table's edge or with Shift or Ctrl held.
   Ctrl-H is Backspace, and Ctrl-J is Enter at the end of an entry.
 - A paste is refused while an entry is unfinished.

@@ -29,6 +29,9 @@ Wk Starts Price Closed Promise Trial Safe open Open  Limits Flow Close Stock
 | Tab | Switch to the cavern's capacity, stocks and pumping limits, where `a` adds a band |
 | `u`, `?`, `q` | Undo, help, quit |
 
+The letters are commands only between entries. In the middle of one, a letter is part of it, so a
+slip such as `3q` is refused.
+
 Limits change in steps, so a range can have gaps. The row then shows one part with a `*`, and the
 line below the table lists the parts, along with the trials that would work in that week. If they
 don't all fit, it lists those around the plan's, and says how many more there are.
@@ -86,6 +89,7 @@ at run time wherever they aren't proved safe.
 - That a long list of ranges leaves room for the table, and counts the parts that it leaves out.
 - The keys, undo and pasting, the reading of prices and dates, and that a good entry is accepted.
   Generated keys have to enter just the number that they spell, or be refused with a notice.
+- That no letter acts as a command during an entry. Each is tried in every kind of cell.
 - How long planning takes, on a few large seasons.
 - Files that were edited by hand, and that the text reaches the disk, including on a full disk, in a
   power cut and with two copies running.

@@ -122,7 +122,8 @@ pub fn App.switch_page(edit self) {
 
 // Splits the cursor's band in two, or the last band if the cursor is on a setting.
 pub fn App.add_band(edit self) {
-  if not @finish_entry() { return }
+  proved require @typed is none
+
   band = if @cursor is :band(at, _) { at } else { @season().cavern.bands.size - 1 }
   if @attempt(current => entries.with_band_split(current, band)) {
     @cursor = :band(band + 1, :from)
@@ -143,7 +144,9 @@ pub fn App.delete(edit self) {
 
 // Copies the cell to the next week, and moves there.
 pub fn App.copy_down(edit self) {
-  if not @finish_entry() { return }
+  proved require @typed is none
+
+  @notice.clear()
   :week(week, field) = @cursor else return
   if week + 1 == @season().weeks.size { return }
   _ = @enter(:week(week + 1, field), entries.text_in(@season(), @cursor))
@@ -151,7 +154,8 @@ pub fn App.copy_down(edit self) {
 }
 
 pub fn App.cycle_closure(edit self) {
-  if not @finish_entry() { return }
+  proved require @typed is none
+
   :week(week, _) = @cursor else return
   var changed = copy @season()
   changed.weeks[week].closure = Closure.all.get(Int(changed.weeks[week].closure) + 1) else :open
@@ -160,7 +164,9 @@ pub fn App.cycle_closure(edit self) {
 
 // Locks the week at what the plan pumps, or frees it if it's locked.
 pub fn App.toggle_lock(edit self) {
-  if not @finish_entry() { return }
+  proved require @typed is none
+
+  @notice.clear()
   :week(week, _) = @cursor else return
   var changed = copy @season()
   if changed.weeks[week].trial is none {
@@ -174,15 +180,15 @@ pub fn App.toggle_lock(edit self) {
 }
 
 pub fn App.unlock_all(edit self) {
-  if not @finish_entry() { return }
+  proved require @typed is none
+
   @change(Season { ..@season(), weeks: @season().weeks.map(week => Week { ..week, trial: none }) })
 }
 
-// Takes back an unfinished entry if there is one, and otherwise the last change.
 pub fn App.undo(edit self) {
-  was_typing = @typed is not none
-  @cancel()
-  if was_typing { return }
+  proved require @typed is none
+
+  @notice.clear()
   earlier = @history.pop() else return @notice.add("There's nothing to undo.")
   @forecast = Forecast.new(earlier.0)
   @cursor = earlier.1

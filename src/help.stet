@@ -15,6 +15,7 @@ const columns = [
 const keys = [
   ("Arrows", "Move, as do Page Up, Page Down, Home and End"),
   ("0-9 + -", "Type into a cell; Enter accepts it, and Esc drops it"),
+  ("", "Until then, a letter is part of the entry, and not a command"),
   ("Delete", "Clear a cell, or remove a band"),
   ("c", "Change the week's closure"),
   ("l, x", "Lock or free the week at the plan's flow; free every week"),

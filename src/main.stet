@@ -61,7 +61,7 @@ fn autosave(edit state: State) {
 
 // This has to come before the view, which would type the O into a cell.
 fn overwrite_key(edit state: State) {
-  if state.document.problem is :changed_elsewhere and ui.is_pressed(:char('O')) {
+  if state.document.problem is :changed_elsewhere and view.is_command(state.app, 'O') {
     state.document.save(state.app.forecast, overwrites: true)
   }
 }

@@ -44,7 +44,7 @@ test "a change is saved without asking, and is there after a kill" with scenario
 test "a key right after Esc starts a new entry" with scenarios {
   scenarios.run(main, autostart: false, () => {
     program = open()
-    program.type_text("99\x1b50q")
+    program.type_text("99\x1b50\rq")
     expect program.wait_for_exit(5s) == 0 and first_price() == "50.00"
   })
 }
@@ -216,7 +216,7 @@ test "figures that can't be saved are printed at the end" with scenarios {
   scenarios.run(main, autostart: false, () => {
     program = open()
     main_host().edit_disk(disk => disk.free_bytes = 0)
-    program.type_text("7q")
+    program.type_text("7\rq")
     expect program.wait_for_exit(5s) == 1 and first_price() == "0.00"
     expect program.terminal_output().contains(`"weeks":[{"price":7.00`)
   })

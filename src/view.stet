@@ -48,12 +48,17 @@ pub fn show(edit state: App) {
   entry_line(state)
   ui.key_help()
 
-  if ui.is_pressed(:char('u'), help: "undo") { state.undo() }
+  if is_command(state, 'u', "undo") { state.undo() }
   if ui.is_pressed(:char('?'), help: "help") { state.shows_help = true }
-  if ui.is_pressed(:char('q'), help: "quit") and state.finish_entry() { ui.quit() }
+  if is_command(state, 'q', "quit") { ui.quit() }
   enter_before_moving(edit state)
   entry_keys(edit state)
   if state.shows_help and help.show() { state.shows_help = false }
+}
+
+// While an entry is unfinished, a letter is part of it. The line of keys then leaves it out too.
+pub fn is_command(state: App, letter: Char, description: Str = "") -> Bool {
+  state.typed is none and ui.is_pressed(:char(letter), help: description)
 }
 
 fn verdict(forecast: Forecast) {
@@ -92,10 +97,10 @@ fn weeks_page(edit state: App, week: Size, field: WeekField) {
     steady_lines(details, Style { color: :cyan })
   })
 
-  if ui.is_pressed(:char('c'), help: "closure") { state.cycle_closure() }
-  if ui.is_pressed(:char('l'), help: "lock") { state.toggle_lock() }
-  if ui.is_pressed(:char('d'), help: "copy down") { state.copy_down() }
-  if ui.is_pressed(:char('x')) { state.unlock_all() }
+  if is_command(state, 'c', "closure") { state.cycle_closure() }
+  if is_command(state, 'l', "lock") { state.toggle_lock() }
+  if is_command(state, 'd', "copy down") { state.copy_down() }
+  if is_command(state, 'x') { state.unlock_all() }
   if ui.is_pressed(:tab, help: "cavern") { state.switch_page() }
 }
 
@@ -130,8 +135,9 @@ fn cavern_page(edit state: App, row: Size, field: BandField) {
     state.go_to(app.cavern_cell(state.season(), selected, field))
   }
 
-  if ui.is_pressed(:char('a'), help: "add a band") { state.add_band() }
-  if state.cursor is :band(_, _) and ui.is_pressed(:delete, help: "remove it") { state.delete() }
+  if is_command(state, 'a', "add a band") { state.add_band() }
+  removal = if state.typed is none { "remove it" } else { "remove the band" }
+  if state.cursor is :band(_, _) and ui.is_pressed(:delete, help: removal) { state.delete() }
   if ui.is_pressed(:tab, help: "weeks") { state.switch_page() }
 }
 
@@ -187,14 +193,15 @@ fn enter_before_moving(edit state: App) {
 // Every character that isn't a command goes into the entry, even if no number has it. Dropping the
 // k of "5k" would enter 5. So this has to come after all the commands.
 fn entry_keys(edit state: App) {
+  is_typing = state.typed is not none
   if ui.is_pressed(:backspace) or ui.is_pressed(:char('h'), mods: :ctrl) { state.erase_char() }
-  if ui.is_pressed(:escape) { state.cancel() }
+  if ui.is_pressed(:enter, help: if is_typing { "accept" } else { "" }) { state.step(1, 0) }
+  if ui.is_pressed(:escape, help: if is_typing { "drop it" } else { "" }) { state.cancel() }
   if ui.is_pressed(:delete) { state.delete() }
-  if ui.is_pressed(:enter) { state.step(1, 0) }
 
   // An Enter that's typed before the screen appears comes as a line feed, which is Ctrl-J. One that
   // follows a carriage return mustn't skip a row.
-  if state.typed is not none and ui.is_pressed(:char('j'), mods: :ctrl) { state.step(1, 0) }
+  if is_typing and ui.is_pressed(:char('j'), mods: :ctrl) { state.step(1, 0) }
   if ui.is_pressed(:left) { state.step(0, -1) }
   if ui.is_pressed(:right) { state.step(0, 1) }
   ui.on_event(event => {

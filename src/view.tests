@@ -117,7 +117,7 @@ test "Backspace corrects an entry or a cell, Esc drops the entry, and Delete cle
 }
 
 test "a refused entry stays, to be corrected" {
-  typed = typing("{to_promise}1.5{each("\r", down, left, "c", "l", "d", "x", "q")}")
+  typed = typing("{to_promise}1.5{each("\r", down, left, "\t")}")
   expect typed.state.season() == three_weeks() and typed.state.cursor == :week(0, :promise)
   expect typed.screen.contains("Enter whole units") and typed.screen.contains("delivery: 1.5_")
   expect not typed.has_quit
@@ -211,6 +211,16 @@ test "every character that isn't a command of its page begins an entry" {
   }
 }
 
+fn key_line(keys: Str) -> Text { typing(keys).screen.lines().last() else panic("it's empty") }
+
+test "the line of keys offers Enter and Esc in place of the letters" {
+  expect key_line("") == "c closure  l lock  d copy down  tab cavern  u undo  ? help  q quit"
+  expect key_line("3") == "tab cavern  ? help  enter accept  escape drop it"
+  expect key_line("3{escape}") == key_line("")
+  expect key_line("\t{end}{backspace}")
+    == "delete remove the band  tab weeks  ? help  enter accept  escape drop it"
+}
+
 fn printable_chars() -> List<Char> {
   List.filled_by(95, at => Char(u8(32 + at))) + "ß½–−€٣５😀".char_list()
 }
@@ -284,15 +294,16 @@ test "l locks a week at the plan's flow or frees it, and x frees them all" {
   expect weeks_after("l")[0].trial == 10 and weeks_after("ll")[0].trial is none
   expect weeks_after("l{down}lx") == three_weeks().weeks
   expect typing("{end}cc{up}l").screen.contains("There's no plan to lock this week at.")
+  expect typing("{end}cc{up}ll").state.notice == "There's no plan to lock this week at."
 }
 
 test "d copies a cell down, as far as the last week" {
-  expect weeks_after("{to_promise}2ddd").all(week => week.promise == 2)
+  expect weeks_after("{to_promise}2\r{up}ddd").all(week => week.promise == 2)
   expect weeks_after("{right}cd")[1].closure == :injection
 }
 
-test "u takes back an entry, and then each change" {
-  expect weeks_after("1\r2\r3u")[1].price == 2 and weeks_after("1\r2\r3uu")[1].price == 25
+test "u takes back each change" {
+  expect weeks_after("1\r2\ru").map(week => week.price) == [1, 25, 30.50]
   typed = typing("1\r2\ruuu")
   expect typed.state.season() == three_weeks() and typed.state.cursor == :week(0, :price)
   expect typed.screen.contains("There's nothing to undo.")
@@ -366,6 +377,7 @@ test "whatever is pressed, the cursor is on a cell and undo leads back" (choices
     _ = entries.text_in(state.season(), state.cursor)  // This panics if there's no such cell.
   }
 
+  state.cancel()
   for _ in 0..=2 * choices.size { state.undo() }
   expect state.season() == three_weeks()
 }
