@@ -4,6 +4,7 @@ import server/scenarios {
   HostProcess, becomes_true, main_host, read_file, remove_file, run_command, start_command,
   write_file,
 }
+import ./season
 
 fn screen(program: HostProcess) -> Text {
   var pane = tui.Pane.new(80, 24, 0)
@@ -25,9 +26,11 @@ fn open(arguments: Str = "plan.json") -> HostProcess {
   program
 }
 
-fn first_price() -> Text {
-  "{saved.decode(read_file("plan.json") else panic("there's no file")).weeks[0].price}"
+fn saved_weeks() -> List<season.Week> {
+  saved.decode(read_file("plan.json") else panic("there's no file")).weeks
 }
+
+fn first_price() -> Text { "{saved_weeks()[0].price}" }
 
 test "a change is saved without asking, and is there after a kill" with scenarios {
   scenarios.run(main, autostart: false, () => {
@@ -105,6 +108,18 @@ test "however it's ended, the last change is saved" with scenarios {
     }
 
     expect program.wait_for_exit(5s) == code and first_price() == "7.00"
+  })
+}
+
+test "ending the program at the question about weeks saves the whole season" with scenarios {
+  scenarios.run(main, autostart: false, () => {
+    program = open("--example plan.json")
+    keys = "\x1b[B".repeat(44) + "l\t\x1b[B\x1b[200~40\x1b[201~"
+    press(program, keys, "Drop weeks 41 to 52, with 9 promises and 1 locked week?")
+    code = each(130, 143)
+    if code == 130 { program.type_text("\x03") } else { program.signal(:term) }
+    expect program.wait_for_exit(5s) == code
+    expect saved_weeks().size == 52 and saved_weeks()[44].trial == -55
   })
 }
 

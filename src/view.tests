@@ -415,6 +415,34 @@ test "a paste doesn't drop what was typed before it" {
   expect typed.screen.contains("Nothing was pasted")
 }
 
+const to_weeks = "\t" + down
+
+test "shortening the season asks before it drops promises" {
+  asked = typing("{to_weeks}5\r", example())
+  expect asked.state.season() == example() and asked.screen.contains("€12,417.30")
+  expect asked.screen.contains("Drop weeks 6 to 52, with 16 promises and no locked week?")
+
+  kept = typing("{to_weeks}5\r\r", example())
+  expect kept.state.season() == example() and not kept.screen.contains("Drop weeks")
+
+  dropped = typing("{to_weeks}5\r\r5\ry", example())
+  expect dropped.state.season().weeks.size == 5 and dropped.screen.contains("€160.75")
+
+  undone = typing("{to_weeks}5\r\r5\ryu", example())
+  expect undone.state.season() == example() and undone.screen.contains("€12,417.30")
+}
+
+test "it asks about weeks that hold only prices, but not about empty ones" {
+  asked = typing("{to_weeks}49{down}", example())
+  expect asked.screen.contains("Drop weeks 50 to 52, with no promise and no locked week?")
+
+  dropped = typing("{to_weeks}49{down}y", example())
+  expect dropped.state.season().weeks.size == 49 and dropped.screen.contains("€12,294.05")
+
+  blank = typing("{to_weeks}40\r", starting.blank(model.monday))
+  expect blank.state.season().weeks.size == 40 and not blank.screen.contains("Drop weeks")
+}
+
 test "? shows all of the help, which takes the keys until it's closed" {
   typed = typing("?5\x1b[3~c")
   expect typed.screen.contains("Maintenance stops") and typed.screen.contains("saved as it's made")
