@@ -18,6 +18,16 @@ pub type App {
   // The season and the cursor before each change, the latest last.
   history: List<Frozen<(Season, Cell)>> = [],
 }
+  claim every pub method {
+    only_drops_empty_weeks(old @forecast.season, @forecast.season)
+  }
+
+spec fn only_drops_empty_weeks(before: Season, after: Season) -> Bool {
+  every at, week in before.weeks {
+    at < after.weeks.size
+      or (week.price == 0 and week.closure is :open and week.promise == 0 and week.trial is none)
+  }
+}
 
 pub fn App.new(take forecast: Forecast) -> App { App { forecast } }
 

@@ -443,6 +443,76 @@ test "it asks about weeks that hold only prices, but not about empty ones" {
   expect blank.state.season().weeks.size == 40 and not blank.screen.contains("Drop weeks")
 }
 
+type Content = empty | price | negative_price | closure | promise | trial | trial_of_zero
+type Contents = List<Content> where 1 <= it.size <= 6
+
+table week_holding(content: Content) -> Week {
+  :empty          => Week {}
+  :price          => Week { price: 0.01 }
+  :negative_price => Week { price: -0.01 }
+  :closure        => Week { closure: :withdrawal }
+  :promise        => Week { promise: 1 }
+  :trial          => Week { trial: -1 }
+  :trial_of_zero  => Week { trial: 0 }
+}
+
+const click_on_capacity = "\x1b[<0;30;5M\x1b[<0;30;5m"
+const wheel_down = "\x1b[<65;30;5M"
+
+// Each of these finishes an entry.
+const ways_to_enter = [
+  "\r",
+  "\n",
+  "\r\n",
+  "\t",
+  "\x1b[Z",
+  up,
+  down,
+  left,
+  right,
+  "\x1b[H",
+  end,
+  "\x1b[5~",
+  "\x1b[6~",
+  "\x1b[1;5B",
+  click_on_capacity,
+  wheel_down,
+]
+
+fn how_many(count: Int, noun: Str) -> Text {
+  ["no {noun}", "1 {noun}", "{count} {noun}s"][min(count, 2)]
+}
+
+test "however Weeks is changed, it asks exactly when a week that would go holds something" (
+  contents: Contents,
+  choice: u8,
+  way: u8,
+) {
+  season = model.two_bands(contents.map(week_holding), opening_stock: 45)
+  count = 1 + choice % (contents.size + 1)
+  ways = ways_to_enter.map(key => "{count}{key}") + [pasted("{count}"), pasted("{count}\n")]
+  keys = to_weeks + ways[way % ways.size]
+  wanted = Season { ..season, weeks: (season.weeks + [Week {}]).first_items(count) }
+
+  typed = typing(keys, season)
+  going = contents[min(count, contents.size)..]
+  if going.all(content => content is :empty) {
+    expect typed.state.season() == wanted and not typed.screen.contains("Drop week")
+    return
+  }
+
+  promises = going.count(content => content is :promise)
+  locked = going.count(content => content is :trial | :trial_of_zero)
+  weeks = if going.size == 1 { "week {count + 1}" } else { "weeks {count + 1} to {contents.size}" }
+  question =
+    "Drop {weeks}, with {how_many(promises, "promise")} and {how_many(locked, "locked week")}?"
+  expect typed.state.season() == season and typed.screen.contains(question)
+
+  agreed = typing(keys + "y", season).state
+  expect agreed.season() == wanted and agreed.cursor == :setting(:week_count)
+  expect agreed.typed is none and typing(keys + "yu", season).state.season() == season
+}
+
 test "? shows all of the help, which takes the keys until it's closed" {
   typed = typing("?5\x1b[3~c")
   expect typed.screen.contains("Maintenance stops") and typed.screen.contains("saved as it's made")
