@@ -16,9 +16,6 @@
 - **Should the number of bands be limited, or their limits have to follow the spec's slope?** Any
   bands are accepted, so that no real cavern is refused. But the time to plan grows with them, and
   no key is read meanwhile. README.md has the figures.
-- **Should shortening a season ask before it drops a promise?** It drops the last weeks without
-  asking, and the verdict is then about those that are left. Undo brings them back until the program
-  ends.
 
 ## Rules that must always hold
 1. No gas appears or vanishes. A week closes with its opening stock plus gas added, less gas
@@ -32,6 +29,7 @@
 6. The saved schedule is the one for the figures that are saved with it, and my work isn't lost
    without my being told.
 7. While I'm typing an entry, no letter changes my figures, overwrites the file or ends the program.
+8. Shortening a season never drops a week that holds something of mine unless I've said yes.
 
 ## Other rules
 - A week either adds gas or withdraws it, and never both. Pumping itself costs nothing.
@@ -54,6 +52,13 @@
 - A key that moves enters what was typed, even at the table's edge or with Shift or Ctrl held.
   Ctrl-H is Backspace, and Ctrl-J is Enter at the end of an entry.
 - A paste is refused while an entry is unfinished.
+- A shorter season is asked about, whether it was typed or pasted, if a week that would go has a
+  price other than 0, a closure, a promise or any trial. The question gives the first and last of
+  the weeks that would go, and how many have a promise or are locked. Nothing changes until `y`
+  drops them, as one change. Any other key, even `Y`, or a paste keeps them and does nothing else.
+  Either way the entry is gone, and the cursor stays on Weeks.
+- During that question, Ctrl-C and signals end the program as usual, with the whole season saved.
+  The mouse does nothing, and nor does a line feed that a terminal sends along with Enter.
 - Bands may have any limits, even if a fuller one fills faster. One that starts above the capacity
   is kept, and never applies.
 - The schedule in a file is never trusted. It's worked out again when the file is opened, and saved

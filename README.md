@@ -30,7 +30,8 @@ Wk Starts Price Closed Promise Trial Safe open Open  Limits Flow Close Stock
 | `u`, `?`, `q` | Undo, help, quit |
 
 The letters are commands only between entries. In the middle of one, a letter is part of it, so a
-slip such as `3q` is refused.
+slip such as `3q` is refused. If shortening the season would drop a week that holds anything, you're
+asked first, and only `y` drops it.
 
 Limits change in steps, so a range can have gaps. The row then shows one part with a `*`, and the
 line below the table lists the parts, along with the trials that would work in that week. If they
@@ -68,6 +69,10 @@ For every season, against the rules as src/rules.stet states them.
   other stocks are safe too, and says "none" only if no stock is.
 - If a typed entry is accepted as a quantity, the cell gets exactly the number that its text spells.
 
+**Your weeks**
+- No entry, paste, command or undo drops a week that has a price, a closure, a promise or a trial.
+  Only a yes to the question does, and it leaves the weeks before those as they were.
+
 **The file,** as far as the text that's made for it
 - It has your figures, and reads back as the same ones. Beside them is the plan for those figures,
   with its profit and each week's number, date and quantities, or else that there's no plan.
@@ -86,6 +91,7 @@ at run time wherever they aren't proved safe.
   that model after generated edits, and with the proved results for large seasons. Each mark of the
   gauge is compared with the proved ranges. The wording of an obstacle and the cavern's page are
   only checked on examples.
+- The question before weeks are dropped: that it's shown, what it says, and that only `y` means yes.
 - That a long list of ranges leaves room for the table, and counts the parts that it leaves out.
 - The keys, undo and pasting, the reading of prices and dates, and that a good entry is accepted.
   Generated keys have to enter just the number that they spell, or be refused with a notice.

@@ -9,17 +9,25 @@ pub type App {
   pub readonly cursor: Cell = :week(0, :price),
   // An entry for the cursor's cell that isn't finished yet.
   pub readonly typed: Text? = none,
+  // The number of weeks that was entered, while the planner is asked whether to drop the rest.
+  pub readonly shortening_to: Size? = none,
   // Why the last thing that was tried was refused.
   pub readonly notice: Text = "",
   pub shows_help: Bool = false,
+  // How long the program had been running when Enter was last pressed.
+  pub last_enter: Duration? = none,
   // The week that the cursor goes back to when it leaves the cavern's page.
   last_week: Size = 0,
   last_field: WeekField = :price,
   // The season and the cursor before each change, the latest last.
   history: List<Frozen<(Season, Cell)>> = [],
 }
-  claim every pub method {
+  claim every pub method except [drop_weeks] {
     only_drops_empty_weeks(old @forecast.season, @forecast.season)
+  }
+  // A season only grows by empty weeks, so undo drops no others.
+  claim every at, earlier in @history {
+    only_drops_empty_weeks(@history.get(at + 1)?.0 else @forecast.season, earlier.0)
   }
 
 spec fn only_drops_empty_weeks(before: Season, after: Season) -> Bool {
@@ -35,22 +43,42 @@ pub fn App.season(self) -> read Season { @forecast.season }
 
 // Every change to the season comes through here, so each is planned for and can be undone.
 fn App.change(edit self, take changed: Season) {
+  proved require only_drops_empty_weeks(changed, @season())  // when it's undone
+
   @notice.clear()
   if changed == @season() { return }
   @history.push(Frozen.of((@season(), @cursor)))
   @forecast = Forecast.new(changed)
 }
 
-// Returns false if the change is refused.
+// Returns false if the change is refused, or has to wait for an answer.
 fn App.attempt(edit self, change: fn(Season) -> Season fails Refusal) -> Bool {
   changed = change(@season()) catch refusal {
     @notice = refusal.message
     return false
   }
 
+  last_used = @season().weeks.find_last_where(week => week != Week {})
+  if last_used is some(week) and week >= changed.weeks.size {
+    @cancel()
+    @shortening_to = changed.weeks.size
+    return false
+  }
+
   @change(changed)
   true
 }
+
+// Answers yes. Only the weeks that were asked about go.
+pub fn App.drop_weeks(edit self) {
+  claim @season().weeks
+    == (old @season()).weeks.first_items(old @shortening_to else season.max_weeks)
+
+  count = @shortening_to.take() else return
+  @change(Season { ..@season(), weeks: @season().weeks.first_items(count) })
+}
+
+pub fn App.keep_weeks(edit self) { @shortening_to = none }
 
 fn App.enter(edit self, cell: Cell, text: Str) -> Bool {
   @attempt(current => entries.with_entry(current, cell, text))
@@ -85,8 +113,10 @@ pub fn App.cancel(edit self) {
   @typed = none
 }
 
-// Enters whatever has been typed. Returns false if it's refused, and keeps it to be corrected.
+// Enters whatever has been typed. Returns false if it's refused, and keeps it to be corrected. Also
+// returns false while there's a question to answer, so that the cursor stays where it is.
 pub fn App.finish_entry(edit self) -> Bool {
+  if @shortening_to is not none { return false }
   if @typed is some(text) and not @enter(@cursor, text) { return false }
   @cancel()
   true

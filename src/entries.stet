@@ -89,6 +89,10 @@ pub fn with_entry(season: Season, cell: Cell, text: Str) -> Season {
 
 // Enters one line in each week from this cell down. If any line is refused, they all are.
 pub fn with_pasted(season: Season, cell: Cell, pasted: Str) -> Season {
+  claim if succeeds {
+    every at, week in result.weeks { at < season.weeks.size or week == Week {} }
+  }
+
   lines = pasted.replace("\r\n", "\n").replace("\r", "\n").lines().map(line => Text(line.trim()))
   :week(first, field) = cell else {
     [line] = lines else fail Refusal { message: "Only one line can be pasted here." }

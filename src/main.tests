@@ -123,6 +123,27 @@ test "ending the program at the question about weeks saves the whole season" wit
   })
 }
 
+test "the file keeps its weeks until the answer is y" with scenarios {
+  scenarios.run(main, autostart: false, () => {
+    program = open("--example plan.json")
+    press(program, "\t\x1b[B5\r\n", "Drop weeks 6 to 52")
+    scenarios.wait(10s)
+    expect saved_weeks().size == 52
+    program.type_text("yq")
+    expect program.wait_for_exit(5s) == 0 and saved_weeks().size == 5
+  })
+}
+
+test "a key that answers the question doesn't overwrite, suspend or start an entry" with scenarios {
+  scenarios.run(main, autostart: false, () => {
+    program = open_in_conflict()
+    press(program, "\t\x1b[B5\r", "Drop weeks 6 to 52")
+    program.type_bytes([each('O', 'q', 0x1a, 0x0c, 0xbd)])
+    press(program, "", "q quit")
+    expect read_file("plan.json") == "someone else's"
+  })
+}
+
 test "two copies on one file don't lose each other's work unasked" with scenarios {
   scenarios.run(main, autostart: false, () => {
     (first, second) = (open(), open())

@@ -18,6 +18,9 @@ const cavern_cell_width = 16
 // The lists below the table are shortened to leave it this many rows.
 const min_weeks_shown = 10
 
+// Some terminals send a line feed after Enter. One that comes this soon isn't a key of its own.
+const line_feed_delay = 50ms
+
 pub fn title_bar(file: Document, forecast: Forecast) {
   status = if file.is_saved(forecast) { "saved" } else { "not saved yet" }
   ui.row(gap: 2, () => {
@@ -44,6 +47,8 @@ pub fn show(edit state: App) {
     :setting(setting) => cavern_page(edit state, Int(setting), :from)
     :band(band, field) => cavern_page(edit state, Setting.all.size + band, field)
   }
+
+  if state.shortening_to is some(count) { return ask_before_shortening(edit state, count) }
 
   entry_line(state)
   ui.key_help()
@@ -166,6 +171,32 @@ fn cavern_value(state: App, cell: Cell) -> Run {
   Run { text, style: Style { reverse: cell == state.cursor } }
 }
 
+// Takes every key but Ctrl-C, before the page or the title bar's Shift-O can act on it.
+fn ask_before_shortening(edit state: App, count: Size) {
+  question = words.shortening_question(state.season(), count)
+  ui.text(question, style: Style { color: :yellow, bold: true })
+  ui.text("Press y to drop, or any other key to keep the season as it is.")
+
+  is_just_after_enter = state.last_enter is some(at) and ui.elapsed() - at < line_feed_delay
+  ui.intercept_keys(event => {
+    match event {
+      :key(:char('c'), :ctrl) => return false
+      :key(:char('j'), :ctrl) if is_just_after_enter => {}
+      :key(:char('y'), :plain) => state.drop_weeks()
+      :key(_, _) | :paste(_) => state.keep_weeks()
+      else => return false
+    }
+
+    true
+  })
+
+  // A key that the terminal library has no name for can't be intercepted.
+  ui.on_event(event => {
+    if event is :unknown(_) { state.keep_weeks() }
+    event is :unknown(_)
+  })
+}
+
 fn entry_line(state: App) {
   if not state.notice.is_empty() {
     ui.text(state.notice, style: Style { color: :red, bold: true })
@@ -184,6 +215,7 @@ fn entry_line(state: App) {
 fn enter_before_moving(edit state: App) {
   ui.intercept_keys(event => {
     :key(key, _) = event else return false
+    if key is :enter { state.last_enter = ui.elapsed() }
     is_move =
       key is :enter | :tab | :up | :down | :left | :right | :home | :end | :page_up | :page_down
     is_move and not state.shows_help and not state.finish_entry()

@@ -362,8 +362,8 @@ test "bands are added and removed, but the first one stays" {
 }
 
 test "shortening the season moves the cursor, and can be undone" {
-  expect typing("{end}\t{down}1\t").state.cursor == :week(0, :price)
-  expect typing("{end}\t{down}1\tu").state.season() == three_weeks()
+  expect typing("{end}\t{down}1\ty\t").state.cursor == :week(0, :price)
+  expect typing("{end}\t{down}1\ty\tu").state.season() == three_weeks()
 }
 
 test "whatever is pressed, the cursor is on a cell and undo leads back" (choices: List<u8>) {
@@ -371,13 +371,14 @@ test "whatever is pressed, the cursor is on a cell and undo leads back" (choices
   _ = render(edit session, edit state)
   for choice in choices {
     events = session.active_events().filter(event => event is not :key(:char('q'), _))
-      + "0123456789+-.,k".char_list().map(char => tui.Event.key(:char(char), :plain))
+      + "0123456789+-.,ky".char_list().map(char => tui.Event.key(:char(char), :plain))
     session.send_event(events[choice % events.size])
     _ = render(edit session, edit state)
     _ = entries.text_in(state.season(), state.cursor)  // This panics if there's no such cell.
   }
 
   state.cancel()
+  state.keep_weeks()
   for _ in 0..=2 * choices.size { state.undo() }
   expect state.season() == three_weeks()
 }
@@ -511,6 +512,37 @@ test "however Weeks is changed, it asks exactly when a week that would go holds 
   agreed = typing(keys + "y", season).state
   expect agreed.season() == wanted and agreed.cursor == :setting(:week_count)
   expect agreed.typed is none and typing(keys + "yu", season).state.season() == season
+}
+
+test "every way to enter it asks, and leaves the cursor on Weeks" {
+  keys = "{to_weeks}2{each(ways_to_enter)}"
+  expect typing(keys).screen.contains("Drop week 3, with 1 promise and no locked week?")
+  expect typing(keys + each("y", "n")).state.cursor == :setting(:week_count)
+}
+
+test "any key but y, or a paste, keeps the weeks and does nothing else" {
+  // There's a change for u to undo.
+  before = typing("7\r{to_weeks}")
+  keys = moving_keys
+    + [:backspace, :escape, :insert, :delete, :function(1)]
+    + printable_chars().map(char => tui.Key.char(char))
+  events = keys.flat_map(key => [tui.Event.key(key, :plain), :key(key, :ctrl)])
+    + [:paste("y"), :paste("1"), :unknown([0xbd]), :unknown(copy "\x1b[E".bytes)]
+  for event in events {
+    if event is :key(:char('y'), :plain) | :key(:char('c'), :ctrl) { continue }
+    var state = copy before.state, session = ui.Session.new((80, 24), theme)
+    session.send_keys("2\r")
+    expect render(edit session, edit state).text().contains("Drop week 3")
+    session.advance(1s)
+    session.send_event(event)
+    expect render(edit session, edit state).text() == before.screen and not session.has_quit()
+    expect state.season() == before.state.season() and state.cursor == before.state.cursor
+  }
+}
+
+test "the mouse neither answers the question nor moves the cursor" {
+  typed = typing("{to_weeks}2\r{each(click_on_capacity, wheel_down)}")
+  expect typed.screen.contains("Drop week 3") and typed.highlighted == "3"
 }
 
 test "? shows all of the help, which takes the keys until it's closed" {

@@ -95,6 +95,24 @@ fn no_plan(season: Season, obstacle: Obstacle) -> Text {
   }
 }
 
+// Asks whether to keep just this many weeks.
+pub fn shortening_question(season: Season, count: Size) -> Text {
+  going = season.weeks[count..]
+  weeks = if going.size == 1 {
+    "week {count + 1}"
+  } else {
+    "weeks {count + 1} to {season.weeks.size}"
+  }
+
+  promises = counted(going.count(week => week.promise > 0), "promise")
+  locked = counted(going.count(week => week.trial is not none), "locked week")
+  "Drop {weeks}, with {promises} and {locked}?"
+}
+
+fn counted(count: Int, noun: Str) -> Text {
+  if count == 0 { "no {noun}" } else { count.with_noun(noun) }
+}
+
 // Says what belongs in a cell.
 pub table prompt(cell: Cell) -> Str {
   :week(_, :price)         => "Price, in euros for each unit"
