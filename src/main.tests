@@ -1,9 +1,10 @@
 // These tests run the real main on a simulated machine, where waiting takes no time.
 import extra/tui
 import server/scenarios {
-  HostProcess, becomes_true, main_host, read_file, remove_file, run_command, start_command,
-  write_file,
+  HostProcess, becomes_true, main_host, read_file, read_file_bytes, remove_file, run_command,
+  start_command, write_file,
 }
+import ./model
 import ./season
 
 fn screen(program: HostProcess) -> Text {
@@ -264,6 +265,27 @@ test "a file that isn't a season is left alone" with scenarios {
     result = run_command("plan.json")
     expect result.exit_code == 1 and result.stderr.contains("can't open")
     expect read_file("plan.json") == "shopping list"
+  })
+}
+
+// Returns what's said about a file that has to be refused and left as it is.
+fn refusal_of(contents: [u8]) -> Text {
+  write_file("plan.json", contents)
+  result = run_command("plan.json")
+  expect result.exit_code == 1 and read_file_bytes("plan.json") == contents
+  result.stderr
+}
+
+fn example_figures() -> Text { saved.encode_figures(starting.example(model.monday)) }
+
+test "a misspelled name is shown, with its place" with scenarios {
+  scenarios.run(main, autostart: false, () => {
+    (beside, name, place) = each(
+      (`"price":29.90`, "promis", "season.weeks[2]"),
+      (`"from":250`, "max_aded", "season.cavern.bands[1]"),
+    )
+    expect refusal_of(example_figures().replace(beside, "{beside}, \"{name}\": 3"))
+      == "cavern: can't open plan.json: the name \"{name}\" in {place} is unknown, and may be misspelled\n"
   })
 }
 
