@@ -289,6 +289,56 @@ test "a misspelled name is shown, with its place" with scenarios {
   })
 }
 
+// A member of each kind of object in a file, and where that object is.
+const places = [
+  (`"season"`, "at the top level"),
+  (`"first_day"`, "in season"),
+  (`"capacity"`, "in season.cavern"),
+  (`"from":800`, "in season.cavern.bands[3]"),
+  (`"price":31.20`, "in season.weeks[0]"),
+  (`"price":32.95`, "in season.weeks[51]"),
+]
+
+// What a name may be written with. The last four are allowed in JSON, but a terminal acts on them.
+const name_parts = [
+  "z",
+  "P",
+  "ö",
+  "😀",
+  " ",
+  ".",
+  "*",
+  "[0]",
+  `\"`,
+  `\\`,
+  `\n`,
+  `\u001b[2J`,
+  "\x7f",
+  "\u{9b}",
+  "\u{202e}",
+  "\u{2028}",
+]
+
+type Choices = List<u8> where it.size <= 6
+
+test "any unknown name is shown as it's written, at any depth, and is safe to print" (
+  choices: Choices,
+  place_choice: u8,
+  has_lines: Bool,
+) with scenarios {
+  scenarios.run(main, autostart: false, () => {
+    (beside, place) = places[place_choice % places.size]
+    name = choices.map(choice => name_parts[choice % name_parts.size]).join("")
+    line_end = if has_lines { "\n" } else { "" }
+    message = refusal_of(example_figures().replace(beside, "{line_end}\"{name}\": 3, {beside}"))
+
+    rest = message.strip_prefix("cavern: can't open plan.json: the name \"")
+    shown = rest?.strip_suffix("\" {place} is unknown, and may be misspelled\n")
+    expect shown is some(text) and not text.char_list().any(char => char.is_unsafe_to_print())
+    expect shown == name or name.char_list().any(char => char.is_unsafe_to_print())
+  })
+}
+
 test "the example doesn't replace a file" with scenarios {
   scenarios.run(main, autostart: false, () => {
     open().signal(:kill)
