@@ -63,7 +63,9 @@
   is kept, and never applies.
 - The schedule in a file is never trusted. It's worked out again when the file is opened, and saved
   again if it differs, so it can be any JSON. A file with an unknown name anywhere else is refused,
-  as it may be a misspelled promise.
+  as it may be a misspelled promise. The message gives the first such name as it's written, up to
+  100 bytes, and its place, where `weeks[2]` is the third week. Control characters in it are escaped
+  or replaced.
 - The file is checked every few seconds, and once more at the end. If it's gone, or the last save
   failed, it's saved again. If another program has changed it, the screen says "NOT SAVED", even if
   nothing was edited here, and only Shift-O overwrites it.

@@ -99,6 +99,7 @@ at run time wherever they aren't proved safe.
 - How long planning takes, on a few large seasons.
 - Files that were edited by hand, and that the text reaches the disk, including on a full disk, in a
   power cut and with two copies running.
+- That an unknown name in a file is shown with its place, and with no control character.
 - That another program's changes to the file are noticed, and are only overwritten on request.
 - That the terminal is put back and the work is saved after `q`, Ctrl-C or a signal, and that the
   work is saved if the terminal is closed. The built program is run for those.

@@ -1,6 +1,7 @@
 // The file's format: the planner's figures, and the schedule that was worked out from them. They
 // share one file, so that no crash can leave a schedule beside figures that it doesn't fit.
 import json { Json }
+import system
 import time { Date }
 import ./forecast { Forecast }
 import ./season { Euros, Move, Plan, Season, Units }
@@ -44,7 +45,30 @@ pub fn encode_figures(season: Season) -> Text {
 
 // Only a fault in the figures, or in the JSON itself, stops a file from being read.
 pub fn decode(contents: [u8]) -> Season {
-  json.decode_saved<Saved>(contents).season catch _ { json.decode_saved<Edited>(contents).season }
+  json.decode_saved<Saved>(contents).season catch _ {
+    json.decode_saved<Edited>(contents).season catch error {
+      if unknown_name(error) is some(unknown) { fail unknown }
+      fail error
+    }
+  }
+}
+
+// The name is as it's written in the file, and the place is a path such as season.weeks[2].
+pub data UnknownName { name: Text, place: Text }
+
+pub UnknownName is Shown {
+  fn text(self) -> LogLine {
+    place = if @place.is_empty() { "at the top level" } else { "in {@place}" }
+    system.unquoted_line("the name \"{@name}\" {place} is unknown, and may be misspelled")
+  }
+}
+
+// json's own message is meant for a log, so it has a * in place of the name. Only its wording tells
+// this fault from the others.
+fn unknown_name(error: json.Error) -> UnknownName? {
+  if not error.reason.starts_with("isn't known") { return none }
+  before_name = error.logged_path().cut('*').0
+  UnknownName { name: error.path.trim_prefix(before_name), place: before_name.trim_suffix(".") }
 }
 
 fn schedule(forecast: Forecast) -> Schedule {

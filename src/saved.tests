@@ -32,9 +32,8 @@ test "with no plan, the file says why and has no quantities" {
   expect not written.contains("weeks")
 }
 
-test "figures that break a rule are refused, and so is a misspelled promise" {
+test "figures that break a rule are refused" {
   (right, wrong) = each(
-    (`"promise"`, `"promised"`),
     (`"promise": 8`, `"promise": -8`),
     (`"promise": 8`, `"promise": 8.5`),
     (`"price": 20`, `"price": 20.001`),
@@ -66,14 +65,28 @@ test "any JSON will do as a schedule" (schedule: json.Sample) {
   expect decode(with_member("\"schedule\": {schedule.tree().json()}")) == decode(by_hand)
 }
 
-test "a name that's unknown or repeated is refused anywhere but in the schedule" {
-  file = each(
-    with_member(`"promises": [8]`),
-    by_hand.replace(`"opening_stock"`, `"opening"`),
-    by_hand.replace(`"from": 50`, `"from": 50, "to": 80`),
-    by_hand.replace(`"promise": 8`, `"promise": 8, "promise": 0`),
+test "a name that's unknown is refused anywhere but in the schedule" {
+  (file, name, place) = each(
+    (with_member(`"promises": [8]`), "promises", ""),
+    (with_member(`"schedule": {"note": 1}, "notes": 1`), "notes", ""),
+    (by_hand.replace(`"opening_stock"`, `"opening"`), "opening", "season"),
+    (by_hand.replace(`"capacity"`, `"capacty"`), "capacty", "season.cavern"),
+    (by_hand.replace(`"from": 50`, `"from": 50, "to": 80`), "to", "season.cavern.bands[1]"),
+    (by_hand.replace(`"promise"`, `"promised"`), "promised", "season.weeks[1]"),
+    (with_member("\"{"ö".repeat(60)}\": 1"), "ö".repeat(50) + "...", ""),
   )
-  expect decode(file) fails json.Error { .. }
+  _ = decode(file) catch UnknownName(unknown) {
+    expect unknown == UnknownName { name, place }
+    return
+  }
+
+  panic("it was read")
+}
+
+test "a name that's repeated is refused" {
+  expect decode(by_hand.replace(`"promise": 8`, `"promise": 8, "promise": 0`)) fails json.Error {
+    ..,
+  }
 }
 
 test "a saved season reads back the same" (seed: model.Seed) {
