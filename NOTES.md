@@ -1,21 +1,7 @@
 # Notes
 
 ## Open questions about the spec
-- **Do pumping limits change in steps or along a curve?** In steps: the planner enters bands of
-  stock, each with its own limits. Steps can leave gaps in a week's range, so gaps are shown.
-- **Is a promise a minimum or an exact amount?** A minimum. It has to come out of the cavern in its
-  own week, and can't be bought in. All gas that's withdrawn, promised or not, earns that week's
-  price.
-- **Do trial quantities narrow the ranges?** No. A range says where the promises can still be kept
-  from, if the later weeks are free to do whatever that takes.
-- **What is gas worth when the season ends?** Nothing. The planner can ask for a final stock, which
-  then counts as one more promise. It's 0 unless they do.
-- **How large can a season be?** The spec gives no sizes, but an exact plan weighs every stock in
-  every week. So a cavern holds at most 100,000 units, of whatever size the planner picks, and a
-  season has at most 156 weeks. A price is within €999,999.99 of zero.
-- **Should the number of bands be limited, or their limits have to follow the spec's slope?** Any
-  bands are accepted, so that no real cavern is refused. But the time to plan grows with them, and
-  no key is read meanwhile. README.md has the figures.
+None. Where the spec is silent, the owner has decided the rules under "Decided by the owner".
 
 ## Rules that must always hold
 1. No gas appears or vanishes. A week closes with its opening stock plus gas added, less gas
@@ -31,6 +17,28 @@
 7. While I'm typing an entry, no letter changes my figures, overwrites the file or ends the program.
 8. Shortening a season never drops a week that holds something of mine unless I've said yes.
 
+## Decided by the owner
+- Pumping limits change in steps: the planner enters bands of stock, each with its own limits. Steps
+  can leave gaps in a week's range, so gaps are shown.
+- A promise is a minimum. It has to come out of the cavern in its own week, and can't be bought in.
+  All gas that's withdrawn, promised or not, earns that week's price.
+- Ranges ignore trials. A range says where the promises can still be kept from, if the later weeks
+  are free to do whatever that takes.
+- Gas that's left when the season ends is worth nothing. The planner can ask for a final stock,
+  which then counts as one more promise. It's 0 unless they do.
+- A cavern holds at most 100,000 units, of whatever size the planner picks, and a season has at most
+  156 weeks. A price is within €999,999.99 of zero.
+- Any bands are accepted, however many and whatever their limits. The time to plan grows with them,
+  and no key is read meanwhile, so README.md has to say how slow the worst seasons are.
+- An entry is unfinished from its first character or Backspace until it's entered or dropped.
+  Meanwhile every character but `?` becomes part of it, so "5k" and "5d" are refused, and the line
+  of keys offers Enter and Esc in place of the letters. Delete drops the entry, and `?` leaves it.
+- A shorter season is asked about, whether it was typed or pasted, if a week that would go has a
+  price other than 0, a closure, a promise or any trial. The question gives the first and last of
+  the weeks that would go, and how many have a promise or are locked. Nothing changes until `y`
+  drops them, as one change. Any other key, even `Y`, or a paste keeps them and does nothing else.
+  Either way the entry is gone, and the cursor stays on Weeks.
+
 ## Other rules
 - A week either adds gas or withdraws it, and never both. Pumping itself costs nothing.
 - Of plans that earn the same, the one that pumps least in the first week where they differ is
@@ -44,23 +52,14 @@
   lists the six parts around it, in the file too.
 - An entry that doesn't fit is refused, and never rounded. A price may use a comma as its decimal
   mark. "1.000" and "1,000" are refused, since they could mean a thousand. So is "1e3".
-- An entry is unfinished from its first character or Backspace until it's entered or dropped.
-  Meanwhile every character but `?` becomes part of it, so "5k" and "5d" are refused, and the line
-  of keys offers Enter and Esc in place of the letters. Delete drops the entry, and `?` leaves it.
 - Any character that isn't one of the page's commands begins an entry. Alt and a key count as Esc
   and that key.
 - A key that moves enters what was typed, even at the table's edge or with Shift or Ctrl held.
   Ctrl-H is Backspace, and Ctrl-J is Enter at the end of an entry.
 - A paste is refused while an entry is unfinished.
-- A shorter season is asked about, whether it was typed or pasted, if a week that would go has a
-  price other than 0, a closure, a promise or any trial. The question gives the first and last of
-  the weeks that would go, and how many have a promise or are locked. Nothing changes until `y`
-  drops them, as one change. Any other key, even `Y`, or a paste keeps them and does nothing else.
-  Either way the entry is gone, and the cursor stays on Weeks.
-- During that question, Ctrl-C and signals end the program as usual, with the whole season saved.
-  The mouse does nothing, and nor does a line feed that a terminal sends along with Enter.
-- Bands may have any limits, even if a fuller one fills faster. One that starts above the capacity
-  is kept, and never applies.
+- During the question about dropping weeks, Ctrl-C and signals end the program as usual, with the
+  whole season saved. The mouse does nothing, and nor does a line feed that's sent along with Enter.
+- A band that starts above the capacity is kept, and never applies.
 - The schedule in a file is never trusted. It's worked out again when the file is opened, and saved
   again if it differs, so it can be any JSON. A file with an unknown name anywhere else is refused,
   as it may be a misspelled promise. The message gives the first such name as it's written, up to
