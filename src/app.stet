@@ -14,7 +14,7 @@ pub type App {
   // Why the last thing that was tried was refused.
   pub readonly notice: Text = "",
   pub shows_help: Bool = false,
-  // How long the program had been running when Enter was last pressed.
+  // Only the view uses this. It's how long the program had been running at the last Enter.
   pub last_enter: Duration? = none,
   // The week that the cursor goes back to when it leaves the cavern's page.
   last_week: Size = 0,

@@ -123,6 +123,8 @@ pub fn Spans.add_sums(edit self, others: Spans, steps: Span, bounds: Span) {
   var next = bounds.low
   while next <= bounds.high {
     decreases bounds.high - next
+
+    // Only true sums have been added.
     invariant every sum: Int {
       if @has(sum) {
         (old self).has(sum) or (bounds.has(sum) and is_sum(others, steps, sum))
