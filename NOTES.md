@@ -1,21 +1,28 @@
 # Notes
 
 ## Open questions about the spec
-None. Where the spec is silent, the owner has decided the rules under "Decided by the owner".
+- With no plan, should the saved schedule have rows for the recorded weeks? For now it has `earned`,
+  `short` and the reason, and no rows, so that no reader takes a part of a season for a plan.
+- Which week is at fault for a gap in the records? For now the refusal names both the first week
+  that has no record and the first recorded week after it.
 
 ## Rules that must always hold
 1. No gas appears or vanishes. A week closes with its opening stock plus gas added, less gas
    withdrawn, and the next week opens with that.
 2. I'm never told to pump more than the week's opening stock allows, to pump through a closure, or
-   to take the stock below empty or above full.
-3. I'm never offered a plan that misses a promise or changes a week that I locked. If there's no
-   plan I'm told so, and I'm only told so if there really is none.
-4. No other plan in whole units earns more than the one that I'm offered.
-5. A stock is in a row's range exactly when the remaining promises can be kept from it.
+   to take the stock below empty or above full. A record isn't advice, and may break a limit.
+3. I'm never offered a plan that misses a promise or changes a trial in an unrecorded week. If
+   there's no plan I'm told so, and I'm only told so if there really is none.
+4. No other plan in whole units for the unrecorded weeks earns more than the one that I'm offered.
+5. A stock is in an unrecorded row's range exactly when the remaining promises can be kept from it.
 6. The saved schedule is the one for the figures that are saved with it, and my work isn't lost
    without my being told.
 7. While I'm typing an entry, no letter changes my figures, overwrites the file or ends the program.
 8. Shortening a season never drops a week that holds something of mine unless I've said yes.
+9. Planning never changes what I recorded, and the plan goes on from exactly the stock that my
+   records leave.
+10. I'm never told that every promise is kept when a recorded week fell short.
+11. The recorded weeks run from week 1 without a gap, and none closes below empty or above full.
 
 ## Decided by the owner
 - Pumping limits change in steps: the planner enters bands of stock, each with its own limits. Steps
@@ -34,22 +41,34 @@ None. Where the spec is silent, the owner has decided the rules under "Decided b
   Meanwhile every character but `?` becomes part of it, so "5k" and "5d" are refused, and the line
   of keys offers Enter and Esc in place of the letters. Delete drops the entry, and `?` leaves it.
 - A shorter season is asked about, whether it was typed or pasted, if a week that would go has a
-  price other than 0, a closure, a promise or any trial. The question gives the first and last of
-  the weeks that would go, and how many have a promise or are locked. Nothing changes until `y`
-  drops them, as one change. Any other key, even `Y`, or a paste keeps them and does nothing else.
-  Either way the entry is gone, and the cursor stays on Weeks.
+  price other than 0, a closure, a promise, any trial or any record. The question gives the first
+  and last of the weeks that would go, how many have a promise or are locked, and how many are
+  recorded, if any are. Nothing changes until `y` drops them, as one change. Any other key, even
+  `Y`, or a paste keeps them and does nothing else. Either way the entry is gone, and the cursor
+  stays on Weeks.
+- A record is accepted whatever it breaks, apart from rule 11. A change or a file that would break
+  that is refused whole, with the first week at fault. A paste is judged by its result.
+- A recorded week's trial is kept, and ignored until the record is removed. What a week is short is
+  never carried into later weeks. The final stock counts even if every week is recorded.
 
 ## Other rules
 - A week either adds gas or withdraws it, and never both. Pumping itself costs nothing.
 - Of plans that earn the same, the one that pumps least in the first week where they differ is
   offered. If that's a tie too, it withdraws rather than adds.
-- If there's no plan, no flows or stocks are shown at all, not even for locked weeks. The earliest
-  promise that can't be kept is blamed. A trial is blamed only if the promises could be kept without
-  trials.
+- If there's no plan, only recorded weeks show flows or stocks, and not even locked weeks do. The
+  earliest remaining promise that can't be kept is blamed. A trial is blamed only if the promises
+  could be kept without trials.
+- A recorded row's gauge marks its opening stock, and shades no range.
+- An unrecorded week's Flow shows the plan's but holds nothing, so Backspace starts an empty entry
+  there and `d` copies no record. If the record that `d` copies is refused, the cursor stays.
+- `l` in a recorded week sets its trial to the recorded flow, or removes the trial. `r` there
+  changes nothing.
+- An entry that wouldn't fit even with no records, such as a capacity below the opening stock, is
+  refused for that reason, and no week is named.
 - A narrow screen leaves out the gauge, then the limits, then the dates.
 - The lists below the table are shortened if they'd leave it fewer than ten weeks. With no plan,
-  they keep the parts around the season's opening stock and the week's trial. The verdict on a trial
-  lists the six parts around it, in the file too.
+  they keep the parts around the last recorded closing stock, or else the season's opening stock,
+  and the week's trial. The verdict on a trial lists the six parts around it, in the file too.
 - An entry that doesn't fit is refused, and never rounded. A price may use a comma as its decimal
   mark. "1.000" and "1,000" are refused, since they could mean a thousand. So is "1e3".
 - Any character that isn't one of the page's commands begins an entry. Alt and a key count as Esc
@@ -70,4 +89,5 @@ None. Where the spec is silent, the owner has decided the rules under "Decided b
   nothing was edited here, and only Shift-O overwrites it.
 - Figures that aren't in the file at the end are printed, and the exit code is 1, or the signal's if
   one ended the program. Ctrl-C saves too, apart from an unfinished entry.
-- A blank line in a pasted column clears its cell, so a blank price is 0.
+- A blank line in a pasted column clears its cell, so a blank price is 0, and a blank flow removes
+  a record.
