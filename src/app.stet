@@ -2,6 +2,8 @@
 // the screen.
 import ./entries { BandField, Cell, Refusal, Setting, WeekField }
 import ./forecast { Forecast }
+import ./records
+import ./rules
 import ./season { Closure, Season, Week }
 
 pub type App {
@@ -29,11 +31,16 @@ pub type App {
   claim every at, earlier in @history {
     only_drops_empty_weeks(@history.get(at + 1)?.0 else @forecast.season, earlier.0)
   }
+  claim every earlier in @history { rules.has_sound_records(earlier.0) }
 
 spec fn only_drops_empty_weeks(before: Season, after: Season) -> Bool {
   every at, week in before.weeks {
     at < after.weeks.size
-      or (week.price == 0 and week.closure is :open and week.promise == 0 and week.trial is none)
+      or (week.price == 0
+        and week.closure is :open
+        and week.promise == 0
+        and week.trial is none
+        and week.actual is none)
   }
 }
 
@@ -41,14 +48,21 @@ pub fn App.new(take forecast: Forecast) -> App { App { forecast } }
 
 pub fn App.season(self) -> read Season { @forecast.season }
 
-// Every change to the season comes through here, so each is planned for and can be undone.
-fn App.change(edit self, take changed: Season) {
+// Every change to the season comes through here, so each is planned for and can be undone. Returns
+// false if it's refused, because the records couldn't all be true after it.
+fn App.change(edit self, take changed: Season) -> Bool {
   proved require only_drops_empty_weeks(changed, @season())  // when it's undone
 
   @notice.clear()
-  if changed == @season() { return }
+  if changed == @season() { return true }
+  if records.first_fault(changed) is some(fault) {
+    @notice = "Nothing was changed: {fault}."
+    return false
+  }
+
   @history.push(Frozen.of((@season(), @cursor)))
   @forecast = Forecast.new(changed)
+  true
 }
 
 // Returns false if the change is refused, or has to wait for an answer.
@@ -66,7 +80,6 @@ fn App.attempt(edit self, change: fn(Season) -> Season fails Refusal) -> Bool {
   }
 
   @change(changed)
-  true
 }
 
 // Answers yes. Only the weeks that were asked about go.
@@ -75,7 +88,7 @@ pub fn App.drop_weeks(edit self) {
     == (old @season()).weeks.first_items(old @shortening_to else season.max_weeks)
 
   count = @shortening_to.take() else return
-  @change(Season { ..@season(), weeks: @season().weeks.first_items(count) })
+  _ = @change(Season { ..@season(), weeks: @season().weeks.first_items(count) })
 }
 
 pub fn App.keep_weeks(edit self) { @shortening_to = none }
@@ -199,7 +212,7 @@ pub fn App.cycle_closure(edit self) {
   :week(week, _) = @cursor else return
   var changed = copy @season()
   changed.weeks[week].closure = Closure.all.get(Int(changed.weeks[week].closure) + 1) else :open
-  @change(changed)
+  _ = @change(changed)
 }
 
 // Locks the week at what the plan pumps, or frees it if it's locked.
@@ -216,13 +229,16 @@ pub fn App.toggle_lock(edit self) {
     changed.weeks[week].trial = none
   }
 
-  @change(changed)
+  _ = @change(changed)
 }
 
 pub fn App.unlock_all(edit self) {
   proved require @typed is none
 
-  @change(Season { ..@season(), weeks: @season().weeks.map(week => Week { ..week, trial: none }) })
+  _ = @change(Season {
+    ..@season(),
+    weeks: @season().weeks.map(week => Week { ..week, trial: none }),
+  })
 }
 
 pub fn App.undo(edit self) {

@@ -25,6 +25,7 @@ pub type Forecast {
   pub readonly safe: List<Spans>,
   pub readonly workable_trials: List<Spans>,
 }
+  claim rules.has_sound_records(@season)
   claim rules.is_best(@season, @outcome.plan())
   claim (@outcome is :planned(_)) == rules.can_finish(@season, 0, @season.opening_stock)
   claim advice.are_workable_trials(@season, @workable_trials, @season.weeks.size)
@@ -37,6 +38,7 @@ pub type Forecast {
   }
 
 pub fn Forecast.new(take season: Season) -> Forecast {
+  proved require rules.has_sound_records(season)
   claim result.season == season
 
   // So no sum overflows, and a season that has no plan always has an obstacle.

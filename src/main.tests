@@ -289,6 +289,19 @@ test "a misspelled name is shown, with its place" with scenarios {
   })
 }
 
+test "a file whose records can't all be true is refused, with the week" with scenarios {
+  scenarios.run(main, autostart: false, () => {
+    (beside, actual, fault) = each(
+      (`"price":29.90`, 5, "week 1 needs a record before week 3 can have one"),
+      (`"price":31.20`, -101, "week 1 would close at -1, which is below empty"),
+      (`"price":31.20`, 901, "week 1 would close at 1001, which is above full"),
+    )
+    figures = example_figures().replace(beside, "{beside}, \"actual\": {actual}")
+    file = figures.trim_suffix("}") + each("}", `, "schedule": "see mail"}`)
+    expect refusal_of(file) == "cavern: can't open plan.json: {fault}\n"
+  })
+}
+
 // A member of each kind of object in a file, and where that object is.
 const places = [
   (`"season"`, "at the top level"),

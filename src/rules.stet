@@ -30,6 +30,32 @@ pub spec fn follows_trial(week: Week, flow: Int) -> Bool {
   week.trial is none or week.trial == flow
 }
 
+// The stock that the records before this week leave.
+pub spec fn recorded_stock(season: Season, week: Int) -> Int {
+  require 0 <= week <= season.weeks.size
+
+  season.opening_stock + season.weeks[..week].sum(earlier => earlier.actual else 0)
+}
+
+// Whether, of the weeks before `end`, just the first `count` are recorded.
+pub spec fn is_recorded_until(season: Season, count: Int, end: Int) -> Bool {
+  0 <= count <= end <= season.weeks.size
+    and every week in 0..end { (season.weeks[week].actual is not none) == (week < count) }
+}
+
+// A record leaves no gap before it, and doesn't close below empty or above full.
+pub spec fn is_sound_record(season: Season, week: Int) -> Bool {
+  require 0 <= week < season.weeks.size
+
+  season.weeks[week].actual is none
+    or ((every earlier in 0..week { season.weeks[earlier].actual is not none })
+      and 0 <= recorded_stock(season, week + 1) <= season.cavern.capacity)
+}
+
+pub spec fn has_sound_records(season: Season) -> Bool {
+  every week in 0..season.weeks.size { is_sound_record(season, week) }
+}
+
 // Whether a week can take the stock from `opening` to `closing`, and keep its promise.
 pub spec fn is_allowed(cavern: Cavern, week: Week, opening: Int, closing: Int) -> Bool {
   0 <= opening <= cavern.capacity

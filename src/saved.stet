@@ -4,6 +4,8 @@ import json { Json }
 import system
 import time { Date }
 import ./forecast { Forecast }
+import ./records
+import ./rules
 import ./season { Euros, Move, Plan, Season, Units }
 import ./words
 
@@ -38,19 +40,24 @@ pub fn encode(forecast: Forecast) -> Text {
 
 // One line that `decode` reads, for when the file can't be written.
 pub fn encode_figures(season: Season) -> Text {
-  claim decode(result) == season
+  claim if rules.has_sound_records(season) { decode(result) == season }
 
   json.encode(Saved { season })
 }
 
 // Only a fault in the figures, or in the JSON itself, stops a file from being read.
 pub fn decode(contents: [u8]) -> Season {
-  json.decode_saved<Saved>(contents).season catch _ {
+  claim if succeeds { rules.has_sound_records(result) }
+
+  season = json.decode_saved<Saved>(contents).season catch _ {
     json.decode_saved<Edited>(contents).season catch error {
       if unknown_name(error) is some(unknown) { fail unknown }
       fail error
     }
   }
+
+  if records.first_fault(season) is some(fault) { fail fault }
+  season
 }
 
 // The name is as it's written in the file, and the place is a path such as season.weeks[2].

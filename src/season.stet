@@ -1,5 +1,5 @@
-// What the planner enters, which is the cavern and each week's price, closure, promise and trial,
-// and the plan that they get back.
+// What the planner enters, which is the cavern and each week's price, closure, promise, trial and
+// record, and the plan that they get back.
 import time { Date }
 
 // An exact plan weighs every stock in every week, so these two bound its time and memory.
@@ -50,6 +50,8 @@ pub data Week {
   promise: Units = 0,
   // A week that has a trial is locked to it.
   trial: Flow? = none,
+  // What really flowed, once the week is recorded.
+  actual: Flow? = none,
 }
 
 // The weeks that follow have to have dates too.

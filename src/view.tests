@@ -552,3 +552,14 @@ test "? shows all of the help, which takes the keys until it's closed" {
   closed = typing("?{each(escape, "q")}")
   expect not closed.screen.contains("Maintenance stops") and not closed.has_quit
 }
+
+test "an opening stock or a capacity that a record doesn't fit is refused" {
+  season = model.two_bands([Week { actual: -5 }, Week { actual: 10 }], opening_stock: 5)
+  (keys, fault) = each(
+    ("{down}{down}9\r", "week 2 would close at 10, which is above full"),
+    ("{down}{down}{down}4\r", "week 1 would close at -1, which is below empty"),
+    ("{down}{down}{down}{pasted("96")}", "week 2 would close at 101, which is above full"),
+  )
+  typed = typing("\t{keys}", season)
+  expect typed.state.season() == season and typed.screen.contains("Nothing was changed: {fault}.")
+}

@@ -1,0 +1,56 @@
+// What really flowed. A record is a fact, so it stands whatever limit, promise or trial it breaks.
+import system
+import ./rules
+import ./season { Season }
+
+// Why a season's records can't all be true.
+pub type Fault =
+  // This week is recorded, but an earlier one isn't.
+  | gap(week: Size, missing: Size)
+  // This week closes below empty or above full.
+  | stock(week: Size, closing: Int)
+
+pub Fault is Shown {
+  fn text(self) -> LogLine {
+    system.unquoted_line(match self {
+      :gap(week, missing) => "week {missing + 1} needs a record before week {week + 1} can have one"
+      :stock(week, closing) => {
+        side = if closing < 0 { "below empty" } else { "above full" }
+        "week {week + 1} would close at {closing}, which is {side}"
+      }
+    })
+  }
+}
+
+// Returns the fault in the earliest week that has one.
+pub fn first_fault(season: Season) -> Fault? {
+  claim (result is none) == rules.has_sound_records(season)
+  claim if result is some(fault) { is_first_fault(fault, season) }
+
+  var stock: Int = season.opening_stock, count = 0
+  for at, week in season.weeks {
+    invariant count <= at and rules.is_recorded_until(season, count, at)
+    invariant stock == rules.recorded_stock(season, at)
+    invariant every earlier in 0..at { rules.is_sound_record(season, earlier) }
+
+    flow = week.actual else continue
+    if count < at { return :gap(at, count) }
+    stock += flow
+    if not 0 <= stock <= season.cavern.capacity { return :stock(at, stock) }
+    count += 1
+  }
+
+  none
+}
+
+pub spec fn is_first_fault(fault: Fault, season: Season) -> Bool {
+  :gap(week, _) | :stock(week, _) = fault
+  week < season.weeks.size
+    and not rules.is_sound_record(season, week)
+    and (every earlier in 0..week { rules.is_sound_record(season, earlier) })
+    and match fault {
+      :gap(_, missing) => missing < week and rules.is_recorded_until(season, missing, week)
+      :stock(_, closing) => closing == rules.recorded_stock(season, week + 1)
+        and not 0 <= closing <= season.cavern.capacity
+    }
+}

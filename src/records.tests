@@ -1,0 +1,30 @@
+import ./model
+import ./season { Week }
+
+// The cavern holds 100, and opens with 45.
+fn recorded(flows: [Int?]) -> Season {
+  model.two_bands(flows.map(actual => Week { actual }), opening_stock: 45)
+}
+
+test "records may take the stock to empty or to full, but no further" {
+  expect first_fault(recorded([-45, 100, 0, none])) is none
+  expect first_fault(recorded([-45, -1, 1])) == :stock(1, -1)
+  expect first_fault(recorded([56, -200])) == :stock(0, 101)
+}
+
+test "records run from week 1, and a record of 0 counts" {
+  expect first_fault(recorded([none, none])) is none
+  expect first_fault(recorded([none, none, 0])) == :gap(2, 0)
+  expect first_fault(recorded([0, none, 1, none, 1])) == :gap(2, 1)
+}
+
+test "of a gap and an impossible stock, the earlier is named" {
+  expect first_fault(recorded([99, none, 1])) == :stock(0, 144)
+  expect first_fault(recorded([1, none, 99])) == :gap(2, 1)
+}
+
+test "a fault names its week" {
+  expect "{Fault.gap(4, 3)}" == "week 4 needs a record before week 5 can have one"
+  expect "{Fault.stock(2, -1)}" == "week 3 would close at -1, which is below empty"
+  expect "{Fault.stock(28, 1000)}" == "week 29 would close at 1000, which is above full"
+}
