@@ -7,7 +7,7 @@ import ./rules
 import ./season { Cavern, Season, Week }
 import ./spans { Span, Spans }
 
-// The first thing that rules out every plan.
+// The first thing that rules out every plan. That's never a recorded week.
 pub type Obstacle =
   // With the earlier promises kept, this is the most that the week can deliver.
   | promise(week: Size, most: Int)
@@ -20,6 +20,7 @@ pub type Obstacle =
 pub spec fn is_true_of(obstacle: Obstacle, season: Season) -> Bool {
   match obstacle {
     :promise(week, most) => week < season.weeks.size
+      and season.weeks[week].actual is none
       and most < season.weeks[week].promise
       and rules.can_deliver(season, week, most)
       and every units: Int {
@@ -31,6 +32,7 @@ pub spec fn is_true_of(obstacle: Obstacle, season: Season) -> Bool {
         if rules.can_reach(season, season.weeks.size, stock, false) { stock <= most }
       }
     :trial(week, workable) => week < season.weeks.size
+      and season.weeks[week].actual is none
       and rules.can_keep_promises(season, 0, season.opening_stock)
       and season.weeks[week].trial is some(trial)
       and not workable.has(trial)
@@ -42,7 +44,7 @@ pub spec fn is_true_of(obstacle: Obstacle, season: Season) -> Bool {
 // `safe` has the season's ranges. Returns none if there's a plan. A trial is only blamed if the
 // promises could be kept without any.
 pub fn obstacle(season: Season, safe: [Spans]) -> Obstacle? {
-  proved require are_ranges(season, safe)
+  proved require rules.has_sound_records(season) and are_ranges(season, safe)
   claim if result is none { rules.can_finish(season, 0, season.opening_stock) }
   claim if result is some(found) { is_true_of(found, season) }
 
@@ -58,6 +60,7 @@ pub spec fn are_ranges(season: Season, safe: [Spans]) -> Bool {
 }
 
 fn promise_obstacle(season: Season) -> Obstacle? {
+  proved require rules.has_sound_records(season)
   claim if result is none { rules.can_keep_promises(season, 0, season.opening_stock) }
   claim if result is some(found) { is_true_of(found, season) }
 
@@ -68,6 +71,11 @@ fn promise_obstacle(season: Season) -> Obstacle? {
     }
 
     invariant not stocks.is_empty()
+
+    // So a recorded week always has a closing.
+    invariant if rules.is_recorded_until(season, at, at) {
+      stocks.has(rules.recorded_stock(season, at))
+    }
 
     free = Week { ..week, trial: none }
     closings = stocks_after(season.cavern, free, stocks)

@@ -38,7 +38,7 @@ test "a trial that leaves too little for a later promise is blamed" {
 }
 
 test "each explanation is true" (seed: model.Seed) {
-  season = model.small_season(seed)
+  season = model.small_season(seed, has_records: each(false, true))
   found = obstacle_in(season)
   expect (found is none) == has_plan(season)
   match found else return {
@@ -63,8 +63,9 @@ test "each explanation is true" (seed: model.Seed) {
 }
 
 test "a trial is called workable exactly when it leaves a plan" (seed: model.Seed) {
-  season = model.small_season(seed)
+  season = model.small_season(seed, has_records: each(false, true))
   for week, workable in workable_trials(season) {
+    if season.weeks[week].actual is not none { continue }
     for flow in -6..=6 {
       var tried = copy season
       tried.weeks[week].trial = flow

@@ -68,8 +68,29 @@ pub fn Forecast.move(self, week: Size) -> Move? {
 pub proof fn no_customer_goes_short(forecast: Forecast, week: Size) {
   require week < forecast.season.weeks.size
   claim if forecast.move(week) is some(move) {
-    forecast.season.weeks[week].promise <= move.withdrawn <= move.opening
+    move.withdrawn <= move.opening
+      and (forecast.season.weeks[week].promise <= move.withdrawn
+        or forecast.season.weeks[week].actual is not none)
   }
+}
+
+pub proof fn planning_never_changes_a_record(forecast: Forecast, week: Size) {
+  require week < forecast.season.weeks.size
+  claim if forecast.outcome is :planned(plan)
+      and forecast.season.weeks[week].actual is some(actual) {
+    plan.moves[week].added == max(actual, 0) and plan.moves[week].withdrawn == max(-actual, 0)
+  }
+}
+
+pub proof fn the_plan_goes_on_from_the_records(forecast: Forecast, week: Size) {
+  require week < forecast.season.weeks.size
+  require every earlier in 0..week { forecast.season.weeks[earlier].actual is not none }
+  decreases week
+  claim if forecast.outcome is :planned(plan) {
+    plan.moves[week].opening == rules.recorded_stock(forecast.season, week)
+  }
+
+  if week > 0 { the_plan_goes_on_from_the_records(forecast, week - 1) }
 }
 
 pub proof fn no_gas_appears_or_vanishes(forecast: Forecast, week: Size) {
@@ -93,7 +114,7 @@ pub proof fn a_plan_never_leaves_the_ranges(forecast: Forecast, week: Size) {
 
 // The planner who enters a trial that was said to work gets a plan, and any other gets none.
 pub proof fn a_trial_works_as_foretold(before: Forecast, after: Forecast, week: Size, trial: Flow) {
-  require week < before.season.weeks.size
+  require week < before.season.weeks.size and before.season.weeks[week].actual is none
   require is_with_trial(before.season, after.season, week, trial)
   claim before.workable_trials[week].has(trial) == (after.outcome is :planned(_))
 

@@ -21,7 +21,35 @@ test "one promise too many leaves no plan for any week" {
 }
 
 test "every season gets a plan or an obstacle" (seed: model.Seed) {
-  season = model.small_season(seed)
+  season = model.small_season(seed, has_records: each(false, true))
   has_plan = not model.all_plans(season, 0, season.opening_stock).is_empty()
   expect (Forecast.new(season).outcome is :planned(_)) == has_plan
+}
+
+test "the weeks after the records are planned as a season that opens with what those leave" (
+  seed: model.Seed,
+) {
+  season = model.small_season(seed, has_records: true)
+  flows = model.recorded_flows(season)
+  (count, stock) = (flows.size, season.opening_stock + flows.sum())
+  whole = Forecast.new(season)
+  if count == season.weeks.size {
+    expect (whole.outcome == :blocked(:final_stock(stock))) == (stock < season.final_stock)
+    expect (whole.outcome is :planned(_)) == (stock >= season.final_stock)
+    return
+  }
+
+  rest = Forecast.new(Season { ..season, opening_stock: stock, weeks: season.weeks[count..] })
+  expect whole.safe[count..] == rest.safe and whole.workable_trials[count..] == rest.workable_trials
+  match rest.outcome {
+    :planned(later) => {
+      plan = whole.outcome.plan() else panic("the rest has a plan")
+      expect plan.moves[..count].map(move => Int(move.flow())) == flows
+      expect plan.moves[count..] == later.moves
+      expect plan.profit.units == model.cents_earned(season, flows) + later.profit.units
+    }
+    :blocked(:promise(week, most)) => expect whole.outcome == :blocked(:promise(count + week, most))
+    :blocked(:trial(week, needs)) => expect whole.outcome == :blocked(:trial(count + week, needs))
+    :blocked(:final_stock(_)) => expect whole.outcome == rest.outcome
+  }
 }

@@ -20,8 +20,9 @@ pub fn two_bands(weeks: [Week], opening_stock: Int = 0, final_stock: Int = 0) ->
 pub type Seed = u32
 
 // Promises, closures and trials are rare enough that many of these seasons have a plan. The bands
-// may be in any order of speed, and may start above the capacity.
-pub fn small_season(seed: Seed) -> Season {
+// may be in any order of speed, and may start above the capacity. Records are drawn with no regard
+// for the limits, closures, promises or trials.
+pub fn small_season(seed: Seed, has_records: Bool = false) -> Season {
   var rng = random.new(seed)
   capacity = rng.below(13)
   var bands = List<Band>(), from = 0
@@ -37,13 +38,29 @@ pub fn small_season(seed: Seed) -> Season {
     trial: if rng.below(6) == 0 { rng.below(7) - 3 } else { none },
   })
 
-  Season {
+  var season = Season {
     first_day: monday,
     cavern: Cavern { capacity, bands },
     opening_stock: rng.below(capacity + 1),
     final_stock: if rng.below(3) == 0 { rng.below(capacity + 1) } else { 0 },
     weeks,
   }
+
+  if has_records { record_some_weeks(edit season, edit rng) }
+  season
+}
+
+pub fn record_some_weeks(edit season: Season, edit rng: random.Rng) {
+  var stock: Int = season.opening_stock
+  for at in 0..1 + rng.below(season.weeks.size) {
+    closing = rng.below(season.cavern.capacity + 1)
+    season.weeks[at].actual = closing - stock
+    stock = closing
+  }
+}
+
+pub fn recorded_flows(season: Season) -> List<Int> {
+  season.weeks.filter_map(week => week.actual.map(flow => Int(flow)))
 }
 
 pub fn without_trials(season: Season) -> Season {
@@ -51,6 +68,7 @@ pub fn without_trials(season: Season) -> Season {
 }
 
 fn may_pump(season: Season, week: Week, stock: Int, flow: Int) -> Bool {
+  if week.actual is some(actual) { return flow == actual }
   band = season.cavern.bands.last_where(band => band.from <= stock) else return false
   (added, withdrawn) = (max(flow, 0), max(-flow, 0))
   if added > band.max_added or withdrawn > band.max_withdrawn { return false }

@@ -37,7 +37,7 @@ test "gas isn't pumped for nothing" {
 }
 
 test "it picks the plan that trying them all picks" (seed: model.Seed) {
-  season = model.small_season(seed)
+  season = model.small_season(seed, has_records: each(false, true))
   plans = model.all_plans(season, 0, season.opening_stock)
   best =
     plans.min_by(plan => (-model.cents_earned(season, plan), plan.map(flow => (flow.abs(), flow))))
@@ -46,9 +46,10 @@ test "it picks the plan that trying them all picks" (seed: model.Seed) {
 }
 
 test "the small seasons are a fair mix of those with a plan and those without" {
+  has_records = each(false, true)
   var with_plan = 0
   for seed in 0..300 {
-    if best_plan(model.small_season(u32(seed))) is not none { with_plan += 1 }
+    if best_plan(model.small_season(u32(seed), has_records)) is not none { with_plan += 1 }
   }
 
   expect 75 <= with_plan <= 225

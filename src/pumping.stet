@@ -22,14 +22,17 @@ pub fn limits(band: Band, week: Week) -> Span {
   }
 }
 
-// Returns the flows that also keep the week's promise.
+// Returns the flows that also keep the week's promise. A recorded week has only the one that it
+// pumped, so everything that's planned goes on from the records.
 pub fn flows(band: Band, week: Week) -> Span {
+  if week.actual is some(actual) { return Span { low: actual, high: actual } }
   possible = limits(band, week)
   if week.promise == 0 { possible } else { Span { ..possible, high: -week.promise } }
 }
 
-// Returns the flows that also follow the week's trial, if it has one.
+// Returns the flows that also follow the week's trial, if it has one and isn't recorded.
 pub fn flows_with_trial(band: Band, week: Week) -> Span {
+  if week.actual is not none { return flows(band, week) }
   trial = week.trial else return flows(band, week)
   flows(band, week).overlap(Span { low: trial, high: trial })
 }

@@ -25,7 +25,7 @@ test "a trial doesn't change the ranges" {
 }
 
 test "a stock is in range exactly when some plan works from it" (seed: model.Seed) {
-  season = model.small_season(seed)
+  season = model.small_season(seed, has_records: each(false, true))
   for week, safe in safe_stocks(season) {
     for stock in 0..=season.cavern.capacity {
       plans = model.all_plans(model.without_trials(season), week, stock)

@@ -26,8 +26,9 @@ pub spec fn respects_closure(week: Week, flow: Int) -> Bool {
 
 pub spec fn keeps_promise(week: Week, flow: Int) -> Bool { max(-flow, 0) >= week.promise }
 
+// A recorded week's trial is ignored.
 pub spec fn follows_trial(week: Week, flow: Int) -> Bool {
-  week.trial is none or week.trial == flow
+  week.actual is not none or week.trial is none or week.trial == flow
 }
 
 // The stock that the records before this week leave.
@@ -56,13 +57,19 @@ pub spec fn has_sound_records(season: Season) -> Bool {
   every week in 0..season.weeks.size { is_sound_record(season, week) }
 }
 
-// Whether a week can take the stock from `opening` to `closing`, and keep its promise.
+// Whether a week can take the stock from `opening` to `closing`, and keep its promise. A recorded
+// week pumps what it did, whatever that breaks, so the promises that are left to keep here and
+// below are the unrecorded weeks'.
 pub spec fn is_allowed(cavern: Cavern, week: Week, opening: Int, closing: Int) -> Bool {
   0 <= opening <= cavern.capacity
     and 0 <= closing <= cavern.capacity
-    and is_within_limits(cavern, opening, closing - opening)
-    and respects_closure(week, closing - opening)
-    and keeps_promise(week, closing - opening)
+    and if week.actual is some(actual) {
+      closing - opening == actual
+    } else {
+      is_within_limits(cavern, opening, closing - opening)
+        and respects_closure(week, closing - opening)
+        and keeps_promise(week, closing - opening)
+    }
 }
 
 // The same, if it has to follow its trial too.
@@ -159,7 +166,7 @@ pub spec fn is_move(cavern: Cavern, week: Week, move: Move) -> Bool {
     and follows_trial(week, move.added - move.withdrawn)
 }
 
-// Whether these moves keep every rule, promise and trial.
+// Whether these moves follow the records, and then keep every rule, promise and trial.
 pub spec fn is_plan(season: Season, moves: [Move]) -> Bool {
   moves.size == season.weeks.size
     and stock_before(season, moves, moves.size) >= season.final_stock

@@ -90,7 +90,7 @@ test "a name that's repeated is refused" {
 }
 
 test "a saved season reads back the same" (seed: model.Seed) {
-  season = model.small_season(seed)
+  season = model.small_season(seed, has_records: each(false, true))
   expect decode(encode(Forecast.new(season))) == season
   expect decode(encode_figures(season)) == season
 }

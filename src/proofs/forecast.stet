@@ -2,7 +2,7 @@
 part of forecast
 
 proof fn a_workable_trial_can_finish(before: Season, after: Season, week: Size, trial: Flow) {
-  require is_with_trial(before, after, week, trial)
+  require is_with_trial(before, after, week, trial) and before.weeks[week].actual is none
   claim rules.is_workable_trial(before, week, trial)
     == rules.can_finish(after, 0, after.opening_stock)
 
