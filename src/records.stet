@@ -1,7 +1,7 @@
 // What really flowed. A record is a fact, so it stands whatever limit, promise or trial it breaks.
 import system
 import ./rules
-import ./season { Season }
+import ./season { Euros, Season, Units, Week }
 
 // Why a season's records can't all be true.
 pub type Fault =
@@ -53,4 +53,40 @@ pub spec fn is_first_fault(fault: Fault, season: Season) -> Bool {
       :stock(_, closing) => closing == rules.recorded_stock(season, week + 1)
         and not 0 <= closing <= season.cavern.capacity
     }
+}
+
+// Returns how much of its promise a recorded week didn't deliver.
+pub fn shortfall(week: Week) -> Units {
+  claim result == rules.short_by(week)
+
+  actual = week.actual else return 0
+  max(week.promise + min(actual, 0), 0)
+}
+
+// What the recorded weeks come to.
+pub data Tally { earned: Euros, short: Int, first_short: Size? }
+
+// Returns none if no week is recorded.
+pub fn tally(season: Season) -> Tally? {
+  claim (result is none) == every week in season.weeks { week.actual is none }
+  claim if result is some(found) { is_tally_of(found, season) }
+
+  if season.weeks.all(week => week.actual is none) { return none }
+  Tally {
+    earned: Euros.units(season.weeks.sum(week => -week.price.units * (week.actual else 0))),
+    short: season.weeks.sum(week => Int(shortfall(week))),
+    first_short: season.weeks.find_where(week => shortfall(week) > 0),
+  }
+}
+
+pub spec fn is_tally_of(tally: Tally, season: Season) -> Bool {
+  tally.earned.units == season.weeks.sum(week => rules.earned_by(week))
+    and tally.short == season.weeks.sum(week => rules.short_by(week))
+    and tally.first_short == season.weeks.find_where(week => rules.short_by(week) > 0)
+}
+
+pub fn has_fallen_short(season: Season) -> Bool {
+  claim result == any week in season.weeks { rules.short_by(week) > 0 }
+
+  season.weeks.any(week => shortfall(week) > 0)
 }

@@ -28,3 +28,22 @@ test "a fault names its week" {
   expect "{Fault.stock(2, -1)}" == "week 3 would close at -1, which is below empty"
   expect "{Fault.stock(28, 1000)}" == "week 29 would close at 1000, which is above full"
 }
+
+test "a week is short by its promise less what it withdrew, and adding withdraws nothing" {
+  (actual, short) = each((-31, 0), (-30, 0), (-25, 5), (0, 30), (10, 30))
+  expect shortfall(Week { promise: 30, actual }) == short
+  expect shortfall(Week { promise: 30 }) == 0 and shortfall(Week { actual }) == 0
+}
+
+test "delivering more in one week doesn't make up for another" {
+  weeks = [
+    Week { price: 2, promise: 1, actual: -20 },
+    Week { price: 1.50, promise: 4, actual: -1 },
+    Week { price: 0.25, promise: 2, actual: 6 },
+    Week { price: 9, promise: 7 },
+  ]
+
+  expect tally(model.two_bands(weeks, 45)) == Tally { earned: 40, short: 5, first_short: 1 }
+  expect tally(recorded([0])) == Tally { earned: 0, short: 0, first_short: none }
+  expect tally(recorded([none])) is none
+}

@@ -57,6 +57,15 @@ pub spec fn has_sound_records(season: Season) -> Bool {
   every week in 0..season.weeks.size { is_sound_record(season, week) }
 }
 
+// A recorded week is short by its promise less what it withdrew, if that's above 0.
+pub spec fn short_by(week: Week) -> Int {
+  actual = week.actual else return 0
+  max(week.promise - max(-actual, 0), 0)
+}
+
+// What a week's record earned, in cents.
+pub spec fn earned_by(week: Week) -> Int { -week.price.units * (week.actual else 0) }
+
 // Whether a week can take the stock from `opening` to `closing`, and keep its promise. A recorded
 // week pumps what it did, whatever that breaks, so the promises that are left to keep here and
 // below are the unrecorded weeks'.

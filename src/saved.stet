@@ -21,9 +21,19 @@ Edited is Json { is_saved = true }
 type Schedule = planned(Planned) | no_plan(NoPlan)
 Schedule is Json { tag = :member("status") }
 
-data Planned { profit: Euros, weeks: List<Row> }
-data NoPlan { reason: Text }
-data Row { week: Int, starts: Date, opening: Units, added: Units, withdrawn: Units, closing: Units }
+// `earned` and `short` are only written if a week is recorded, and `recorded` only if it's true.
+data Planned { profit: Euros, earned: Euros? = none, short: Int? = none, weeks: List<Row> }
+data NoPlan { reason: Text, earned: Euros? = none, short: Int? = none }
+
+data Row {
+  week: Int,
+  starts: Date,
+  opening: Units,
+  added: Units,
+  withdrawn: Units,
+  closing: Units,
+  recorded: Bool? = none,
+}
 
 pub fn encode(forecast: Forecast) -> Text {
   claim any file: Saved {
@@ -80,28 +90,49 @@ fn unknown_name(error: json.Error) -> UnknownName? {
 
 fn schedule(forecast: Forecast) -> Schedule {
   claim is_schedule_of(result, forecast)
-  claim if result is :no_plan(written) { written.reason == words.verdict(forecast) }
+  claim if result is :no_plan(written) { written.reason == words.outlook(forecast) }
 
-  :planned(plan) = forecast.outcome else return :no_plan(NoPlan { reason: words.verdict(forecast) })
+  tally = records.tally(forecast.season)
+  (earned, short) = (tally?.earned, tally?.short)
+  :planned(plan) =
+    forecast.outcome else return :no_plan(NoPlan { reason: words.outlook(forecast), earned, short })
+
   weeks = List.filled_by(plan.moves.size, at => {
     Move { opening, added, withdrawn, closing } = plan.moves[at]
-    Row { week: at + 1, starts: forecast.season.start_of(at), opening, added, withdrawn, closing }
+    starts = forecast.season.start_of(at)
+    recorded = forecast.season.weeks[at].actual.map(_ => true)
+    Row { week: at + 1, starts, opening, added, withdrawn, closing, recorded }
   })
 
-  :planned(Planned { profit: plan.profit, weeks })
+  :planned(Planned { profit: plan.profit, earned, short, weeks })
 }
 
 spec fn is_schedule_of(schedule: Schedule, forecast: Forecast) -> Bool {
   match (schedule, forecast.outcome) {
     (:planned(written), :planned(plan)) => written.profit == plan.profit
+      and are_totals_of(written.earned, written.short, forecast.season)
       and written.weeks.map(move_in) == plan.moves
       and every at, row in written.weeks {
         row.week == at + 1
           and row.starts.day_number() == forecast.season.first_day.day_number() + 7 * at
+          and if forecast.season.weeks.get(at)?.actual is none {
+            row.recorded is none
+          } else {
+            row.recorded == true
+          }
       }
-    (:no_plan(_), :blocked(_)) => true
+    (:no_plan(written), :blocked(_)) =>
+      are_totals_of(written.earned, written.short, forecast.season)
     else => false
   }
+}
+
+spec fn are_totals_of(earned: Euros?, short: Int?, season: Season) -> Bool {
+  if every week in season.weeks { week.actual is none } { return earned is none and short is none }
+  earned is some(euros)
+    and euros.units == season.weeks.sum(week => rules.earned_by(week))
+    and short is some(units)
+    and units == season.weeks.sum(week => rules.short_by(week))
 }
 
 spec fn move_in(row: Row) -> Move {

@@ -32,6 +32,26 @@ test "with no plan, the file says why and has no quantities" {
   expect not written.contains("weeks")
 }
 
+test "a record is marked in its row, and the schedule adds the records up" {
+  season = decode(by_hand.replace(`"trial": 5`, `"trial": 5, "promise": 2, "actual": 12`))
+  expect schedule_in(encode(Forecast.new(season)))
+    == `{"status":"planned","profit":65.00,"earned":-240.00,"short":2,"weeks":[`
+      + `{"week":1,"starts":"2027-04-05","opening":45,"added":12,"withdrawn":0,"closing":57,`
+      + `"recorded":true},`
+      + `{"week":2,"starts":"2027-04-12","opening":57,"added":0,"withdrawn":10,"closing":47}]}`
+}
+
+test "with no plan, the schedule still adds the records up, even to nothing" {
+  season = decode(by_hand.replace(`"trial": 5`, `"actual": 0`))
+  expect schedule_in(encode(Forecast.new(season)))
+    .ends_with(`atmost5canbedelivered.","earned":0.00,"short":0}`)
+}
+
+test "a season with no records is saved with no word of them" (seed: model.Seed) {
+  file = encode(Forecast.new(model.small_season(seed)))
+  expect not ["actual", "recorded", "earned", "short"].any(name => file.contains(name))
+}
+
 test "figures that break a rule are refused" {
   (right, wrong) = each(
     (`"promise": 8`, `"promise": -8`),

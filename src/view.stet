@@ -7,6 +7,7 @@ import ./entries { BandField, Cell, Setting, WeekField }
 import ./forecast { Forecast }
 import ./help
 import ./pumping
+import ./records
 import ./sheet { Column, Layout }
 import ./words
 
@@ -67,8 +68,12 @@ pub fn is_command(state: App, letter: Char, description: Str = "") -> Bool {
 }
 
 fn verdict(forecast: Forecast) {
-  style = Style { color: if forecast.outcome is :planned(_) { :green } else { :red }, bold: true }
-  steady_lines(words.verdict(forecast), style)
+  color: tui.Color = match forecast.outcome {
+    :planned(_) => if records.has_fallen_short(forecast.season) { :yellow } else { :green }
+    :blocked(_) => :red
+  }
+
+  steady_lines(words.verdict(forecast), Style { color, bold: true })
 }
 
 // Takes at least two rows, so that the table seldom moves as the text changes.

@@ -3,6 +3,8 @@ import zone
 import ./advice { Obstacle }
 import ./entries { Cell }
 import ./forecast { Forecast }
+import ./records { Tally }
+import ./rules
 import ./season { Closure, Euros, Season }
 import ./spans { Span, Spans }
 
@@ -64,15 +66,48 @@ fn listed(spans: Spans, focus: Int, most: Size, spell: fn(Span) -> Text) -> Text
 }
 
 pub fn verdict(forecast: Forecast) -> Text {
+  claim match records.tally(forecast.season) {
+    some(tally) => result == "{outlook(forecast)}\n{so_far(tally)}"
+    none => result == outlook(forecast)
+  }
+
+  // The planner is only told this if every week, recorded or not, delivers what it promised.
+  claim if result.starts_with("Every promise") {
+    forecast.outcome is :planned(plan)
+      and every at, week in forecast.season.weeks { plan.moves[at].withdrawn >= week.promise }
+  }
+
+  tally = records.tally(forecast.season) else return outlook(forecast)
+  "{outlook(forecast)}\n{so_far(tally)}"
+}
+
+fn so_far(tally: Tally) -> Text {
+  earned = "Earned so far: {euros(tally.earned)}."
+  week = tally.first_short else return earned
+  "{earned} In all, {tally.short} is short, first in week {week + 1}."
+}
+
+// Gives the season's profit, or the reason that there's no plan.
+pub fn outlook(forecast: Forecast) -> Text {
   claim match forecast.outcome {
-    :planned(plan) => result == "Every promise is kept. Best profit: {euros(plan.profit)}"
+    :planned(plan) => if any week in forecast.season.weeks { rules.short_by(week) > 0 } {
+      result == "Every remaining promise is kept. Best profit: {euros(plan.profit)}"
+    } else {
+      result == "Every promise is kept. Best profit: {euros(plan.profit)}"
+    }
     :blocked(_) => result.starts_with("No plan: ")
   }
 
   match forecast.outcome {
-    :planned(plan) => "Every promise is kept. Best profit: {euros(plan.profit)}"
+    :planned(plan) =>
+      "Every {kept_promise(forecast.season)} is kept. Best profit: {euros(plan.profit)}"
     :blocked(obstacle) => no_plan(forecast.season, obstacle)
   }
+}
+
+// After a short week, only the remaining promises can be called kept.
+fn kept_promise(season: Season) -> Str {
+  if records.has_fallen_short(season) { "remaining promise" } else { "promise" }
 }
 
 fn no_plan(season: Season, obstacle: Obstacle) -> Text {
@@ -85,7 +120,7 @@ fn no_plan(season: Season, obstacle: Obstacle) -> Text {
     }
     :final_stock(most) => {
       "No plan: the season has to end with {season.final_stock} in stock, "
-        + "but at most {most} can be left once the promises are kept."
+        + "but at most {most} can be left once the {kept_promise(season)}s are kept."
     }
     :trial(week, workable) => {
       trial = season.weeks[week].trial else panic("only a week with a trial is blamed for one")

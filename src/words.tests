@@ -22,6 +22,25 @@ test "each obstacle is explained" {
       + "After the earlier trials, that week needs -3 to +10."
 }
 
+test "after a short week, only the remaining promises are called kept" {
+  weeks = [
+    Week { price: 2, actual: 1 },
+    Week { price: 3, promise: 9, actual: -4 },
+    Week { price: 1 },
+  ]
+  so_far = "\nEarned so far: €10.00. In all, 5 is short, first in week 2."
+  expect verdict_on(model.two_bands(weeks, 5))
+    == "Every remaining promise is kept. Best profit: €12.00{so_far}"
+  expect verdict_on(model.two_bands(weeks, 5, final_stock: 13))
+    == "No plan: the season has to end with 13 in stock, "
+      + "but at most 12 can be left once the remaining promises are kept.{so_far}"
+}
+
+test "a record that only broke a limit leaves every promise kept" {
+  expect verdict_on(model.two_bands([Week { price: 2, actual: 50 }, Week { price: 3 }]))
+    == "Every promise is kept. Best profit: -€70.00\nEarned so far: -€100.00."
+}
+
 test "every part of a range with gaps is listed" {
   var spans = Spans.of(Span { low: 4, high: 4 })
   spans.add(Span { low: 6, high: 9 })
