@@ -5,6 +5,7 @@ part proofs/forecast
 import ./advice { Obstacle }
 import ./planner
 import ./ranges
+import ./records
 import ./rules
 import ./season { Flow, Move, Plan, Season, Week }
 import ./spans { Spans }
@@ -21,11 +22,13 @@ pub fn Outcome.plan(self) -> Plan? {
 pub type Forecast {
   pub readonly season: Season,
   pub readonly outcome: Outcome,
+  // What each recorded week did. A plan starts with these, but they're known without one too.
+  pub readonly recorded: List<Move>,
   // The safe opening stocks for each week, and then for the season's end.
   pub readonly safe: List<Spans>,
   pub readonly workable_trials: List<Spans>,
 }
-  claim rules.has_sound_records(@season)
+  claim rules.has_sound_records(@season) and records.are_moves_of(@recorded, @season)
   claim rules.is_best(@season, @outcome.plan())
   claim (@outcome is :planned(_)) == rules.can_finish(@season, 0, @season.opening_stock)
   claim advice.are_workable_trials(@season, @workable_trials, @season.weeks.size)
@@ -52,15 +55,16 @@ pub fn Forecast.new(take season: Season) -> Forecast {
     :blocked(advice.obstacle(season, safe) else panic("a season with no plan has an obstacle"))
   }
 
-  Forecast { outcome, safe, workable_trials: advice.workable_trials(season), season }
+  recorded = records.moves(season)
+  Forecast { outcome, recorded, safe, workable_trials: advice.workable_trials(season), season }
 }
 
-// Returns what the plan does in this week, if there's a plan.
+// Returns what the plan does in this week. With no plan, only a recorded week has a move.
 pub fn Forecast.move(self, week: Size) -> Move? {
   require week < @season.weeks.size
   claim never panics
 
-  if @outcome is :planned(plan) { plan.moves[week] } else { none }
+  if @outcome is :planned(plan) { plan.moves[week] } else { @recorded.get(week) }
 }
 
 // The claims below are about the harm that a plan could do, whatever rules.stet says.
@@ -105,7 +109,7 @@ pub proof fn no_gas_appears_or_vanishes(forecast: Forecast, week: Size) {
 pub proof fn a_plan_never_leaves_the_ranges(forecast: Forecast, week: Size) {
   require week < forecast.season.weeks.size
   decreases forecast.season.weeks.size - week
-  claim if forecast.move(week) is some(move) {
+  claim if forecast.outcome is :planned(_) and forecast.move(week) is some(move) {
     forecast.safe[week].has(move.opening) and forecast.safe[week + 1].has(move.closing)
   }
 

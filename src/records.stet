@@ -1,7 +1,8 @@
 // What really flowed. A record is a fact, so it stands whatever limit, promise or trial it breaks.
 import system
+import ./pumping
 import ./rules
-import ./season { Euros, Season, Units, Week }
+import ./season { Cavern, Euros, Move, Season, Units, Week }
 
 // Why a season's records can't all be true.
 pub type Fault =
@@ -53,6 +54,50 @@ pub spec fn is_first_fault(fault: Fault, season: Season) -> Bool {
       :stock(_, closing) => closing == rules.recorded_stock(season, week + 1)
         and not 0 <= closing <= season.cavern.capacity
     }
+}
+
+// Returns what each recorded week did.
+pub fn moves(season: Season) -> List<Move> {
+  proved require rules.has_sound_records(season)
+  claim are_moves_of(result, season)
+
+  var done = List<Move>(), opening = season.opening_stock
+  for at, week in season.weeks {
+    invariant done.size == at and rules.is_recorded_until(season, at, at)
+    invariant opening == rules.recorded_stock(season, at)
+    invariant every earlier, move in done { is_move_of(move, season, earlier) }
+
+    flow = week.actual else break
+    done.push(Move {
+      opening,
+      added: max(flow, 0),
+      withdrawn: max(-flow, 0),
+      closing: opening + flow,
+    })
+
+    opening += flow
+  }
+
+  done
+}
+
+pub spec fn are_moves_of(moves: [Move], season: Season) -> Bool {
+  rules.is_recorded_until(season, moves.size, season.weeks.size)
+    and every week, move in moves { is_move_of(move, season, week) }
+}
+
+pub spec fn is_move_of(move: Move, season: Season, week: Int) -> Bool {
+  0 <= week < season.weeks.size
+    and season.weeks[week].actual == move.added - move.withdrawn
+    and (move.added == 0 or move.withdrawn == 0)
+    and move.opening == rules.recorded_stock(season, week)
+    and move.closing == rules.recorded_stock(season, week + 1)
+}
+
+pub fn is_over(cavern: Cavern, week: Week, opening: Units) -> Bool {
+  claim result == rules.is_over(cavern, week, opening)
+
+  week.actual is some(actual) and not pumping.limits(cavern.band_at(opening), week).has(actual)
 }
 
 // Returns how much of its promise a recorded week didn't deliver.

@@ -63,6 +63,12 @@ pub spec fn short_by(week: Week) -> Int {
   max(week.promise - max(-actual, 0), 0)
 }
 
+// A recorded week is over if it broke a closure, or the limits for its opening stock.
+pub spec fn is_over(cavern: Cavern, week: Week, opening: Int) -> Bool {
+  week.actual is some(actual)
+    and not (respects_closure(week, actual) and is_within_limits(cavern, opening, actual))
+}
+
 // What a week's record earned, in cents.
 pub spec fn earned_by(week: Week) -> Int { -week.price.units * (week.actual else 0) }
 

@@ -73,7 +73,40 @@ fn listed(items: [Text]) -> Text {
   if items.is_empty() { "none" } else { items.join(", ") }
 }
 
-fn Expected.opening(self, week: Size) -> Int? { @season.opening_stock + (try @flows)[..week].sum() }
+// With no plan, only the recorded weeks have flows and stocks.
+fn Expected.known_flows(self) -> List<Int> { @flows else model.recorded_flows(@season) }
+
+fn Expected.flow(self, week: Size) -> Int? { @known_flows().get(week) }
+
+fn Expected.opening(self, week: Size) -> Int? {
+  if week >= @known_flows().size { return none }
+  @season.opening_stock + @known_flows()[..week].sum()
+}
+
+fn Expected.closing(self, week: Size) -> Int? { (try @opening(week)) + (try @flow(week)) }
+
+fn short_by(week: Week) -> Int {
+  actual = week.actual else return 0
+  withdrew = if actual < 0 { -actual } else { 0 }
+  if week.promise > withdrew { week.promise - withdrew } else { 0 }
+}
+
+// Returns none if the week isn't recorded.
+fn Expected.remarks(self, at: Size) -> List<Text>? {
+  week = @season.weeks[at]
+  (actual, opening) = (try week.actual, try @opening(at))
+  band = try @season.cavern.bands.last_where(band => band.from <= opening)
+  is_over = actual > band.max_added
+    or -actual > band.max_withdrawn
+    or (actual > 0 and week.closure is :injection | :both)
+    or (actual < 0 and week.closure is :withdrawal | :both)
+  match (short_by(week), is_over) {
+    (0, false) => ["done"]
+    (0, true) => ["over"]
+    (short, false) => ["short {short}"]
+    (short, true) => ["short {short}", "over"]
+  }
+}
 
 fn Expected.limits(self, week: Size) -> Text? {
   opening = try @opening(week)
@@ -85,6 +118,7 @@ fn Expected.limits(self, week: Size) -> Text? {
 }
 
 fn Expected.safe_cell(self, week: Size) -> Text {
+  if @remarks(week) is some(remarks) { return remarks[0] }
   runs = runs_in(@safe[week])
   widest = runs.max_by(run => run.1 - run.0) else return "none"
   shown =
@@ -110,8 +144,8 @@ fn Expected.cell(self, at: Size, title: Str) -> Text {
     "Safe open" => @safe_cell(at)
     "Open" => @opening(at).map(stock => "{stock}") else ""
     "Limits" => @limits(at) else ""
-    "Flow" => @flows.map(flows => signed(flows[at])) else ""
-    "Close" => @opening(at + 1).map(stock => "{stock}") else ""
+    "Flow" => @flow(at).map(flow => signed(flow)) else ""
+    "Close" => @closing(at).map(stock => "{stock}") else ""
     else => panic("there's no column {title}")
   }
 }
@@ -148,16 +182,47 @@ fn check_table(screen: Str, expected: Expected, selected: Size) {
 
 fn text_of(chars: [Char]) -> Text { chars.map(char => "{char}").join("").trim() }
 
+fn earnings(season: Season, flows: [Int]) -> Text {
+  cents = model.cents_earned(season, flows)
+  digits = "{(cents.abs() / 100).with_commas()}.{(cents.abs() % 100).zero_pad(2)}"
+  "{if cents < 0 { "-" } else { "" }}€{digits}"
+}
+
+fn check_so_far(screen: Str, season: Season) {
+  flows = model.recorded_flows(season)
+  if flows.is_empty() {
+    expect not screen.contains("so far") and not screen.contains("short")
+    return
+  }
+
+  var line = "Earned so far: {earnings(season, flows)}."
+  if season.weeks.find_where(week => short_by(week) > 0) is some(first) {
+    line += " In all, {season.weeks.sum(short_by)} is short, first in week {first + 1}."
+  }
+
+  expect screen.lines().has(line)
+}
+
 fn check_screen(screen: Str, expected: Expected, week: Size) {
   check_table(screen, expected, week)
+  check_so_far(screen, expected.season)
+  is_short = expected.season.weeks.any(each_week => short_by(each_week) > 0)
+  if is_short { expect not screen.contains("Every promise") }
   if expected.flows is some(flows) {
-    cents = model.cents_earned(expected.season, flows)
-    profit = "{(cents.abs() / 100).with_commas()}.{(cents.abs() % 100).zero_pad(2)}"
+    promise = if is_short { "remaining promise" } else { "promise" }
     expect screen.lines()[0]
-      == "Every promise is kept. Best profit: {if cents < 0 { "-" } else { "" }}€{profit}"
+      == "Every {promise} is kept. Best profit: {earnings(expected.season, flows)}"
     expect not screen.contains("No plan")
   } else {
     expect screen.starts_with("No plan: ") and not screen.contains("profit")
+  }
+
+  if expected.remarks(week) is some(remarks) {
+    expect screen.lines().has(
+      "Recorded for week {week + 1} ({expected.day(week)}): {remarks.join(", ")}. Limits: {expected.limits(week) else "?"}."
+    )
+    expect not screen.contains("Safe opening stock") and not screen.contains("Trials that work")
+    return
   }
 
   // The details may wrap.
@@ -194,7 +259,8 @@ test "after each edit, the screen says what trying every plan does" (
   seed: model.Seed,
   edits: Edits,
 ) {
-  var expected = by_trying_every_plan(model.small_season(seed)), earlier = List<Season>()
+  first = model.small_season(seed, has_records: each(false, true))
+  var expected = by_trying_every_plan(first), earlier = List<Season>()
   var state = App.new(Forecast.new(expected.season)), session = ui.Session.new((80, 24), view.theme)
   check_screen(press(edit session, edit state, ""), expected, 0)
   for (choice, change) in edits {
@@ -206,7 +272,7 @@ test "after each edit, the screen says what trying every plan does" (
       :trial(flow) => season.weeks[at].trial = flow
       :closure => season.weeks[at].closure = Closure.all[(Int(season.weeks[at].closure) + 1) % 4]
       :lock => season.weeks[at].trial = if season.weeks[at].trial is none {
-        expected.flows.map(flows => flows[at])
+        expected.flow(at)
       } else {
         none
       }
@@ -249,8 +315,15 @@ fn large_season(seed: model.Seed) -> Season {
 
 type Width = Int where 76 <= it <= 160
 
-test "a large season is shown as it's forecast" (seed: model.Seed, choice: u8, width: Width) {
-  var state = App.new(Forecast.new(large_season(seed)))
+test "a large season is shown as it's forecast" (
+  seed: model.Seed,
+  choice: u8,
+  width: Width,
+  has_records: Bool,
+) {
+  var season = large_season(seed), rng = random.new(seed)
+  if has_records { model.record_some_weeks(edit season, edit rng) }
+  var state = App.new(Forecast.new(season))
   var session = ui.Session.new((width, 24), view.theme)
   week = choice % state.season().weeks.size
   state.go_to(:week(week, :price))

@@ -1,7 +1,8 @@
 // The storage table: what each cell says, and which columns fit the screen.
 import extra/tui { Run, Style }
-import ./forecast { Forecast, a_plan_never_leaves_the_ranges }
+import ./forecast { Forecast, a_plan_never_leaves_the_ranges, the_plan_goes_on_from_the_records }
 import ./pumping
+import ./records
 import ./rules
 import ./season { Season }
 import ./spans { Span, a_part_is_a_whole_run }
@@ -84,14 +85,36 @@ pub fn Layout.row(self, forecast: Forecast, week: Size, cursor: Column?) -> List
 
 pub fn cell(forecast: Forecast, at: Size, column: Column) -> Text {
   require at < forecast.season.weeks.size
-  claim if column is :safe { shows_safe_range(result, forecast, at) }
+  claim if column is :safe and forecast.season.weeks[at].actual is none {
+    shows_safe_range(result, forecast, at)
+  }
+
   claim match (forecast.outcome, column) {
     (:planned(plan), :opening) => parsed_int(result) == plan.moves[at].opening
     (:planned(plan), :limits) => shows_limits(result, forecast.season, at, plan.moves[at].opening)
     (:planned(plan), :flow) => parsed_int(result) == plan.moves[at].added - plan.moves[at].withdrawn
     (:planned(plan), :closing) => parsed_int(result) == plan.moves[at].closing
-    (:blocked(_), :opening | :limits | :flow | :closing) => result.is_empty()
+    (:blocked(_), :opening | :limits | :flow | :closing) =>
+      result.is_empty() == (forecast.season.weeks[at].actual is none)
     else => true
+  }
+
+  claim if forecast.season.weeks[at].actual is some(actual) {
+    match column {
+      :safe => words.is_worst_remark(result, forecast.season, at)
+      :opening => parsed_int(result) == rules.recorded_stock(forecast.season, at)
+      :limits =>
+        shows_limits(result, forecast.season, at, rules.recorded_stock(forecast.season, at))
+      :flow => parsed_int(result) == actual
+      :closing => parsed_int(result) == rules.recorded_stock(forecast.season, at + 1)
+      else => true
+    }
+  }
+
+  prove if at < forecast.recorded.size {
+    forecast.move(at)?.opening == forecast.recorded[at].opening
+  } by {
+    the_plan_goes_on_from_the_records(forecast, at)
   }
 
   week = forecast.season.weeks[at]
@@ -103,7 +126,11 @@ pub fn cell(forecast: Forecast, at: Size, column: Column) -> Text {
     :closure => if week.closure is :open { none } else { words.closure(week.closure) }
     :promise => if week.promise == 0 { none } else { "{week.promise}" }
     :trial => week.trial.map(trial => words.signed(trial))
-    :safe => safe_range(forecast, at)
+    :safe => if week.actual is none {
+      safe_range(forecast, at)
+    } else {
+      words.remarks(forecast, at)[0]
+    }
     :opening => move.map(planned => "{planned.opening}")
     :limits => limits(forecast, at)
     :flow => move.map(planned => words.signed(planned.flow()))
@@ -167,13 +194,12 @@ fn safe_range(forecast: Forecast, week: Size) -> Text {
   "{if parts.size > 1 { "*" } else { "" }}{words.stock_range(shown)}"
 }
 
-// The most that the plan's opening stock and the closure let this week add and withdraw.
+// The most that its opening stock and its closure let this week add and withdraw.
 pub fn limits(forecast: Forecast, week: Size) -> Text? {
   require week < forecast.season.weeks.size
-  claim match forecast.outcome {
-    :planned(plan) =>
-      result is some(text) and shows_limits(text, forecast.season, week, plan.moves[week].opening)
-    :blocked(_) => result is none
+  claim match forecast.move(week) {
+    some(move) => result is some(text) and shows_limits(text, forecast.season, week, move.opening)
+    none => result is none
   }
 
   band = forecast.season.cavern.band_at(try forecast.move(week)?.opening)
@@ -181,11 +207,12 @@ pub fn limits(forecast: Forecast, week: Size) -> Text? {
   "{words.signed(flows.high)}/{flows.low}"
 }
 
-// Runs from empty to full. It's shaded where some stock is safe, and solid at the plan's stock.
+// Runs from empty to full. It's shaded where some stock is safe, and solid at the opening stock. A
+// recorded week has no range to shade.
 fn gauge(forecast: Forecast, week: Size, width: Size) -> Text {
   position = forecast.move(week).map(move => gauge_position(forecast, move.opening, width))
   marks = List.filled_by(width, at => {
-    is_safe = forecast.safe[week].parts.any(part => {
+    is_safe = week >= forecast.recorded.size and forecast.safe[week].parts.any(part => {
       gauge_position(forecast, part.low, width) <= at <= gauge_position(forecast, part.high, width)
     })
 
@@ -205,10 +232,24 @@ fn is_blamed(forecast: Forecast, week: Size) -> Bool {
 
 fn cell_style(forecast: Forecast, week: Size, column: Column) -> Style {
   if is_blamed(forecast, week) { return Style { color: :red, bold: true } }
+  is_recorded = week < forecast.recorded.size
   match column {
     :week | :day | :limits => Style { dim: true }
+    :trial if is_recorded => Style { dim: true }
+    :safe if is_recorded => Style { color: remark_color(forecast, week) }
+    :flow if is_recorded => Style { color: :green }
     :safe => Style { color: if forecast.safe[week].is_empty() { :red } else { :cyan } }
     :trial | :flow if forecast.season.weeks[week].trial is not none => Style { color: :yellow }
     else => Style {}
+  }
+}
+
+fn remark_color(forecast: Forecast, at: Size) -> tui.Color {
+  week = forecast.season.weeks[at]
+  if records.shortfall(week) > 0 { return :red }
+  if records.is_over(forecast.season.cavern, week, forecast.recorded[at].opening) {
+    :yellow
+  } else {
+    :green
   }
 }

@@ -41,6 +41,17 @@ test "with no plan, the week to blame is marked, and only the ranges are left" {
   expect lines(season, 55)[1].trim_end() == "!1 20.00      ·       ·    +4    40–100"
 }
 
+test "a recorded row says how it went, and keeps its quantities with no plan" {
+  var season = three_weeks()
+  season.weeks[0].actual = -5
+  season.weeks[1].actual = 1
+  expect lines(season, 80)[1..] == [
+    " 1  5 Apr 20.00      ·       ·    +9      done   45 +10/-5   -5    40 ····█·····",
+    " 2 12 Apr 25.00     in       ·     ·      over   40   0/-5   +1    41 ···█······",
+    "!3 19 Apr 30.50      ·       8     ·    50–100                        ····░░░░░░",
+  ]
+}
+
 test "a range never spans a gap" {
   for (opening_stock, shown) in [(48, "*48–49"), (60, "*53–100"), (51, "*53–100")] {
     forecast = Forecast.new(model.two_bands([Week {}], opening_stock, final_stock: 58))
@@ -65,7 +76,7 @@ test "each mark of a gauge stands for some stocks, and says what's true of them"
   seed: model.Seed,
   width: Width,
 ) {
-  var season = model.small_season(seed)
+  var season = model.small_season(seed, has_records: each(false, true))
   season.cavern.capacity *= each(1, 9)
   forecast = Forecast.new(season)
   stocks = List.filled_by(season.cavern.capacity + 1, stock => stock)
@@ -76,7 +87,11 @@ test "each mark of a gauge stands for some stocks, and says what's true of them"
         stocks.filter(stock => at * stocks.size <= stock * marks.size < (at + 1) * stocks.size)
       expect not share.is_empty()
       expect (mark == '█') == share.any(stock => forecast.move(week)?.opening == stock)
-      expect (mark == '·') == not share.any(stock => forecast.safe[week].has(stock))
+      if season.weeks[week].actual is none {
+        expect (mark == '·') == not share.any(stock => forecast.safe[week].has(stock))
+      } else {
+        expect mark != '░'
+      }
     }
   }
 }

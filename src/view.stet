@@ -127,7 +127,13 @@ fn details_that_fit(forecast: Forecast, week: Size, columns: Size, rows: Size) -
 
 fn week_details(forecast: Forecast, week: Size, most: Size) -> Text {
   limits = if sheet.limits(forecast, week) is some(text) { " Limits: {text}." } else { "" }
-  stock = forecast.move(week)?.opening else forecast.season.opening_stock
+  if week < forecast.recorded.size {
+    remarks = words.remarks(forecast, week).join(", ")
+    return "Recorded for {words.week_name(forecast.season, week)}: {remarks}.{limits}"
+  }
+
+  last_known = forecast.recorded.last()?.closing else forecast.season.opening_stock
+  stock = forecast.move(week)?.opening else last_known
   flow = forecast.move(week)?.flow() else forecast.season.weeks[week].trial else 0
   "Safe opening stock for {words.week_name(forecast.season, week)}: "
     + "{words.stocks(forecast.safe[week], stock, most)}.{limits}\n"

@@ -130,6 +130,31 @@ fn no_plan(season: Season, obstacle: Obstacle) -> Text {
   }
 }
 
+// Says all that applies to a recorded week, the worst first.
+pub fn remarks(forecast: Forecast, at: Size) -> List<Text> {
+  require at < forecast.recorded.size
+  claim result.size > 0 and is_worst_remark(result[0], forecast.season, at)
+
+  week = forecast.season.weeks[at]
+  short = records.shortfall(week)
+  var found = List<Text>()
+  if short > 0 { found.push("short {short}") }
+  if records.is_over(forecast.season.cavern, week, forecast.recorded[at].opening) {
+    found.push("over")
+  }
+
+  if found.is_empty() { found.push("done") }
+  found
+}
+
+pub spec fn is_worst_remark(text: [u8], season: Season, at: Size) -> Bool {
+  if at >= season.weeks.size { return false }
+  short = rules.short_by(season.weeks[at])
+  if short > 0 { return text == "short {short}".bytes }
+  is_over = rules.is_over(season.cavern, season.weeks[at], rules.recorded_stock(season, at))
+  if is_over { text == "over".bytes } else { text == "done".bytes }
+}
+
 // Asks whether to keep just this many weeks.
 pub fn shortening_question(season: Season, count: Size) -> Text {
   going = season.weeks[count..]
