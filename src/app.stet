@@ -195,15 +195,14 @@ pub fn App.delete(edit self) {
   }
 }
 
-// Copies the cell to the next week, and moves there.
+// Copies the cell to the next week, and moves there unless that's refused.
 pub fn App.copy_down(edit self) {
   proved require @typed is none
 
   @notice.clear()
   :week(week, field) = @cursor else return
   if week + 1 == @season().weeks.size { return }
-  _ = @enter(:week(week + 1, field), entries.text_in(@season(), @cursor))
-  @step(1, 0)
+  if @enter(:week(week + 1, field), entries.text_in(@season(), @cursor)) { @step(1, 0) }
 }
 
 pub fn App.cycle_closure(edit self) {
@@ -234,6 +233,7 @@ pub fn App.toggle_lock(edit self) {
 
 pub fn App.unlock_all(edit self) {
   proved require @typed is none
+  claim @season().weeks.map(week => week.actual) == (old @season()).weeks.map(week => week.actual)
 
   _ = @change(Season {
     ..@season(),

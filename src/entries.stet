@@ -19,7 +19,7 @@ pub table BandField | title: Str {
   max_withdrawn     | "Most withdrawn"
 }
 
-pub type WeekField = price | closure | promise | trial
+pub type WeekField = price | closure | promise | trial | actual
 
 // A place that the planner can type into.
 pub type Cell = week(Size, WeekField) | setting(Setting) | band(Size, BandField)
@@ -31,6 +31,7 @@ pub fn text_in(season: Season, cell: Cell) -> Text {
     :week(at, :closure) => season.weeks[at].closure.name
     :week(at, :promise) => "{season.weeks[at].promise}"
     :week(at, :trial) => if season.weeks[at].trial is some(trial) { "{trial}" } else { "" }
+    :week(at, :actual) => if season.weeks[at].actual is some(actual) { "{actual}" } else { "" }
     :setting(:first_day) => "{season.first_day}"
     :setting(:week_count) => "{season.weeks.size}"
     :setting(:capacity) => "{season.cavern.capacity}"
@@ -51,6 +52,7 @@ pub spec fn quantity_in(season: Season, cell: Cell) -> Int? {
     :week(_, :price | :closure) | :setting(:first_day) => none
     :week(at, :promise) => (try season.weeks.get(at)).promise
     :week(at, :trial) => (try season.weeks.get(at)).trial
+    :week(at, :actual) => (try season.weeks.get(at)).actual
     :setting(:week_count) => season.weeks.size
     :setting(:capacity) => season.cavern.capacity
     :setting(:opening_stock) => season.opening_stock
@@ -119,6 +121,7 @@ fn week_with(week: Week, field: WeekField, text: Str) -> Week {
     :closure => Week { ..week, closure: if text.is_empty() { :open } else { read_closure(text) } }
     :promise => Week { ..week, promise: if text.is_empty() { 0 } else { read_units(text) } }
     :trial => Week { ..week, trial: if text.is_empty() { none } else { read_flow(text) } }
+    :actual => Week { ..week, actual: if text.is_empty() { none } else { read_flow(text) } }
   }
 }
 

@@ -63,6 +63,20 @@ pub fn recorded_flows(season: Season) -> List<Int> {
   season.weeks.filter_map(week => week.actual.map(flow => Int(flow)))
 }
 
+// Whether the records run from week 1 without a gap, and none closes below empty or above full.
+pub fn could_be_true(season: Season) -> Bool {
+  flows = recorded_flows(season)
+  var stock: Int = season.opening_stock
+  for at, flow in flows {
+    stock += flow
+    if season.weeks[at].actual is none or stock < 0 or stock > season.cavern.capacity {
+      return false
+    }
+  }
+
+  true
+}
+
 pub fn without_trials(season: Season) -> Season {
   Season { ..season, weeks: season.weeks.map(week => Week { ..week, trial: none }) }
 }

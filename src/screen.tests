@@ -239,18 +239,35 @@ fn press(edit session: ui.Session, edit state: App, keys: Str) -> Text {
 }
 
 type Few = Int where -4 <= it <= 4
-type Edit = price(Few) | promise(Few) | trial(Few) | closure | lock | free_all | undo
+
+type Edit =
+  | price(Few)
+  | promise(Few)
+  | trial(Few)
+  | actual(Few)
+  | unrecord
+  | closure
+  | lock
+  | free_all
+  | undo
+
 type Edits = List<(u8, Edit)> where it.size <= 8
 
-// Returns the keys that make this edit, from a cursor in the price column, and lead back there.
+const to_flow = "\x1b[C".repeat(4)
+const to_price = "\x1b[D".repeat(4)
+
+// Returns the keys that make this edit, from a cursor in the price column, and lead back there. Esc
+// drops an entry that's refused.
 table keys_for(change: Edit) -> Text {
   :price(euros)   => "{euros}\x1b[D"
   :promise(units) => "\x1b[C\x1b[C{units.abs()}\x1b[D\x1b[D"
   :trial(flow)    => "\x1b[C\x1b[C\x1b[C{flow}\x1b[D\x1b[D\x1b[D"
+  :actual(flow)   => "{to_flow}{flow}\r\x1b{to_price}"
+  :unrecord       => "{to_flow}\x1b[3~{to_price}"
   :closure        => "c"
   :lock           => "l"
   :free_all       => "x"
-  :undo           => "u\x1b[D\x1b[D\x1b[D"
+  :undo           => "u{to_price}"
 }
 
 fn to_week(week: Size) -> Text { "\x1b[H" + "\x1b[B".repeat(week) }
@@ -270,6 +287,8 @@ test "after each edit, the screen says what trying every plan does" (
       :price(euros) => season.weeks[at].price = Euros.units(100 * euros)
       :promise(units) => season.weeks[at].promise = units.abs()
       :trial(flow) => season.weeks[at].trial = flow
+      :actual(flow) => season.weeks[at].actual = flow
+      :unrecord => season.weeks[at].actual = none
       :closure => season.weeks[at].closure = Closure.all[(Int(season.weeks[at].closure) + 1) % 4]
       :lock => season.weeks[at].trial = if season.weeks[at].trial is none {
         expected.flow(at)
@@ -280,6 +299,7 @@ test "after each edit, the screen says what trying every plan does" (
       :undo => season = earlier.pop() else season
     }
 
+    if not model.could_be_true(season) { season = copy expected.season }
     if change is not :undo and season != expected.season { earlier.push(expected.season) }
     expected = by_trying_every_plan(season)
     keys = to_week(at) + keys_for(change) + to_week(at)

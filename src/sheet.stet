@@ -8,7 +8,8 @@ import ./season { Season }
 import ./spans { Span, a_part_is_a_whole_run }
 import ./words
 
-pub table Column | title: Str  | is_entered: Bool {
+// A cell that's left empty shows a dot. Flow is only empty for want of a plan, so it shows none.
+pub table Column | title: Str  | shows_dot: Bool {
   week           | "Wk"        | false
   day            | "Starts"    | false
   price          | "Price"     | true
@@ -137,7 +138,7 @@ pub fn cell(forecast: Forecast, at: Size, column: Column) -> Text {
     :closing => move.map(planned => "{planned.closing}")
   }
 
-  shown else if column.is_entered { "·" } else { "" }
+  shown else if column.shows_dot { "·" } else { "" }
 }
 
 // Whether the text gives the limits of this stock's band, with 0 for a direction that's closed.

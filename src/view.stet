@@ -89,6 +89,7 @@ table column_of(field: WeekField) -> Column {
   :closure => :closure
   :promise => :promise
   :trial   => :trial
+  :actual  => :flow
 }
 
 fn weeks_page(edit state: App, week: Size, field: WeekField) {

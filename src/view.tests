@@ -14,6 +14,7 @@ const backspace = "\x7f"
 const escape = "\x1b"
 const to_promise = right + right
 const to_trial = right + right + right
+const to_flow = to_trial + right
 
 fn three_weeks() -> Season {
   weeks = [Week { price: 20 }, Week { price: 25 }, Week { price: 30.50, promise: 8 }]
@@ -82,6 +83,7 @@ test "every key that moves enters what was typed, from any edge and with any mod
     ("", "7.00"),
     (down + to_promise, "7"),
     (end + to_trial, "7"),
+    (to_flow, "7"),
     ("\t", "2028-01-03"),
     ("\t" + end + right + right, "7"),
   )
@@ -106,7 +108,7 @@ test "keys mean the same however a terminal sends Enter and Backspace" (keys: Ke
 
 test "the cursor stops at the table's edges" {
   expect typing("{left}{up}").state.cursor == :week(0, :price)
-  expect typing("{to_trial}{right}\r\r\r").state.cursor == :week(2, :trial)
+  expect typing("{to_flow}{right}\r\r\r").state.cursor == :week(2, :actual)
 }
 
 test "Backspace corrects an entry or a cell, Esc drops the entry, and Delete clears the cell" {
@@ -168,6 +170,7 @@ test "an entry with a command's letter in it is refused" {
     ("", "30ct"),
     (to_promise, "3d0"),
     (to_trial, "40l"),
+    (to_flow, "40l"),
     ("\t{down}{down}", "15a0"),
   )
   typed = typing("{to_cell}{entry}\r", example())
@@ -562,4 +565,74 @@ test "an opening stock or a capacity that a record doesn't fit is refused" {
   )
   typed = typing("\t{keys}", season)
   expect typed.state.season() == season and typed.screen.contains("Nothing was changed: {fault}.")
+}
+
+fn flow_of(week: Int) -> Text { "\x1b[H" + down.repeat(week - 1) + right.repeat(4) }
+
+fn Typed.records(self) -> List<Int> { model.recorded_flows(@state.season()) }
+
+// Returns a week's row from Trial to Close, with one space between its cells.
+fn Typed.row(self, week: Int) -> Text {
+  lines = @screen.lines()
+  header = lines.first_where(line => line.contains("Wk ")) else panic("there's no header")
+  line = lines.first_where(line => line.words().first() == "{week}") else panic("it isn't shown")
+  from = header.find_bytes("Trial") else panic("there's no Trial")
+  to = header.find_bytes("Stock") else panic("there's no gauge")
+  line.char_list()[from..to].map(char => "{char}").join("").words().list().join(" ")
+}
+
+fn Typed.says(self, text: Str) -> Bool { @screen.words().list().join(" ").contains(text) }
+
+const to_opening_stock = "\t" + down + down + down
+
+fn emptied() -> Text { flow_of(1) + pasted("-35\n-35\n-30") }
+
+test "a pasted column of flows records those weeks, as one change" {
+  typed = typing(emptied(), example())
+  expect typed.row(3) == "· done 30 +60/-35 -30 0" and typed.says("€12,382.95")
+  expect typed.highlighted == "-35"
+  expect typing(emptied() + "u", example()).state.season() == example()
+}
+
+test "a change that leaves a gap or an impossible stock is refused, with the first week at fault" {
+  (keys, fault) = each(
+    ("-36\r", "week 3 would close at -1, which is below empty"),
+    (to_opening_stock + "99\r", "week 3 would close at -1, which is below empty"),
+    (flow_of(5) + "10\r", "week 4 needs a record before week 5 can have one"),
+    (flow_of(2) + delete, "week 2 needs a record before week 3 can have one"),
+    (pasted("-35\n\n-30"), "week 2 needs a record before week 3 can have one"),
+    (pasted("901\n-2000"), "week 1 would close at 1001, which is above full"),
+    (flow_of(3) + "d", "week 4 would close at -30, which is below empty"),
+  )
+  typed = typing(emptied() + keys, example())
+  expect typed.records() == [-35, -35, -30] and typed.says("Nothing was changed: {fault}.")
+  expect typing(emptied() + keys + escape + "u", example()).state.season() == example()
+}
+
+test "a paste is judged by its result, and Delete removes the last record" {
+  keys = emptied() + pasted("-40\n-35\n-25")
+  expect typing(keys, example()).records() == [-40, -35, -25]
+  expect typing(keys + flow_of(3) + delete, example()).records() == [-40, -35]
+  expect typing(keys + pasted("\n\n\n"), example()).state.season() == example()
+}
+
+test "a recorded week's trial is ignored until the record goes, and x leaves the record" {
+  tried = "{to_trial}60\r"
+  expect typing(tried, example()).says("€12,296.80")
+
+  recorded = tried + flow_of(1) + "0\r"
+  typed = typing(recorded, example())
+  expect typed.row(1) == "+60 done 100 +60/-35 0 100" and typed.says("€12,374.80")
+
+  deleted = recorded + up + delete
+  expect typing(deleted, example()).says("€12,296.80")
+
+  freed = typing(deleted + "0\rx", example())
+  expect freed.state.season().weeks[0].trial is none and freed.records() == [0]
+}
+
+test "Backspace and d start from a record, and never from the plan's flow" {
+  expect typing("{to_flow}{backspace}").state.typed == ""
+  expect typing("{to_flow}dd").state.season() == three_weeks()
+  expect typing("{to_flow}-12\r{up}{backspace}3\r{up}dd").records() == [-13, -13, -13]
 }

@@ -179,6 +179,7 @@ pub table prompt(cell: Cell) -> Str {
   :week(_, :closure)       => "Closed for maintenance (press c for in, out or both)"
   :week(_, :promise)       => "Units promised for delivery"
   :week(_, :trial)         => "Trial that locks the week (+ adds, - withdraws)"
+  :week(_, :actual)        => "Record of what really flowed (+ adds, - withdraws)"
   :setting(:first_day)     => "First day of week 1, as YYYY-MM-DD"
   :setting(:week_count)    => "Weeks in the season"
   :setting(:capacity)      => "Units that the cavern holds when it's full"
