@@ -231,6 +231,19 @@ pub fn App.toggle_lock(edit self) {
   _ = @change(changed)
 }
 
+// Records the unrecorded weeks up to the cursor's, at what the plan pumps.
+pub fn App.record_as_planned(edit self) {
+  proved require @typed is none
+
+  @notice.clear()
+  :week(last, _) = @cursor else return
+  :planned(plan) =
+    @forecast.outcome else return @notice.add("There's no plan to record flows from.")
+  var changed = copy @season()
+  for at in @forecast.recorded.size..last + 1 { changed.weeks[at].actual = plan.moves[at].flow() }
+  _ = @change(changed)
+}
+
 pub fn App.unlock_all(edit self) {
   proved require @typed is none
   claim @season().weeks.map(week => week.actual) == (old @season()).weeks.map(week => week.actual)

@@ -8,7 +8,10 @@ const columns = [
   ("Trial", "Locks the week; the rest are filled for the best profit"),
   ("Safe open", "Opening stocks from which the remaining promises can be kept"),
   ("", "A * means that it has gaps, and is listed below the table"),
+  ("", "A recorded week is short of its promise, over a limit, or done"),
   ("Limits", "The most that can go in and out, at the week's opening stock"),
+  ("Flow", "The plan's flow; type or paste what really flowed to record it"),
+  ("", "Records run from week 1, and the rest is planned from there"),
   ("Stock", "From empty to full: ░ is safe, and █ is the plan"),
 ]
 
@@ -16,9 +19,10 @@ const keys = [
   ("Arrows", "Move, as do Page Up, Page Down, Home and End"),
   ("0-9 + -", "Type into a cell; Enter accepts it, and Esc drops it"),
   ("", "Until then, a letter is part of the entry, and not a command"),
-  ("Delete", "Clear a cell, or remove a band"),
+  ("Delete", "Clear a cell, or remove a record or a band"),
   ("c", "Change the week's closure"),
   ("l, x", "Lock or free the week at the plan's flow; free every week"),
+  ("r", "Record every week up to this one at the plan's flows"),
   ("d", "Copy the cell down; you can paste a whole column too"),
   ("Tab, a", "Go to the cavern's size and limits, or back; add a band there"),
   ("u, q", "Undo; quit. Every change is saved as it's made"),

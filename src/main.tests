@@ -1,4 +1,5 @@
 // These tests run the real main on a simulated machine, where waiting takes no time.
+import json
 import extra/tui
 import server/scenarios {
   HostProcess, becomes_true, main_host, read_file, read_file_bytes, remove_file, run_command,
@@ -42,6 +43,28 @@ test "a change is saved without asking, and is there after a kill" with scenario
     press(first, "", all_saved)
     first.signal(:kill)
     expect screen(open()).contains("12.34")
+  })
+}
+
+test "records are saved with the schedule, and are there when the file is opened again"
+    with scenarios {
+  scenarios.run(main, autostart: false, () => {
+    first = open("--example plan.json")
+    to_week_33 = "\x1b[B".repeat(32) + "\x1b[C".repeat(4)
+    press(first, "{to_week_33}r\x1b[B-25\r", "short 5")
+    shown = screen(first).lines()[1..]
+    first.type_text("q")
+    expect first.wait_for_exit(5s) == 0 and saved_weeks()[33].actual == -25
+
+    file = json.parse(read_file("plan.json") else panic("there's no file"))
+    schedule = file.at("schedule")
+    expect schedule.at("earned").json() == "-24208.45" and schedule.at("short").int() == 5
+    marks = schedule.at("weeks").items().map(row => row.at("recorded").as_bool() == true)
+    expect marks == List.filled_by(52, week => week < 34)
+
+    second = open()
+    press(second, "{to_week_33}\x1b[B\x1b[B", "for week 35")
+    expect screen(second).lines()[1..] == shown
   })
 }
 

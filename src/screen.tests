@@ -246,6 +246,7 @@ type Edit =
   | trial(Few)
   | actual(Few)
   | unrecord
+  | record
   | closure
   | lock
   | free_all
@@ -264,6 +265,7 @@ table keys_for(change: Edit) -> Text {
   :trial(flow)    => "\x1b[C\x1b[C\x1b[C{flow}\x1b[D\x1b[D\x1b[D"
   :actual(flow)   => "{to_flow}{flow}\r\x1b{to_price}"
   :unrecord       => "{to_flow}\x1b[3~{to_price}"
+  :record         => "r"
   :closure        => "c"
   :lock           => "l"
   :free_all       => "x"
@@ -288,6 +290,11 @@ test "after each edit, the screen says what trying every plan does" (
       :promise(units) => season.weeks[at].promise = units.abs()
       :trial(flow) => season.weeks[at].trial = flow
       :actual(flow) => season.weeks[at].actual = flow
+      :record => if expected.flows is some(flows) {
+        for week in 0..=at {
+          season.weeks[week].actual = season.weeks[week].actual else flows[week]
+        }
+      }
       :unrecord => season.weeks[at].actual = none
       :closure => season.weeks[at].closure = Closure.all[(Int(season.weeks[at].closure) + 1) % 4]
       :lock => season.weeks[at].trial = if season.weeks[at].trial is none {

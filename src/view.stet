@@ -110,6 +110,7 @@ fn weeks_page(edit state: App, week: Size, field: WeekField) {
 
   if is_command(state, 'c', "closure") { state.cycle_closure() }
   if is_command(state, 'l', "lock") { state.toggle_lock() }
+  if is_command(state, 'r', "record") { state.record_as_planned() }
   if is_command(state, 'd', "copy down") { state.copy_down() }
   if is_command(state, 'x') { state.unlock_all() }
   if ui.is_pressed(:tab, help: "cavern") { state.switch_page() }

@@ -171,6 +171,7 @@ test "an entry with a command's letter in it is refused" {
     (to_promise, "3d0"),
     (to_trial, "40l"),
     (to_flow, "40l"),
+    (to_flow, "4r0"),
     ("\t{down}{down}", "15a0"),
   )
   typed = typing("{to_cell}{entry}\r", example())
@@ -208,7 +209,7 @@ test "in an unfinished entry, every character but ? is added to it and does noth
 }
 
 test "every character that isn't a command of its page begins an entry" {
-  (to_page, commands) = each(("", "cldxuq?"), ("\t", "auq?"))
+  (to_page, commands) = each(("", "clrdxuq?"), ("\t", "auq?"))
   for char in printable_chars() {
     expect (typing("{to_page}{char}").state.typed == "{char}") == not commands.char_list().has(char)
   }
@@ -217,7 +218,8 @@ test "every character that isn't a command of its page begins an entry" {
 fn key_line(keys: Str) -> Text { typing(keys).screen.lines().last() else panic("it's empty") }
 
 test "the line of keys offers Enter and Esc in place of the letters" {
-  expect key_line("") == "c closure  l lock  d copy down  tab cavern  u undo  ? help  q quit"
+  expect key_line("")
+    == "c closure  l lock  r record  d copy down  tab cavern  u undo  ? help  q quit"
   expect key_line("3") == "tab cavern  ? help  enter accept  escape drop it"
   expect key_line("3{escape}") == key_line("")
   expect key_line("\t{end}{backspace}")
@@ -551,6 +553,7 @@ test "the mouse neither answers the question nor moves the cursor" {
 test "? shows all of the help, which takes the keys until it's closed" {
   typed = typing("?5\x1b[3~c")
   expect typed.screen.contains("Maintenance stops") and typed.screen.contains("saved as it's made")
+  expect typed.screen.contains("what really flowed") and typed.screen.contains("Record every week")
   expect typed.state.season() == three_weeks() and typed.state.typed is none
   closed = typing("?{each(escape, "q")}")
   expect not closed.screen.contains("Maintenance stops") and not closed.has_quit
@@ -635,4 +638,77 @@ test "Backspace and d start from a record, and never from the plan's flow" {
   expect typing("{to_flow}{backspace}").state.typed == ""
   expect typing("{to_flow}dd").state.season() == three_weeks()
   expect typing("{to_flow}-12\r{up}{backspace}3\r{up}dd").records() == [-13, -13, -13]
+}
+
+// Presses r in this week, and moves to the next week's Flow.
+fn recorded_until(week: Int) -> Text { flow_of(week) + "r" + down }
+
+test "r records the plan so far, and a reading that's over the limit is planned from" {
+  planned = typing(recorded_until(7), example())
+  expect planned.records() == [-35, -35, 29, 60, 60, 60, 60]
+  for week in 1..=7 { expect planned.row(week).contains(" done ") }
+  expect planned.says("Best profit: €12,417.30 Earned so far: -€5,551.35.")
+
+  keys = recorded_until(7) + "52\r"
+  metered = typing(keys, example())
+  expect metered.row(8) == "· over 299 +50/-55 +52 351" and metered.row(9).ends_with("+48 399")
+  expect metered.says("Every promise is kept. Best profit: €12,416.40 Earned so far: -€6,968.35.")
+  expect typing(keys + "uu", example()).state.season() == example()
+}
+
+test "a week that fell short is reported until its promise is corrected" {
+  keys = recorded_until(33) + "-25\r"
+  short = typing(keys, example())
+  expect short.row(34).starts_with("· short 5 ")
+  expect short.row(35) == "· 650–1000 975 +25/-90 -85 890"
+  expect short.says("Every remaining promise is kept. Best profit: €12,421.55")
+  expect short.says("5 is short, first in week 34") and not short.says("Every promise")
+
+  corrected = typing("{keys}{up}{left}{left}25\r", example())
+  expect corrected.row(34).starts_with("· done ") and corrected.says("Every promise is kept")
+}
+
+test "what's short is added up, and the capacity has to hold what was recorded" {
+  keys = recorded_until(33) + pasted("-25\n10")
+  typed = typing(keys + down, example())
+  expect typed.row(35).starts_with("· short 30 ")
+  expect typed.says("35 is short, first in week 34") and typed.says("€12,284.80")
+
+  refused = typing("{keys}\t{down}{down}999\r", example())
+  expect refused.state.season() == typed.state.season() and refused.says("week 29 would close")
+}
+
+test "a record that leaves no plan is accepted, and r is then refused" {
+  keys = recorded_until(40) + "-200\r"
+  typed = typing(keys + "r", example())
+  expect typed.says("In week 45 (7 Feb), 55 is promised, but at most 35 can be delivered.")
+  expect typed.says("Earned so far: €550.80.") and typed.says("There's no plan to record")
+  expect typed.row(41) == "· over 575 +40/-75 -200 375" and typed.records().size == 41
+  expect typed.row(42).words().count() == 2  // These are its trial and its range.
+  expect typing("{keys}{up}-160\r", example()).says("Best profit: €12,858.05")
+}
+
+test "the final stock still counts when every week is recorded" {
+  all_done = typing(recorded_until(52), example())
+  for week in 0..52 {
+    expect sheet.cell(all_done.state.forecast, week, :safe) == "done"
+  }
+
+  expect all_done.says("Best profit: €12,417.30 Earned so far: €12,417.30.")
+
+  corrected = typing(recorded_until(52) + "59\r", example())
+  expect corrected.says("No plan: the season has to end with 100 in stock, but at most 99 can be")
+  expect corrected.says("Earned so far: €12,450.25.")
+}
+
+test "r leaves earlier records alone, and has nothing to undo in a recorded week" {
+  keys = "{to_flow}12\rr{up}r"
+  expect typing(keys).records() == [12, -7]
+  expect typing(keys + "u").records() == [12]
+}
+
+test "the example keeps every column and its gauge, with the widest records" {
+  typed = typing(recorded_until(40) + "-575\r0\r1000\r-1000\r", example())
+  expect typed.screen.contains("Starts") and typed.row(44) == "· over 1000 +25/-90 -1000 0"
+  expect typed.screen.contains("!45") and typed.screen.contains("q quit")
 }
