@@ -449,6 +449,19 @@ test "it asks about weeks that hold only prices, but not about empty ones" {
   expect blank.state.season().weeks.size == 40 and not blank.screen.contains("Drop weeks")
 }
 
+test "it asks about weeks that hold only records, and says how many" {
+  blank = starting.blank(model.monday)
+  (count, question) = each(
+    (6, "Drop weeks 7 to 52, with no promise, no locked week and 4 recorded weeks?"),
+    (9, "Drop weeks 10 to 52, with no promise, no locked week and 1 recorded week?"),
+  )
+  keys = "{recorded_until(10)}{to_weeks}{count}\r"
+  expect typing(keys, blank).says(question) and typing(keys + "n", blank).records().size == 10
+  expect typing(keys + "y", blank).records().size == count
+  expect typing(keys + "yu", blank).records().size == 10
+  expect typing("{recorded_until(10)}{to_weeks}10\r", blank).state.season().weeks.size == 10
+}
+
 type Content = empty | price | negative_price | closure | promise | trial | trial_of_zero
 type Contents = List<Content> where 1 <= it.size <= 6
 

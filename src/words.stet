@@ -166,7 +166,9 @@ pub fn shortening_question(season: Season, count: Size) -> Text {
 
   promises = counted(going.count(week => week.promise > 0), "promise")
   locked = counted(going.count(week => week.trial is not none), "locked week")
-  "Drop {weeks}, with {promises} and {locked}?"
+  recorded = going.count(week => week.actual is not none)
+  if recorded == 0 { return "Drop {weeks}, with {promises} and {locked}?" }
+  "Drop {weeks}, with {promises}, {locked} and {recorded.with_noun("recorded week")}?"
 }
 
 fn counted(count: Int, noun: Str) -> Text {
