@@ -72,14 +72,15 @@ fn promise_obstacle(season: Season) -> Obstacle? {
 
     invariant not stocks.is_empty()
 
-    // So a recorded week always has a closing.
-    invariant if rules.is_recorded_until(season, at, at) {
-      stocks.has(rules.recorded_stock(season, at))
-    }
-
     free = Week { ..week, trial: none }
     closings = stocks_after(season.cavern, free, stocks)
     if closings.is_empty() {
+      // A recorded week always has a closing.
+      prove week.actual is none by {
+        records_are_in_reach(season, at)
+        prove if week.actual is not none { closings.has(rules.recorded_stock(season, at + 1)) }
+      }
+
       most = most_delivered(season.cavern, week, stocks)
 
       // A week that could withdraw as much as it promised would have had a closing.

@@ -1,10 +1,12 @@
 // The state of the interface, and what the planner can do to it. This knows nothing about keys or
 // the screen.
+part proofs/app
+
 import ./entries { BandField, Cell, Refusal, Setting, WeekField }
 import ./forecast { Forecast }
 import ./records
 import ./rules
-import ./season { Closure, Season, Week }
+import ./season { Closure, Move, Season, Week }
 
 pub type App {
   pub readonly forecast: Forecast,
@@ -52,6 +54,8 @@ pub fn App.season(self) -> read Season { @forecast.season }
 // false if it's refused, because the records couldn't all be true after it.
 fn App.change(edit self, take changed: Season) -> Bool {
   proved require only_drops_empty_weeks(changed, @season())  // when it's undone
+  claim result == rules.has_sound_records(changed)
+  claim @season() == if result { changed } else { old @season() }
 
   @notice.clear()
   if changed == @season() { return true }
@@ -234,6 +238,14 @@ pub fn App.toggle_lock(edit self) {
 // Records the unrecorded weeks up to the cursor's, at what the plan pumps.
 pub fn App.record_as_planned(edit self) {
   proved require @typed is none
+  claim if old @cursor is :week(last, _) and old @forecast.outcome is :planned(plan) {
+    @season().weeks.size == plan.moves.size and every at, week in (old @season()).weeks {
+      @season().weeks[at]
+        == if at <= last { Week { ..week, actual: plan.moves[at].flow() } } else { week }
+    }
+  } else {
+    @season() == old @season()
+  }
 
   @notice.clear()
   :week(last, _) = @cursor else return
@@ -241,6 +253,8 @@ pub fn App.record_as_planned(edit self) {
     @forecast.outcome else return @notice.add("There's no plan to record flows from.")
   var changed = copy @season()
   for at in @forecast.recorded.size..last + 1 { changed.weeks[at].actual = plan.moves[at].flow() }
+  spec count = max(@forecast.recorded.size, last + 1)
+  proof a_plan_can_be_recorded(@season(), changed, plan.moves, count, count)
   _ = @change(changed)
 }
 

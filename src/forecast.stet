@@ -86,6 +86,14 @@ pub proof fn planning_never_changes_a_record(forecast: Forecast, week: Size) {
   }
 }
 
+pub proof fn only_a_record_falls_short(forecast: Forecast) {
+  claim if forecast.outcome is :planned(plan) {
+    every at, week in forecast.season.weeks {
+      rules.short_by(week) == max(week.promise - plan.moves[at].withdrawn, 0)
+    }
+  }
+}
+
 pub proof fn the_plan_goes_on_from_the_records(forecast: Forecast, week: Size) {
   require week < forecast.season.weeks.size
   require every earlier in 0..week { forecast.season.weeks[earlier].actual is not none }

@@ -2,7 +2,7 @@
 import zone
 import ./advice { Obstacle }
 import ./entries { Cell }
-import ./forecast { Forecast }
+import ./forecast { Forecast, only_a_record_falls_short }
 import ./records { Tally }
 import ./rules
 import ./season { Closure, Euros, Season }
@@ -77,6 +77,7 @@ pub fn verdict(forecast: Forecast) -> Text {
       and every at, week in forecast.season.weeks { plan.moves[at].withdrawn >= week.promise }
   }
 
+  proof only_a_record_falls_short(forecast)
   tally = records.tally(forecast.season) else return outlook(forecast)
   "{outlook(forecast)}\n{so_far(tally)}"
 }

@@ -56,3 +56,20 @@ proof fn finishes_from_the_start(season: Season, week: Int) {
 
   if week > 0 { finishes_from_the_start(season, week - 1) }
 }
+
+proof fn records_are_in_reach(season: Season, week: Int) {
+  require rules.has_sound_records(season) and 0 <= week < season.weeks.size
+  decreases week
+  claim if season.weeks[week].actual is not none {
+    opening = rules.recorded_stock(season, week)
+    rules.can_reach(season, week, opening, false)
+      and rules.is_allowed(
+        season.cavern,
+        season.weeks[week],
+        opening,
+        rules.recorded_stock(season, week + 1),
+      )
+  }
+
+  if week > 0 { records_are_in_reach(season, week - 1) }
+}
