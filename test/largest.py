@@ -36,29 +36,37 @@ season = {
 with open("largest.json", "w") as file:
     json.dump({"season": season}, file)
 
-keyboard, terminal = pty.openpty()
-fcntl.ioctl(terminal, termios.TIOCSWINSZ, struct.pack("4H", 24, 80, 0, 0))
-started = time.monotonic()
-program = subprocess.Popen([os.environ["PROGRAM"], "largest.json"], stdin=terminal, stdout=terminal)
-os.close(terminal)
 
-screen = b""
-while b"quit" not in screen:
-    screen += os.read(keyboard, 4096)
-assert b"Close" in screen and "…".encode() not in screen, "the table doesn't fit 80 columns"
+def schedule_after(keys):
+    """Opens the file, types the keys, quits, and returns the schedule that was saved."""
+    keyboard, terminal = pty.openpty()
+    fcntl.ioctl(terminal, termios.TIOCSWINSZ, struct.pack("4H", 24, 80, 0, 0))
+    started = time.monotonic()
+    program = subprocess.Popen([os.environ["PROGRAM"], "largest.json"], stdin=terminal, stdout=terminal)
+    os.close(terminal)
 
-# Lock the first week at a withdrawal of 1234, and quit.
-os.write(keyboard, b"\x1b[C\x1b[C\x1b[C-1234\rq")
-try:
-    while os.read(keyboard, 4096):
-        pass
-except OSError:
-    pass  # On Linux, this is how a read says that the program has closed the terminal.
-assert program.wait() == 0
-print(f"opened, planned twice and saved in {time.monotonic() - started:.1f} s")
+    screen = b""
+    while b"quit" not in screen:
+        screen += os.read(keyboard, 4096)
+    assert b"Close" in screen and "…".encode() not in screen, "the table doesn't fit 80 columns"
 
-with open("largest.json") as file:
-    schedule = json.load(file, parse_float=Decimal)["schedule"]
+    os.write(keyboard, keys + b"q")
+    try:
+        while os.read(keyboard, 4096):
+            pass
+    except OSError:
+        pass  # On Linux, this is how a read says that the program has closed the terminal.
+    assert program.wait() == 0
+    print(f"opened, planned and saved in {time.monotonic() - started:.1f} s")
+
+    with open("largest.json") as file:
+        return json.load(file, parse_float=Decimal)["schedule"]
+
+
+RIGHT, END = b"\x1b[C", b"\x1b[F"
+
+# Lock the first week at a withdrawal of 1234.
+schedule = schedule_after(RIGHT * 3 + b"-1234\r")
 assert schedule["status"] == "planned" and len(schedule["weeks"]) == WEEKS
 assert schedule["weeks"][0]["withdrawn"] == 1234
 
@@ -73,3 +81,16 @@ for week, row in zip(weeks, schedule["weeks"]):
     assert row["closing"] == stock and 0 <= stock <= CAPACITY, row
     profit += Decimal(str(week["price"])) * (row["withdrawn"] - row["added"])
 assert stock >= season["final_stock"] and profit == schedule["profit"] > 0
+
+# Recording every week at the plan's flows changes no quantity.
+recorded = schedule_after(END + b"r")
+assert recorded["weeks"] == [{**row, "recorded": True} for row in schedule["weeks"]]
+assert recorded["earned"] == recorded["profit"] == profit and recorded["short"] == 0
+
+# Replace the records with the largest there can be, which fill and empty the cavern by turns.
+flows = [CAPACITY - season["opening_stock"]] + [CAPACITY * (-1) ** n for n in range(1, WEEKS)]
+emptied = schedule_after(RIGHT * 4 + b"\x1b[200~" + "\n".join(map(str, flows)).encode() + b"\x1b[201~")
+assert emptied["status"] == "no_plan" and "at most 0 can be left" in emptied["reason"]
+assert emptied["earned"] == -sum(Decimal(str(week["price"])) * flow for week, flow in zip(weeks, flows))
+assert emptied["short"] == sum(week["promise"] for week, flow in zip(weeks, flows) if flow > 0)
+assert schedule_after(b"") == emptied
