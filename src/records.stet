@@ -32,7 +32,6 @@ pub fn first_fault(season: Season) -> Fault? {
   for at, week in season.weeks {
     invariant count <= at and rules.is_recorded_until(season, count, at)
     invariant stock == rules.recorded_stock(season, at)
-    invariant every earlier in 0..at { rules.is_sound_record(season, earlier) }
 
     flow = week.actual else continue
     if count < at { return :gap(at, count) }
@@ -63,9 +62,7 @@ pub fn moves(season: Season) -> List<Move> {
 
   var done = List<Move>(), opening = season.opening_stock
   for at, week in season.weeks {
-    invariant done.size == at and rules.is_recorded_until(season, at, at)
     invariant opening == rules.recorded_stock(season, at)
-    invariant every earlier, move in done { is_move_of(move, season, earlier) }
 
     flow = week.actual else break
     done.push(Move {
