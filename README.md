@@ -4,7 +4,8 @@ A storage table for the terminal. Enter each week's price, maintenance closure a
 delivery. Every row shows the opening stocks from which the remaining promises can still be kept,
 and the weeks are filled with the most profitable plan in whole units. Enter a trial quantity to
 lock a week, and the others are planned around it. If the promises can't all be met, it says what's
-in the way and offers no plan.
+in the way and offers no plan. Once the season runs, record what really flowed, and the rest is
+planned from there.
 
     stet build
     tmp/main --example winter.json    # a new file, with made-up figures to try
@@ -21,10 +22,11 @@ Wk Starts Price Closed Promise Trial Safe open Open  Limits Flow Close Stock
 | Key | What it does |
 |-|-|
 | Arrows, Page Up, Page Down, Home, End | Move |
-| A number, then Enter | Enter it. In Trial, `40` adds gas and `-40` withdraws it. Esc drops it |
-| Delete | Clear the cell, or remove a band |
+| A number, then Enter | Enter it. In Trial or Flow, `40` adds gas and `-40` withdraws it. Esc drops it |
+| Delete | Clear the cell, or remove a record or a band |
 | `c` | Close the week for gas going in, coming out or both |
 | `l`, `x` | Lock the week at the plan's flow or free it; free every week |
+| `r` | Record every unrecorded week up to this one, at the plan's flows |
 | `d`, or a paste | Copy the cell down; fill the column from a spreadsheet |
 | Tab | Switch to the cavern's capacity, stocks and pumping limits, where `a` adds a band |
 | `u`, `?`, `q` | Undo, help, quit |
@@ -33,16 +35,26 @@ The letters are commands only between entries. In the middle of one, a letter is
 slip such as `3q` is refused. If shortening the season would drop a week that holds anything, you're
 asked first, and only `y` drops it.
 
+A number that's typed or pasted into Flow records what really flowed that week. It's accepted
+whatever limit, closure, promise or trial it breaks, so long as the records run from week 1 without
+a gap, and none closes below empty or above full. In place of its range, a recorded row says
+"short 5" if it delivered 5 less than it promised, else "over" if it broke a limit or a closure,
+else "done". The profit is the whole season's, and the verdict adds what the records have earned so
+far, and how much is short.
+
 Limits change in steps, so a range can have gaps. The row then shows one part with a `*`, and the
 line below the table lists the parts, along with the trials that would work in that week. If they
 don't all fit, it lists those around the plan's, and says how many more there are.
 
 Every change is saved in the file, as JSON: your figures under `season`, and under `schedule` either
-each week's quantities or the reason that there's no plan. A cavern can hold up to 100,000 units, of
-any size you like, over up to 156 weeks. At that size, with up to 100 bands, a plan usually takes
-under a second and about 150 MB, even if its ranges have thousands of gaps. Thousands of bands take
-seconds. The slowest season with 100 that's been found takes half a minute, and no key is read
-meanwhile. It has 155 locked weeks, and 50 evenly spaced bands that can't withdraw.
+each week's quantities or the reason that there's no plan. A recorded week has `actual` among its
+figures and `"recorded": true` in its row, and the schedule then has `earned` and `short`.
+
+A cavern can hold up to 100,000 units, of any size you like, over up to 156 weeks. At that size,
+with up to 100 bands, a plan usually takes under a second and about 150 MB, even if its ranges have
+thousands of gaps. Thousands of bands take seconds. The slowest season with 100 that's been found
+takes half a minute, and no key is read meanwhile. It has 155 locked weeks, and 50 evenly spaced
+bands that can't withdraw.
 
 ## What's proved
 For every season, against the rules as src/rules.stet states them.
@@ -50,32 +62,47 @@ For every season, against the rules as src/rules.stet states them.
 **The plan and the ranges**
 - Each week closes with its opening stock plus gas added, less gas withdrawn, and the next week
   opens with that.
-- A plan keeps to the limits for each week's opening stock, to the closures and to the capacity. It
-  keeps every promise, every trial and the final stock.
-- Its profit is added up exactly, and no other plan in whole units earns more.
+- A plan has each recorded week's flow as it was recorded, and goes on from exactly the stock that
+  the records leave.
+- In every unrecorded week, it keeps to the limits for the opening stock, the closure, the promise
+  and the trial. It keeps to the capacity and the final stock.
+- Its profit is added up exactly, records included, and no other plan in whole units for the
+  unrecorded weeks earns more.
 - The answer is "no plan" only if there is none. An obstacle is then always found, and it's true:
-  the week is at fault, and the most that could be delivered or left, or the flows that the week
-  needs, are exact.
-- A stock is in a week's range exactly when the remaining promises can be kept from it.
-- A trial is among those that work exactly when entering it leaves a plan.
+  the week is unrecorded and at fault, and the most that could be delivered or left, or the flows
+  that the week needs, are exact.
+- A stock is in an unrecorded week's range exactly when the remaining promises can be kept from it.
+- A trial is among those that work in such a week exactly when entering it leaves a plan.
 - The plan and the ranges that the program holds are always the ones for the figures that it holds.
 - Working all of that out always ends, with no panic or overflow, unless memory runs out.
 
 **The screen,** as far as the text that's made for the verdict and for each row
-- The verdict says that every promise is kept if there's a plan, and "No plan" otherwise.
+- The verdict starts with "Every promise is kept" only if there's a plan and every week, recorded or
+  not, delivers its promise. With a plan and a short week it says "Every remaining promise is kept",
+  and with no plan it says "No plan".
+- What's earned so far, the total short and the first short week are exact. Putting them into words
+  is only tested.
 - A row's Open, Flow and Close are the plan's, and its Limits are those for that opening stock and
-  the week's closure. With no plan, all four are blank.
-- Safe open is a whole run of safe stocks, with the plan's stock in it. It has a `*` exactly when
-  other stocks are safe too, and says "none" only if no stock is.
+  the week's closure. With no plan, all four are blank unless the week is recorded.
+- A recorded row has those four from the records, with or without a plan. It says how much it's
+  short if it is, else "over" if it is, else "done".
+- In other rows, Safe open is a whole run of safe stocks, with the plan's stock in it. It has a `*`
+  exactly when other stocks are safe too, and says "none" only if no stock is.
 - If a typed entry is accepted as a quantity, the cell gets exactly the number that its text spells.
 
 **Your weeks**
-- No entry, paste, command or undo drops a week that has a price, a closure, a promise or a trial.
-  Only a yes to the question does, and it leaves the weeks before those as they were.
+- No entry, paste, command or undo drops a week that has a price, a closure, a promise, a trial or
+  a record. Only a yes to the question does, and it leaves the weeks before those as they were.
+- The records that the program holds never have a gap, or close below empty or above full. Every
+  change and every file is checked for that, and the check finds the first week at fault. A change
+  that fails it leaves the season as it was.
+- With a plan, `r` records the weeks up to the cursor's at the plan's flows, and changes no other
+  figure. With none, it changes nothing. `x` changes no record.
 
 **The file,** as far as the text that's made for it
 - It has your figures, and reads back as the same ones. Beside them is the plan for those figures,
-  with its profit and each week's number, date and quantities, or else that there's no plan.
+  with its profit and each week's number, date and quantities, or else that there's no plan. Just
+  the recorded rows are marked, and `earned` and `short` are exact, and there only with a record.
 - A save counts as done only if it wrote the file, or read that very text from it. The last step
   before a normal exit is such a save. If that isn't done, it prints the figures, in a form that
   reads back, and fails.
@@ -87,10 +114,10 @@ at run time wherever they aren't proved safe.
 - Which of several equally good plans is picked. That's compared with a model that tries every plan
   for small seasons.
 - The rest of the screen: that each row is drawn in its place under the right headings, the other
-  columns, the profit's digits, and the ranges and trials below the table. Those are compared with
-  that model after generated edits, and with the proved results for large seasons. Each mark of the
-  gauge is compared with the proved ranges. The wording of an obstacle and the cavern's page are
-  only checked on examples.
+  columns, the profit's digits, and the ranges, trials or remarks below the table. Those are
+  compared with that model after generated edits, and with the proved results for large seasons.
+  Each mark of the gauge is compared with the proved ranges. The wording of an obstacle or of a
+  refused record, the help and the cavern's page are only checked on examples.
 - The question before weeks are dropped: that it's shown, what it says, and that only `y` means yes.
 - That a long list of ranges leaves room for the table, and counts the parts that it leaves out.
 - The keys, undo and pasting, the reading of prices and dates, and that a good entry is accepted.
