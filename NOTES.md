@@ -1,10 +1,7 @@
 # Notes
 
 ## Open questions about the spec
-- With no plan, should the saved schedule have rows for the recorded weeks? For now it has `earned`,
-  `short` and the reason, and no rows, so that no reader takes a part of a season for a plan.
-- Which week is at fault for a gap in the records? For now the refusal names both the first week
-  that has no record and the first recorded week after it.
+None.
 
 ## Rules that must always hold
 1. No gas appears or vanishes. A week closes with its opening stock plus gas added, less gas
@@ -13,7 +10,8 @@
    to take the stock below empty or above full. A record isn't advice, and may break a limit.
 3. I'm never offered a plan that misses a promise or changes a trial in an unrecorded week. If
    there's no plan I'm told so, and I'm only told so if there really is none.
-4. No other plan in whole units for the unrecorded weeks earns more than the one that I'm offered.
+4. No other plan in whole units for the unrecorded weeks earns more than the one that I'm offered,
+   once the injection fee is taken off each.
 5. A stock is in an unrecorded row's range exactly when the remaining promises can be kept from it.
 6. The saved schedule is the one for the figures that are saved with it, and my work isn't lost
    without my being told.
@@ -23,6 +21,9 @@
    records leave.
 10. I'm never told that every promise is kept when a recorded week fell short.
 11. The recorded weeks run from week 1 without a gap, and none closes below empty or above full.
+12. The profit is exactly my sales, less my purchases, less the fee on every unit added, to the
+    cent.
+13. With a fee of 0, every plan and every amount is what it would be if there were no such setting.
 
 ## Decided by the owner
 - Pumping limits change in steps: the planner enters bands of stock, each with its own limits. Steps
@@ -47,12 +48,21 @@
   `Y`, or a paste keeps them and does nothing else. Either way the entry is gone, and the cursor
   stays on Weeks.
 - A record is accepted whatever it breaks, apart from rule 11. A change or a file that would break
-  that is refused whole, with the first week at fault. A paste is judged by its result.
+  that is refused whole, with the first week at fault. For a gap, that names both the first week
+  that has no record and the first recorded week after it. A paste is judged by its result.
 - A recorded week's trial is kept, and ignored until the record is removed. What a week is short is
   never carried into later weeks. The final stock counts even if every week is recorded.
+- With no plan, the saved schedule has no rows, even for recorded weeks.
+- The injection fee is one figure for the season, from €0 to €999,999.99 for each unit added,
+  whether the week is planned, locked or recorded. It comes off the earnings so far too. Withdrawing
+  and the opening stock cost nothing, and the Price column doesn't include it. A file without it has
+  a fee of 0, and one whose fee is out of range or has a fraction of a cent is refused.
 
 ## Other rules
-- A week either adds gas or withdraws it, and never both. Pumping itself costs nothing.
+- A week either adds gas or withdraws it, and never both.
+- A new fee can change the plan, by rule 4: gas isn't added for a gain that the fee would use up.
+- The fee is a setting, so Delete doesn't clear it and a blank one is refused. It's saved even if
+  it's 0, so a file without it gains it on being opened.
 - Of plans that earn the same, the one that pumps least in the first week where they differ is
   offered. If that's a tie too, it withdraws rather than adds.
 - If there's no plan, only recorded weeks show flows or stocks, and not even locked weeks do. The
@@ -69,8 +79,8 @@
 - The lists below the table are shortened if they'd leave it fewer than ten weeks. With no plan,
   they keep the parts around the last recorded closing stock, or else the season's opening stock,
   and the week's trial. The verdict on a trial lists the six parts around it, in the file too.
-- An entry that doesn't fit is refused, and never rounded. A price may use a comma as its decimal
-  mark. "1.000" and "1,000" are refused, since they could mean a thousand. So is "1e3".
+- An entry that doesn't fit is refused, and never rounded. A price or a fee may use a comma as its
+  decimal mark. "1.000" and "1,000" are refused, since they could mean a thousand. So is "1e3".
 - Any character that isn't one of the page's commands begins an entry. Alt and a key count as Esc
   and that key.
 - A key that moves enters what was typed, even at the table's edge or with Shift or Ctrl held.
