@@ -47,6 +47,9 @@ pub fn small_season(seed: Seed, has_records: Bool = false) -> Season {
   }
 
   if has_records { record_some_weeks(edit season, edit rng) }
+
+  // A fee may be just what a change in price would gain, or a cent either side of that.
+  season.injection_fee = Euros.units([0, 0, 0, 1, 124, 125, 126, 250, 375, 800][rng.below(10)])
   season
 }
 
@@ -109,6 +112,10 @@ pub fn all_plans(season: Season, week: Size, stock: Int) -> List<List<Int>> {
 
 pub fn cents_earned(season: Season, flows: [Int]) -> Int {
   var cents = 0
-  for week, flow in flows { cents -= season.weeks[week].price.units * flow }
+  for week, flow in flows {
+    cents -= season.weeks[week].price.units * flow
+    if flow > 0 { cents -= season.injection_fee.units * flow }
+  }
+
   cents
 }

@@ -5,11 +5,14 @@ part proofs/planner
 import ./peaks { Peaks }
 import ./pumping
 import ./rules
-import ./season { Cavern, Euros, Move, Plan, Season, Units, Week }
+import ./season { Cavern, Euros, Fee, Move, Plan, Season, Units, Week }
+import ./spans { Span }
 
 // For each stock, the most cents that the rest of the season can earn from it. That's none if no
 // plan goes on from there.
 type Worth = List<Int?>
+
+const any_flow = Span { low: -season.max_units, high: season.max_units }
 
 // Returns none if no plan keeps every promise and trial.
 pub fn best_plan(season: Season) -> Plan? {
@@ -32,7 +35,8 @@ pub fn best_plan(season: Season) -> Plan? {
     invariant every done in 0..at { is_best_move(season, worths, moves, done) }
 
     proof worths_are_small(season, worths, at + 1)
-    closing = best_closing(season.cavern, week, stock, worths[at], worths[at + 1])
+    closing =
+      best_closing(season.cavern, week, season.injection_fee, stock, worths[at], worths[at + 1])
     moves.push(Move {
       opening: stock,
       added: max(closing - stock, 0),
@@ -61,20 +65,38 @@ fn worth_by_week(season: Season) -> List<Worth> {
     invariant are_worths_from(season, worths, week)
 
     proof worths_are_small(season, worths, week + 1)
-    worths[week] = worth_before(season.cavern, season.weeks[week], worths[week + 1])
+    worths[week] =
+      worth_before(season.cavern, season.weeks[week], season.injection_fee, worths[week + 1])
   }
 
   worths
 }
 
-// A week earns price × (opening − closing). Once the price of the closing stock is taken off its
-// worth, the best closing is simply the highest one in reach.
-fn worth_before(cavern: Cavern, week: Week, later: Worth) -> Worth {
+// The fee makes a unit dearer to add than it is to withdraw, so each direction has a search of its
+// own. With no fee one search does for both, which can be several times faster.
+fn worth_before(cavern: Cavern, week: Week, fee: Fee, later: Worth) -> Worth {
   require later.size == cavern.capacity + 1
   proved require is_earned_in(later, season.max_weeks)
-  claim is_worth(cavern, week, result, later)
+  claim is_worth(cavern, week, fee, any_flow, result, later)
 
-  price = week.price.units
+  if fee == 0 { return worth_by_flows(cavern, week, fee, any_flow, later) }
+  withdrawing = worth_by_flows(cavern, week, fee, Span { ..any_flow, high: 0 }, later)
+  adding = worth_by_flows(cavern, week, fee, Span { ..any_flow, low: 1 }, later)
+  List.filled_by(later.size, opening => higher(withdrawing[opening], adding[opening]))
+}
+
+fn higher(a: Int?, b: Int?) -> Int? { max(a else return b, b else return a) }
+
+// Returns the worth if the week may only pump these flows, which all have one price for each unit.
+// It then earns price × (opening − closing). Once the price of the closing stock is taken off its
+// worth, the best closing is simply the highest one in reach.
+fn worth_by_flows(cavern: Cavern, week: Week, fee: Fee, flows: Span, later: Worth) -> Worth {
+  require later.size == cavern.capacity + 1
+  proved require is_earned_in(later, season.max_weeks)
+  proved require fee == 0 or flows.high <= 0 or flows.low > 0
+  claim is_worth(cavern, week, fee, flows, result, later)
+
+  price = week.price.units + if flows.low > 0 { fee.units } else { 0 }
   var net = Peaks.new(less_cost(later, price)), worth = Worth()
   spec values = net.values
   worth.reserve(later.size)
@@ -82,6 +104,7 @@ fn worth_before(cavern: Cavern, week: Week, later: Worth) -> Worth {
     invariant worth.size == opening and net.values == values
 
     reach = pumping.closings(cavern, week, opening)
+      .overlap(Span { low: opening + flows.low, high: opening + flows.high })
     var best: Int? = none
     if not reach.is_empty() {
       closing = net.find(reach.low, reach.high)
@@ -100,21 +123,28 @@ fn less_cost(worth: Worth, price: Int) -> List<Int?> {
 
 // Of the closings that earn all that the opening stock is worth, returns the one that pumps least,
 // or the lower of two such.
-fn best_closing(cavern: Cavern, week: Week, opening: Units, worth: Worth, later: Worth) -> Units {
-  proved require opening <= cavern.capacity and is_worth(cavern, week, worth, later)
+fn best_closing(
+  cavern: Cavern,
+  week: Week,
+  fee: Fee,
+  opening: Units,
+  worth: Worth,
+  later: Worth,
+) -> Units {
+  proved require opening <= cavern.capacity and is_worth(cavern, week, fee, any_flow, worth, later)
   proved require worth[opening] is not none and is_earned_in(later, season.max_weeks)
   claim rules.can_close(cavern, week, opening, result)
-  claim worth[opening] == worth_via(week, opening, result, later)
+  claim worth[opening] == worth_via(week, fee, opening, result, later)
 
   reach = pumping.closings(cavern, week, opening)
   var best: Units? = none
   for closing in reach.low..reach.high + 1 {
     invariant best is not none or every tried in reach.low..closing {
-      worth[opening] != worth_via(week, opening, tried, later)
+      worth[opening] != worth_via(week, fee, opening, tried, later)
     }
 
     rest = later[closing] else continue
-    if worth[opening] != rest + week.price.units * (opening - closing) { continue }
+    if worth[opening] != rest + week.earnings(closing - opening, fee) { continue }
     if best is some(other) and (other - opening).abs() <= (closing - opening).abs() { continue }
     best = closing
   }

@@ -36,6 +36,20 @@ test "gas isn't pumped for nothing" {
   expect flows(model.two_bands(List.filled(4, Week { price: each(0, 20) }))) == [0, 0, 0, 0]
 }
 
+test "gas is only added for a gain that's above the fee" {
+  weeks = [Week { price: 20 }, Week { price: 30.50 }, Week { price: 25 }]
+  (fee, planned, cents) =
+    each((499, [10, -5, -5], 2760), (500, [5, -5, 0], 2750), (1050, [0, 0, 0], 0))
+  season = Season { ..model.two_bands(weeks), injection_fee: Euros.units(fee) }
+  expect flows(season) == planned and best_plan(season)?.profit.units == cents
+}
+
+test "the fee is paid in planned, locked and recorded weeks, but not on the opening stock" {
+  first = each(Week {}, Week { trial: 8 }, Week { actual: 8 })
+  season = Season { ..model.two_bands([first, Week { promise: 6 }], 42), injection_fee: 0.25 }
+  expect flows(season) == [8, -6] and best_plan(season)?.profit == -2
+}
+
 test "it picks the plan that trying them all picks" (seed: model.Seed) {
   season = model.small_season(seed, has_records: each(false, true))
   plans = model.all_plans(season, 0, season.opening_stock)

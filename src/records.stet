@@ -115,14 +115,16 @@ pub fn tally(season: Season) -> Tally? {
 
   if season.weeks.all(week => week.actual is none) { return none }
   Tally {
-    earned: Euros.units(season.weeks.sum(week => -week.price.units * (week.actual else 0))),
+    earned: Euros.units(
+      season.weeks.sum(week => week.earnings(week.actual else 0, season.injection_fee))
+    ),
     short: season.weeks.sum(week => Int(shortfall(week))),
     first_short: season.weeks.find_where(week => shortfall(week) > 0),
   }
 }
 
 pub spec fn is_tally_of(tally: Tally, season: Season) -> Bool {
-  tally.earned.units == season.weeks.sum(week => rules.earned_by(week))
+  tally.earned.units == season.weeks.sum(week => rules.earned_by(week, season.injection_fee))
     and tally.short == season.weeks.sum(week => rules.short_by(week))
     and tally.first_short == season.weeks.find_where(week => rules.short_by(week) > 0)
 }

@@ -47,3 +47,8 @@ test "delivering more in one week doesn't make up for another" {
   expect tally(recorded([0])) == Tally { earned: 0, short: 0, first_short: none }
   expect tally(recorded([none])) is none
 }
+
+test "the fee comes off what's earned for each unit that a record adds, and for no other" {
+  season = Season { ..recorded([10, -30, 0, 4, none]), injection_fee: 0.25 }
+  expect tally(season)?.earned == -3.50
+}

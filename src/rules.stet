@@ -1,6 +1,6 @@
 // The rules, in the spec's words. Claims elsewhere compare the code with these, so nothing here
 // calls the code that plans.
-import ./season { Cavern, Move, Plan, Season, Week }
+import ./season { Cavern, Fee, Move, Plan, Season, Week }
 
 pub spec fn is_in_band(cavern: Cavern, band: Int, stock: Int) -> Bool {
   0 <= band < cavern.bands.size
@@ -70,7 +70,10 @@ pub spec fn is_over(cavern: Cavern, week: Week, opening: Int) -> Bool {
 }
 
 // What a week's record earned, in cents.
-pub spec fn earned_by(week: Week) -> Int { -week.price.units * (week.actual else 0) }
+pub spec fn earned_by(week: Week, fee: Fee) -> Int {
+  actual = week.actual else 0
+  if actual > 0 { -(week.price.units + fee.units) * actual } else { -week.price.units * actual }
+}
 
 // Whether a week can take the stock from `opening` to `closing`, and keep its promise. A recorded
 // week pumps what it did, whatever that breaks, so the promises that are left to keep here and
@@ -191,12 +194,14 @@ pub spec fn is_plan(season: Season, moves: [Move]) -> Bool {
     }
 }
 
-// What the moves from this week on earn, in cents: sales less purchases.
+// What the moves from this week on earn, in cents: sales, less purchases, less the fee on every
+// unit added.
 pub spec fn profit_from(season: Season, moves: [Move], week: Int) -> Int {
   decreases moves.size - week
 
   if week < 0 or week >= moves.size or week >= season.weeks.size { return 0 }
   season.weeks[week].price.units * (moves[week].withdrawn - moves[week].added)
+    - season.injection_fee.units * moves[week].added
     + profit_from(season, moves, week + 1)
 }
 

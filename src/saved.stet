@@ -130,7 +130,7 @@ spec fn is_schedule_of(schedule: Schedule, forecast: Forecast) -> Bool {
 spec fn are_totals_of(earned: Euros?, short: Int?, season: Season) -> Bool {
   if every week in season.weeks { week.actual is none } { return earned is none and short is none }
   earned is some(euros)
-    and euros.units == season.weeks.sum(week => rules.earned_by(week))
+    and euros.units == season.weeks.sum(week => rules.earned_by(week, season.injection_fee))
     and short is some(units)
     and units == season.weeks.sum(week => rules.short_by(week))
 }

@@ -58,6 +58,9 @@ test "figures that break a rule are refused" {
     (`"promise": 8`, `"promise": 8.5`),
     (`"price": 20`, `"price": 20.001`),
     (`"price": 20`, `"price": 1000000`),
+    (`"weeks"`, `"injection_fee": -0.01, "weeks"`),
+    (`"weeks"`, `"injection_fee": 0.125, "weeks"`),
+    (`"weeks"`, `"injection_fee": 1000000, "weeks"`),
     (`"from": 0`, `"from": 1`),
     (`"from": 50`, `"from": 0`),
     (`"capacity": 100`, `"capacity": 44`),

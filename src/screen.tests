@@ -336,6 +336,7 @@ fn large_season(seed: model.Seed) -> Season {
     cavern: Cavern { capacity, bands },
     opening_stock: rng.below(capacity + 1),
     final_stock: rng.below(capacity / 2),
+    injection_fee: Euros.units(rng.below(2) * rng.below(100_000_000)),
     weeks,
   }
 }

@@ -16,6 +16,9 @@ pub type Euros = Decimal(2)
 // What one unit costs to buy or earns when it's sold. Markets do have negative prices.
 pub type Price = Euros where -999_999.99 <= it <= 999_999.99
 
+// What it costs to add one unit, on top of its price.
+pub type Fee = Euros where 0 <= it <= 999_999.99
+
 // Which pumps are closed for maintenance.
 pub table Closure | stops_adding: Bool | stops_withdrawing: Bool {
   open            | false              | false
@@ -54,6 +57,11 @@ pub data Week {
   actual: Flow? = none,
 }
 
+// Returns what this flow earns in this week, in cents.
+pub fn Week.earnings(self, flow: Flow, fee: Fee) -> Int {
+  -@price.units * flow - fee.units * max(flow, 0)
+}
+
 // The weeks that follow have to have dates too.
 pub type FirstDay = Date where 1900 <= it.year <= 9000, "the year has to be from 1900 to 9000"
 
@@ -63,6 +71,7 @@ pub data Season {
   opening_stock: Units = 0,
   // The least that has to be left after the last week.
   final_stock: Units = 0,
+  injection_fee: Fee = 0,
   weeks: List<Week>,
 }
   where 1 <= weeks.size <= max_weeks, "a season has from 1 to 156 weeks",

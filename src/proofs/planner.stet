@@ -2,29 +2,44 @@
 part of planner
 
 // What a week and those after it earn, if it closes on this stock.
-spec fn worth_via(week: Week, opening: Int, closing: Int, later: [Int?]) -> Int? {
+spec fn worth_via(week: Week, fee: Fee, opening: Int, closing: Int, later: [Int?]) -> Int? {
   if closing < 0 or closing >= later.size { return none }
   rest = try later[closing]
-  rest + week.price.units * (opening - closing)
+  rest + week.price.units * (opening - closing) - fee.units * max(closing - opening, 0)
 }
 
-// No closing earns more than `best`, and some closing earns that much.
-spec fn is_worth_of(cavern: Cavern, week: Week, opening: Int, best: Int?, later: [Int?]) -> Bool {
+// No closing that these flows lead to earns more than `best`, and some closing earns that much.
+spec fn is_worth_of(
+  cavern: Cavern,
+  week: Week,
+  fee: Fee,
+  flows: Span,
+  opening: Int,
+  best: Int?,
+  later: [Int?],
+) -> Bool {
   (every closing in 0..=cavern.capacity {
-    if rules.can_close(cavern, week, opening, closing) {
-      peaks.is_at_most(worth_via(week, opening, closing, later), best)
+    if rules.can_close(cavern, week, opening, closing) and flows.has(closing - opening) {
+      peaks.is_at_most(worth_via(week, fee, opening, closing, later), best)
     }
   })
     and (best is none or any closing in 0..=cavern.capacity {
       rules.can_close(cavern, week, opening, closing)
-        and best == worth_via(week, opening, closing, later)
+        and best == worth_via(week, fee, opening, closing, later)
     })
 }
 
-spec fn is_worth(cavern: Cavern, week: Week, worth: [Int?], later: [Int?]) -> Bool {
+spec fn is_worth(
+  cavern: Cavern,
+  week: Week,
+  fee: Fee,
+  flows: Span,
+  worth: [Int?],
+  later: [Int?],
+) -> Bool {
   worth.size == cavern.capacity + 1
     and later.size == worth.size
-    and every opening, best in worth { is_worth_of(cavern, week, opening, best, later) }
+    and every opening, best in worth { is_worth_of(cavern, week, fee, flows, opening, best, later) }
 }
 
 spec fn are_worths_from(season: Season, worths: [Worth], first: Int) -> Bool {
@@ -35,7 +50,14 @@ spec fn are_worths_from(season: Season, worths: [Worth], first: Int) -> Bool {
       if stock >= season.final_stock { best == 0 } else { best is none }
     })
     and every week in first..season.weeks.size {
-      is_worth(season.cavern, season.weeks[week], worths[week], worths[week + 1])
+      is_worth(
+        season.cavern,
+        season.weeks[week],
+        season.injection_fee,
+        any_flow,
+        worths[week],
+        worths[week + 1],
+      )
     }
 }
 
@@ -63,8 +85,13 @@ spec fn is_best_move(season: Season, worths: [Worth], moves: [Move], week: Int) 
     and moves[week].opening == rules.stock_before(season, moves, week)
     and rules.is_move(season.cavern, season.weeks[week], moves[week])
     and worth_at(season, worths, moves, week) is not none
-    and worth_at(season, worths, moves, week)
-      == worth_via(season.weeks[week], moves[week].opening, moves[week].closing, worths[week + 1])
+    and worth_at(season, worths, moves, week) == worth_via(
+      season.weeks[week],
+      season.injection_fee,
+      moves[week].opening,
+      moves[week].closing,
+      worths[week + 1],
+    )
 }
 
 proof fn best_moves_earn_the_worth(season: Season, worths: [Worth], moves: [Move], week: Int) {
@@ -88,9 +115,10 @@ proof fn only_a_finish_has_worth(season: Season, worths: [Worth], week: Int) {
   if week < season.weeks.size { only_a_finish_has_worth(season, worths, week + 1) }
 }
 
-// Whether each worth is within what this many weeks could earn or cost, at the highest price.
+// Whether each worth is within what this many weeks could earn or cost, at the highest price and
+// fee.
 spec fn is_earned_in(worth: [Int?], weeks: Int) -> Bool {
-  most = weeks * season.max_units * 99_999_999
+  most = weeks * season.max_units * 2 * 99_999_999
   every best in worth {
     if best is some(cents) { -most <= cents <= most }
   }
