@@ -1,7 +1,7 @@
 // Turns what the planner types into changes to the season. What doesn't fit is refused, and never
 // rounded or cut down to size.
 import time { Date }
-import ./season { Band, Cavern, Closure, FirstDay, Flow, Price, Euros, Season, Units, Week }
+import ./season { Band, Cavern, Closure, Fee, FirstDay, Flow, Price, Euros, Season, Units, Week }
 
 pub data Refusal { message: Text }
 
@@ -11,6 +11,7 @@ pub table Setting | title: Str {
   capacity        | "Capacity"
   opening_stock   | "Opening stock"
   final_stock     | "Final stock"
+  injection_fee   | "Injection fee"
 }
 
 pub table BandField | title: Str {
@@ -37,6 +38,7 @@ pub fn text_in(season: Season, cell: Cell) -> Text {
     :setting(:capacity) => "{season.cavern.capacity}"
     :setting(:opening_stock) => "{season.opening_stock}"
     :setting(:final_stock) => "{season.final_stock}"
+    :setting(:injection_fee) => "{season.injection_fee}"
     :band(at, :from) => "{season.cavern.bands[at].from}"
     :band(at, :max_added) => "{season.cavern.bands[at].max_added}"
     :band(at, :max_withdrawn) => "{season.cavern.bands[at].max_withdrawn}"
@@ -44,12 +46,12 @@ pub fn text_in(season: Season, cell: Cell) -> Text {
 }
 
 pub spec fn holds_quantity(cell: Cell) -> Bool {
-  cell is not :week(_, :price | :closure) | :setting(:first_day)
+  cell is not :week(_, :price | :closure) | :setting(:first_day | :injection_fee)
 }
 
 pub spec fn quantity_in(season: Season, cell: Cell) -> Int? {
   match cell {
-    :week(_, :price | :closure) | :setting(:first_day) => none
+    :week(_, :price | :closure) | :setting(:first_day | :injection_fee) => none
     :week(at, :promise) => (try season.weeks.get(at)).promise
     :week(at, :trial) => (try season.weeks.get(at)).trial
     :week(at, :actual) => (try season.weeks.get(at)).actual
@@ -142,6 +144,7 @@ fn with_setting(current: Season, setting: Setting, text: Str) -> Season {
     }
     :opening_stock => Season { ..current, opening_stock: read_stock(current.cavern, text) }
     :final_stock => Season { ..current, final_stock: read_stock(current.cavern, text) }
+    :injection_fee => Season { ..current, injection_fee: read_fee(text) }
   }
 }
 
@@ -178,15 +181,21 @@ fn with_bands(current: Season, take bands: List<Band>) -> Season {
 
 // A comma is a decimal mark, as it is in Germany. Three digits after either mark could be meant as
 // thousands, so even "1.000" is refused. So is an exponent, since "1e3" may be a slip for 13.
-fn read_price(text: Str) -> Price {
+fn read_euros(text: Str) -> Euros? {
   dotted = text.replace(",", ".")
   places = dotted.cut('.').1?.size else 0
   is_plain = places <= 2 and not dotted.lower_ascii().has('e')
-  if is_plain and Euros.read(dotted) is some(amount) and Price.of(amount) is some(price) {
-    return price
-  }
+  if is_plain { Euros.read(dotted) } else { none }
+}
 
+fn read_price(text: Str) -> Price {
+  if read_euros(text) is some(amount) and Price.of(amount) is some(price) { return price }
   fail Refusal { message: "A price is from -999999.99 to 999999.99, with at most two decimals." }
+}
+
+fn read_fee(text: Str) -> Fee {
+  if read_euros(text) is some(amount) and Fee.of(amount) is some(fee) { return fee }
+  fail Refusal { message: "A fee is from 0 to 999999.99, with at most two decimals." }
 }
 
 fn read_closure(text: Str) -> Closure {

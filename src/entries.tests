@@ -16,6 +16,13 @@ test "a price takes a point or a comma, and may be negative" {
   expect entered(:week(0, :price), each("1e3", "1E2", "1e-2", "1,e1")) is none
 }
 
+test "a fee is read like a price, but can't be negative or blank" {
+  cell = Cell.setting(:injection_fee)
+  expect entered(cell, each("0.4", "0,40", "+0.40")) == "0.40"
+  expect entered(cell, "0") == "0.00" and entered(cell, "999999.99") == "999999.99"
+  expect entered(cell, each("-0.01", "1.000", "1,000", "0.125", "1000000", "1e3", "")) is none
+}
+
 test "quantities are whole units" {
   expect entered(:week(0, :promise), "100000") == "100000"
   expect entered(:week(0, :promise), each("-1", "1.5", "1.000", "100001")) is none

@@ -242,6 +242,7 @@ type Few = Int where -4 <= it <= 4
 
 type Edit =
   | price(Few)
+  | fee(Few)
   | promise(Few)
   | trial(Few)
   | actual(Few)
@@ -261,6 +262,7 @@ const to_price = "\x1b[D".repeat(4)
 // drops an entry that's refused.
 table keys_for(change: Edit) -> Text {
   :price(euros)   => "{euros}\x1b[D"
+  :fee(halves)    => "\t{"\x1b[B".repeat(5)}{Euros.units(50 * halves)}\r\x1b\t"
   :promise(units) => "\x1b[C\x1b[C{units.abs()}\x1b[D\x1b[D"
   :trial(flow)    => "\x1b[C\x1b[C\x1b[C{flow}\x1b[D\x1b[D\x1b[D"
   :actual(flow)   => "{to_flow}{flow}\r\x1b{to_price}"
@@ -287,6 +289,7 @@ test "after each edit, the screen says what trying every plan does" (
     at = choice % season.weeks.size
     match change {
       :price(euros) => season.weeks[at].price = Euros.units(100 * euros)
+      :fee(halves) => if halves >= 0 { season.injection_fee = Euros.units(50 * halves) }
       :promise(units) => season.weeks[at].promise = units.abs()
       :trial(flow) => season.weeks[at].trial = flow
       :actual(flow) => season.weeks[at].actual = flow
@@ -307,10 +310,14 @@ test "after each edit, the screen says what trying every plan does" (
     }
 
     if not model.could_be_true(season) { season = copy expected.season }
+    undoes_fee = change is :undo and season.injection_fee != expected.season.injection_fee
     if change is not :undo and season != expected.season { earlier.push(expected.season) }
     expected = by_trying_every_plan(season)
-    keys = to_week(at) + keys_for(change) + to_week(at)
-    check_screen(press(edit session, edit state, keys), expected, at)
+    _ = press(edit session, edit state, to_week(at) + keys_for(change))
+
+    // Undoing a fee goes back to the cavern's page.
+    to_table = if undoes_fee { "\t" } else { "" }
+    check_screen(press(edit session, edit state, to_table + to_week(at)), expected, at)
   }
 }
 

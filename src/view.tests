@@ -16,6 +16,9 @@ const to_promise = right + right
 const to_trial = right + right + right
 const to_flow = to_trial + right
 
+// This leads there from any week.
+fn to_fee() -> Text { "\t" + down.repeat(5) }
+
 fn three_weeks() -> Season {
   weeks = [Week { price: 20 }, Week { price: 25 }, Week { price: 30.50, promise: 8 }]
   model.two_bands(weeks, opening_stock: 45)
@@ -85,6 +88,7 @@ test "every key that moves enters what was typed, from any edge and with any mod
     (end + to_trial, "7"),
     (to_flow, "7"),
     ("\t", "2028-01-03"),
+    (to_fee(), "7.00"),
     ("\t" + end + right + right, "7"),
   )
   before = typing(to_cell + entry).state
@@ -257,11 +261,14 @@ test "keys enter just the number that they spell, or are refused with a notice" 
     ("", 2, -99_999_999, 99_999_999),
     (to_promise, 0, 0, 100_000),
     (to_trial, 0, -100_000, 100_000),
+    (to_fee(), 2, 0, 99_999_999),
   )
   state = typing(to_cell + chars.map(char => "{char}").join("") + "\r").state
   week = state.season().weeks[0]
   if plain_number(chars, places) is some(number) and low <= number <= high {
-    held: Int? = if places == 2 {
+    held: Int? = if to_cell == to_fee() {
+      state.season().injection_fee.units
+    } else if places == 2 {
       week.price.units
     } else if low == 0 {
       week.promise
@@ -724,4 +731,64 @@ test "the example keeps every column and its gauge, with the widest records" {
   typed = typing(recorded_until(40) + "-575\r0\r1000\r-1000\r", example())
   expect typed.screen.contains("Starts") and typed.row(44) == "· over 1000 +25/-90 -1000 0"
   expect typed.screen.contains("!45") and typed.screen.contains("q quit")
+}
+
+test "the fee is below Final stock, comes off the profit, and is undone like any setting" {
+  lines = typing(to_fee(), example()).screen.lines().map(line => line.words().list().join(" "))
+  at = lines.find("Final stock 100") else panic("there's no final stock")
+  expect lines[at + 1] == "Injection fee 0.00"
+
+  keys = "{to_fee()}0.4\r"
+  typed = typing(keys, example())
+  expect typed.says("Injection fee 0.40")
+  expect typed.says("Every promise is kept. Best profit: €12,005.30")
+  expect typed.state.forecast.outcome.plan()?.moves.sum(move => Int(move.added)) == 1030
+  expect typing(keys + "\t", example()).highlighted == "31.20"
+
+  undone = typing(keys + "u", example())
+  expect undone.says("Injection fee 0.00") and undone.says("€12,417.30")
+}
+
+test "the fee comes off the earnings so far once a record adds gas" {
+  keys = "{to_fee()}0,40\t{recorded_until(2)}"
+  expect typing(keys, example()).says("Earned so far: €2,164.75.")
+  expect typing(keys + recorded_until(7), example()).says("Earned so far: -€5,658.95.")
+  expect typing("{keys}{recorded_until(7)}52\r", example())
+    .says("Best profit: €12,004.40 Earned so far: -€7,096.75.")
+}
+
+test "with no plan, a pasted fee changes the earnings so far, and not the reason" {
+  keys = recorded_until(40) + "-200\r"
+  reason = "No plan: the promises can't all be met. In week 45 (7 Feb), 55 is promised, "
+    + "but at most 35 can be delivered."
+  expect typing(keys, example()).says("{reason} Earned so far: €550.80.")
+  expect typing(keys + to_fee() + pasted("0.40"), example())
+    .says("{reason} Earned so far: €162.80.")
+}
+
+test "a season that's all recorded pays the fee, however large it is" {
+  (fee, loss) = each(("20", "-€8,182.70"), ("999999.99", "-€1,029,987,572.40"))
+  expect typing("{recorded_until(52)}{to_fee()}{fee}\r", example())
+    .says("Best profit: {loss} Earned so far: {loss}.")
+}
+
+test "a fee that doesn't fit is refused, with the range" {
+  fee = each("-0.01", "0.125", "1000000", "1e3")
+  typed = typing(to_fee() + each("{fee}\r", pasted(fee)), example())
+  expect typed.state.season() == example() and typed.says("A fee is from 0 to 999999.99")
+}
+
+test "the fee is paid at a negative price, and in a locked week" {
+  blank = starting.blank(model.monday)
+  typed = typing("-1\r", blank)
+  expect typed.row(1).ends_with("+60 60") and typed.says("Best profit: €60.00")
+
+  keys = "-1\r{to_fee()}0.25\t"
+  expect typing(keys, blank).says("Best profit: €45.00")
+  expect typing("{keys}{to_trial}10\r", blank).says("Best profit: €42.50")
+}
+
+test "at a fee that no sale repays, the example adds only what it has promised" {
+  plan = typing("{to_fee()}20\r", example()).state.forecast.outcome.plan() else panic("it has one")
+  expect plan.moves.sum(move => Int(move.added)) == 605 and plan.profit == -3032.60
 }

@@ -188,6 +188,7 @@ pub table prompt(cell: Cell) -> Str {
   :setting(:capacity)      => "Units that the cavern holds when it's full"
   :setting(:opening_stock) => "Units in stock when week 1 opens"
   :setting(:final_stock)   => "Units that have to be left after the last week"
+  :setting(:injection_fee) => "Fee, in euros for each unit added"
   :band(_, :from)          => "Lowest opening stock that these limits apply to"
   :band(_, :max_added)     => "Most units that one week can add"
   :band(_, :max_withdrawn) => "Most units that one week can withdraw"
