@@ -68,6 +68,41 @@ test "records are saved with the schedule, and are there when the file is opened
   })
 }
 
+const to_fee = "\t" + "\x1b[B".repeat(5)
+
+// Presses r in this week, and moves to the next week's Flow.
+fn recorded_until(week: Int) -> Text { "\x1b[B".repeat(week - 1) + "\x1b[C".repeat(4) + "r\x1b[B" }
+
+test "the fee is saved, and comes off the file's profit and earnings" with scenarios {
+  scenarios.run(main, autostart: false, () => {
+    first = open("--example plan.json")
+    press(first, "{to_fee}0,40\t{recorded_until(7)}52\r", "Earned so far: -€7,096.75.")
+    first.type_text("q")
+    expect first.wait_for_exit(5s) == 0
+
+    file = json.parse(read_file("plan.json") else panic("there's no file"))
+    expect file.at("season").at("injection_fee").json() == "0.40"
+    expect file.at("schedule").at("profit").json() == "12004.40"
+    expect file.at("schedule").at("earned").json() == "-7096.75"
+
+    second = open()
+    press(second, "\t", "Injection fee            0.40")
+    expect screen(second).contains("Best profit: €12,004.40\nEarned so far: -€7,096.75.")
+  })
+}
+
+test "with no plan, the fee still comes off the file's earnings" with scenarios {
+  scenarios.run(main, autostart: false, () => {
+    program = open("--example plan.json")
+    program.type_text("{recorded_until(40)}-200\r{to_fee}\x1b[200~0.40\x1b[201~q")
+    expect program.wait_for_exit(5s) == 0
+
+    file = json.parse(read_file("plan.json") else panic("there's no file"))
+    expect file.at("schedule").at("status").json() == `"no_plan"`
+    expect file.at("schedule").at("earned").json() == "162.80"
+  })
+}
+
 test "a key right after Esc starts a new entry" with scenarios {
   scenarios.run(main, autostart: false, () => {
     program = open()
@@ -300,6 +335,31 @@ fn refusal_of(contents: [u8]) -> Text {
 }
 
 fn example_figures() -> Text { saved.encode_figures(starting.example(model.monday)) }
+
+// Returns the example's file, with this in place of its fee's line.
+fn example_file(fee_line: Str) -> Text {
+  file = saved.encode(Forecast.new(starting.example(model.monday)))
+  (before, some(after)) =
+    file.cut_text("    \"injection_fee\": 0.00,\n") else panic("it has no fee")
+  expect before.ends_with("\"final_stock\": 100,\n")
+  "{before}{fee_line}{after}"
+}
+
+test "a file from before there was a fee opens with a fee of 0" with scenarios {
+  scenarios.run(main, autostart: false, () => {
+    write_file("plan.json", example_file(""))
+    program = open()
+    press(program, "\t", "Injection fee            0.00")
+    expect screen(program).contains("Best profit: €12,417.30")
+  })
+}
+
+test "a file whose fee is out of range, or has a fraction of a cent, is refused" with scenarios {
+  scenarios.run(main, autostart: false, () => {
+    fee = each("-1", "0.125", "1000000")
+    expect refusal_of(example_file("\"injection_fee\": {fee},\n")).contains("season.injection_fee")
+  })
+}
 
 test "a misspelled name is shown, with its place" with scenarios {
   scenarios.run(main, autostart: false, () => {

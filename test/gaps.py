@@ -21,9 +21,14 @@ CPU_SECONDS = 15
 
 
 def check(name, bands, weeks):
-    cavern = {"capacity": CAPACITY, "bands": bands}
+    season = {"first_day": "2027-03-29", "cavern": {"capacity": CAPACITY, "bands": bands}, "weeks": weeks}
+    check_season(name, season)
+    check_season(f"{name}, with a fee", {**season, "injection_fee": 0.4})
+
+
+def check_season(name, season):
     with open("gaps.json", "w") as file:
-        json.dump({"season": {"first_day": "2027-03-29", "cavern": cavern, "weeks": weeks}}, file)
+        json.dump({"season": season}, file)
 
     keyboard, terminal = pty.openpty()
     fcntl.ioctl(terminal, termios.TIOCSWINSZ, struct.pack("4H", 24, 80, 0, 0))

@@ -33,8 +33,11 @@ season = {
     "final_stock": 10_000,
     "weeks": weeks,
 }
-with open("largest.json", "w") as file:
-    json.dump({"season": season}, file)
+
+
+def start_over():
+    with open("largest.json", "w") as file:
+        json.dump({"season": season}, file)
 
 
 def schedule_after(keys):
@@ -63,29 +66,34 @@ def schedule_after(keys):
         return json.load(file, parse_float=Decimal)["schedule"]
 
 
-RIGHT, END = b"\x1b[C", b"\x1b[F"
+def check_plan(schedule, fee):
+    assert schedule["status"] == "planned" and len(schedule["weeks"]) == WEEKS
+    stock, profit = season["opening_stock"], 0
+    for week, row in zip(weeks, schedule["weeks"]):
+        band = [band for band in bands if band["from"] <= stock][-1]
+        assert row["opening"] == stock, row
+        assert 0 <= row["added"] <= band["max_added"], row
+        assert week["promise"] <= row["withdrawn"] <= band["max_withdrawn"], row
+        assert week["closure"] == "open" or row["added"] == row["withdrawn"] == 0, row
+        stock += row["added"] - row["withdrawn"]
+        assert row["closing"] == stock and 0 <= stock <= CAPACITY, row
+        profit += Decimal(str(week["price"])) * (row["withdrawn"] - row["added"]) - fee * row["added"]
+    assert stock >= season["final_stock"] and profit == schedule["profit"] > 0
+
+
+DOWN, RIGHT, END = b"\x1b[B", b"\x1b[C", b"\x1b[F"
 
 # Lock the first week at a withdrawal of 1234.
-schedule = schedule_after(RIGHT * 3 + b"-1234\r")
-assert schedule["status"] == "planned" and len(schedule["weeks"]) == WEEKS
+LOCK = RIGHT * 3 + b"-1234\r"
+start_over()
+schedule = schedule_after(LOCK)
+check_plan(schedule, 0)
 assert schedule["weeks"][0]["withdrawn"] == 1234
-
-stock, profit = season["opening_stock"], 0
-for week, row in zip(weeks, schedule["weeks"]):
-    band = [band for band in bands if band["from"] <= stock][-1]
-    assert row["opening"] == stock, row
-    assert 0 <= row["added"] <= band["max_added"], row
-    assert week["promise"] <= row["withdrawn"] <= band["max_withdrawn"], row
-    assert week["closure"] == "open" or row["added"] == row["withdrawn"] == 0, row
-    stock += row["added"] - row["withdrawn"]
-    assert row["closing"] == stock and 0 <= stock <= CAPACITY, row
-    profit += Decimal(str(week["price"])) * (row["withdrawn"] - row["added"])
-assert stock >= season["final_stock"] and profit == schedule["profit"] > 0
 
 # Recording every week at the plan's flows changes no quantity.
 recorded = schedule_after(END + b"r")
 assert recorded["weeks"] == [{**row, "recorded": True} for row in schedule["weeks"]]
-assert recorded["earned"] == recorded["profit"] == profit and recorded["short"] == 0
+assert recorded["earned"] == recorded["profit"] == schedule["profit"] and recorded["short"] == 0
 
 # Replace the records with the largest there can be, which fill and empty the cavern by turns.
 flows = [CAPACITY - season["opening_stock"]] + [CAPACITY * (-1) ** n for n in range(1, WEEKS)]
@@ -94,3 +102,15 @@ assert emptied["status"] == "no_plan" and "at most 0 can be left" in emptied["re
 assert emptied["earned"] == -sum(Decimal(str(week["price"])) * flow for week, flow in zip(weeks, flows))
 assert emptied["short"] == sum(week["promise"] for week, flow in zip(weeks, flows) if flow > 0)
 assert schedule_after(b"") == emptied
+
+# The largest fee comes off each unit that those records add.
+FEE = Decimal("999999.99")
+ENTER_FEE = b"\t" + DOWN * 5 + f"{FEE}\r".encode()
+charged = schedule_after(ENTER_FEE)
+assert charged == {**emptied, "earned": emptied["earned"] - FEE * sum(flow for flow in flows if flow > 0)}
+
+# With no records, the whole season is planned for that fee, which beats paying it on the first plan.
+start_over()
+planned = schedule_after(LOCK + ENTER_FEE)
+check_plan(planned, FEE)
+assert planned["profit"] > schedule["profit"] - FEE * sum(row["added"] for row in schedule["weeks"])
