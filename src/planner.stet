@@ -93,6 +93,7 @@ fn higher(a: Int?, b: Int?) -> Int? { max(a else return b, b else return a) }
 fn worth_by_flows(cavern: Cavern, week: Week, fee: Fee, flows: Span, later: Worth) -> Worth {
   require later.size == cavern.capacity + 1
   proved require is_earned_in(later, season.max_weeks)
+  proved require any_flow.has(flows.low) and any_flow.has(flows.high)
   proved require fee == 0 or flows.high <= 0 or flows.low > 0
   claim is_worth(cavern, week, fee, flows, result, later)
 
@@ -102,15 +103,22 @@ fn worth_by_flows(cavern: Cavern, week: Week, fee: Fee, flows: Span, later: Wort
   worth.reserve(later.size)
   for opening in 0..later.size {
     invariant worth.size == opening and net.values == values
+    invariant every done, most in worth { is_worth_of(cavern, week, fee, flows, done, most, later) }
 
     reach = pumping.closings(cavern, week, opening)
       .overlap(Span { low: opening + flows.low, high: opening + flows.high })
+    prove every closing in reach.low..=reach.high {
+      worth_via(week, fee, opening, closing, later)
+        == values[closing].map(cents => cents + price * opening)
+    }
+
     var best: Int? = none
     if not reach.is_empty() {
       closing = net.find(reach.low, reach.high)
       if net.values[closing] is some(cents) { best = cents + price * opening }
     }
 
+    prove is_worth_of(cavern, week, fee, flows, opening, best, later)
     worth.push(best)
   }
 
