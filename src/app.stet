@@ -238,6 +238,7 @@ pub fn App.toggle_lock(edit self) {
 // Records the unrecorded weeks up to the cursor's, at what the plan pumps.
 pub fn App.record_as_planned(edit self) {
   proved require @typed is none
+  claim @season() == Season { ..old @season(), weeks: @season().weeks }
   claim if old @cursor is :week(last, _) and old @forecast.outcome is :planned(plan) {
     @season().weeks.size == plan.moves.size and every at, week in (old @season()).weeks {
       @season().weeks[at]

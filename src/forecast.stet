@@ -124,6 +124,56 @@ pub proof fn a_plan_never_leaves_the_ranges(forecast: Forecast, week: Size) {
   if week + 1 < forecast.season.weeks.size { a_plan_never_leaves_the_ranges(forecast, week + 1) }
 }
 
+pub proof fn no_cent_appears_or_vanishes(forecast: Forecast) {
+  claim if forecast.outcome is :planned(plan) {
+    plan.profit.units == takings(forecast.season, plan.moves, 0)
+  }
+
+  if forecast.outcome is :planned(plan) { profit_is_takings(forecast.season, plan.moves, 0) }
+}
+
+// Sales, less purchases, less the fee on all that's added, in cents from this week on.
+pub spec fn takings(season: Season, moves: [Move], week: Int) -> Int {
+  require 0 <= week <= moves.size == season.weeks.size
+
+  weeks = range_list(week, moves.size)
+  sales = weeks.sum(at => season.weeks[at].price.units * moves[at].withdrawn)
+  purchases = weeks.sum(at => season.weeks[at].price.units * moves[at].added)
+  sales - purchases - season.injection_fee.units * moves[week..].sum(move => move.added)
+}
+
+// A higher fee never takes the plan away or raises the profit. Nor does it cost more than paying it
+// on the plan that I had.
+pub proof fn a_fee_costs_only_what_it_must(before: Forecast, after: Forecast) {
+  require differ_only_in_fee(before.season, after.season)
+  require before.season.injection_fee <= after.season.injection_fee
+  claim match (before.outcome, after.outcome) {
+    (:planned(had), :planned(plan)) => {
+      rise = after.season.injection_fee.units - before.season.injection_fee.units
+      had.profit.units - rise * had.moves.sum(move => move.added)
+        <= plan.profit.units
+        <= had.profit.units
+    }
+    (:blocked(_), :blocked(_)) => true
+    else => false
+  }
+
+  if before.outcome is :planned(had) {
+    a_fee_changes_only_profit(before.season, after.season, had.moves, 0)
+  }
+
+  if after.outcome is :planned(plan) {
+    a_fee_changes_only_profit(before.season, after.season, plan.moves, 0)
+  }
+}
+
+pub spec fn differ_only_in_fee(before: Season, after: Season) -> Bool {
+  after.cavern == before.cavern
+    and after.opening_stock == before.opening_stock
+    and after.final_stock == before.final_stock
+    and after.weeks == before.weeks
+}
+
 // The planner who enters a trial that was said to work gets a plan, and any other gets none.
 pub proof fn a_trial_works_as_foretold(before: Forecast, after: Forecast, week: Size, trial: Flow) {
   require week < before.season.weeks.size and before.season.weeks[week].actual is none

@@ -1,4 +1,4 @@
-// Why a trial can be judged without planning the season again.
+// Why a trial can be judged without planning the season again, and what a fee does to a profit.
 part of forecast
 
 proof fn a_workable_trial_can_finish(before: Season, after: Season, week: Size, trial: Flow) {
@@ -49,4 +49,23 @@ proof fn a_plan_passes_through(season: Season, week: Int) {
     }
 
   if week > 0 { a_plan_passes_through(season, week - 1) }
+}
+
+proof fn profit_is_takings(season: Season, moves: [Move], week: Int) {
+  require 0 <= week <= moves.size == season.weeks.size
+  decreases moves.size - week
+  claim rules.profit_from(season, moves, week) == takings(season, moves, week)
+
+  if week < moves.size { profit_is_takings(season, moves, week + 1) }
+}
+
+proof fn a_fee_changes_only_profit(before: Season, after: Season, moves: [Move], week: Int) {
+  require differ_only_in_fee(before, after) and 0 <= week <= moves.size == before.weeks.size
+  decreases moves.size - week
+  claim rules.is_plan(before, moves) == rules.is_plan(after, moves)
+  claim rules.profit_from(before, moves, week) - rules.profit_from(after, moves, week)
+    == (after.injection_fee.units - before.injection_fee.units)
+      * moves[week..].sum(move => move.added)
+
+  if week < moves.size { a_fee_changes_only_profit(before, after, moves, week + 1) }
 }
