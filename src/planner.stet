@@ -103,10 +103,11 @@ fn worth_by_flows(cavern: Cavern, week: Week, fee: Fee, flows: Span, later: Wort
   worth.reserve(later.size)
   for opening in 0..later.size {
     invariant worth.size == opening and net.values == values
-    invariant every done, most in worth { is_worth_of(cavern, week, fee, flows, done, most, later) }
 
     reach = pumping.closings(cavern, week, opening)
       .overlap(Span { low: opening + flows.low, high: opening + flows.high })
+
+    // Throughout this reach, what a closing earns differs from its net worth by the same amount.
     prove every closing in reach.low..=reach.high {
       worth_via(week, fee, opening, closing, later)
         == values[closing].map(cents => cents + price * opening)

@@ -30,6 +30,7 @@ pub fn first_fault(season: Season) -> Fault? {
 
   var stock: Int = season.opening_stock, count = 0
   for at, week in season.weeks {
+    // So if `count` has fallen behind, it's the first week that has no record.
     invariant count <= at and rules.is_recorded_until(season, count, at)
     invariant stock == rules.recorded_stock(season, at)
 
