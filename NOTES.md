@@ -1,7 +1,8 @@
 # Notes
 
 ## Open questions about the spec
-None.
+- Should a fee change the plan? The ticket only speaks of taking it off the profit. For now the plan
+  is the best one after the fee, as rule 4 needs. At €20 the example adds 605 units, not 1,030.
 
 ## Rules that must always hold
 1. No gas appears or vanishes. A week closes with its opening stock plus gas added, less gas
@@ -60,7 +61,6 @@ None.
 
 ## Other rules
 - A week either adds gas or withdraws it, and never both.
-- A new fee can change the plan, by rule 4: gas isn't added for a gain that the fee would use up.
 - The fee is a setting, so Delete doesn't clear it and a blank one is refused. It's saved even if
   it's 0, so a file without it gains it on being opened.
 - Of plans that earn the same, the one that pumps least in the first week where they differ is

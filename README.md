@@ -28,7 +28,7 @@ Wk Starts Price Closed Promise Trial Safe open Open  Limits Flow Close Stock
 | `l`, `x` | Lock the week at the plan's flow or free it; free every week |
 | `r` | Record every unrecorded week up to this one, at the plan's flows |
 | `d`, or a paste | Copy the cell down; fill the column from a spreadsheet |
-| Tab | Switch to the cavern's capacity, stocks and pumping limits, where `a` adds a band |
+| Tab | Switch to the cavern's capacity, stocks, injection fee and pumping limits, where `a` adds a band |
 | `u`, `?`, `q` | Undo, help, quit |
 
 The letters are commands only between entries. In the middle of one, a letter is part of it, so a
@@ -42,19 +42,26 @@ a gap, and none closes below empty or above full. In place of its range, a recor
 else "done". The profit is the whole season's, and the verdict adds what the records have earned so
 far, and how much is short.
 
+The injection fee, on the cavern's page, is what each unit costs to add on top of its price. It
+comes off the profit for every unit that's added, whether the week is planned, locked or recorded,
+and off the earnings so far. The plan is the most profitable one after the fee, so a new fee can
+change it.
+
 Limits change in steps, so a range can have gaps. The row then shows one part with a `*`, and the
 line below the table lists the parts, along with the trials that would work in that week. If they
 don't all fit, it lists those around the plan's, and says how many more there are.
 
 Every change is saved in the file, as JSON: your figures under `season`, and under `schedule` either
 each week's quantities or the reason that there's no plan. A recorded week has `actual` among its
-figures and `"recorded": true` in its row, and the schedule then has `earned` and `short`.
+figures and `"recorded": true` in its row, and the schedule then has `earned` and `short`. The fee
+is `injection_fee`, which is 0 if it's left out.
 
 A cavern can hold up to 100,000 units, of any size you like, over up to 156 weeks. At that size,
 with up to 100 bands, a plan usually takes under a second and about 150 MB, even if its ranges have
 thousands of gaps. Thousands of bands take seconds. The slowest season with 100 that's been found
 takes half a minute, and no key is read meanwhile. It has 155 locked weeks, and 50 evenly spaced
-bands that can't withdraw.
+bands that can't withdraw. With a fee, a plan takes up to about twice as long, and a season with a
+thousand bands has taken eight times as long, at four seconds.
 
 ## What's proved
 For every season, against the rules as src/rules.stet states them.
@@ -66,8 +73,10 @@ For every season, against the rules as src/rules.stet states them.
   the records leave.
 - In every unrecorded week, it keeps to the limits for the opening stock, the closure, the promise
   and the trial. It keeps to the capacity and the final stock.
-- Its profit is added up exactly, records included, and no other plan in whole units for the
-  unrecorded weeks earns more.
+- Its profit is exactly the sales, less the purchases, less the fee on every unit added, records
+  included. No other plan in whole units for the unrecorded weeks earns more.
+- A higher fee never changes whether there's a plan, never raises the profit, and never costs more
+  than paying it on the plan that you had.
 - The answer is "no plan" only if there is none. An obstacle is then always found, and it's true:
   the week is unrecorded and at fault, and the most that could be delivered or left, or the flows
   that the week needs, are exact.
@@ -80,8 +89,8 @@ For every season, against the rules as src/rules.stet states them.
 - The verdict starts with "Every promise is kept" only if there's a plan and every week, recorded or
   not, delivers its promise. With a plan and a short week it says "Every remaining promise is kept",
   and with no plan it says "No plan".
-- What's earned so far, the total short and the first short week are exact. Putting them into words
-  is only tested.
+- What's earned so far, after the fee, the total short and the first short week are exact. Putting
+  them into words is only tested.
 - A row's Open, Flow and Close are the plan's, and its Limits are those for that opening stock and
   the week's closure. With no plan, all four are blank unless the week is recorded.
 - A recorded row has those four from the records, with or without a plan. It says how much it's
@@ -112,7 +121,7 @@ at run time wherever they aren't proved safe.
 
 ## What's only tested
 - Which of several equally good plans is picked. That's compared with a model that tries every plan
-  for small seasons.
+  for small seasons, with a fee and with none.
 - The rest of the screen: that each row is drawn in its place under the right headings, the other
   columns, the profit's digits, and the ranges, trials or remarks below the table. Those are
   compared with that model after generated edits, and with the proved results for large seasons.
@@ -120,12 +129,14 @@ at run time wherever they aren't proved safe.
   refused record, the help and the cavern's page are only checked on examples.
 - The question before weeks are dropped: that it's shown, what it says, and that only `y` means yes.
 - That a long list of ranges leaves room for the table, and counts the parts that it leaves out.
-- The keys, undo and pasting, the reading of prices and dates, and that a good entry is accepted.
-  Generated keys have to enter just the number that they spell, or be refused with a notice.
+- The keys, undo and pasting, the reading of prices, fees and dates, and that a good entry is
+  accepted. Generated keys have to enter just the number that they spell, or be refused with a
+  notice.
 - That no letter acts as a command during an entry. Each is tried in every kind of cell.
 - How long planning takes, on a few large seasons.
 - Files that were edited by hand, and that the text reaches the disk, including on a full disk, in a
   power cut and with two copies running.
+- That a file with no fee opens with a fee of 0, and that one with a bad fee is refused.
 - That an unknown name in a file is shown with its place, and with no control character.
 - That another program's changes to the file are noticed, and are only overwritten on request.
 - That the terminal is put back and the work is saved after `q`, Ctrl-C or a signal, and that the
