@@ -64,7 +64,8 @@ bands that can't withdraw. With a fee, a plan takes up to about twice as long, a
 thousand bands has taken eight times as long, at four seconds.
 
 ## What's proved
-For every season, against the rules as src/rules.stet states them.
+These hold for every season, under the rules in src/rules.stet. Planning is proved to finish without
+a crash or an overflow, unless memory runs out. Elsewhere, overflow is checked as the program runs.
 
 **The plan and the ranges**
 - Each week closes with its opening stock plus gas added, less gas withdrawn, and the next week
@@ -75,17 +76,17 @@ For every season, against the rules as src/rules.stet states them.
   and the trial. It keeps to the capacity and the final stock.
 - Its profit is exactly the sales, less the purchases, less the fee on every unit added, records
   included. No other plan in whole units for the unrecorded weeks earns more.
-- A higher fee never changes whether there's a plan, never raises the profit, and never costs more
-  than paying it on the plan that you had.
-- The answer is "no plan" only if there is none. An obstacle is then always found, and it's true:
-  the week is unrecorded and at fault, and the most that could be delivered or left, or the flows
-  that the week needs, are exact.
-- A stock is in an unrecorded week's range exactly when the remaining promises can be kept from it.
-- A trial is among those that work in such a week exactly when entering it leaves a plan.
-- The plan and the ranges that the program holds are always the ones for the figures that it holds.
-- Working all of that out always ends, with no panic or overflow, unless memory runs out.
+- Raising the fee never changes whether there's a plan, and never raises the profit. The profit
+  falls by at most the rise, times the units that your old plan added.
+- The answer is "no plan" only if there is none. A true reason is then always found: a promise or a
+  trial in an unrecorded week, or the final stock. Its figures are exact, such as the most that
+  could be delivered.
+- A stock is in an unrecorded week's range exactly when the remaining promises and the final stock
+  can be met from it. Ranges ignore trials, so a locked week can still rule out a stock in range.
+- A trial is said to work in an unrecorded week exactly when entering it leaves a plan.
+- The plan and the ranges are always the ones for your current figures.
 
-**The screen,** as far as the text that's made for the verdict and for each row
+**The screen.** These are about the text to be shown. Drawing it in its place is only tested.
 - The verdict starts with "Every promise is kept" only if there's a plan and every week, recorded or
   not, delivers its promise. With a plan and a short week it says "Every remaining promise is kept",
   and with no plan it says "No plan".
@@ -93,31 +94,32 @@ For every season, against the rules as src/rules.stet states them.
   them into words is only tested.
 - A row's Open, Flow and Close are the plan's, and its Limits are those for that opening stock and
   the week's closure. With no plan, all four are blank unless the week is recorded.
-- A recorded row has those four from the records, with or without a plan. It says how much it's
-  short if it is, else "over" if it is, else "done".
-- In other rows, Safe open is a whole run of safe stocks, with the plan's stock in it. It has a `*`
-  exactly when other stocks are safe too, and says "none" only if no stock is.
-- If a typed entry is accepted as a quantity, the cell gets exactly the number that its text spells.
+- A recorded row has those four from the records, with or without a plan. It says "short" and by how
+  much if it missed its promise, else "over" if it broke a limit or a closure, else "done".
+- In other rows, Safe open is one whole part of the range: the part with the plan's stock, if
+  there's a plan. It has a `*` exactly when other stocks are safe too, and says "none" only if no
+  stock is.
 
-**Your weeks**
-- No entry, paste, command or undo drops a week that has a price, a closure, a promise, a trial or
-  a record. Only a yes to the question does, and it leaves the weeks before those as they were.
-- The records that the program holds never have a gap, or close below empty or above full. Every
-  change and every file is checked for that, and the check finds the first week at fault. A change
-  that fails it leaves the season as it was.
+**Your figures.** That each key does the right thing is only tested.
+- A typed entry that's accepted as a number of units or weeks is read as exactly the number that it
+  spells. That the entry holds just the keys that you pressed is only tested.
+- Unless you say yes to the question, no entry, paste, command or undo cuts a week off the season if
+  it has a price, a closure, a promise, a trial or a record. A yes leaves the earlier weeks as they
+  were. That other edits leave the rest of your figures alone is only tested.
+- The records never have a gap, or close below empty or above full. Every change and every file is
+  checked for that, and the check finds the first week at fault. A change that fails it leaves the
+  season as it was.
 - With a plan, `r` records the weeks up to the cursor's at the plan's flows, and changes no other
   figure. With none, it changes nothing. `x` changes no record.
 
-**The file,** as far as the text that's made for it
-- It has your figures, and reads back as the same ones. Beside them is the plan for those figures,
-  with its profit and each week's number, date and quantities, or else that there's no plan. Just
-  the recorded rows are marked, and `earned` and `short` are exact, and there only with a record.
-- A save counts as done only if it wrote the file, or read that very text from it. The last step
-  before a normal exit is such a save. If that isn't done, it prints the figures, in a form that
-  reads back, and fails.
-
-Apart from planning, these are about calls that return. Elsewhere, overflow and indexes are checked
-at run time wherever they aren't proved safe.
+**The file.** These are mostly about the text to be saved. It's only tested that this text is what
+gets written, and that a save follows each change and comes last when you quit.
+- The text has your figures, and reads back as the same ones.
+- It has the plan for those figures, with its profit and each week's number, date and quantities, or
+  else says that there's no plan. Only the recorded rows are marked as recorded.
+- It has `earned` and `short` exactly when a week is recorded, and both are exact.
+- A save counts as done only if a write to the file succeeded, or the file already had that text.
+- If the save at the end fails, your figures are printed, in a form that can be opened again.
 
 ## What's only tested
 - Which of several equally good plans is picked. That's compared with a model that tries every plan
@@ -140,4 +142,6 @@ at run time wherever they aren't proved safe.
 - That an unknown name in a file is shown with its place, and with no control character.
 - That another program's changes to the file are noticed, and are only overwritten on request.
 - That the terminal is put back and the work is saved after `q`, Ctrl-C or a signal, and that the
-  work is saved if the terminal is closed. The built program is run for those.
+  work is saved if the terminal is closed. The built program is run for those, but not while it's
+  busy planning. If more than 5 s of planning is left, a signal or a closed terminal can lose
+  unsaved changes without printing them (see REVIEWS.md). `q` and Ctrl-C wait for it, and save.
