@@ -69,3 +69,67 @@ of these slips still let its function's claims be proved, so README.md now calls
 - `Document.save` writes an empty file.
 - Entering Weeks blanks every week that stays.
 - `App.finish_entry` adds a 0 to what was typed.
+
+## 2027-01-09, a second review, at d8fc0e9
+One bug was found, which is close to the first review's. That one is still open, as the code hasn't
+changed. No plan or amount was found wrong.
+
+### Bug: closing the window drops entries made during planning, even a second of it
+The first review's bug needs about 5 s of planning, and README.md warns only of that. This one needs
+no long wait. The program ends within a second, as if all were well, and prints nothing at all.
+
+**Right answer.** An entry that was finished before the close or SIGTERM is in the file, or else the
+planner is told. NOTES.md says so in rule 6, and README.md says that the work is saved after a
+signal or a closed terminal unless more than 5 s of planning is left. Ctrl-C in their place saved
+everything in both cases below, in about 2 s. Each was seen 5 times in 5, for each way of ending.
+
+1. **A corrected price.** Open this season, which takes 1.2 s to plan:
+
+       python3 -c 'import json; print(json.dumps({"season": {"first_day": "2027-03-29",
+         "weeks": [{}] * 156, "cavern": {"capacity": 100000, "bands": [{"from": 1000 * i,
+         "max_added": 60000 - 590 * i, "max_withdrawn": 3000 + 600 * i} for i in range(100)]}}}))' > s.json
+
+   Paste 156 prices into week 1's Price (`20 + i * 7 % 30` for line i, from 0). Then type `3`, `5`
+   and Enter, and close the window or send SIGTERM, with 0.1 s before each. The program ends 0.8 s
+   later. The file has the pasted prices, but week 1's is 20.00, where it should be 35.00.
+2. **Half a second of a held key.** Take a blank year with its four bands, 156 weeks and a capacity
+   of 100000. Enter `30` in week 1's Price, go back up, and let it save. Hold `d` for 0.5 s (15
+   presses), wait 0.3 s, and close the window or send SIGTERM. The program ends 0.6 s later. The
+   file has the price in 8 weeks, where it should have 16.
+
+At the default size, 52 weeks and 1,000 units, the keys in 2 lost nothing.
+
+### For the owner to decide
+Each of these was seen, and may be what you want.
+- **Should a paste of two columns always be refused?** It's accepted if each line fills just one of
+  them, as columns for gas in and gas out would. Pasting `⇥35`, `⇥35` and `29⇥` (⇥ is a tab) into the
+  example's first Flow records the two withdrawals as +35 each, with no notice. It says that
+  -€3,031.85 is earned so far, where those weeks earned €1,297.65. `40⇥35` is refused.
+- **Should a click choose the column too?** It only chooses the row. Clicking week 5's Promise and
+  entering `40` makes its price 40.00, and promises nothing. The highlight and the prompt do stay on
+  Price.
+- **Should there be a way to take back `u`?** One press too many removes a pasted column from the
+  screen and from the file, and nothing brings it back.
+- **Should First day be asked about once weeks are recorded?** Changing it to 2028-04-03 moves the
+  records to next year's dates, still marked as recorded, with no notice.
+- **Should Closed accept the words that it shows?** A pasted column of `in` and `out` is refused,
+  with "Press c to change a closure", and so is a file with `"closure": "in"`.
+
+### What was tried, and held
+All of it was on the built program, in a terminal.
+- 1,000 random sessions of 300 keys and pastes, against a separate model of the keys and the
+  planner. They mixed entries, commands, bands, undo, the help and the question about weeks, on four
+  sizes of screen, and most were sent in one burst. The saved figures, flows and profit all matched.
+- Ctrl-Z straight after an entry, and then `fg`, `bg`, `kill`, `exit` or closing the window. The entry
+  was saved each time, though not until the program went on or ended.
+- A terminal that stops taking output, a paste that stalls for 12 s, pastes of 1 and 2 MB or with
+  control characters, shrinking the window to one cell and back, and odd TERM, locale and time zones.
+- A folder that's missing and then made, a folder in the file's place, a 255-byte name, and a dozen
+  more edited files. Printed figures opened again. A private file stays private when it's saved, but
+  not if it's removed and then saved anew. A named pipe put in the file's place freezes the program,
+  which no planner is likely to do.
+- 4,000 edits and 4,000 undos in one session (17 MB), and 90 edits at the largest size (146 MB).
+- About 400 seasons of the largest size with 4 to 100 bands, with and without a fee, many of them
+  built to have gaps. The slowest took 4 s. None came near the half minute that README.md reports.
+
+README.md's "What's proved" wasn't checked again, as the issue asked.
