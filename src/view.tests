@@ -422,6 +422,18 @@ test "a paste that doesn't fit changes nothing" {
   expect typed.state.season() == three_weeks() and typed.screen.contains(notice)
 }
 
+test "a paste with a tab is refused, even if each line fills just one of its columns" {
+  (to_cell, text, line) =
+    each((to_flow, "\t35\n\t35\n29\t", 1), ("", "31.5\n32\t", 2), (to_fee(), "\t0.40", 1))
+  typed = typing(to_cell + pasted(text), example())
+  expect typed.state.season() == example()
+  expect typed.says("because of line {line}.") and typed.says("Paste one column at a time.")
+}
+
+test "spaces around a pasted number are accepted" {
+  expect typing(pasted(" 31.5 \n32 "), example()).says("€12,475.05")
+}
+
 test "a paste doesn't drop what was typed before it" {
   typed = typing("{to_trial}-{pasted("20")}")
   expect typed.state.season() == three_weeks() and typed.state.typed == "-"
