@@ -97,6 +97,9 @@ pub fn with_pasted(season: Season, cell: Cell, pasted: Str) -> Season {
     every at, week in result.weeks { at < season.weeks.size or week == Week {} }
   }
 
+  // A spreadsheet puts a tab between its columns, even beside an empty cell.
+  claim if succeeds { not pasted.has('\t') }
+
   lines = pasted.replace("\r\n", "\n").replace("\r", "\n").lines().map(line => Text(line.trim()))
   :week(first, field) = cell else {
     [line] = lines else fail Refusal { message: "Only one line can be pasted here." }
