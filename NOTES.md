@@ -58,6 +58,8 @@
   whether the week is planned, locked or recorded. It comes off the earnings so far too. Withdrawing
   and the opening stock cost nothing, and the Price column doesn't include it. A file without it has
   a fee of 0, and one whose fee is out of range or has a fraction of a cent is refused.
+- A paste that holds a tab is refused, in every cell on both pages. The notice names the first such
+  line, and says to paste one column at a time. Spaces around a number are accepted.
 
 ## Other rules
 - A week either adds gas or withdraws it, and never both.
@@ -85,7 +87,8 @@
   and that key.
 - A key that moves enters what was typed, even at the table's edge or with Shift or Ctrl held.
   Ctrl-H is Backspace, and Ctrl-J is Enter at the end of an entry.
-- A paste is refused while an entry is unfinished.
+- A paste is refused while an entry is unfinished. Otherwise a tab in it is reported before any other
+  fault.
 - During the question about dropping weeks, Ctrl-C and signals end the program as usual, with the
   whole season saved. The mouse does nothing, and nor does a line feed that's sent along with Enter.
 - A band that starts above the capacity is kept, and never applies.

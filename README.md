@@ -27,7 +27,7 @@ Wk Starts Price Closed Promise Trial Safe open Open  Limits Flow Close Stock
 | `c` | Close the week for gas going in, coming out or both |
 | `l`, `x` | Lock the week at the plan's flow or free it; free every week |
 | `r` | Record every unrecorded week up to this one, at the plan's flows |
-| `d`, or a paste | Copy the cell down; fill the column from a spreadsheet |
+| `d`, or a paste | Copy the cell down; fill the column from one column of a spreadsheet |
 | Tab | Switch to the cavern's capacity, stocks, injection fee and pumping limits, where `a` adds a band |
 | `u`, `?`, `q` | Undo, help, quit |
 
@@ -103,6 +103,7 @@ a crash or an overflow, unless memory runs out. Elsewhere, overflow is checked a
 **Your figures.** That each key does the right thing is only tested.
 - A typed entry that's accepted as a number of units or weeks is read as exactly the number that it
   spells. That the entry holds just the keys that you pressed is only tested.
+- A paste that holds a tab is refused.
 - Unless you say yes to the question, no entry, paste, command or undo cuts a week off the season if
   it has a price, a closure, a promise, a trial or a record. A yes leaves the earlier weeks as they
   were. That other edits leave the rest of your figures alone is only tested.

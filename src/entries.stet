@@ -100,7 +100,12 @@ pub fn with_pasted(season: Season, cell: Cell, pasted: Str) -> Season {
   // A spreadsheet puts a tab between its columns, even beside an empty cell.
   claim if succeeds { not pasted.has('\t') }
 
-  lines = pasted.replace("\r\n", "\n").replace("\r", "\n").lines().map(line => Text(line.trim()))
+  if pasted.find('\t') is some(tab) {
+    line = with_line_feeds(pasted[..tab]).count("\n")
+    fail refusal_of_line(line, "It has a tab. Paste one column at a time.")
+  }
+
+  lines = with_line_feeds(pasted).lines().map(line => Text(line.trim()))
   :week(first, field) = cell else {
     [line] = lines else fail Refusal { message: "Only one line can be pasted here." }
     return with_entry(season, cell, line)
@@ -113,11 +118,17 @@ pub fn with_pasted(season: Season, cell: Cell, pasted: Str) -> Season {
   var changed = copy season
   for at, line in lines {
     changed.weeks[first + at] = week_with(season.weeks[first + at], field, line) catch refusal {
-      fail Refusal { message: "Nothing was pasted, because of line {at + 1}. {refusal.message}" }
+      fail refusal_of_line(at, refusal.message)
     }
   }
 
   changed
+}
+
+fn with_line_feeds(text: Str) -> Text { text.replace("\r\n", "\n").replace("\r", "\n") }
+
+fn refusal_of_line(at: Size, reason: Str) -> Refusal {
+  Refusal { message: "Nothing was pasted, because of line {at + 1}. {reason}" }
 }
 
 fn week_with(week: Week, field: WeekField, text: Str) -> Week {
