@@ -30,8 +30,8 @@ fn render(edit session: ui.Session, edit state: App) -> Frame {
 
 data Typed { state: App, screen: Text, highlighted: Text, has_quit: Bool }
 
-fn typing(keys: Str, season: Season = three_weeks()) -> Typed {
-  var state = App.new(Forecast.new(season)), session = ui.Session.new((80, 24), theme)
+fn typing(keys: Str, season: Season = three_weeks(), columns: Size = 80) -> Typed {
+  var state = App.new(Forecast.new(season)), session = ui.Session.new((columns, 24), theme)
   session.send_keys(keys, uses_alt: false)
   frame = render(edit session, edit state)
   highlighted = ui.highlighted_text(frame).trim()
@@ -803,4 +803,37 @@ test "the fee is paid at a negative price, and in a locked week" {
 test "at a fee that no sale repays, the example adds only what it has promised" {
   plan = typing("{to_fee()}20\r", example()).state.forecast.outcome.plan() else panic("it has one")
   expect plan.moves.sum(move => Int(move.added)) == 605 and plan.profit == -3032.60
+}
+
+// Whether some line has just these words, apart from the scrollbar.
+fn Typed.has_line(self, text: Str) -> Bool {
+  @screen.lines().any(line => {
+    line.words().filter(word => word is not "│" | "┃").map(word => Text(word)).join(" ") == text
+  })
+}
+
+test "a narrow table leaves out Close and then Open, and cuts no figure" {
+  (columns, titles, figures) = each(
+    (56, "Open Flow Close", "970 -80 890"),
+    (55, "Open Flow", "970 -80"),
+    (50, "Open Flow", "970 -80"),
+    (45, "Flow", "-80"),
+  )
+  typed = typing(down.repeat(34), example(), columns)
+  expect typed.has_line("Wk Price Closed Promise Trial Safe open {titles}")
+  expect typed.has_line("35 39.50 · 30 · 650–1000 {figures}")
+}
+
+test "a window that's too narrow for the table says so, and the keys still work" {
+  typed = typing("35{down}{down}36\rq", example(), columns: 40)
+  expect typed.says("wider") and not typed.says("Wk") and typed.has_quit
+  expect typed.state.season().weeks[..3].map(week => week.price) == [35, 30.65, 36]
+}
+
+test "a narrow window shows what's being typed, and the bands with no notes" {
+  columns = each(50, 45)
+  expect typing("{down.repeat(40)}{to_trial}-4", example(), columns).says(": -4_")
+
+  typed = typing("\t{down.repeat(7)}30", example(), columns)
+  expect typed.has_line("250 50 55") and typed.says(": 30_")
 }
