@@ -154,8 +154,14 @@ const titles = [
   "Starts", "Price", "Closed", "Promise", "Trial", "Safe open", "Open", "Limits", "Flow", "Close",
 ]
 
-// Each figure is aligned with the right end of its column's title.
-fn check_table(screen: Str, expected: Expected, selected: Size) {
+// Each figure is aligned with the right end of its column's title. Only the `spare` columns may be
+// missing.
+fn check_table(
+  screen: Str,
+  expected: Expected,
+  selected: Size,
+  spare: [Str] = ["Limits", "Starts"],
+) {
   lines = screen.lines()
   top = lines.find_where(line => line.trim().starts_with("Wk ")) else panic("there's no header")
   header = lines[top]
@@ -169,7 +175,7 @@ fn check_table(screen: Str, expected: Expected, selected: Size) {
     expect line.trim().starts_with("!") == is_blamed
     for title in titles {
       found = header[start..].find_bytes(title)
-      expect found is not none or title is "Starts" | "Limits"
+      expect found is not none or spare.has(title)
       end = start + (found else continue) + title.size
       expect text_of(chars[start..end]) == expected.cell(week, title)
       start = end
@@ -363,6 +369,71 @@ test "a large season is shown as it's forecast" (
   week = choice % state.season().weeks.size
   state.go_to(:week(week, :price))
   check_screen(press(edit session, edit state, ""), by_forecast(state.forecast), week)
+}
+
+// Returns the screen at this width, if it doesn't ask for a wider one. It may only ask if it's
+// narrower than `enough`.
+fn page_at(edit state: App, width: Size, enough: Size) -> Text? {
+  var session = ui.Session.new((width, 60), view.theme)
+  screen = press(edit session, edit state, "")
+  if not screen.words().list().join(" ").contains("wider window") { return screen }
+  expect width < enough and not screen.contains("Wk") and not screen.contains("Capacity")
+  none
+}
+
+// Returns the width of the columns that are never left out, with the scrollbar.
+fn Expected.least_width(self) -> Size {
+  weeks = up_to(0, @season.weeks.size - 1)
+  widths = ["Price", "Closed", "Promise", "Trial", "Safe open", "Flow"].map(title => {
+    max(title.size, weeks.map(week => @cell(week, title).char_count()).max() else 0)
+  })
+
+  "!{weeks.size}".size + widths.sum(width => 1 + width) + 1
+}
+
+test "at any width, the table's figures are whole, and its columns go in their order" (
+  seed: model.Seed,
+  has_records: Bool,
+) {
+  var season = large_season(seed), rng = random.new(seed)
+  if has_records { model.record_some_weeks(edit season, edit rng) }
+  var state = App.new(Forecast.new(season))
+  expected = by_forecast(state.forecast)
+  spare = ["Limits", "Starts", "Close", "Open"]
+  for width in 36 + rng.below(3)..80 by 3 {
+    screen = page_at(edit state, width, expected.least_width()) else continue
+    header = screen.lines().first_where(line => line.contains("Wk ")) else panic("there's none")
+    missing = spare.count(title => not header.words().has(title))
+    check_table(screen, expected, 0, spare[..missing])
+    expect not screen.lines().any(line => line.contains("…") and not line.starts_with("Price,"))
+  }
+}
+
+type Narrow = Int where 20 <= it <= 80
+
+test "at any width, the cavern's figures and notes are whole" (seed: model.Seed, width: Narrow) {
+  season = large_season(seed)
+  var state = App.new(Forecast.new(season))
+  state.switch_page()
+  screen = page_at(edit state, width, enough: 40) else return
+  lines = screen.lines().map(line => line.words().list().join(" "))
+  top = lines.find("First day {season.first_day}") else panic("there's no first day")
+  expect lines[top + 1..top + 6] == [
+    "Weeks {season.weeks.size}",
+    "Capacity {season.cavern.capacity}",
+    "Opening stock {season.opening_stock}",
+    "Final stock {season.final_stock}",
+    "Injection fee {season.injection_fee}",
+  ]
+
+  header = lines.find("From stock Most added Most withdrawn") else panic("there's no header")
+  has_notes = lines[header + 1].contains("for")
+  expect has_notes or width < 69
+  for at, band in season.cavern.bands {
+    last = (season.cavern.bands.get(at + 1)?.from else season.cavern.capacity + 1) - 1
+    note = if has_notes { " for {band.from}–{last}" } else { "" }
+    expect lines[header + 1 + at] == "{band.from} {band.max_added} {band.max_withdrawn}{note}"
+  }
 }
 
 test "the large seasons are a fair mix of those with a plan and those without" {

@@ -837,3 +837,17 @@ test "a narrow window shows what's being typed, and the bands with no notes" {
   typed = typing("\t{down.repeat(7)}30", example(), columns)
   expect typed.has_line("250 50 55") and typed.says(": 30_")
 }
+
+type Narrow = Int where 12 <= it <= 80
+
+test "at any width, an entry can be seen in every kind of cell" (columns: Narrow, keys: Keys) {
+  entry = keys.map(key => "{key % 10}".repeat(1 + key / 32)).join("")
+  for cell in every_kind_of_cell() {
+    var state = in_use(cell), session = ui.Session.new((columns, 24), theme)
+    session.send_keys(entry)
+
+    // If it's longer than the screen is wide, its end is shown.
+    in_sight = if entry.size < columns { entry } else { entry.last_bytes(columns - 2) }
+    expect render(edit session, edit state).text().contains("{in_sight}_")
+  }
+}
