@@ -25,6 +25,7 @@
 12. The profit is exactly my sales, less my purchases, less the fee on every unit added, to the
     cent.
 13. With a fee of 0, every plan and every amount is what it would be if there were no such setting.
+14. No row shows part of a figure.
 
 ## Decided by the owner
 - Pumping limits change in steps: the planner enters bands of stock, each with its own limits. Steps
@@ -60,6 +61,9 @@
   a fee of 0, and one whose fee is out of range or has a fraction of a cent is refused.
 - A paste that holds a tab is refused, in every cell on both pages. The notice names the first such
   line, and says to paste one column at a time. Spaces around a number are accepted.
+- A narrow screen leaves out the gauge, then the limits, the dates, Close and Open. The cavern's page
+  leaves out its notes, and then closes up its columns. A page that still doesn't fit asks for a
+  wider window in its place. The prompt is shortened to keep the entry in sight.
 
 ## Other rules
 - A week either adds gas or withdraws it, and never both.
@@ -77,7 +81,8 @@
   changes nothing.
 - An entry that wouldn't fit even with no records, such as a capacity below the opening stock, is
   refused for that reason, and no week is named.
-- A narrow screen leaves out the gauge, then the limits, then the dates.
+- The cavern's notes are left out all together, if any of them doesn't fit. While a page asks for a
+  wider window, the verdict and the entry are still shown, and every key still works.
 - The lists below the table are shortened if they'd leave it fewer than ten weeks. With no plan,
   they keep the parts around the last recorded closing stock, or else the season's opening stock,
   and the week's trial. The verdict on a trial lists the six parts around it, in the file too.

@@ -51,6 +51,9 @@ Limits change in steps, so a range can have gaps. The row then shows one part wi
 line below the table lists the parts, along with the trials that would work in that week. If they
 don't all fit, it lists those around the plan's, and says how many more there are.
 
+A narrow window leaves out whole columns: the gauge, Limits, Starts, Close and then Open. If the rest
+still doesn't fit, it asks for a wider window.
+
 Every change is saved in the file, as JSON: your figures under `season`, and under `schedule` either
 each week's quantities or the reason that there's no plan. A recorded week has `actual` among its
 figures and `"recorded": true` in its row, and the schedule then has `earned` and `short`. The fee
@@ -131,6 +134,7 @@ gets written, and that a save follows each change and comes last when you quit.
   Each mark of the gauge is compared with the proved ranges. The wording of an obstacle or of a
   refused record, the help and the cavern's page are only checked on examples.
 - The question before weeks are dropped: that it's shown, what it says, and that only `y` means yes.
+- That a narrow window shows each figure in a row whole or not at all, and keeps the entry in sight.
 - That a long list of ranges leaves room for the table, and counts the parts that it leaves out.
 - The keys, undo and pasting, the reading of prices, fees and dates, and that a good entry is
   accepted. Generated keys have to enter just the number that they spell, or be refused with a

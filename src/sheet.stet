@@ -24,7 +24,7 @@ pub table Column | title: Str  | shows_dot: Bool {
 }
 
 // On a narrow screen these are left out, in this order.
-const spare_columns: [Column] = [:limits, :day]
+const spare_columns: [Column] = [:limits, :day, :closing, :opening]
 
 const min_gauge_width = 6
 const max_gauge_width = 40
@@ -54,6 +54,9 @@ fn width_of(forecast: Forecast, column: Column) -> Size {
 }
 
 fn total_width(columns: [(Column, Size)]) -> Int { columns.sum(((_, width)) => width + 1) - 1 }
+
+// Without the gauge. This is above the screen's width if even the fewest columns don't fit.
+pub fn Layout.width(self) -> Int { total_width(@columns) }
 
 pub fn Layout.header(self) -> Text {
   titles = @columns.map(((column, width)) => column.title.pad_start(width)).join(" ")

@@ -8,13 +8,18 @@ import ./forecast { Forecast }
 import ./help
 import ./pumping
 import ./records
+import ./season { Cavern }
 import ./sheet { Column, Layout }
 import ./words
 
 // The cursor is one cell in reverse video, so its row is only bold.
 pub const theme = ui.Theme { selection: Style { bold: true } }
 
-const cavern_cell_width = 16
+// The widths of the cavern's columns. A setting's title and value are in the first two.
+const roomy_widths: [Size; 3] = [16, 16, 16]
+const closed_up_widths: [Size; 3] = [13, 11, 15]
+
+const scrollbar_width = 1
 
 // The lists below the table are shortened to leave it this many rows.
 const min_weeks_shown = 10
@@ -94,14 +99,19 @@ table column_of(field: WeekField) -> Column {
 
 fn weeks_page(edit state: App, week: Size, field: WeekField) {
   ui.with_size((columns, rows) => {
-    layout = Layout.new(state.forecast, columns - 1)  // The last column is the scrollbar's.
-    ui.label(layout.header(), style: Style { bold: true, underline: true })
-    selected = ui.list("weeks", state.season().weeks.size, week, at => {
+    layout = Layout.new(state.forecast, columns - scrollbar_width)
+    fits = layout.width() <= columns - scrollbar_width
+    if fits {
+      ui.label(layout.header(), style: Style { bold: true, underline: true })
+    }
+
+    selected = page_rows("weeks", state.season().weeks.size, week, fits, at => {
       cursor: Column? = if at == week { column_of(field) } else { none }
       ui.styled_text(layout.row(state.forecast, at, cursor), wraps: false)
     })
 
     if selected != week { state.go_to(:week(selected, field)) }
+    if not fits { return }
 
     spare_rows = rows - 1 - min(state.season().weeks.size, min_weeks_shown)
     details = details_that_fit(state.forecast, week, columns, max(spare_rows, 2))
@@ -114,6 +124,16 @@ fn weeks_page(edit state: App, week: Size, field: WeekField) {
   if is_command(state, 'd', "copy down") { state.copy_down() }
   if is_command(state, 'x') { state.unlock_all() }
   if ui.is_pressed(:tab, help: "cavern") { state.switch_page() }
+}
+
+// Returns the selected row. Rows that don't fit would have their figures cut, so they aren't shown,
+// but their list still takes the keys that move.
+inline fn page_rows(name: Str, count: Size, selected: Size, fits: Bool, row: fn(Size)) -> Size {
+  if not fits {
+    ui.text("This page needs a wider window.", style: Style { bold: true })
+  }
+
+  ui.list(name, count, selected, height: if fits { :fill } else { :fixed(0) }, row)
 }
 
 // Lists every part of the week's ranges if there's room, and otherwise fewer, but always one.
@@ -143,15 +163,20 @@ fn week_details(forecast: Forecast, week: Size, most: Size) -> Text {
 }
 
 fn cavern_page(edit state: App, row: Size, field: BandField) {
-  count = Setting.all.size + state.season().cavern.bands.size
-  selected = ui.list("cavern", count, row, at => {
-    if at == Setting.all.size { bands_header() }
-    ui.styled_text(cavern_row(state, at), wraps: false)
-  })
+  ui.with_size((columns, _) => {
+    room = columns - scrollbar_width
+    widths = if roomy_widths.sum() <= room { roomy_widths } else { closed_up_widths }
+    has_notes = roomy_widths.sum() + widest_note(state.season().cavern) <= room
+    count = Setting.all.size + state.season().cavern.bands.size
+    selected = page_rows("cavern", count, row, widths.sum() <= room, at => {
+      if at == Setting.all.size { bands_header(widths) }
+      ui.styled_text(cavern_row(state, at, widths, has_notes), wraps: false)
+    })
 
-  if selected != row {
-    state.go_to(app.cavern_cell(state.season(), selected, field))
-  }
+    if selected != row {
+      state.go_to(app.cavern_cell(state.season(), selected, field))
+    }
+  })
 
   if is_command(state, 'a', "add a band") { state.add_band() }
   removal = if state.typed is none { "remove it" } else { "remove the band" }
@@ -159,29 +184,39 @@ fn cavern_page(edit state: App, row: Size, field: BandField) {
   if ui.is_pressed(:tab, help: "weeks") { state.switch_page() }
 }
 
-fn bands_header() {
+fn bands_header(widths: [Size; 3]) {
   ui.label("")
-  ui.label("Weekly pumping limits, by the stock that the week opens with")
-  titles = BandField.all.map(field => field.title.pad_start(cavern_cell_width)).join("")
+  ui.text("Weekly pumping limits, by the stock that the week opens with")
+  titles = BandField.all.map(field => field.title.pad_start(widths[Int(field)])).join("")
   ui.label(titles, style: Style { bold: true, underline: true })
 }
 
-fn cavern_row(state: App, row: Size) -> List<Run> {
+fn cavern_row(state: App, row: Size, widths: [Size; 3], has_notes: Bool) -> List<Run> {
   if Setting.all.get(row) is some(setting) {
-    title = Run { text: setting.title.pad_start(cavern_cell_width) }
-    return [title, cavern_value(state, :setting(setting))]
+    title = Run { text: setting.title.pad_start(widths[0]) }
+    return [title, cavern_value(state, :setting(setting), widths[1])]
   }
 
   band = row - Setting.all.size
-  stocks = pumping.stocks_in(state.season().cavern, band)
-  note = if stocks.is_empty() { "above the capacity" } else { "for {words.stock_range(stocks)}" }
-  BandField.all.map(field => cavern_value(state, :band(band, field)))
-    + [Run { text: "   {note}", style: Style { dim: true } }]
+  values = BandField.all.map(field => cavern_value(state, :band(band, field), widths[Int(field)]))
+  if not has_notes { return values }
+  values + [Run { text: band_note(state.season().cavern, band), style: Style { dim: true } }]
 }
 
-fn cavern_value(state: App, cell: Cell) -> Run {
-  text = entries.text_in(state.season(), cell).pad_start(cavern_cell_width)
+fn cavern_value(state: App, cell: Cell, width: Size) -> Run {
+  text = entries.text_in(state.season(), cell).pad_start(width)
   Run { text, style: Style { reverse: cell == state.cursor } }
+}
+
+fn band_note(cavern: Cavern, band: Size) -> Text {
+  stocks = pumping.stocks_in(cavern, band)
+  if stocks.is_empty() { "   above the capacity" } else { "   for {words.stock_range(stocks)}" }
+}
+
+fn widest_note(cavern: Cavern) -> Size {
+  var width = 0
+  for band in 0..cavern.bands.size { width = max(width, band_note(cavern, band).char_count()) }
+  width
 }
 
 // Takes every key but Ctrl-C, before the page or the title bar's Shift-O can act on it.
@@ -216,11 +251,14 @@ fn entry_line(state: App) {
   }
 
   prompt = words.prompt(state.cursor)
-  if state.typed is some(text) {
-    ui.label("{prompt}: {text}_", style: Style { color: :yellow, bold: true })
-  } else {
-    ui.label(prompt, style: Style { dim: true })
-  }
+  text = state.typed else return ui.label(prompt, style: Style { dim: true })
+  ui.with_size(height: :fixed(1), (columns, _) => {
+    // The prompt gives way to the entry, and then the entry's start gives way to its end.
+    entry = "{text}_"
+    room = columns - tui.display_width(entry)
+    line = if room > 2 { "{tui.truncate(prompt, room - 2)}: {entry}" } else { entry }
+    ui.label(line, style: Style { color: :yellow, bold: true }, first_column: max(-room, 0))
+  })
 }
 
 // A key that moves enters what was typed even if it has nowhere to go, or the next digit would join
