@@ -851,3 +851,40 @@ test "at any width, an entry can be seen in every kind of cell" (columns: Narrow
     expect render(edit session, edit state).text().contains("{in_sight}_")
   }
 }
+
+fn click(column: Int, row: Int) -> Text {
+  "\x1b[<0;{column + 1};{row + 1}M\x1b[<0;{column + 1};{row + 1}m"
+}
+
+// Returns a click under this title, in the row that starts with this word.
+fn Typed.click_on(self, first_word: Str, title: Str) -> Text {
+  lines = @screen.lines()
+  top = lines.find_where(line => line.contains(title)) else panic("there's no {title}")
+  row = lines[top..].find_where(line => line.words().first() == first_word)
+    else panic("it's hidden")
+  click(lines[top].find_bytes(title) else 0, top + row)
+}
+
+test "a click chooses the column too, or keeps it if that can't be edited" {
+  shown = typing("", example())
+  keys = shown.click_on("5", "Promise") + "40\r"
+  typed = typing(keys, example())
+  expect typed.state.season().weeks[4] == Week { price: 28.75, promise: 40 }
+  expect typed.says("€12,193.40")
+  expect typing(keys + shown.click_on("2", "Safe open"), example()).state.cursor
+    == :week(1, :promise)
+}
+
+test "a click chooses one of a band's figures" {
+  on_band = typing("\t", example()).click_on("250", "Most withdrawn")
+  expect typing("\t{on_band}60\r", example()).says("€12,593.55")
+}
+
+test "a click in the same row enters what was typed, and goes nowhere if that's refused" {
+  on_trial = typing("", example()).click_on("1", "Trial")
+  typed = typing("35{on_trial}10\r", example())
+  expect typed.state.season().weeks[0] == Week { price: 35, trial: 10 } and typed.says("€12,323.80")
+
+  refused = typing("3q{on_trial}", example())
+  expect refused.says("A price is from") and refused.state.cursor == :week(0, :price)
+}
