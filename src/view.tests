@@ -888,3 +888,93 @@ test "a click in the same row enters what was typed, and goes nowhere if that's 
   refused = typing("3q{on_trial}", example())
   expect refused.says("A price is from") and refused.state.cursor == :week(0, :price)
 }
+
+// Returns the title that this column of the screen is under, going by the right end of each. The
+// space that parts two of the table's columns is under neither.
+fn title_over(header: Str, titles: [Str], column: Int, gap: Int) -> Size? {
+  var start = 0
+  for at, title in titles {
+    after = start + (header[start..].find_bytes(title) else continue) + title.size
+    if start + gap <= column < after { return at }
+    start = after
+  }
+
+  none
+}
+
+// Clicks in the row that starts with this word, and checks that an unfinished entry stays in its
+// own cell, and that the next would go to `wanted`.
+fn check_click(before: App, columns: Size, place: (Text, Int), wanted: Cell, is_on_cursor: Bool) {
+  (first_word, column) = place
+  for entry in ["", "70", "7k"] {
+    var state = copy before, session = ui.Session.new((columns, 24), theme)
+    session.send_keys(entry)
+    lines = render(edit session, edit state).text().lines().map(line => Text(line))
+    row = lines.find_where(line => line.words().first() == first_word) else panic("it's hidden")
+    session.send_keys(click(column, row))
+    _ = render(edit session, edit state)
+    if not entry.is_empty() and (is_on_cursor or entry == "7k") {
+      expect state.typed == entry and state.cursor == before.cursor
+      expect state.season() == before.season() and state.notice.is_empty() == is_on_cursor
+      continue
+    }
+
+    entered = if entry.is_empty() {
+      before.season()
+    } else {
+      entries.with_entry(before.season(), before.cursor, entry)
+    }
+
+    expect state.season() == entered and state.cursor == wanted and state.typed is none
+  }
+}
+
+type Wide = Int where 48 <= it <= 100
+
+test "a click anywhere in a week's row goes to the cell under it, or keeps the column" (
+  columns: Wide,
+  column_choice: u8,
+  row_choice: u8,
+  has_promise: Bool,
+) {
+  start = if has_promise { WeekField.promise } else { :price }
+  before = typing(end + right.repeat(Int(start)), starting.blank(model.monday), columns)
+  lines = before.screen.lines()
+  top = lines.find_where(line => line.starts_with("Wk ")) else panic("there's no header")
+  titles = [
+    "Wk", "Starts", "Price", "Closed", "Promise", "Trial", "Safe open", "Open", "Limits", "Flow",
+  ]
+
+  for column in Int(column_choice % 4)..columns - 1 by 4 {
+    field: WeekField? = match title_over(lines[top], titles, column, gap: 1).map(at => titles[at]) {
+      some("Price") => :price
+      some("Closed") => :closure
+      some("Promise") => :promise
+      some("Trial") => :trial
+      some("Flow") => :actual
+      else => none
+    }
+
+    for above in [0, 1 + row_choice % 9] {
+      wanted = Cell.week(51 - above, field else start)
+      is_on_cursor = above == 0 and field == start
+      check_click(before.state, columns, ("{52 - above}", column), wanted, is_on_cursor)
+    }
+  }
+}
+
+test "a click anywhere in a band's row goes to the figure under it, or keeps the column" {
+  columns = each(40, 45, 50, 80)
+  before = typing(to_second_band + right, columns: columns)
+  lines = before.screen.lines()
+  top = lines.find_where(line => line.contains("From stock")) else panic("there's no header")
+  titles = BandField.all.map(field => field.title)
+  for column in 0..columns - 1 {
+    field = title_over(lines[top], titles, column, gap: 0).map(at => BandField.all[at])
+    for band in 0..2 {
+      wanted = Cell.band(band, field else :max_added)
+      is_on_cursor = band == 1 and field == :max_added
+      check_click(before.state, columns, ("{50 * band}", column), wanted, is_on_cursor)
+    }
+  }
+}
