@@ -26,6 +26,8 @@
     cent.
 13. With a fee of 0, every plan and every amount is what it would be if there were no such setting.
 14. No row shows part of a figure.
+15. What I type after clicking a cell that I can edit goes into that cell, unless an earlier entry
+    was refused.
 
 ## Decided by the owner
 - Pumping limits change in steps: the planner enters bands of stock, each with its own limits. Steps
@@ -64,6 +66,10 @@
 - A narrow screen leaves out the gauge, then the limits, the dates, Close and Open. The cavern's page
   leaves out its notes, and then closes up its columns. A page that still doesn't fit asks for a
   wider window in its place. The prompt is shortened to keep the entry in sight.
+- A click anywhere in the width of Price, Closed, Promise, Trial, Flow or one of a band's figures
+  puts the cursor on that cell. Elsewhere in a row, it chooses the row and keeps the column. A click
+  on another cell first enters an unfinished entry where it was typed, even in the same row. If
+  that's refused, the cursor stays.
 
 ## Other rules
 - A week either adds gas or withdraws it, and never both.
@@ -92,6 +98,9 @@
   and that key.
 - A key that moves enters what was typed, even at the table's edge or with Shift or Ctrl held.
   Ctrl-H is Backspace, and Ctrl-J is Enter at the end of an entry.
+- The space between two of the table's columns belongs to neither. A click there, or on a cell that
+  can't be edited, enters an unfinished entry even if the cursor stays. A setting's whole row counts
+  as its cell.
 - A paste is refused while an entry is unfinished. Otherwise a tab in it is reported before any other
   fault.
 - During the question about dropping weeks, Ctrl-C and signals end the program as usual, with the

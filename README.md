@@ -21,7 +21,7 @@ Wk Starts Price Closed Promise Trial Safe open Open  Limits Flow Close Stock
 
 | Key | What it does |
 |-|-|
-| Arrows, Page Up, Page Down, Home, End | Move |
+| Arrows, Page Up, Page Down, Home, End, a click | Move |
 | A number, then Enter | Enter it. In Trial or Flow, `40` adds gas and `-40` withdraws it. Esc drops it |
 | Delete | Clear the cell, or remove a record or a band |
 | `c` | Close the week for gas going in, coming out or both |
@@ -139,6 +139,7 @@ gets written, and that a save follows each change and comes last when you quit.
 - The keys, undo and pasting, the reading of prices, fees and dates, and that a good entry is
   accepted. Generated keys have to enter just the number that they spell, or be refused with a
   notice.
+- That a click goes to the cell under it, anywhere in a row, and first enters what was typed.
 - That no letter acts as a command during an entry. Each is tried in every kind of cell.
 - How long planning takes, on a few large seasons.
 - Files that were edited by hand, and that the text reaches the disk, including on a full disk, in a

@@ -8,6 +8,9 @@ import ./records
 import ./rules
 import ./season { Closure, Move, Season, Week }
 
+// Where a click landed: on a cell that can be edited, or elsewhere in a week's or a band's row.
+pub type Spot = cell(Cell) | week(Size) | band(Size)
+
 pub type App {
   pub readonly forecast: Forecast,
   pub readonly cursor: Cell = :week(0, :price),
@@ -142,6 +145,17 @@ pub fn App.finish_entry(edit self) -> Bool {
 // As in a spreadsheet, leaving a cell enters what was typed there.
 pub fn App.go_to(edit self, cell: Cell) {
   if cell != @cursor and @finish_entry() { @cursor = cell }
+}
+
+// Away from a cell that can be edited, this keeps the column. It enters what was typed even if the
+// cursor then stays, or the next digit would join the same entry.
+pub fn App.click(edit self, spot: Spot) {
+  if spot == :cell(@cursor) or not @finish_entry() { return }
+  @cursor = match spot {
+    :cell(cell) => cell
+    :week(week) => :week(week, if @cursor is :week(_, field) { field } else { @last_field })
+    :band(band) => :band(band, if @cursor is :band(_, field) { field } else { :from })
+  }
 }
 
 // Moves by rows and columns, and stops at the edges.

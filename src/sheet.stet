@@ -58,6 +58,17 @@ fn total_width(columns: [(Column, Size)]) -> Int { columns.sum(((_, width)) => w
 // Without the gauge. This is above the screen's width if even the fewest columns don't fit.
 pub fn Layout.width(self) -> Int { total_width(@columns) }
 
+// Returns none for the space between two columns, and for the gauge.
+pub fn Layout.column_at(self, position: Int) -> Column? {
+  var start = 0
+  for (column, width) in @columns {
+    if start <= position < start + width { return column }
+    start += width + 1
+  }
+
+  none
+}
+
 pub fn Layout.header(self) -> Text {
   titles = @columns.map(((column, width)) => column.title.pad_start(width)).join(" ")
   if @gauge_width == 0 { titles } else { "{titles} Stock" }

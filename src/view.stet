@@ -1,7 +1,7 @@
 // What the screen shows, and what each key does.
 import extra/term_ui as ui
 import extra/tui { Run, Style }
-import ./app { App }
+import ./app { App, Spot }
 import ./document { Document }
 import ./entries { BandField, Cell, Setting, WeekField }
 import ./forecast { Forecast }
@@ -107,7 +107,9 @@ fn weeks_page(edit state: App, week: Size, field: WeekField) {
 
     selected = page_rows("weeks", state.season().weeks.size, week, fits, at => {
       cursor: Column? = if at == week { column_of(field) } else { none }
-      ui.styled_text(layout.row(state.forecast, at, cursor), wraps: false)
+      if clickable_row(layout.row(state.forecast, at, cursor)) is some(position) {
+        state.click(week_spot(layout, at, position))
+      }
     })
 
     if selected != week { state.go_to(:week(selected, field)) }
@@ -134,6 +136,26 @@ inline fn page_rows(name: Str, count: Size, selected: Size, fits: Bool, row: fn(
   }
 
   ui.list(name, count, selected, height: if fits { :fill } else { :fixed(0) }, row)
+}
+
+// Returns how far along the row it was clicked, if it was.
+fn clickable_row(take runs: List<Run>) -> Int? {
+  var position: Int? = none
+  ui.row(() => {
+    ui.styled_text(runs, wraps: false, width: :fill)
+    ui.on_event(event => {
+      if event is :mouse(mouse) and mouse.act == :press(:left) { position = mouse.column }
+      position is not none
+    })
+  })
+
+  position
+}
+
+fn week_spot(layout: Layout, week: Size, position: Int) -> Spot {
+  column = layout.column_at(position)
+  field = WeekField.all.first_where(field => column_of(field) == column) else return :week(week)
+  :cell(:week(week, field))
 }
 
 // Lists every part of the week's ranges if there's room, and otherwise fewer, but always one.
@@ -170,7 +192,9 @@ fn cavern_page(edit state: App, row: Size, field: BandField) {
     count = Setting.all.size + state.season().cavern.bands.size
     selected = page_rows("cavern", count, row, widths.sum() <= room, at => {
       if at == Setting.all.size { bands_header(widths) }
-      ui.styled_text(cavern_row(state, at, widths, has_notes), wraps: false)
+      if clickable_row(cavern_row(state, at, widths, has_notes)) is some(position) {
+        state.click(cavern_spot(widths, at, position))
+      }
     })
 
     if selected != row {
@@ -206,6 +230,14 @@ fn cavern_row(state: App, row: Size, widths: [Size; 3], has_notes: Bool) -> List
 fn cavern_value(state: App, cell: Cell, width: Size) -> Run {
   text = entries.text_in(state.season(), cell).pad_start(width)
   Run { text, style: Style { reverse: cell == state.cursor } }
+}
+
+fn cavern_spot(widths: [Size; 3], row: Size, position: Int) -> Spot {
+  if Setting.all.get(row) is some(setting) { return :cell(:setting(setting)) }
+  band = row - Setting.all.size
+  field = BandField.all.first_where(field => position < widths[..Int(field) + 1].sum())
+    else return :band(band)
+  :cell(:band(band, field))
 }
 
 fn band_note(cavern: Cavern, band: Size) -> Text {
