@@ -170,6 +170,47 @@ test "however it's ended, the last change is saved" with scenarios {
   })
 }
 
+// Entries, a paste, and commands that do and don't need a plan.
+const changes = [
+  "7\r", "45\r", "\x1b[200~60\n1\x1b[201~", "\x1b[A", "\x1b[B", "\x1b[C", "d", "c", "l", "r", "x",
+  "u",
+]
+
+type Changes = List<u8> where it.size <= 8
+
+test "what's typed just before a close or a signal is saved as it would be by Ctrl-C" (
+  choices: Changes,
+  way: u8,
+) with scenarios {
+  scenarios.run(main, autostart: false, () => {
+    keys = choices.map(choice => changes[choice % changes.size]).join("")
+    patient = open("--example plan.json")
+    patient.type_text("1\r{keys}\x03")
+    expect patient.wait_for_exit(5s) == 130
+    (wanted_file, wanted_weeks) = (read_file("plan.json"), saved_weeks())
+    remove_file("plan.json")
+
+    // Planning takes no time here, so a slow save of the first entry keeps the program busy
+    // instead.
+    hasty = open("--example plan.json")
+    scenarios.set_disk_fault(:slow(6s))
+    hasty.type_text("1\r")
+    scenarios.wait(each(0s, 1s, 7s))
+    hasty.type_text(keys)
+    match way % 5 {
+      0 => hasty.close_input()
+      1 => hasty.signal(:term)
+      2 => hasty.signal(:hup)
+      3 => hasty.signal(:int)
+      else => hasty.signal(:quit)
+    }
+
+    expect hasty.wait_for_exit(2m) is not none and saved_weeks() == wanted_weeks
+    file = read_file("plan.json") else panic("there's no file")
+    expect file == wanted_file or not file.contains("schedule")
+  })
+}
+
 test "ending the program at the question about weeks saves the whole season" with scenarios {
   scenarios.run(main, autostart: false, () => {
     program = open("--example plan.json")
