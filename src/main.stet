@@ -10,6 +10,7 @@ import extra/term_ui as ui
 import ./app { App }
 import ./document { Document }
 import ./forecast { Forecast }
+import ./keyboard
 import ./saved
 import ./starting
 import ./view
@@ -22,9 +23,6 @@ data Options {
 }
 
 Options is cli.Cli { file as "FILE" }
-
-// How long the program has to finish after a signal such as SIGTERM.
-const time_to_stop = 5s
 
 const save_delay = 250ms
 const check_delay = 3s
@@ -66,17 +64,24 @@ fn overwrite_key(edit state: State) {
   }
 }
 
-// Takes over the terminal, runs the view until it ends, and then puts the terminal back.
-fn run_on_screen(edit state: State) -> ui.Ending {
+fn run_view(edit state: State) -> ui.Ending {
   // Otherwise Esc and a quick 5 would be read as Alt-5, and both keys would be lost.
   options = ui.Options { theme: view.theme, uses_alt: false }
-  (ending, received) = terminal.full_screen(time_to_stop, screen => with ScreenIo = screen.io() {
-    ui.run(edit state, options, (edit draft, edit provider) => with ui.View = edit provider {
-      view.title_bar(draft.document, draft.app.forecast)
-      overwrite_key(edit draft)
-      view.show(edit draft.app)
-      autosave(edit draft)
-    })
+  ui.run(edit state, options, (edit draft, edit provider) => with ui.View = edit provider {
+    view.title_bar(draft.document, draft.app.forecast)
+    overwrite_key(edit draft)
+    view.show(edit draft.app)
+    autosave(edit draft)
+  })
+}
+
+// Takes over the terminal, runs the view until it ends, and then puts the terminal back. A signal
+// sets no time limit, since all that was typed before it has to take effect.
+fn run_on_screen(edit state: State) -> ui.Ending {
+  (ending, received) = terminal.full_screen(forever, screen => {
+    with ScreenIo = screen.io(), keyboard.Unread = keyboard.Buffer.new() {
+      keyboard.read_ahead(() => with ScreenIo = keyboard.Buffered {} { run_view(edit state) })
+    }
   })
 
   // If a signal stopped the program, it exits by that signal once main has returned.
