@@ -7,12 +7,13 @@ import ./forecast { Forecast }
 import ./records
 import ./rules
 import ./season { Closure, Move, Season, Week }
+import ./work { Work }
 
 // Where a click landed: on a cell that can be edited, or elsewhere in a week's or a band's row.
 pub type Spot = cell(Cell) | week(Size) | band(Size)
 
 pub type App {
-  pub readonly forecast: Forecast,
+  pub readonly work: Work,
   pub readonly cursor: Cell = :week(0, :price),
   // An entry for the cursor's cell that isn't finished yet.
   pub readonly typed: Text? = none,
@@ -30,11 +31,11 @@ pub type App {
   history: List<Frozen<(Season, Cell)>> = [],
 }
   claim every pub method except [drop_weeks] {
-    only_drops_empty_weeks(old @forecast.season, @forecast.season)
+    only_drops_empty_weeks(old @work.season, @work.season)
   }
   // A season only grows by empty weeks, so undo drops no others.
   claim every at, earlier in @history {
-    only_drops_empty_weeks(@history.get(at + 1)?.0 else @forecast.season, earlier.0)
+    only_drops_empty_weeks(@history.get(at + 1)?.0 else @work.season, earlier.0)
   }
   claim every earlier in @history { rules.has_sound_records(earlier.0) }
 
@@ -49,9 +50,11 @@ spec fn only_drops_empty_weeks(before: Season, after: Season) -> Bool {
   }
 }
 
-pub fn App.new(take forecast: Forecast) -> App { App { forecast } }
+pub fn App.new(take work: Work) -> App { App { work } }
 
-pub fn App.season(self) -> read Season { @forecast.season }
+pub fn App.season(self) -> read Season { @work.season }
+
+pub fn App.forecast(self) -> read Forecast { @work.forecast else panic("each change is planned") }
 
 // Every change to the season comes through here, so each is planned for and can be undone. Returns
 // false if it's refused, because the records couldn't all be true after it.
@@ -68,7 +71,7 @@ fn App.change(edit self, take changed: Season) -> Bool {
   }
 
   @history.push(Frozen.of((@season(), @cursor)))
-  @forecast = Forecast.new(changed)
+  @work = Work.new(changed).planned()
   true
 }
 
@@ -240,7 +243,7 @@ pub fn App.toggle_lock(edit self) {
   :week(week, _) = @cursor else return
   var changed = copy @season()
   if changed.weeks[week].trial is none {
-    move = @forecast.move(week) else return @notice.add("There's no plan to lock this week at.")
+    move = @forecast().move(week) else return @notice.add("There's no plan to lock this week at.")
     changed.weeks[week].trial = move.flow()
   } else {
     changed.weeks[week].trial = none
@@ -253,7 +256,7 @@ pub fn App.toggle_lock(edit self) {
 pub fn App.record_as_planned(edit self) {
   proved require @typed is none
   claim @season() == Season { ..old @season(), weeks: @season().weeks }
-  claim if old @cursor is :week(last, _) and old @forecast.outcome is :planned(plan) {
+  claim if old @cursor is :week(last, _) and (old @forecast()).outcome is :planned(plan) {
     @season().weeks.size == plan.moves.size and every at, week in (old @season()).weeks {
       @season().weeks[at]
         == if at <= last { Week { ..week, actual: plan.moves[at].flow() } } else { week }
@@ -265,10 +268,10 @@ pub fn App.record_as_planned(edit self) {
   @notice.clear()
   :week(last, _) = @cursor else return
   :planned(plan) =
-    @forecast.outcome else return @notice.add("There's no plan to record flows from.")
+    @forecast().outcome else return @notice.add("There's no plan to record flows from.")
   var changed = copy @season()
-  for at in @forecast.recorded.size..last + 1 { changed.weeks[at].actual = plan.moves[at].flow() }
-  spec count = max(@forecast.recorded.size, last + 1)
+  for at in @forecast().recorded.size..last + 1 { changed.weeks[at].actual = plan.moves[at].flow() }
+  spec count = max(@forecast().recorded.size, last + 1)
   proof a_plan_can_be_recorded(@season(), changed, plan.moves, count, count)
   _ = @change(changed)
 }
@@ -288,6 +291,6 @@ pub fn App.undo(edit self) {
 
   @notice.clear()
   earlier = @history.pop() else return @notice.add("There's nothing to undo.")
-  @forecast = Forecast.new(earlier.0)
+  @work = Work.new(earlier.0).planned()
   @cursor = earlier.1
 }

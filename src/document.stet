@@ -1,8 +1,8 @@
 // The season's file on disk, and whether it holds what's on the screen.
 import io
-import ./forecast { Forecast }
 import ./saved
 import ./season { Season }
+import ./work { Work }
 
 // How long a save waits for another copy of this program to finish its own.
 const turn_wait = 1s
@@ -22,8 +22,8 @@ pub type Document {
   pub readonly path: Path,
   // Why the last save failed, if it did.
   pub readonly problem: Problem? = none,
-  // The season that the file held when it was last looked at, along with its schedule.
-  holds: Season? = none,
+  // The season that the file held after the last save, and whether it had been planned by then.
+  holds: (Season, Bool)? = none,
   // The contents that a save may replace. A save that failed may still have taken effect, so there
   // can be several.
   ours: List<List<u8>> = [],
@@ -32,36 +32,42 @@ pub type Document {
 pub fn Document.new(take path: Path) -> Document { Document { path } }
 
 // Returns none if there's no file yet.
-pub fn Document.load(edit self) -> Forecast? {
+pub fn Document.load(edit self) -> Work? {
   contents = io.read(@path) catch io.Error { reason: :missing, .. } { return none }
-  forecast = Forecast.new(saved.decode(contents))
-
-  // After an edit by hand the schedule may be out of date, and then the file has to be saved again.
-  if contents == saved.encode(forecast) { @holds = forecast.season }
+  work = Work.new(saved.decode(contents))
   @ours = [contents]
-  forecast
+  work
 }
 
-pub fn Document.is_saved(self, forecast: Forecast) -> Bool { @holds == forecast.season }
+pub fn Document.is_saved(self, work: Work) -> Bool { @holds == (work.season, work.is_planned()) }
 
-// Whether this call has written the file, or has read this forecast's text from it.
-pub spec fn was_just_saved(path: Path, forecast: Forecast) -> Bool {
+// Whether this call has written the file, or has read this work from it.
+pub spec fn was_just_saved(path: Path, work: Work) -> Bool {
   (any io.update(to, _, _, _) returned _ { to == path }) or any io.read(from, _) returned found {
-    from == path and found == saved.encode(forecast).bytes
+    from == path and (found == saved.encode_work(work).bytes or is_enough_for(work, found))
   }
+}
+
+// Until there's a plan, a file that has the figures is left as it is. Otherwise just opening one
+// could cost it its schedule.
+fn is_enough_for(work: Work, contents: [u8]) -> Bool {
+  not work.is_planned() and ((saved.decode(contents) == work.season) catch _ { false })
 }
 
 // Replaces the file whole or not at all. What another program has written there is left alone,
 // unless `overwrites` is set. A file that's still as it was saved is only read, so it may be one
 // that can't be written.
-pub fn Document.save(edit self, forecast: Forecast, overwrites: Bool = false) {
-  claim @is_saved(forecast) == (@problem is none)
-  claim if @problem is none { was_just_saved(@path, forecast) } else { @holds is none }
+pub fn Document.save(edit self, work: Work, overwrites: Bool = false) {
+  claim @is_saved(work) == (@problem is none)
+  claim if @problem is none { was_just_saved(@path, work) } else { @holds is none }
 
-  contents = saved.encode(forecast).into_bytes()
-  is_intact =
-    @problem is none and @is_saved(forecast) and ((io.read(@path) == contents) catch _ { false })
-  if is_intact { return }
+  contents = saved.encode_work(work).into_bytes()
+  if @problem is none and (io.read(@path) catch _ { none }) is some(found) {
+    if @ours == [found] and (found == contents or is_enough_for(work, found)) {
+      @holds = (work.season, work.is_planned())
+      return
+    }
+  }
 
   @holds = none
   io.update(@path, wait: turn_wait, found => {
@@ -82,5 +88,5 @@ pub fn Document.save(edit self, forecast: Forecast, overwrites: Bool = false) {
     return
   }
 
-  (@holds, @ours, @problem) = (forecast.season, [contents], none)
+  (@holds, @ours, @problem) = ((work.season, work.is_planned()), [contents], none)
 }

@@ -4,9 +4,9 @@ import ./season { Week }
 
 with Fs, Disk, FileInfo, FileControl = FakeDisk.new()
 
-fn promising(units: Int) -> Forecast {
-  Forecast.new(model.two_bands([Week { promise: units }], 80))
-}
+fn unplanned(units: Int) -> Work { Work.new(model.two_bands([Week { promise: units }], 80)) }
+
+fn promising(units: Int) -> Work { unplanned(units).planned() }
 
 fn opened() -> Document {
   var document = Document.new("plan.json")
@@ -21,7 +21,37 @@ test "what's saved is there when the file is opened again" {
   expect document.load() is none
   document.save(promising(3))
   expect document.is_saved(promising(3)) and not document.is_saved(promising(4))
-  expect opened().is_saved(promising(3))
+  expect document.load()?.season == promising(3).season
+}
+
+test "figures that are still being planned are saved with no schedule, and then with theirs" {
+  var document = opened()
+  document.save(promising(3))
+  document.save(unplanned(4))
+  expect promise_on_disk() == 4 and not io.read("plan.json").contains("schedule")
+  expect document.is_saved(unplanned(4)) and not document.is_saved(promising(4))
+  document.save(promising(4))
+  expect io.read("plan.json") == saved.encode_work(promising(4))
+}
+
+test "a file that's opened again isn't written to, before or after it's planned" {
+  var first = opened()
+  first.save(promising(3))
+  changes = Fs.changes_tried
+  var second = opened()
+  for work in [unplanned(3), promising(3)] {
+    second.save(work)
+    expect second.is_saved(work) and Fs.changes_tried == changes
+  }
+}
+
+test "another program's change is noticed during planning, even if the figures are the same" {
+  var document = opened()
+  document.save(unplanned(3))
+  theirs = io.read_text("plan.json") + "\n"
+  io.save("plan.json", theirs)
+  document.save(unplanned(3))
+  expect document.problem == :changed_elsewhere and io.read("plan.json") == theirs
 }
 
 test "a file that's still as it was saved isn't written to" {
@@ -33,7 +63,7 @@ test "a file that's still as it was saved isn't written to" {
 }
 
 test "a file whose figures were edited by hand needs its schedule saved again" {
-  io.save("plan.json", saved.encode(promising(3)).replace(`"promise": 3`, `"promise": 11`))
+  io.save("plan.json", saved.encode_work(promising(3)).replace(`"promise": 3`, `"promise": 11`))
   var document = opened()
   expect not document.is_saved(promising(11))
   document.save(promising(11))
@@ -41,7 +71,7 @@ test "a file whose figures were edited by hand needs its schedule saved again" {
 }
 
 test "a schedule that was tampered with is replaced by the right one" {
-  right = saved.encode(promising(3))
+  right = saved.encode_work(promising(3))
   (before, after) = each(
     (`"added": 0`, `"added": -1`),
     (`"withdrawn": 3`, `"withdrawn": 4`),
@@ -113,6 +143,6 @@ test "a power cut leaves the old file or the new one" {
   document.save(promising(2))
   Disk.restart(each(0..10))
   contents = io.read("plan.json")
-  expect contents == saved.encode(promising(2))
-    or (contents == saved.encode(promising(1)) and not document.is_saved(promising(2)))
+  expect contents == saved.encode_work(promising(2))
+    or (contents == saved.encode_work(promising(1)) and not document.is_saved(promising(2)))
 }

@@ -9,11 +9,11 @@ import time
 import extra/term_ui as ui
 import ./app { App }
 import ./document { Document }
-import ./forecast { Forecast }
 import ./keyboard
 import ./saved
 import ./starting
 import ./view
+import ./work { Work }
 
 // Plans a gas cavern's season. The figures and the schedule are kept in FILE, which is created if
 // it's missing.
@@ -34,41 +34,44 @@ type Failure { message: LogLine }
 
 type State { app: App, document: Document }
 
-fn first_forecast(edit file: Document, wants_example: Bool) -> Forecast {
+fn first_work(edit file: Document, wants_example: Bool) -> Work {
   loaded = file.load() catch e { fail Failure { message: "can't open {file.path}: {e}" } }
-  if loaded is some(forecast) {
+  if loaded is some(work) {
     if wants_example {
       fail Failure { message: "{file.path} exists, and --example needs a new file" }
     }
 
-    return forecast
+    return work
   }
 
   first_day = starting.next_first_day(time.date(Clock.now()))
     else fail Failure { message: "this computer's clock is centuries off" }
-  Forecast.new(if wants_example { starting.example(first_day) } else { starting.blank(first_day) })
+  Work.new(if wants_example { starting.example(first_day) } else { starting.blank(first_day) })
 }
 
 // Saves soon after a change, and every few seconds otherwise. That tries a failed save again, and
 // notices if another program has replaced or removed the file.
 fn autosave(edit state: State) {
-  has_change = state.document.problem is none and not state.document.is_saved(state.app.forecast)
+  has_change = state.document.problem is none and not state.document.is_saved(state.app.work)
   is_due = if has_change { ui.every("save", save_delay) } else { ui.every("check", check_delay) }
-  if is_due { state.document.save(state.app.forecast) }
+  if is_due { state.document.save(state.app.work) }
 }
 
 // This has to come before the view, which would type the O into a cell.
 fn overwrite_key(edit state: State) {
   if state.document.problem is :changed_elsewhere and view.is_command(state.app, 'O') {
-    state.document.save(state.app.forecast, overwrites: true)
+    state.document.save(state.app.work, overwrites: true)
   }
 }
 
 fn run_view(edit state: State) -> ui.Ending {
+  // After an edit by hand the schedule may be out of date. If it's not, this only reads the file.
+  state.document.save(state.app.work)
+
   // Otherwise Esc and a quick 5 would be read as Alt-5, and both keys would be lost.
   options = ui.Options { theme: view.theme, uses_alt: false }
   ui.run(edit state, options, (edit draft, edit provider) => with ui.View = edit provider {
-    view.title_bar(draft.document, draft.app.forecast)
+    view.title_bar(draft.document, draft.app.work)
     overwrite_key(edit draft)
     view.show(edit draft.app)
     autosave(edit draft)
@@ -91,18 +94,16 @@ fn run_on_screen(edit state: State) -> ui.Ending {
 
 fn save_or_print(edit state: State) {
   claim state.app.season() == old state.app.season()
-  claim if succeeds { state.document.is_saved(state.app.forecast) }
+  claim if succeeds { state.document.is_saved(state.app.work) }
 
   // An earlier save won't do, since another program may have replaced the file after it.
-  claim if succeeds {
-    document.was_just_saved(state.document.path, state.app.forecast)
-  }
+  claim if succeeds { document.was_just_saved(state.document.path, state.app.work) }
 
   claim if fails {
     any Console.print(line) returned _ { line == saved.encode_figures(state.app.season()) }
   }
 
-  state.document.save(state.app.forecast)
+  state.document.save(state.app.work)
   if state.document.problem is some(problem) {
     Console.print(saved.encode_figures(state.app.season()))
     fail Failure { message: "not saved: {problem}. Put the line above in a file to open it again" }
@@ -113,8 +114,8 @@ fn run(options: Options) -> ui.Ending {
   claim if succeeds { save_or_print returned _ }
 
   var file = Document.new(options.file.path())
-  forecast = first_forecast(edit file, options.example)
-  var state = State { app: App.new(forecast), document: file }
+  work = first_work(edit file, options.example)
+  var state = State { app: App.new(work.planned()), document: file }
   ending = run_on_screen(edit state) catch e {
     fail Failure { message: "can't use the terminal: {e}" }
   }

@@ -5,6 +5,7 @@ import server/scenarios {
   HostProcess, becomes_true, main_host, read_file, read_file_bytes, remove_file, run_command,
   start_command, write_file,
 }
+import ./forecast { Forecast }
 import ./model
 import ./season
 

@@ -8,6 +8,7 @@ import ./records
 import ./rules
 import ./season { Euros, Move, Plan, Season, Units }
 import ./words
+import ./work { Work }
 
 // The schedule is for others to read. It's worked out again when the file is opened, so a file
 // that's written by hand can leave it out.
@@ -46,6 +47,19 @@ pub fn encode(forecast: Forecast) -> Text {
   claim decode(result) == forecast.season
 
   json.pretty(json.encode(Saved { season: forecast.season, schedule: schedule(forecast) })) + "\n"
+}
+
+// Figures that are still being planned have no schedule.
+pub fn encode_work(work: Work) -> Text {
+  claim match work.forecast {
+    some(forecast) => result == encode(forecast)
+    none => json.means_as_saved(result, Saved { season: work.season })
+  }
+
+  claim decode(result) == work.season
+
+  if work.forecast is some(forecast) { return encode(forecast) }
+  json.pretty(json.encode(Saved { season: work.season })) + "\n"
 }
 
 // One line that `decode` reads, for when the file can't be written.

@@ -8,6 +8,7 @@ import ./forecast { Forecast }
 import ./model
 import ./season { Band, Cavern, Closure, Euros, Season, Week }
 import ./view
+import ./work { Work }
 
 // What should be shown for a season. The lists have an item for each week.
 data Expected { season: Season, flows: List<Int>?, safe: List<List<Int>>, trials: List<List<Int>> }
@@ -288,7 +289,8 @@ test "after each edit, the screen says what trying every plan does" (
 ) {
   first = model.small_season(seed, has_records: each(false, true))
   var expected = by_trying_every_plan(first), earlier = List<Season>()
-  var state = App.new(Forecast.new(expected.season)), session = ui.Session.new((80, 24), view.theme)
+  var state = App.new(Work.new(expected.season).planned())
+  var session = ui.Session.new((80, 24), view.theme)
   check_screen(press(edit session, edit state, ""), expected, 0)
   for (choice, change) in edits {
     var season = copy expected.season
@@ -364,11 +366,11 @@ test "a large season is shown as it's forecast" (
 ) {
   var season = large_season(seed), rng = random.new(seed)
   if has_records { model.record_some_weeks(edit season, edit rng) }
-  var state = App.new(Forecast.new(season))
+  var state = App.new(Work.new(season).planned())
   var session = ui.Session.new((width, 24), view.theme)
   week = choice % state.season().weeks.size
   state.go_to(:week(week, :price))
-  check_screen(press(edit session, edit state, ""), by_forecast(state.forecast), week)
+  check_screen(press(edit session, edit state, ""), by_forecast(state.forecast()), week)
 }
 
 // Returns the screen at this width, if it doesn't ask for a wider one. It may only ask if it's
@@ -397,8 +399,8 @@ test "at any width, the table's figures are whole, and its columns go in their o
 ) {
   var season = large_season(seed), rng = random.new(seed)
   if has_records { model.record_some_weeks(edit season, edit rng) }
-  var state = App.new(Forecast.new(season))
-  expected = by_forecast(state.forecast)
+  var state = App.new(Work.new(season).planned())
+  expected = by_forecast(state.forecast())
   spare = ["Limits", "Starts", "Close", "Open"]
   for width in 36 + rng.below(3)..80 by 3 {
     screen = page_at(edit state, width, expected.least_width()) else continue
@@ -413,7 +415,7 @@ type Narrow = Int where 20 <= it <= 80
 
 test "at any width, the cavern's figures and notes are whole" (seed: model.Seed, width: Narrow) {
   season = large_season(seed)
-  var state = App.new(Forecast.new(season))
+  var state = App.new(Work.new(season).planned())
   state.switch_page()
   screen = page_at(edit state, width, enough: 40) else return
   lines = screen.lines().map(line => line.words().list().join(" "))
@@ -484,9 +486,9 @@ test "however many gaps there are, the table stays and each list is true" (
   width: Width,
   height: Height,
 ) {
-  var state = App.new(Forecast.new(season_with_gaps(seed)))
+  var state = App.new(Work.new(season_with_gaps(seed)).planned())
   var session = ui.Session.new((width, height), view.theme)
-  (at, expected) = (if is_second_week { 1 } else { 0 }, by_forecast(state.forecast))
+  (at, expected) = (if is_second_week { 1 } else { 0 }, by_forecast(state.forecast()))
   screen = press(edit session, edit state, to_week(at))
   check_table(screen, expected, at)
 

@@ -11,6 +11,7 @@ import ./records
 import ./season { Cavern }
 import ./sheet { Column, Layout }
 import ./words
+import ./work { Work }
 
 // The cursor is one cell in reverse video, so its row is only bold.
 pub const theme = ui.Theme { selection: Style { bold: true } }
@@ -27,8 +28,8 @@ const min_weeks_shown = 10
 // Some terminals send a line feed after Enter. One that comes this soon isn't a key of its own.
 const line_feed_delay = 50ms
 
-pub fn title_bar(file: Document, forecast: Forecast) {
-  status = if file.is_saved(forecast) { "saved" } else { "not saved yet" }
+pub fn title_bar(file: Document, work: Work) {
+  status = if file.is_saved(work) { "saved" } else { "not saved yet" }
   ui.row(gap: 2, () => {
     ui.label("Filling the Gas Cavern", style: Style { bold: true })
     ui.label(file.path.display(), style: Style { dim: true }, align: :right, width: :fill)
@@ -47,7 +48,7 @@ pub fn title_bar(file: Document, forecast: Forecast) {
 }
 
 pub fn show(edit state: App) {
-  verdict(state.forecast)
+  verdict(state.forecast())
   match state.cursor {
     :week(week, field) => weeks_page(edit state, week, field)
     :setting(setting) => cavern_page(edit state, Int(setting), :from)
@@ -99,7 +100,7 @@ table column_of(field: WeekField) -> Column {
 
 fn weeks_page(edit state: App, week: Size, field: WeekField) {
   ui.with_size((columns, rows) => {
-    layout = Layout.new(state.forecast, columns - scrollbar_width)
+    layout = Layout.new(state.forecast(), columns - scrollbar_width)
     fits = layout.width() <= columns - scrollbar_width
     if fits {
       ui.label(layout.header(), style: Style { bold: true, underline: true })
@@ -107,7 +108,7 @@ fn weeks_page(edit state: App, week: Size, field: WeekField) {
 
     selected = page_rows("weeks", state.season().weeks.size, week, fits, at => {
       cursor: Column? = if at == week { column_of(field) } else { none }
-      if clickable_row(layout.row(state.forecast, at, cursor)) is some(position) {
+      if clickable_row(layout.row(state.forecast(), at, cursor)) is some(position) {
         state.click(week_spot(layout, at, position))
       }
     })
@@ -116,7 +117,7 @@ fn weeks_page(edit state: App, week: Size, field: WeekField) {
     if not fits { return }
 
     spare_rows = rows - 1 - min(state.season().weeks.size, min_weeks_shown)
-    details = details_that_fit(state.forecast, week, columns, max(spare_rows, 2))
+    details = details_that_fit(state.forecast(), week, columns, max(spare_rows, 2))
     steady_lines(details, Style { color: :cyan })
   })
 

@@ -31,7 +31,7 @@ fn render(edit session: ui.Session, edit state: App) -> Frame {
 data Typed { state: App, screen: Text, highlighted: Text, has_quit: Bool }
 
 fn typing(keys: Str, season: Season = three_weeks(), columns: Size = 80) -> Typed {
-  var state = App.new(Forecast.new(season)), session = ui.Session.new((columns, 24), theme)
+  var state = App.new(Work.new(season).planned()), session = ui.Session.new((columns, 24), theme)
   session.send_keys(keys, uses_alt: false)
   frame = render(edit session, edit state)
   highlighted = ui.highlighted_text(frame).trim()
@@ -287,7 +287,7 @@ test "Backspace takes back a whole character" {
 }
 
 test "a trial locks its week, and the others are filled around it" {
-  forecast = typing("{to_trial}3\r").state.forecast
+  forecast = typing("{to_trial}3\r").state.forecast()
   expect List.filled_by(3, week => forecast.move(week)?.flow() else 99) == [3, 2, -10]
 }
 
@@ -379,7 +379,7 @@ test "shortening the season moves the cursor, and can be undone" {
 }
 
 test "whatever is pressed, the cursor is on a cell and undo leads back" (choices: List<u8>) {
-  var state = App.new(Forecast.new(three_weeks())), session = ui.Session.new((80, 24), theme)
+  var state = App.new(Work.new(three_weeks()).planned()), session = ui.Session.new((80, 24), theme)
   _ = render(edit session, edit state)
   for choice in choices {
     events = session.active_events().filter(event => event is not :key(:char('q'), _))
@@ -396,7 +396,7 @@ test "whatever is pressed, the cursor is on a cell and undo leads back" (choices
 }
 
 test "a screen of any size can be drawn" (columns: u8, rows: u8, shows_cavern: Bool) {
-  var state = App.new(Forecast.new(three_weeks()))
+  var state = App.new(Work.new(three_weeks()).planned())
   var session = ui.Session.new((Int(columns), Int(rows)), theme)
   if shows_cavern { state.switch_page() }
   _ = render(edit session, edit state)
@@ -723,7 +723,7 @@ test "a record that leaves no plan is accepted, and r is then refused" {
 test "the final stock still counts when every week is recorded" {
   all_done = typing(recorded_until(52), example())
   for week in 0..52 {
-    expect sheet.cell(all_done.state.forecast, week, :safe) == "done"
+    expect sheet.cell(all_done.state.forecast(), week, :safe) == "done"
   }
 
   expect all_done.says("Best profit: €12,417.30 Earned so far: €12,417.30.")
@@ -754,7 +754,7 @@ test "the fee is below Final stock, comes off the profit, and is undone like any
   typed = typing(keys, example())
   expect typed.says("Injection fee 0.40")
   expect typed.says("Every promise is kept. Best profit: €12,005.30")
-  expect typed.state.forecast.outcome.plan()?.moves.sum(move => Int(move.added)) == 1030
+  expect typed.state.forecast().outcome.plan()?.moves.sum(move => Int(move.added)) == 1030
   expect typing(keys + "\t", example()).highlighted == "31.20"
 
   undone = typing(keys + "u", example())
@@ -801,7 +801,8 @@ test "the fee is paid at a negative price, and in a locked week" {
 }
 
 test "at a fee that no sale repays, the example adds only what it has promised" {
-  plan = typing("{to_fee()}20\r", example()).state.forecast.outcome.plan() else panic("it has one")
+  plan =
+    typing("{to_fee()}20\r", example()).state.forecast().outcome.plan() else panic("it has one")
   expect plan.moves.sum(move => Int(move.added)) == 605 and plan.profit == -3032.60
 }
 
