@@ -7,20 +7,21 @@ import ./rules
 import ./season { Season }
 import ./spans { Span, a_part_is_a_whole_run }
 import ./words
+import ./work { Work }
 
 // A cell that's left empty shows a dot. Flow is only empty for want of a plan, so it shows none.
-pub table Column | title: Str  | shows_dot: Bool {
-  week           | "Wk"        | false
-  day            | "Starts"    | false
-  price          | "Price"     | true
-  closure        | "Closed"    | true
-  promise        | "Promise"   | true
-  trial          | "Trial"     | true
-  safe           | "Safe open" | false
-  opening        | "Open"      | false
-  limits         | "Limits"    | false
-  flow           | "Flow"      | false
-  closing        | "Close"     | false
+pub table Column | title: Str  | blank: Str {
+  week           | "Wk"        | ""
+  day            | "Starts"    | ""
+  price          | "Price"     | "·"
+  closure        | "Closed"    | "·"
+  promise        | "Promise"   | "·"
+  trial          | "Trial"     | "·"
+  safe           | "Safe open" | ""
+  opening        | "Open"      | ""
+  limits         | "Limits"    | ""
+  flow           | "Flow"      | ""
+  closing        | "Close"     | ""
 }
 
 // On a narrow screen these are left out, in this order.
@@ -31,8 +32,9 @@ const max_gauge_width = 40
 
 pub data Layout { columns: List<(Column, Size)>, gauge_width: Size }
 
-pub fn Layout.new(forecast: Forecast, screen_width: Int) -> Layout {
-  var columns = Column.all.map(column => (column, width_of(forecast, column)))
+// `widths` has one for each column, from `column_widths`.
+pub fn Layout.new(season: Season, widths: [Size], screen_width: Int) -> Layout {
+  var columns = Column.all.map(column => (column, widths[Int(column)]))
   for spare in spare_columns {
     if total_width(columns) > screen_width { columns.retain(((column, _)) => column != spare) }
   }
@@ -40,14 +42,22 @@ pub fn Layout.new(forecast: Forecast, screen_width: Int) -> Layout {
   room = screen_width - total_width(columns) - 1
 
   // Each of the gauge's marks needs a stock of its own to stand for.
-  most_marks = min(forecast.season.cavern.capacity + 1, max_gauge_width)
+  most_marks = min(season.cavern.capacity + 1, max_gauge_width)
   Layout { columns, gauge_width: if room < min_gauge_width { 0 } else { min(room, most_marks) } }
 }
 
-fn width_of(forecast: Forecast, column: Column) -> Size {
+// Until there's a plan, no column is narrower than it was `earlier`, so that the table holds still.
+pub fn column_widths(work: Work, earlier: [Size] = []) -> List<Size> {
+  Column.all.map(column => {
+    least = if work.is_planned() { 0 } else { earlier.get(Int(column)) else 0 }
+    max(width_of(work, column), least)
+  })
+}
+
+fn width_of(work: Work, column: Column) -> Size {
   var width = column.title.size
-  for week in 0..forecast.season.weeks.size {
-    width = max(width, cell(forecast, week, column).char_count())
+  for week in 0..work.season.weeks.size {
+    width = max(width, text_of(work, week, column).char_count())
   }
 
   width
@@ -75,11 +85,11 @@ pub fn Layout.header(self) -> Text {
 }
 
 // `cursor` is the column to highlight, if the cursor is in this row.
-pub fn Layout.row(self, forecast: Forecast, week: Size, cursor: Column?) -> List<Run> {
-  require week < forecast.season.weeks.size
+pub fn Layout.row(self, work: Work, week: Size, cursor: Column?) -> List<Run> {
+  require week < work.season.weeks.size
   claim 2 * @columns.size - 1 <= result.size
   claim every at, placed in @columns {
-    result[2 * at].text == cell(forecast, week, placed.0).pad_start(placed.1)
+    result[2 * at].text == text_of(work, week, placed.0).pad_start(placed.1)
   }
 
   var runs = List<Run>()
@@ -87,15 +97,48 @@ pub fn Layout.row(self, forecast: Forecast, week: Size, cursor: Column?) -> List
     invariant runs.size == max(2 * at - 1, 0)
 
     if at > 0 { runs.push(Run { text: " " }) }
-    style = Style { ..cell_style(forecast, week, column), reverse: cursor == column }
-    runs.push(Run { text: cell(forecast, week, column).pad_start(width), style })
+    style = Style { ..cell_style(work, week, column), reverse: cursor == column }
+    runs.push(Run { text: text_of(work, week, column).pad_start(width), style })
   }
 
-  if @gauge_width > 0 {
+  if @gauge_width > 0 and work.forecast is some(forecast) {
     runs.push(Run { text: " {gauge(forecast, week, @gauge_width)}", style: Style { color: :cyan } })
   }
 
   runs
+}
+
+// Until there's a plan, a row has just the planner's own figures.
+pub fn text_of(work: Work, at: Size, column: Column) -> Text {
+  require at < work.season.weeks.size
+  claim match (work.forecast, column) {
+    (some(forecast), _) => result == cell(forecast, at, column)
+    (none, :safe | :opening | :limits | :closing) => result.is_empty()
+    (none, :flow) => if work.season.weeks[at].actual is some(actual) {
+      parsed_int(result) == actual
+    } else {
+      result.is_empty()
+    }
+    else => true
+  }
+
+  if work.forecast is some(forecast) { return cell(forecast, at, column) }
+  entered(work.season, at, column) else column.blank
+}
+
+// Returns what can be shown without a forecast.
+fn entered(season: Season, at: Size, column: Column) -> Text? {
+  week = season.weeks[at]
+  match column {
+    :week => "{at + 1}"
+    :day => words.day(season, at)
+    :price => "{week.price}"
+    :closure => if week.closure is :open { none } else { words.closure(week.closure) }
+    :promise => if week.promise == 0 { none } else { "{week.promise}" }
+    :trial => week.trial.map(trial => words.signed(trial))
+    :flow => week.actual.map(actual => words.signed(actual))
+    :safe | :opening | :limits | :closing => none
+  }
 }
 
 pub fn cell(forecast: Forecast, at: Size, column: Column) -> Text {
@@ -136,11 +179,7 @@ pub fn cell(forecast: Forecast, at: Size, column: Column) -> Text {
   move = forecast.move(at)
   shown: Text? = match column {
     :week => "{if is_blamed(forecast, at) { "!" } else { "" }}{at + 1}"
-    :day => words.day(forecast.season, at)
-    :price => "{week.price}"
-    :closure => if week.closure is :open { none } else { words.closure(week.closure) }
-    :promise => if week.promise == 0 { none } else { "{week.promise}" }
-    :trial => week.trial.map(trial => words.signed(trial))
+    :day | :price | :closure | :promise | :trial => entered(forecast.season, at, column)
     :safe => if week.actual is none {
       safe_range(forecast, at)
     } else {
@@ -152,7 +191,7 @@ pub fn cell(forecast: Forecast, at: Size, column: Column) -> Text {
     :closing => move.map(planned => "{planned.closing}")
   }
 
-  shown else if column.shows_dot { "·" } else { "" }
+  shown else column.blank
 }
 
 // Whether the text gives the limits of this stock's band, with 0 for a direction that's closed.
@@ -245,7 +284,8 @@ fn is_blamed(forecast: Forecast, week: Size) -> Bool {
   forecast.outcome is :blocked(:promise(blamed, _) | :trial(blamed, _)) and blamed == week
 }
 
-fn cell_style(forecast: Forecast, week: Size, column: Column) -> Style {
+fn cell_style(work: Work, week: Size, column: Column) -> Style {
+  forecast = work.forecast else return Style { dim: column is :week | :day }
   if is_blamed(forecast, week) { return Style { color: :red, bold: true } }
   is_recorded = week < forecast.recorded.size
   match column {

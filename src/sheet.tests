@@ -2,10 +2,10 @@ import ./model
 import ./season { Band, Cavern, Season, Week }
 
 fn lines(season: Season, width: Int) -> List<Text> {
-  forecast = Forecast.new(season)
-  layout = Layout.new(forecast, width)
+  work = Work.new(season).planned()
+  layout = Layout.new(season, column_widths(work), width)
   [layout.header()] + List.filled_by(season.weeks.size, week => {
-    layout.row(forecast, week, none).map(run => run.text).join("")
+    layout.row(work, week, none).map(run => run.text).join("")
   })
 }
 
@@ -80,8 +80,9 @@ test "each mark of a gauge stands for some stocks, and says what's true of them"
   season.cavern.capacity *= each(1, 9)
   forecast = Forecast.new(season)
   stocks = List.filled_by(season.cavern.capacity + 1, stock => stock)
+  layout = Layout.new(season, column_widths(Work.new(season).planned()), width)
   for week, line in lines(season, width)[1..] {
-    marks = line.char_list().last_items(Layout.new(forecast, width).gauge_width)
+    marks = line.char_list().last_items(layout.gauge_width)
     for at, mark in marks {
       share =
         stocks.filter(stock => at * stocks.size <= stock * marks.size < (at + 1) * stocks.size)

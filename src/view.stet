@@ -29,7 +29,7 @@ const min_weeks_shown = 10
 const line_feed_delay = 50ms
 
 pub fn title_bar(file: Document, work: Work) {
-  status = if file.is_saved(work) { "saved" } else { "not saved yet" }
+  status = if file.is_saved(work) and work.is_planned() { "saved" } else { "not saved yet" }
   ui.row(gap: 2, () => {
     ui.label("Filling the Gas Cavern", style: Style { bold: true })
     ui.label(file.path.display(), style: Style { dim: true }, align: :right, width: :fill)
@@ -48,7 +48,7 @@ pub fn title_bar(file: Document, work: Work) {
 }
 
 pub fn show(edit state: App) {
-  verdict(state.forecast())
+  verdict(state.work)
   match state.cursor {
     :week(week, field) => weeks_page(edit state, week, field)
     :setting(setting) => cavern_page(edit state, Int(setting), :from)
@@ -73,7 +73,8 @@ pub fn is_command(state: App, letter: Char, description: Str = "") -> Bool {
   state.typed is none and ui.is_pressed(:char(letter), help: description)
 }
 
-fn verdict(forecast: Forecast) {
+fn verdict(work: Work) {
+  forecast = work.forecast else return steady_lines("Working out the plan.", Style { bold: true })
   color: tui.Color = match forecast.outcome {
     :planned(_) => if records.has_fallen_short(forecast.season) { :yellow } else { :green }
     :blocked(_) => :red
@@ -100,7 +101,8 @@ table column_of(field: WeekField) -> Column {
 
 fn weeks_page(edit state: App, week: Size, field: WeekField) {
   ui.with_size((columns, rows) => {
-    layout = Layout.new(state.forecast(), columns - scrollbar_width)
+    state.column_widths = sheet.column_widths(state.work, state.column_widths)
+    layout = Layout.new(state.season(), state.column_widths, columns - scrollbar_width)
     fits = layout.width() <= columns - scrollbar_width
     if fits {
       ui.label(layout.header(), style: Style { bold: true, underline: true })
@@ -108,7 +110,7 @@ fn weeks_page(edit state: App, week: Size, field: WeekField) {
 
     selected = page_rows("weeks", state.season().weeks.size, week, fits, at => {
       cursor: Column? = if at == week { column_of(field) } else { none }
-      if clickable_row(layout.row(state.forecast(), at, cursor)) is some(position) {
+      if clickable_row(layout.row(state.work, at, cursor)) is some(position) {
         state.click(week_spot(layout, at, position))
       }
     })
@@ -117,7 +119,8 @@ fn weeks_page(edit state: App, week: Size, field: WeekField) {
     if not fits { return }
 
     spare_rows = rows - 1 - min(state.season().weeks.size, min_weeks_shown)
-    details = details_that_fit(state.forecast(), week, columns, max(spare_rows, 2))
+    forecast = state.work.forecast else return steady_lines("", Style {})
+    details = details_that_fit(forecast, week, columns, max(spare_rows, 2))
     steady_lines(details, Style { color: :cyan })
   })
 

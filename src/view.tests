@@ -979,3 +979,25 @@ test "a click anywhere in a band's row goes to the figure under it, or keeps the
     }
   }
 }
+
+test "until there's a plan, the table has just my own figures, in the columns where they were" {
+  planned = typing("{to_flow}-30\r{left}0\r", example())
+  var state = App.new(Work.new(planned.state.season())), session = ui.Session.new((80, 24), theme)
+  state.column_widths = planned.state.column_widths
+  lines = session
+    .render((edit provider) => with ui.View = edit provider { show(edit state) })
+    .text()
+    .lines()
+    .map(line => line.trim_suffix("┃").trim_end())
+    .map(line => Text(line))
+  expect lines[..6] == [
+    "Working out the plan.",
+    "",
+    planned.screen.lines()[2],
+    " 1  5 Apr 31.20      ·       ·     ·                         -30",
+    " 2 12 Apr 30.65      ·       ·     0",
+    " 3 19 Apr 29.90      ·       ·     ·",
+  ]
+
+  expect not lines.any(line => line.contains("Safe opening") or line.contains("Trials"))
+}
