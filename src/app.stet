@@ -1,9 +1,9 @@
-// The state of the interface, and what the planner can do to it. This knows nothing about keys or
-// the screen.
+// The state of the interface, and what the planner can do to it. This knows nothing about what keys
+// mean, or about the screen.
 part proofs/app
 
+import extra/tui
 import ./entries { BandField, Cell, Refusal, Setting, WeekField }
-import ./forecast { Forecast }
 import ./records
 import ./rules
 import ./season { Closure, Move, Season, Week }
@@ -11,6 +11,9 @@ import ./work { Work }
 
 // Where a click landed: on a cell that can be edited, or elsewhere in a week's or a band's row.
 pub type Spot = cell(Cell) | week(Size) | band(Size)
+
+// What the planner does with the mouse is kept as what it meant on the screen that they saw.
+pub type Input = event(tui.Event) | click(Spot) | scroll(Int)
 
 pub type App {
   pub readonly work: Work,
@@ -21,6 +24,8 @@ pub type App {
   pub readonly shortening_to: Size? = none,
   // Why the last thing that was tried was refused.
   pub readonly notice: Text = "",
+  // A command that's waiting for the plan, and all that has come after it.
+  pub held: List<Input> = [],
   pub shows_help: Bool = false,
   // Only the view uses this. It's how long the program had been running at the last Enter.
   pub last_enter: Duration? = none,
@@ -56,10 +61,15 @@ pub fn App.new(take work: Work) -> App { App { work } }
 
 pub fn App.season(self) -> read Season { @work.season }
 
-pub fn App.forecast(self) -> read Forecast { @work.forecast else panic("each change is planned") }
+// A plan for figures that have changed since is of no use.
+pub fn App.accept_plan(edit self, take planned: Work) {
+  claim @season() == old @season()
 
-// Every change to the season comes through here, so each is planned for and can be undone. Returns
-// false if it's refused, because the records couldn't all be true after it.
+  if planned.season == @season() { @work = planned }
+}
+
+// Every change to the season comes through here, so each needs a new plan and can be undone.
+// Returns false if it's refused, because the records couldn't all be true after it.
 fn App.change(edit self, take changed: Season) -> Bool {
   proved require only_drops_empty_weeks(changed, @season())  // when it's undone
   claim result == rules.has_sound_records(changed)
@@ -73,7 +83,7 @@ fn App.change(edit self, take changed: Season) -> Bool {
   }
 
   @history.push(Frozen.of((@season(), @cursor)))
-  @work = Work.new(changed).planned()
+  @work = Work.new(changed)
   true
 }
 
@@ -147,15 +157,13 @@ pub fn App.finish_entry(edit self) -> Bool {
   true
 }
 
-// As in a spreadsheet, leaving a cell enters what was typed there.
-pub fn App.go_to(edit self, cell: Cell) {
-  if cell != @cursor and @finish_entry() { @cursor = cell }
-}
-
 // Away from a cell that can be edited, this keeps the column. It enters what was typed even if the
 // cursor then stays, or the next digit would join the same entry.
 pub fn App.click(edit self, spot: Spot) {
   if spot == :cell(@cursor) or not @finish_entry() { return }
+
+  // While the click was held, earlier keys may have shortened the season.
+  if spot is :cell(:week(week, _)) | :week(week) and week >= @season().weeks.size { return }
   @cursor = match spot {
     :cell(cell) => cell
     :week(week) => :week(week, if @cursor is :week(_, field) { field } else { @last_field })
@@ -181,7 +189,7 @@ pub fn App.step(edit self, down: Int, right: Int) {
 }
 
 // The cavern's page has a row for each setting, and then one for each band.
-pub fn cavern_cell(season: Season, row: Int, field: BandField) -> Cell {
+fn cavern_cell(season: Season, row: Int, field: BandField) -> Cell {
   if row < Setting.all.size { return :setting(Setting.all[max(row, 0)]) }
   :band(min(row - Setting.all.size, season.cavern.bands.size - 1), field)
 }
@@ -239,13 +247,14 @@ pub fn App.cycle_closure(edit self) {
 
 // Locks the week at what the plan pumps, or frees it if it's locked.
 pub fn App.toggle_lock(edit self) {
-  proved require @typed is none
+  proved require @typed is none and @work.is_planned()
 
   @notice.clear()
   :week(week, _) = @cursor else return
   var changed = copy @season()
   if changed.weeks[week].trial is none {
-    move = @forecast().move(week) else return @notice.add("There's no plan to lock this week at.")
+    move =
+      @work.forecast?.move(week) else return @notice.add("There's no plan to lock this week at.")
     changed.weeks[week].trial = move.flow()
   } else {
     changed.weeks[week].trial = none
@@ -256,9 +265,9 @@ pub fn App.toggle_lock(edit self) {
 
 // Records the unrecorded weeks up to the cursor's, at what the plan pumps.
 pub fn App.record_as_planned(edit self) {
-  proved require @typed is none
+  proved require @typed is none and @work.is_planned()
   claim @season() == Season { ..old @season(), weeks: @season().weeks }
-  claim if old @cursor is :week(last, _) and (old @forecast()).outcome is :planned(plan) {
+  claim if old @cursor is :week(last, _) and old @work.forecast?.outcome is some(:planned(plan)) {
     @season().weeks.size == plan.moves.size and every at, week in (old @season()).weeks {
       @season().weeks[at]
         == if at <= last { Week { ..week, actual: plan.moves[at].flow() } } else { week }
@@ -269,11 +278,11 @@ pub fn App.record_as_planned(edit self) {
 
   @notice.clear()
   :week(last, _) = @cursor else return
-  :planned(plan) =
-    @forecast().outcome else return @notice.add("There's no plan to record flows from.")
+  forecast = @work.forecast else panic("r waits for the plan")
+  :planned(plan) = forecast.outcome else return @notice.add("There's no plan to record flows from.")
   var changed = copy @season()
-  for at in @forecast().recorded.size..last + 1 { changed.weeks[at].actual = plan.moves[at].flow() }
-  spec count = max(@forecast().recorded.size, last + 1)
+  for at in forecast.recorded.size..last + 1 { changed.weeks[at].actual = plan.moves[at].flow() }
+  spec count = max(forecast.recorded.size, last + 1)
   proof a_plan_can_be_recorded(@season(), changed, plan.moves, count, count)
   _ = @change(changed)
 }
@@ -293,6 +302,6 @@ pub fn App.undo(edit self) {
 
   @notice.clear()
   earlier = @history.pop() else return @notice.add("There's nothing to undo.")
-  @work = Work.new(earlier.0).planned()
+  @work = Work.new(earlier.0)
   @cursor = earlier.1
 }

@@ -32,7 +32,7 @@ claim never uses files except [Document.load, Document.save]
 
 type Failure { message: LogLine }
 
-type State { app: App, document: Document }
+type State { app: App, document: Document, screen_size: (Int, Int) = (0, 0) }
 
 fn first_work(edit file: Document, wants_example: Bool) -> Work {
   loaded = file.load() catch e { fail Failure { message: "can't open {file.path}: {e}" } }
@@ -64,6 +64,39 @@ fn overwrite_key(edit state: State) {
   }
 }
 
+fn show(edit state: State) {
+  ui.with_size((columns, rows) => {
+    state.screen_size = (columns, rows)
+    view.title_bar(state.document, state.app.work)
+    overwrite_key(edit state)
+    view.show(edit state.app)
+  })
+}
+
+// Handles what was held for the plan, on a screen that nobody sees. If a later command needs a new
+// plan, it's held again with all that follows it. Returns true if the planner has quit.
+fn replay_held(edit state: State) -> Bool {
+  var session = ui.Session.new(state.screen_size, view.theme)
+  for input in replace(edit state.app.held, []) {
+    if input is :event(event) and state.app.held.is_empty() {
+      session.send_event(event)
+      _ = session.render((edit provider) => with ui.View = edit provider { show(edit state) })
+      if session.has_quit() { return true }
+    } else {
+      view.follow(edit state.app, input)
+    }
+  }
+
+  false
+}
+
+fn catch_up(edit state: State) {
+  while not state.app.work.is_planned() {
+    state.app.accept_plan(state.app.work.planned())
+    if replay_held(edit state) { ui.quit() }
+  }
+}
+
 fn run_view(edit state: State) -> ui.Ending {
   // After an edit by hand the schedule may be out of date. If it's not, this only reads the file.
   state.document.save(state.app.work)
@@ -71,9 +104,8 @@ fn run_view(edit state: State) -> ui.Ending {
   // Otherwise Esc and a quick 5 would be read as Alt-5, and both keys would be lost.
   options = ui.Options { theme: view.theme, uses_alt: false }
   ui.run(edit state, options, (edit draft, edit provider) => with ui.View = edit provider {
-    view.title_bar(draft.document, draft.app.work)
-    overwrite_key(edit draft)
-    view.show(edit draft.app)
+    show(edit draft)
+    catch_up(edit draft)
     autosave(edit draft)
   })
 }

@@ -1,5 +1,6 @@
 // These tests run the real main on a simulated machine, where waiting takes no time.
 import json
+import system { FakeDisk }
 import extra/tui
 import server/scenarios {
   HostProcess, becomes_true, main_host, read_file, read_file_bytes, remove_file, run_command,
@@ -492,4 +493,64 @@ test "it says so if there's no terminal" with scenarios {
     expect result.exit_code == 1 and result.stderr.contains("can't use the terminal")
     expect read_file("plan.json") is none
   })
+}
+
+// Keys of every kind, with more of those that need a plan.
+const inputs = changes[..] + [
+  "l", "r", "l\x1b[B", "3", "-2", "\r", "\x7f", "\x1b[3~", "\x1b", "\t", "a", "?", "q", "y", "½",
+  "\t\x1b[B2\r", "\x1b[6~", "\x1b[F",
+]
+
+type Turns = List<(u8, u8)> where it.size <= 30
+
+fn press_keys(edit session: ui.Session, edit state: State, keys: Str) -> Text {
+  session.send_keys(keys, uses_alt: false)
+  session.render((edit provider) => with ui.View = edit provider { show(edit state) }).text()
+}
+
+// Returns true if the planner has quit.
+fn plan_arrives(edit state: State) -> Bool {
+  state.app.accept_plan(state.app.work.planned())
+  replay_held(edit state)
+}
+
+// Presses each of the keys, and then lets that many plans arrive.
+fn after_turns(turns: [(Text, Int)]) -> (App, Bool) {
+  work = Work.new(starting.example(model.monday)).planned()
+  var state = State { app: App.new(work), document: Document.new("plan.json") }
+  var session = ui.Session.new((120, 24), view.theme)
+  for (keys, plans) in turns {
+    _ = press_keys(edit session, edit state, keys)
+    if session.has_quit() { return (state.app, true) }
+    for _ in 0..plans {
+      if not state.app.work.is_planned() and plan_arrives(edit state) { return (state.app, true) }
+    }
+  }
+
+  while not state.app.held.is_empty() {
+    if plan_arrives(edit state) { return (state.app, true) }
+  }
+
+  (state.app, false)
+}
+
+test "however late each plan comes, keys do what they would if it came at once" (turns: Turns)
+    with Fs, Disk, FileInfo, FileControl = FakeDisk.new() {
+  keys = turns.map(((choice, _)) => Text(inputs[choice % inputs.size]))
+  (wanted, has_quit) = after_turns(keys.map(key => (key, 1)))
+  (late, has_quit_late) =
+    after_turns(List.filled_by(keys.size, at => (keys[at], turns[at].1 % 8 / 7)))
+  expect late.season() == wanted.season() and late.cursor == wanted.cursor
+  expect late.typed == wanted.typed and late.shortening_to == wanted.shortening_to
+  expect late.notice == wanted.notice and has_quit_late == has_quit
+}
+
+test "the mouse waits its turn behind a command that needs the plan"
+    with Fs, Disk, FileInfo, FileControl = FakeDisk.new() {
+  (on_promise, beside_it, wheel) = ("\x1b[<0;26;9M", "\x1b[<0;1;12M", "\x1b[<65;1;9M")
+  keys: List<Text> = ["50\r", "l", on_promise, "40", beside_it, "5", wheel, "6\r"]
+  (late, _) = after_turns(keys.map(key => (key, 0)))
+  weeks = late.season().weeks
+  expect weeks[1].trial == -35 and weeks[4].promise == 40 and weeks[7].promise == 5
+  expect late.season() == after_turns(keys.map(key => (key, 1))).0.season()
 }

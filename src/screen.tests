@@ -242,8 +242,15 @@ fn check_screen(screen: Str, expected: Expected, week: Size) {
 
 fn press(edit session: ui.Session, edit state: App, keys: Str) -> Text {
   session.send_keys(keys, uses_alt: false)
-  session.render((edit provider) => with ui.View = edit provider { view.show(edit state) }).text()
+  frame = session.render((edit provider) => with ui.View = edit provider {
+    view.show(edit state)
+    if not state.work.is_planned() { state.accept_plan(state.work.planned()) }
+  })
+
+  frame.text()
 }
+
+fn App.forecast(self) -> read Forecast { @work.forecast else panic("it has been planned") }
 
 type Few = Int where -4 <= it <= 4
 
@@ -369,7 +376,7 @@ test "a large season is shown as it's forecast" (
   var state = App.new(Work.new(season).planned())
   var session = ui.Session.new((width, 24), view.theme)
   week = choice % state.season().weeks.size
-  state.go_to(:week(week, :price))
+  state.click(:cell(:week(week, :price)))
   check_screen(press(edit session, edit state, ""), by_forecast(state.forecast()), week)
 }
 

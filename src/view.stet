@@ -1,7 +1,7 @@
 // What the screen shows, and what each key does.
 import extra/term_ui as ui
 import extra/tui { Run, Style }
-import ./app { App, Spot }
+import ./app { App, Input, Spot }
 import ./document { Document }
 import ./entries { BandField, Cell, Setting, WeekField }
 import ./forecast { Forecast }
@@ -51,11 +51,12 @@ pub fn show(edit state: App) {
   verdict(state.work)
   match state.cursor {
     :week(week, field) => weeks_page(edit state, week, field)
-    :setting(setting) => cavern_page(edit state, Int(setting), :from)
-    :band(band, field) => cavern_page(edit state, Setting.all.size + band, field)
+    :setting(setting) => cavern_page(edit state, Int(setting))
+    :band(band, _) => cavern_page(edit state, Setting.all.size + band)
   }
 
   if state.shortening_to is some(count) { return ask_before_shortening(edit state, count) }
+  if not state.held.is_empty() { return hold_keys(edit state) }
 
   entry_line(state)
   ui.key_help()
@@ -71,6 +72,41 @@ pub fn show(edit state: App) {
 // While an entry is unfinished, a letter is part of it. The line of keys then leaves it out too.
 pub fn is_command(state: App, letter: Char, description: Str = "") -> Bool {
   state.typed is none and ui.is_pressed(:char(letter), help: description)
+}
+
+// If the plan for these figures isn't ready, the command is held until it is.
+fn is_plan_command(edit state: App, letter: Char, description: Str) -> Bool {
+  claim if result { state.typed is none and state.work.is_planned() }
+
+  if not is_command(state, letter, description) { return false }
+  if not state.work.is_planned() { state.held.push(:event(:key(:char(letter), :plain))) }
+  state.work.is_planned()
+}
+
+// What any key does may depend on the command that's waiting, so each has to wait its turn. Only
+// Ctrl-C and Ctrl-Z don't.
+fn hold_keys(edit state: App) {
+  ui.label("Waiting for the plan. Later keys will follow.", style: Style { color: :yellow })
+  ui.label("")
+  ui.intercept_keys(event => {
+    if event is :key(:char('c' | 'z'), :ctrl) { return false }
+    state.held.push(:event(event))
+    true
+  })
+
+  ui.on_event(event => {
+    if event is :unknown(_) { state.held.push(:event(event)) }
+    event is :unknown(_)
+  })
+}
+
+// Acts on a click or a move from row to row, unless it has to wait its turn.
+pub fn follow(edit state: App, take input: Input) {
+  match input {
+    :click(spot) if state.held.is_empty() => state.click(spot)
+    :scroll(rows) if state.held.is_empty() => state.step(rows, 0)
+    else => state.held.push(input)
+  }
 }
 
 fn verdict(work: Work) {
@@ -111,11 +147,11 @@ fn weeks_page(edit state: App, week: Size, field: WeekField) {
     selected = page_rows("weeks", state.season().weeks.size, week, fits, at => {
       cursor: Column? = if at == week { column_of(field) } else { none }
       if clickable_row(layout.row(state.work, at, cursor)) is some(position) {
-        state.click(week_spot(layout, at, position))
+        follow(edit state, :click(week_spot(layout, at, position)))
       }
     })
 
-    if selected != week { state.go_to(:week(selected, field)) }
+    if selected != week { follow(edit state, :scroll(selected - week)) }
     if not fits { return }
 
     spare_rows = rows - 1 - min(state.season().weeks.size, min_weeks_shown)
@@ -125,8 +161,8 @@ fn weeks_page(edit state: App, week: Size, field: WeekField) {
   })
 
   if is_command(state, 'c', "closure") { state.cycle_closure() }
-  if is_command(state, 'l', "lock") { state.toggle_lock() }
-  if is_command(state, 'r', "record") { state.record_as_planned() }
+  if is_plan_command(edit state, 'l', "lock") { state.toggle_lock() }
+  if is_plan_command(edit state, 'r', "record") { state.record_as_planned() }
   if is_command(state, 'd', "copy down") { state.copy_down() }
   if is_command(state, 'x') { state.unlock_all() }
   if ui.is_pressed(:tab, help: "cavern") { state.switch_page() }
@@ -188,7 +224,7 @@ fn week_details(forecast: Forecast, week: Size, most: Size) -> Text {
     + "Trials that work here: {words.flows(forecast.workable_trials[week], flow, most)}."
 }
 
-fn cavern_page(edit state: App, row: Size, field: BandField) {
+fn cavern_page(edit state: App, row: Size) {
   ui.with_size((columns, _) => {
     room = columns - scrollbar_width
     widths = if roomy_widths.sum() <= room { roomy_widths } else { closed_up_widths }
@@ -197,13 +233,11 @@ fn cavern_page(edit state: App, row: Size, field: BandField) {
     selected = page_rows("cavern", count, row, widths.sum() <= room, at => {
       if at == Setting.all.size { bands_header(widths) }
       if clickable_row(cavern_row(state, at, widths, has_notes)) is some(position) {
-        state.click(cavern_spot(widths, at, position))
+        follow(edit state, :click(cavern_spot(widths, at, position)))
       }
     })
 
-    if selected != row {
-      state.go_to(app.cavern_cell(state.season(), selected, field))
-    }
+    if selected != row { follow(edit state, :scroll(selected - row)) }
   })
 
   if is_command(state, 'a', "add a band") { state.add_band() }

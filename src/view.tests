@@ -24,9 +24,15 @@ fn three_weeks() -> Season {
   model.two_bands(weeks, opening_stock: 45)
 }
 
+// Each change is planned before the next key.
 fn render(edit session: ui.Session, edit state: App) -> Frame {
-  session.render((edit provider) => with ui.View = edit provider { show(edit state) })
+  session.render((edit provider) => with ui.View = edit provider {
+    show(edit state)
+    if not state.work.is_planned() { state.accept_plan(state.work.planned()) }
+  })
 }
+
+fn App.forecast(self) -> read Forecast { @work.forecast else panic("it has been planned") }
 
 data Typed { state: App, screen: Text, highlighted: Text, has_quit: Bool }
 
@@ -186,7 +192,7 @@ test "an entry with a command's letter in it is refused" {
 // Has something for each command to change: a locked week, a second band and a change to undo.
 fn in_use(cell: Cell) -> App {
   var state = typing("l").state
-  state.go_to(cell)
+  state.click(:cell(cell))
   state
 }
 
