@@ -36,7 +36,7 @@ fn Buffer.next(edit self, max_bytes: Int) -> List<u8> {
 }
 
 // Returns false if the task is canceled first.
-fn wait_for_input() -> Bool {
+pub fn wait_for_input() -> Bool {
   arrived.wait_until(() => not Unread.is_empty() or Unread.is_closed())
 }
 

@@ -4,10 +4,14 @@
 import cli
 import io
 import screen_io { ScreenIo }
+import sockets
+import tasks
 import terminal
 import time
+import unix
 import extra/term_ui as ui
 import ./app { App }
+import ./background { Requests }
 import ./document { Document }
 import ./keyboard
 import ./saved
@@ -23,6 +27,12 @@ data Options {
 }
 
 Options is cli.Cli { file as "FILE" }
+
+// A plan that takes no longer than this is drawn along with its change, so the table doesn't
+// flicker.
+const quick_plan = 25ms
+
+const stop_signals: [unix.SignalKind] = [:term, :int, :hup, :quit]
 
 const save_delay = 250ms
 const check_delay = 3s
@@ -90,38 +100,54 @@ fn replay_held(edit state: State) -> Bool {
   false
 }
 
-fn catch_up(edit state: State) {
-  while not state.app.work.is_planned() {
-    state.app.accept_plan(state.app.work.planned())
+// Has each change planned, and takes up the plan once it's ready.
+fn keep_planned(edit state: State) {
+  if state.app.work.is_planned() { return }
+  if Requests.ask(state.app.work) and state.app.held.is_empty() {
+    return state.app.accept_plan(background.wait_for(state.app.work, quick_plan))
+  }
+
+  // The timer makes a late plan an event of its own, so the screen can't change under a key.
+  if Requests.is_ready() and ui.every("plan", 1ms) {
+    state.app.accept_plan(Requests.work())
     if replay_held(edit state) { ui.quit() }
   }
 }
 
 fn run_view(edit state: State) -> ui.Ending {
+  // The screen opens with its first plan, unless there's input to see to before that.
+  _ = tasks.race(
+    () => background.wait_for(state.app.work, forever),
+    () => keyboard.wait_for_input(),
+  )
+  state.app.accept_plan(Requests.work())
+
   // After an edit by hand the schedule may be out of date. If it's not, this only reads the file.
   state.document.save(state.app.work)
 
-  // Otherwise Esc and a quick 5 would be read as Alt-5, and both keys would be lost.
-  options = ui.Options { theme: view.theme, uses_alt: false }
+  // With uses_alt, Esc and a quick 5 would be read as Alt-5, and both keys would be lost.
+  options = ui.Options { theme: view.theme, uses_alt: false, redraw_on: background.answered }
   ui.run(edit state, options, (edit draft, edit provider) => with ui.View = edit provider {
     show(edit draft)
-    catch_up(edit draft)
+    keep_planned(edit draft)
     autosave(edit draft)
   })
 }
 
 // Takes over the terminal, runs the view until it ends, and then puts the terminal back. A signal
 // sets no time limit, since all that was typed before it has to take effect.
-fn run_on_screen(edit state: State) -> ui.Ending {
-  (ending, received) = terminal.full_screen(forever, screen => {
+fn run_on_screen(edit state: State) -> (ui.Ending, unix.SignalKind?) {
+  terminal.full_screen(forever, screen => {
     with ScreenIo = screen.io(), keyboard.Unread = keyboard.Buffer.new() {
       keyboard.read_ahead(() => with ScreenIo = keyboard.Buffered {} { run_view(edit state) })
     }
   })
+}
 
-  // If a signal stopped the program, it exits by that signal once main has returned.
-  if received is some(signal) { Signals.exit_with_signal(signal) }
-  ending
+// Waits for the plan, but saves the figures first, in case the program is killed meanwhile.
+fn save_and_plan(edit state: State) {
+  state.document.save(state.app.work)
+  state.app.accept_plan(background.wait_for(state.app.work, forever))
 }
 
 fn save_or_print(edit state: State) {
@@ -142,18 +168,44 @@ fn save_or_print(edit state: State) {
   }
 }
 
+fn edit_and_save(edit state: State) -> ui.Ending {
+  claim if succeeds { save_or_print returned _ }
+
+  (ending, received) = run_on_screen(edit state) catch e {
+    fail Failure { message: "can't use the terminal: {e}" }
+  }
+
+  // If a signal stopped the program, it exits by that signal once main has returned.
+  if received is some(signal) { Signals.exit_with_signal(signal) }
+
+  while not state.app.held.is_empty() {
+    save_and_plan(edit state)
+    _ = replay_held(edit state)
+  }
+
+  // Only the schedule is left to wait for, and a signal does without it.
+  if received is none and not state.app.work.is_planned() {
+    (_, later) = sockets.until_signal(stop_signals, forever, () => save_and_plan(edit state))
+    if later is some(signal) { Signals.exit_with_signal(signal) }
+  }
+
+  save_or_print(edit state)
+  ending
+}
+
 fn run(options: Options) -> ui.Ending {
   claim if succeeds { save_or_print returned _ }
 
   var file = Document.new(options.file.path())
   work = first_work(edit file, options.example)
-  var state = State { app: App.new(work.planned()), document: file }
-  ending = run_on_screen(edit state) catch e {
-    fail Failure { message: "can't use the terminal: {e}" }
-  }
+  var state = State { app: App.new(work), document: file }
 
-  save_or_print(edit state)
-  ending
+  // A signal may end the screen or the last wait for a plan, but nothing that comes between them.
+  with Requests = background.Latest.new(work) {
+    sockets.ignore_signals(stop_signals, () => {
+      tasks.cancel_when(() => edit_and_save(edit state), background.plan_when_asked)
+    })
+  }
 }
 
 fn main() -> u8 {
