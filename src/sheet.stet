@@ -68,15 +68,9 @@ fn total_width(columns: [(Column, Size)]) -> Int { columns.sum(((_, width)) => w
 // Without the gauge. This is above the screen's width if even the fewest columns don't fit.
 pub fn Layout.width(self) -> Int { total_width(@columns) }
 
-// Returns none for the space between two columns, and for the gauge.
-pub fn Layout.column_at(self, position: Int) -> Column? {
-  var start = 0
-  for (column, width) in @columns {
-    if start <= position < start + width { return column }
-    start += width + 1
-  }
-
-  none
+// Returns the column that one of a row's runs shows, or none for a space or the gauge.
+pub fn Layout.column_of_run(self, run: Size) -> Column? {
+  if run % 2 == 0 { @columns.get(run / 2)?.0 } else { none }
 }
 
 pub fn Layout.header(self) -> Text {

@@ -146,9 +146,12 @@ fn weeks_page(edit state: App, week: Size, field: WeekField) {
 
     selected = page_rows("weeks", state.season().weeks.size, week, fits, at => {
       cursor: Column? = if at == week { column_of(field) } else { none }
-      if clickable_row(layout.row(state.work, at, cursor)) is some(position) {
-        follow(edit state, :click(week_spot(layout, at, position)))
-      }
+      clicked = clickable_row(layout.row(state.work, at, cursor), :week(at), run => {
+        column = try layout.column_of_run(run)
+        :week(at, try WeekField.all.first_where(editable => column_of(editable) == column))
+      })
+
+      if clicked is some(spot) { follow(edit state, :click(spot)) }
     })
 
     if selected != week { follow(edit state, :scroll(selected - week)) }
@@ -178,24 +181,27 @@ inline fn page_rows(name: Str, count: Size, selected: Size, fits: Bool, row: fn(
   ui.list(name, count, selected, height: if fits { :fill } else { :fixed(0) }, row)
 }
 
-// Returns how far along the row it was clicked, if it was.
-fn clickable_row(take runs: List<Run>) -> Int? {
-  var position: Int? = none
+// Draws a row whose runs may be cells that can be edited, and returns where it was clicked, if it
+// was. A handler for all events would cost a pass of the view for each row, at every key.
+fn clickable_row(runs: [Run], elsewhere: Spot, cell_of: fn(Size) -> Cell?) -> Spot? {
+  var clicked: Spot? = none, drawn = 0
   ui.row(() => {
-    ui.styled_text(runs, wraps: false, width: :fill)
-    ui.on_event(event => {
-      if event is :mouse(mouse) and mouse.act == :press(:left) { position = mouse.column }
-      position is not none
-    })
+    for at in 0..runs.size {
+      cell = cell_of(at) else continue
+      ui.styled_text(copy runs[drawn..at], wraps: false)
+      ui.row(() => {
+        ui.styled_text([runs[at]], wraps: false)
+        if ui.is_clicked() { clicked = :cell(cell) }
+      })
+
+      drawn = at + 1
+    }
+
+    ui.styled_text(runs[drawn..], wraps: false)
+    if ui.is_clicked() { clicked = elsewhere }
   })
 
-  position
-}
-
-fn week_spot(layout: Layout, week: Size, position: Int) -> Spot {
-  column = layout.column_at(position)
-  field = WeekField.all.first_where(field => column_of(field) == column) else return :week(week)
-  :cell(:week(week, field))
+  clicked
 }
 
 // Lists every part of the week's ranges if there's room, and otherwise fewer, but always one.
@@ -232,9 +238,7 @@ fn cavern_page(edit state: App, row: Size) {
     count = Setting.all.size + state.season().cavern.bands.size
     selected = page_rows("cavern", count, row, widths.sum() <= room, at => {
       if at == Setting.all.size { bands_header(widths) }
-      if clickable_row(cavern_row(state, at, widths, has_notes)) is some(position) {
-        follow(edit state, :click(cavern_spot(widths, at, position)))
-      }
+      if cavern_row(state, at, widths, has_notes) is some(spot) { follow(edit state, :click(spot)) }
     })
 
     if selected != row { follow(edit state, :scroll(selected - row)) }
@@ -253,29 +257,26 @@ fn bands_header(widths: [Size; 3]) {
   ui.label(titles, style: Style { bold: true, underline: true })
 }
 
-fn cavern_row(state: App, row: Size, widths: [Size; 3], has_notes: Bool) -> List<Run> {
+// Returns where the row was clicked, if it was.
+fn cavern_row(state: App, row: Size, widths: [Size; 3], has_notes: Bool) -> Spot? {
   if Setting.all.get(row) is some(setting) {
     title = Run { text: setting.title.pad_start(widths[0]) }
-    return [title, cavern_value(state, :setting(setting), widths[1])]
+    runs = [title, cavern_value(state, :setting(setting), widths[1])]
+    return clickable_row(runs, :cell(:setting(setting)), _ => none)
   }
 
   band = row - Setting.all.size
-  values = BandField.all.map(field => cavern_value(state, :band(band, field), widths[Int(field)]))
-  if not has_notes { return values }
-  values + [Run { text: band_note(state.season().cavern, band), style: Style { dim: true } }]
+  var runs = BandField.all.map(field => cavern_value(state, :band(band, field), widths[Int(field)]))
+  if has_notes {
+    runs.push(Run { text: band_note(state.season().cavern, band), style: Style { dim: true } })
+  }
+
+  clickable_row(runs, :band(band), run => :band(band, try BandField.all.get(run)))
 }
 
 fn cavern_value(state: App, cell: Cell, width: Size) -> Run {
   text = entries.text_in(state.season(), cell).pad_start(width)
   Run { text, style: Style { reverse: cell == state.cursor } }
-}
-
-fn cavern_spot(widths: [Size; 3], row: Size, position: Int) -> Spot {
-  if Setting.all.get(row) is some(setting) { return :cell(:setting(setting)) }
-  band = row - Setting.all.size
-  field = BandField.all.first_where(field => position < widths[..Int(field) + 1].sum())
-    else return :band(band)
-  :cell(:band(band, field))
 }
 
 fn band_note(cavern: Cavern, band: Size) -> Text {
