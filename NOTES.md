@@ -1,8 +1,7 @@
 # Notes
 
 ## Open questions about the spec
-- Should a fee change the plan? The ticket only speaks of taking it off the profit. For now the plan
-  is the best one after the fee, as rule 4 needs. At €20 the example adds 605 units, not 1,030.
+None.
 
 ## Rules that must always hold
 1. No gas appears or vanishes. A week closes with its opening stock plus gas added, less gas
@@ -28,6 +27,8 @@
 14. No row shows part of a figure.
 15. What I type after clicking a cell that I can edit goes into that cell, unless an earlier entry
     was refused.
+16. Closing the window or a signal never loses a change that I finished, unless the file couldn't be
+    saved.
 
 ## Decided by the owner
 - Pumping limits change in steps: the planner enters bands of stock, each with its own limits. Steps
@@ -41,10 +42,17 @@
 - A cavern holds at most 100,000 units, of whatever size the planner picks, and a season has at most
   156 weeks. A price is within €999,999.99 of zero.
 - Any bands are accepted, however many and whatever their limits. The time to plan grows with them,
-  and no key is read meanwhile, so README.md has to say how slow the worst seasons are.
+  so README.md has to say how slow the worst seasons are.
+- Every entry, paste and command that's finished before a close or a signal takes effect, in order,
+  and is in the file, however long planning takes. `l` and `r` use the plan for the figures at that
+  moment. Figures may be saved with no schedule, but never with one for other figures. The title
+  doesn't say "saved" while a change is being planned and isn't in the file.
+- Under "NOT SAVED" the file is left alone, and the figures that are printed at the end include
+  every such change. Closing the window then keeps no copy.
 - An entry is unfinished from its first character or Backspace until it's entered or dropped.
   Meanwhile every character but `?` becomes part of it, so "5k" and "5d" are refused, and the line
-  of keys offers Enter and Esc in place of the letters. Delete drops the entry, and `?` leaves it.
+  of keys offers Enter and Esc in place of the letters. `?` leaves the entry as it is. Delete drops it,
+  and also clears the cell or removes the band.
 - A shorter season is asked about, whether it was typed or pasted, if a week that would go has a
   price other than 0, a closure, a promise, any trial or any record. The question gives the first
   and last of the weeks that would go, how many have a promise or are locked, and how many are
@@ -61,6 +69,7 @@
   whether the week is planned, locked or recorded. It comes off the earnings so far too. Withdrawing
   and the opening stock cost nothing, and the Price column doesn't include it. A file without it has
   a fee of 0, and one whose fee is out of range or has a fraction of a cent is refused.
+- A fee changes the plan, which is the best one after the fee.
 - A paste that holds a tab is refused, in every cell on both pages. The notice names the first such
   line, and says to paste one column at a time. Spaces around a number are accepted.
 - A narrow screen leaves out the gauge, then the limits, the dates, Close and Open. The cavern's page
@@ -114,6 +123,14 @@
 - The file is checked every few seconds, and once more at the end. If it's gone, or the last save
   failed, it's saved again. If another program has changed it, the screen says "NOT SAVED", even if
   nothing was edited here, and only Shift-O overwrites it.
+- The title says "not saved yet" until the schedule is in the file too. A file that already has the
+  figures isn't written to until there's a plan.
+- While a plan is worked out, no column gets narrower. A new change starts the planning again.
+- `l` and `r` always wait for the plan, and so does every later key but Ctrl-C and Ctrl-Z. A click
+  that waits goes to the cell that was under it, and does nothing if that week has gone by then.
+- A file opens on a blank screen until its first plan is ready, or until a key is pressed.
+- After `q` or Ctrl-C, the program puts the terminal back and waits for the schedule. A signal, such
+  as a second Ctrl-C, ends that wait, but not the wait of an `l` or `r`.
 - Figures that aren't in the file at the end are printed, and the exit code is 1, or the signal's if
   one ended the program. Ctrl-C saves too, apart from an unfinished entry.
 - A blank line in a pasted column clears its cell, so a blank price is 0, and a blank flow removes

@@ -61,10 +61,21 @@ is `injection_fee`, which is 0 if it's left out.
 
 A cavern can hold up to 100,000 units, of any size you like, over up to 156 weeks. At that size,
 with up to 100 bands, a plan usually takes under a second and about 150 MB, even if its ranges have
-thousands of gaps. Thousands of bands take seconds. The slowest season with 100 that's been found
-takes half a minute, and no key is read meanwhile. It has 155 locked weeks, and 50 evenly spaced
-bands that can't withdraw. With a fee, a plan takes up to about twice as long, and a season with a
-thousand bands has taken eight times as long, at four seconds.
+thousands of gaps. More bands take longer: with limits that change smoothly, 1,000 have taken 8 s
+for each plan, and 5,000 have taken 37 s. The slowest season with 100 that's been found takes half a
+minute. It has 155 locked weeks, and 50 evenly spaced bands that can't withdraw. With a fee, a plan
+takes up to about twice as long, and a season with a thousand bands has taken eight times as long,
+at four seconds.
+
+You can go on typing while it plans. The table then shows just your own figures, and the file has
+them with no `schedule` until the plan is ready. `l` and `r` need the plan, so they wait for it, and
+what you type next waits behind them.
+
+Closing the window or a signal loses nothing that you've finished. If an `l` or `r` is waiting, the
+program goes on until it's done, so let it end before you open the file again. Otherwise it saves at
+once, and any missing schedule is worked out when the file is next opened. `q` and Ctrl-C wait for
+the schedule. If the screen says "NOT SAVED", your figures are printed at the end instead, so
+closing the window then does lose them.
 
 ## What's proved
 These hold for every season, under the rules in src/rules.stet. Planning is proved to finish without
@@ -87,7 +98,7 @@ a crash or an overflow, unless memory runs out. Elsewhere, overflow is checked a
 - A stock is in an unrecorded week's range exactly when the remaining promises and the final stock
   can be met from it. Ranges ignore trials, so a locked week can still rule out a stock in range.
 - A trial is said to work in an unrecorded week exactly when entering it leaves a plan.
-- The plan and the ranges are always the ones for your current figures.
+- The plan and the ranges, once there are any, are always the ones for your current figures.
 
 **The screen.** These are about the text to be shown. Drawing it in its place is only tested.
 - The verdict starts with "Every promise is kept" only if there's a plan and every week, recorded or
@@ -102,6 +113,7 @@ a crash or an overflow, unless memory runs out. Elsewhere, overflow is checked a
 - In other rows, Safe open is one whole part of the range: the part with the plan's stock, if
   there's a plan. It has a `*` exactly when other stocks are safe too, and says "none" only if no
   stock is.
+- While a plan is being worked out, a row has no range, stock or limits, and no flow but a record.
 
 **Your figures.** That each key does the right thing is only tested.
 - A typed entry that's accepted as a number of units or weeks is read as exactly the number that it
@@ -113,16 +125,19 @@ a crash or an overflow, unless memory runs out. Elsewhere, overflow is checked a
 - The records never have a gap, or close below empty or above full. Every change and every file is
   checked for that, and the check finds the first week at fault. A change that fails it leaves the
   season as it was.
+- `l` and `r` never act until the current figures have been planned.
 - With a plan, `r` records the weeks up to the cursor's at the plan's flows, and changes no other
   figure. With none, it changes nothing. `x` changes no record.
 
 **The file.** These are mostly about the text to be saved. It's only tested that this text is what
 gets written, and that a save follows each change and comes last when you quit.
 - The text has your figures, and reads back as the same ones.
-- It has the plan for those figures, with its profit and each week's number, date and quantities, or
-  else says that there's no plan. Only the recorded rows are marked as recorded.
-- It has `earned` and `short` exactly when a week is recorded, and both are exact.
-- A save counts as done only if a write to the file succeeded, or the file already had that text.
+- Until they've been planned, it has no schedule. After that it has the plan for those figures, with
+  its profit and each week's number, date and quantities, or else says that there's no plan. Only
+  the recorded rows are marked as recorded.
+- A schedule has `earned` and `short` exactly when a week is recorded, and both are exact.
+- A save counts as done only if a write to the file succeeded, or the file already had that text,
+  or it already had the figures while they're still being planned.
 - If the save at the end fails, your figures are printed, in a form that can be opened again.
 
 ## What's only tested
@@ -147,7 +162,7 @@ gets written, and that a save follows each change and comes last when you quit.
 - That a file with no fee opens with a fee of 0, and that one with a bad fee is refused.
 - That an unknown name in a file is shown with its place, and with no control character.
 - That another program's changes to the file are noticed, and are only overwritten on request.
+- That keys do the same however late each plan comes, and what the title says meanwhile.
 - That the terminal is put back and the work is saved after `q`, Ctrl-C or a signal, and that the
-  work is saved if the terminal is closed. The built program is run for those, but not while it's
-  busy planning. If more than 5 s of planning is left, a signal or a closed terminal can lose
-  unsaved changes without printing them (see REVIEWS.md). `q` and Ctrl-C wait for it, and save.
+  work is saved if the terminal is closed. The built program is run for those, idle and while it's
+  planning. slow/closing.sh does it with 1,000 bands, and isn't part of `stet test`.

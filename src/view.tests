@@ -128,6 +128,14 @@ test "Backspace corrects an entry or a cell, Esc drops the entry, and Delete cle
   expect weeks_after("{end}{to_promise}{delete}")[2].promise == 0
 }
 
+test "Delete drops an unfinished entry, and also clears the cell or removes the band" {
+  cleared = typing("35{delete}").state
+  expect cleared.typed is none and cleared.season().weeks[0].price == 0
+
+  removed = typing("{to_second_band}3{delete}").state
+  expect removed.typed is none and removed.season().cavern.bands.size == 1
+}
+
 test "a refused entry stays, to be corrected" {
   typed = typing("{to_promise}1.5{each("\r", down, left, "\t")}")
   expect typed.state.season() == three_weeks() and typed.state.cursor == :week(0, :promise)
