@@ -41,10 +41,17 @@ pub fn Document.load(edit self) -> Work? {
 
 pub fn Document.is_saved(self, work: Work) -> Bool { @holds == (work.season, work.is_planned()) }
 
-// Whether this call has written the file, or has read this work from it.
+// Whether this call has written the file, or has read this work from it: the forecast's exact text,
+// or the figures if there's none yet.
 pub spec fn was_just_saved(path: Path, work: Work) -> Bool {
   (any io.update(to, _, _, _) returned _ { to == path }) or any io.read(from, _) returned found {
-    from == path and (found == saved.encode_work(work).bytes or is_enough_for(work, found))
+    from == path
+      and if work.forecast is some(forecast) {
+        found == saved.encode(forecast).bytes
+      } else {
+        found == saved.encode_work(work).bytes
+          or ((saved.decode(found) == work.season) catch _ { false })
+      }
   }
 }
 
