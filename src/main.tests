@@ -7,6 +7,10 @@ import server/scenarios {
   start_command, write_file,
 }
 import ./forecast { Forecast }
+import ./keystrokes {
+  backspace, click, ctrl_c, delete, down, end, escape, flow_of, page_down, pasted, recorded_until,
+  right, to_fee, to_week, to_weeks, up, wheel_down,
+}
 import ./model
 import ./season
 
@@ -52,8 +56,7 @@ test "records are saved with the schedule, and are there when the file is opened
     with scenarios {
   scenarios.run(main, autostart: false, () => {
     first = open("--example plan.json")
-    to_week_33 = "\x1b[B".repeat(32) + "\x1b[C".repeat(4)
-    press(first, "{to_week_33}r\x1b[B-25\r", "short 5")
+    press(first, "{recorded_until(33)}-25\r", "short 5")
     shown = screen(first).lines()[1..]
     first.type_text("q")
     expect first.wait_for_exit(5s) == 0 and saved_weeks()[33].actual == -25
@@ -65,15 +68,10 @@ test "records are saved with the schedule, and are there when the file is opened
     expect marks == List.filled_by(52, week => week < 34)
 
     second = open()
-    press(second, "{to_week_33}\x1b[B\x1b[B", "for week 35")
+    press(second, flow_of(35), "for week 35")
     expect screen(second).lines()[1..] == shown
   })
 }
-
-const to_fee = "\t" + "\x1b[B".repeat(5)
-
-// Presses r in this week, and moves to the next week's Flow.
-fn recorded_until(week: Int) -> Text { "\x1b[B".repeat(week - 1) + "\x1b[C".repeat(4) + "r\x1b[B" }
 
 test "the fee is saved, and comes off the file's profit and earnings" with scenarios {
   scenarios.run(main, autostart: false, () => {
@@ -96,7 +94,7 @@ test "the fee is saved, and comes off the file's profit and earnings" with scena
 test "with no plan, the fee still comes off the file's earnings" with scenarios {
   scenarios.run(main, autostart: false, () => {
     program = open("--example plan.json")
-    program.type_text("{recorded_until(40)}-200\r{to_fee}\x1b[200~0.40\x1b[201~q")
+    program.type_text("{recorded_until(40)}-200\r{to_fee}{pasted("0.40")}q")
     expect program.wait_for_exit(5s) == 0
 
     file = json.parse(read_file("plan.json") else panic("there's no file"))
@@ -108,7 +106,7 @@ test "with no plan, the fee still comes off the file's earnings" with scenarios 
 test "a key right after Esc starts a new entry" with scenarios {
   scenarios.run(main, autostart: false, () => {
     program = open()
-    program.type_text("99\x1b50\rq")
+    program.type_text("99{escape}50\rq")
     expect program.wait_for_exit(5s) == 0 and first_price() == "50.00"
   })
 }
@@ -139,7 +137,7 @@ test "an O in the middle of a price doesn't overwrite another program's work" wi
     press(program, "3O", ": 3O_")
     expect read_file("plan.json") == "someone else's"
 
-    program.type_text("\x1b")
+    program.type_text(escape)
     scenarios.wait(1s)
     press(program, "O", all_saved)
     expect first_price() == "31.20"
@@ -149,9 +147,9 @@ test "an O in the middle of a price doesn't overwrite another program's work" wi
 test "no letter in an entry overwrites the file or ends the program" with scenarios {
   scenarios.run(main, autostart: false, () => {
     program = open_in_conflict()
-    program.type_text(each("", "\t") + each("3", "\x7f"))
+    program.type_text(each("", "\t") + each("3", backspace))
     for letter in "abcdefghijklmnopqrstuvwxyzABCDEFGHIJKLMNOPQRSTUVWXYZ".chars {
-      press(program, "\x7f{letter}", "{letter}_")
+      press(program, "{backspace}{letter}", "{letter}_")
       expect read_file("plan.json") == "someone else's"
     }
   })
@@ -164,7 +162,7 @@ test "however it's ended, the last change is saved" with scenarios {
     code = each(0, 130, 143)
     match code {
       0 => program.type_text("q")
-      130 => program.type_text("\x03")
+      130 => program.type_text(ctrl_c)
       else => program.signal(:term)
     }
 
@@ -173,8 +171,18 @@ test "however it's ended, the last change is saved" with scenarios {
 }
 
 // Entries, a paste, and commands that do and don't need a plan.
-const changes = [
-  "7\r", "45\r", "\x1b[200~60\n1\x1b[201~", "\x1b[A", "\x1b[B", "\x1b[C", "d", "c", "l", "r", "x",
+const changes: List<Text> = [
+  "7\r",
+  "45\r",
+  pasted("60\n1"),
+  up,
+  down,
+  right,
+  "d",
+  "c",
+  "l",
+  "r",
+  "x",
   "u",
 ]
 
@@ -187,7 +195,7 @@ test "what's typed just before a close or a signal is saved as it would be by Ct
   scenarios.run(main, autostart: false, () => {
     keys = choices.map(choice => changes[choice % changes.size]).join("")
     patient = open("--example plan.json")
-    patient.type_text("1\r{keys}\x03")
+    patient.type_text("1\r{keys}{ctrl_c}")
     expect patient.wait_for_exit(5s) == 130
     (wanted_file, wanted_weeks) = (read_file("plan.json"), saved_weeks())
     remove_file("plan.json")
@@ -216,10 +224,10 @@ test "what's typed just before a close or a signal is saved as it would be by Ct
 test "ending the program at the question about weeks saves the whole season" with scenarios {
   scenarios.run(main, autostart: false, () => {
     program = open("--example plan.json")
-    keys = "\x1b[B".repeat(44) + "l\t\x1b[B\x1b[200~40\x1b[201~"
+    keys = to_week(45) + "l" + to_weeks + pasted("40")
     press(program, keys, "Drop weeks 41 to 52, with 9 promises and 1 locked week?")
     code = each(130, 143)
-    if code == 130 { program.type_text("\x03") } else { program.signal(:term) }
+    if code == 130 { program.type_text(ctrl_c) } else { program.signal(:term) }
     expect program.wait_for_exit(5s) == code
     expect saved_weeks().size == 52 and saved_weeks()[44].trial == -55
   })
@@ -228,7 +236,7 @@ test "ending the program at the question about weeks saves the whole season" wit
 test "the file keeps its weeks until the answer is y" with scenarios {
   scenarios.run(main, autostart: false, () => {
     program = open("--example plan.json")
-    press(program, "\t\x1b[B5\r\n", "Drop weeks 6 to 52")
+    press(program, "{to_weeks}5\r\n", "Drop weeks 6 to 52")
     scenarios.wait(10s)
     expect saved_weeks().size == 52
     program.type_text("yq")
@@ -239,7 +247,7 @@ test "the file keeps its weeks until the answer is y" with scenarios {
 test "a key that answers the question doesn't overwrite, suspend or start an entry" with scenarios {
   scenarios.run(main, autostart: false, () => {
     program = open_in_conflict()
-    press(program, "\t\x1b[B5\r", "Drop weeks 6 to 52")
+    press(program, "{to_weeks}5\r", "Drop weeks 6 to 52")
     program.type_bytes([each('O', 'q', 0x1a, 0x0c, 0xbd)])
     press(program, "", "q quit")
     expect read_file("plan.json") == "someone else's"
@@ -301,7 +309,7 @@ test "whatever else touches the file, the work ends up in it or printed" (
       match step {
         :enter_price => {
           price += 1
-          press(program, "{price}\r\x1b[A", " {price}.00")
+          press(program, "{price}\r{up}", " {price}.00")
         }
         :insist => if screen(program).contains("Shift-O") {
           press(program, "O", all_saved)
@@ -324,7 +332,7 @@ test "whatever else touches the file, the work ends up in it or printed" (
 
     match ending {
       :quit => program.type_text("q")
-      :interrupt => program.type_text("\x03")
+      :interrupt => program.type_text(ctrl_c)
       :terminate => program.signal(:term)
     }
 
@@ -496,9 +504,25 @@ test "it says so if there's no terminal" with scenarios {
 }
 
 // Keys of every kind, with more of those that need a plan.
-const inputs = changes[..] + [
-  "l", "r", "l\x1b[B", "3", "-2", "\r", "\x7f", "\x1b[3~", "\x1b", "\t", "a", "?", "q", "y", "½",
-  "\t\x1b[B2\r", "\x1b[6~", "\x1b[F",
+const inputs: List<Text> = changes + [
+  "l",
+  "r",
+  "l{down}",
+  "3",
+  "-2",
+  "\r",
+  backspace,
+  delete,
+  escape,
+  "\t",
+  "a",
+  "?",
+  "q",
+  "y",
+  "½",
+  "{to_weeks}2\r",
+  page_down,
+  end,
 ]
 
 type Turns = List<(u8, u8)> where it.size <= 30
@@ -547,7 +571,7 @@ test "however late each plan comes, keys do what they would if it came at once" 
 
 test "the mouse waits its turn behind a command that needs the plan"
     with Fs, Disk, FileInfo, FileControl = FakeDisk.new() {
-  (on_promise, beside_it, wheel) = ("\x1b[<0;26;9M", "\x1b[<0;1;12M", "\x1b[<65;1;9M")
+  (on_promise, beside_it, wheel) = (click(25, 8), click(0, 11), wheel_down(0, 8))
   keys: List<Text> = ["50\r", "l", on_promise, "40", beside_it, "5", wheel, "6\r"]
   (late, _) = after_turns(keys.map(key => (key, 0)))
   weeks = late.season().weeks

@@ -5,6 +5,9 @@ import random
 import extra/term_ui as ui
 import ./app { App }
 import ./forecast { Forecast }
+import ./keystrokes {
+  delete, escape, left, to_fee, to_flow, to_price, to_promise, to_trial, to_week,
+}
 import ./model
 import ./season { Band, Cavern, Closure, Euros, Season, Week }
 import ./view
@@ -269,26 +272,21 @@ type Edit =
 
 type Edits = List<(u8, Edit)> where it.size <= 8
 
-const to_flow = "\x1b[C".repeat(4)
-const to_price = "\x1b[D".repeat(4)
-
 // Returns the keys that make this edit, from a cursor in the price column, and lead back there. Esc
 // drops an entry that's refused.
 table keys_for(change: Edit) -> Text {
-  :price(euros)   => "{euros}\x1b[D"
-  :fee(halves)    => "\t{"\x1b[B".repeat(5)}{Euros.units(50 * halves)}\r\x1b\t"
-  :promise(units) => "\x1b[C\x1b[C{units.abs()}\x1b[D\x1b[D"
-  :trial(flow)    => "\x1b[C\x1b[C\x1b[C{flow}\x1b[D\x1b[D\x1b[D"
-  :actual(flow)   => "{to_flow}{flow}\r\x1b{to_price}"
-  :unrecord       => "{to_flow}\x1b[3~{to_price}"
+  :price(euros)   => "{euros}{left}"
+  :fee(halves)    => "{to_fee}{Euros.units(50 * halves)}\r{escape}\t"
+  :promise(units) => "{to_promise}{units.abs()}{left.repeat(2)}"
+  :trial(flow)    => "{to_trial}{flow}{left.repeat(3)}"
+  :actual(flow)   => "{to_flow}{flow}\r{escape}{to_price}"
+  :unrecord       => "{to_flow}{delete}{to_price}"
   :record         => "r"
   :closure        => "c"
   :lock           => "l"
   :free_all       => "x"
   :undo           => "u{to_price}"
 }
-
-fn to_week(week: Size) -> Text { "\x1b[H" + "\x1b[B".repeat(week) }
 
 test "after each edit, the screen says what trying every plan does" (
   seed: model.Seed,
@@ -328,11 +326,11 @@ test "after each edit, the screen says what trying every plan does" (
     undoes_fee = change is :undo and season.injection_fee != expected.season.injection_fee
     if change is not :undo and season != expected.season { earlier.push(expected.season) }
     expected = by_trying_every_plan(season)
-    _ = press(edit session, edit state, to_week(at) + keys_for(change))
+    _ = press(edit session, edit state, to_week(at + 1) + keys_for(change))
 
     // Undoing a fee goes back to the cavern's page.
     to_table = if undoes_fee { "\t" } else { "" }
-    check_screen(press(edit session, edit state, to_table + to_week(at)), expected, at)
+    check_screen(press(edit session, edit state, to_table + to_week(at + 1)), expected, at)
   }
 }
 
@@ -496,7 +494,7 @@ test "however many gaps there are, the table stays and each list is true" (
   var state = App.new(Work.new(season_with_gaps(seed)).planned())
   var session = ui.Session.new((width, height), view.theme)
   (at, expected) = (if is_second_week { 1 } else { 0 }, by_forecast(state.forecast()))
-  screen = press(edit session, edit state, to_week(at))
+  screen = press(edit session, edit state, to_week(at + 1))
   check_table(screen, expected, at)
 
   text = screen.words().list().join("")

@@ -1,23 +1,13 @@
 // A Session runs the view with no terminal.
 import extra/tui { Frame }
+import ./keystrokes {
+  backspace, click, ctrl_down, delete, down, end, escape, flow_of, home, left, page_down, page_up,
+  pasted, recorded_until, right, shift_tab, to_capacity, to_fee, to_flow, to_last_band,
+  to_opening_stock, to_promise, to_trial, to_weeks, up, wheel_down,
+}
 import ./model
 import ./season { Band, Cavern, Season, Week }
 import ./starting
-
-const up = "\x1b[A"
-const down = "\x1b[B"
-const right = "\x1b[C"
-const left = "\x1b[D"
-const end = "\x1b[F"
-const delete = "\x1b[3~"
-const backspace = "\x7f"
-const escape = "\x1b"
-const to_promise = right + right
-const to_trial = right + right + right
-const to_flow = to_trial + right
-
-// This leads there from any week.
-fn to_fee() -> Text { "\t" + down.repeat(5) }
 
 fn three_weeks() -> Season {
   weeks = [Week { price: 20 }, Week { price: 25 }, Week { price: 30.50, promise: 8 }]
@@ -94,8 +84,8 @@ test "every key that moves enters what was typed, from any edge and with any mod
     (end + to_trial, "7"),
     (to_flow, "7"),
     ("\t", "2028-01-03"),
-    (to_fee(), "7.00"),
-    ("\t" + end + right + right, "7"),
+    (to_fee, "7.00"),
+    (to_last_band + right + right, "7"),
   )
   before = typing(to_cell + entry).state
   for key in moving_keys {
@@ -132,7 +122,7 @@ test "Delete drops an unfinished entry, and also clears the cell or removes the 
   cleared = typing("35{delete}").state
   expect cleared.typed is none and cleared.season().weeks[0].price == 0
 
-  removed = typing("{to_second_band}3{delete}").state
+  removed = typing("{to_last_band}3{delete}").state
   expect removed.typed is none and removed.season().cavern.bands.size == 1
 }
 
@@ -151,7 +141,7 @@ test "a key that no number has is shown, and the entry is refused" {
     (to_promise, "1 000"),
     (to_promise, "1O0"),
     (to_trial, "−20"),
-    ("\t{down}{down}", "1x000"),
+    (to_capacity, "1x000"),
   )
   typed = typing("{to_cell}{entry}\r")
   expect typed.state.season() == three_weeks() and not typed.state.notice.is_empty()
@@ -190,7 +180,7 @@ test "an entry with a command's letter in it is refused" {
     (to_trial, "40l"),
     (to_flow, "40l"),
     (to_flow, "4r0"),
-    ("\t{down}{down}", "15a0"),
+    (to_capacity, "15a0"),
   )
   typed = typing("{to_cell}{entry}\r", example())
   expect typed.state.season() == example() and not typed.state.notice.is_empty()
@@ -275,12 +265,12 @@ test "keys enter just the number that they spell, or are refused with a notice" 
     ("", 2, -99_999_999, 99_999_999),
     (to_promise, 0, 0, 100_000),
     (to_trial, 0, -100_000, 100_000),
-    (to_fee(), 2, 0, 99_999_999),
+    (to_fee, 2, 0, 99_999_999),
   )
   state = typing(to_cell + chars.map(char => "{char}").join("") + "\r").state
   week = state.season().weeks[0]
   if plain_number(chars, places) is some(number) and low <= number <= high {
-    held: Int? = if to_cell == to_fee() {
+    held: Int? = if to_cell == to_fee {
       state.season().injection_fee.units
     } else if places == 2 {
       week.price.units
@@ -359,8 +349,6 @@ test "a range with many gaps leaves room for the table" {
   expect screen.contains("Wk Starts") and screen.contains("10  7 Jun")
 }
 
-const to_second_band = "\t" + end
-
 test "Tab goes to the cavern's page, and back to the same cell" {
   typed = typing("{down}{right}\t")
   expect typed.screen.contains("Opening stock              45")
@@ -376,13 +364,13 @@ test "the settings are entered like any other cell" {
 }
 
 test "a changed limit changes the verdict" {
-  expect typing("{to_second_band}{right}{right}7\r").screen.contains("at most 7 can be delivered")
+  expect typing("{to_last_band}{right}{right}7\r").screen.contains("at most 7 can be delivered")
 }
 
 test "bands are added and removed, but the first one stays" {
   expect typing("\ta").state.cursor == :band(2, :from)
   expect typing("\ta{delete}").state.season() == three_weeks()
-  typed = typing("{to_second_band}{delete}{delete}")
+  typed = typing("{to_last_band}{delete}{delete}")
   expect typed.state.season().cavern.bands.size == 1
   expect typed.screen.contains("The first band has to start at 0.")
 }
@@ -416,8 +404,6 @@ test "a screen of any size can be drawn" (columns: u8, rows: u8, shows_cavern: B
   _ = render(edit session, edit state)
 }
 
-fn pasted(text: Str) -> Text { "\x1b[200~{text}\x1b[201~" }
-
 test "a pasted column fills the weeks from the cursor down, as one change" {
   keys = down + pasted(each("1,5\n2", "1.5\r2\r", " 1.5\r\n2 \r\n"))
   expect weeks_after(keys).map(week => "{week.price}") == ["20.00", "1.50", "2.00"]
@@ -438,7 +424,7 @@ test "a paste that doesn't fit changes nothing" {
 
 test "a paste with a tab is refused, even if each line fills just one of its columns" {
   (to_cell, text, line) =
-    each((to_flow, "\t35\n\t35\n29\t", 1), ("", "31.5\n32\t", 2), (to_fee(), "\t0.40", 1))
+    each((to_flow, "\t35\n\t35\n29\t", 1), ("", "31.5\n32\t", 2), (to_fee, "\t0.40", 1))
   typed = typing(to_cell + pasted(text), example())
   expect typed.state.season() == example()
   expect typed.says("because of line {line}.") and typed.says("Paste one column at a time.")
@@ -453,8 +439,6 @@ test "a paste doesn't drop what was typed before it" {
   expect typed.state.season() == three_weeks() and typed.state.typed == "-"
   expect typed.screen.contains("Nothing was pasted")
 }
-
-const to_weeks = "\t" + down
 
 test "shortening the season asks before it drops promises" {
   asked = typing("{to_weeks}5\r", example())
@@ -508,8 +492,8 @@ table week_holding(content: Content) -> Week {
   :trial_of_zero  => Week { trial: 0 }
 }
 
-const click_on_capacity = "\x1b[<0;30;5M\x1b[<0;30;5m"
-const wheel_down = "\x1b[<65;30;5M"
+const click_on_capacity = click(29, 4)
+const wheel_on_capacity = wheel_down(29, 4)
 
 // Each of these finishes an entry.
 const ways_to_enter = [
@@ -517,18 +501,18 @@ const ways_to_enter = [
   "\n",
   "\r\n",
   "\t",
-  "\x1b[Z",
+  shift_tab,
   up,
   down,
   left,
   right,
-  "\x1b[H",
+  home,
   end,
-  "\x1b[5~",
-  "\x1b[6~",
-  "\x1b[1;5B",
+  page_up,
+  page_down,
+  ctrl_down,
   click_on_capacity,
-  wheel_down,
+  wheel_on_capacity,
 ]
 
 fn how_many(count: Int, noun: Str) -> Text {
@@ -592,12 +576,12 @@ test "any key but y, or a paste, keeps the weeks and does nothing else" {
 }
 
 test "the mouse neither answers the question nor moves the cursor" {
-  typed = typing("{to_weeks}2\r{each(click_on_capacity, wheel_down)}")
+  typed = typing("{to_weeks}2\r{each(click_on_capacity, wheel_on_capacity)}")
   expect typed.screen.contains("Drop week 3") and typed.highlighted == "3"
 }
 
 test "? shows all of the help, which takes the keys until it's closed" {
-  typed = typing("?5\x1b[3~c")
+  typed = typing("?5{delete}c")
   expect typed.screen.contains("Maintenance stops") and typed.screen.contains("saved as it's made")
   expect typed.screen.contains("what really flowed") and typed.screen.contains("Record every week")
   expect typed.state.season() == three_weeks() and typed.state.typed is none
@@ -616,8 +600,6 @@ test "an opening stock or a capacity that a record doesn't fit is refused" {
   expect typed.state.season() == season and typed.screen.contains("Nothing was changed: {fault}.")
 }
 
-fn flow_of(week: Int) -> Text { "\x1b[H" + down.repeat(week - 1) + right.repeat(4) }
-
 fn Typed.records(self) -> List<Int> { model.recorded_flows(@state.season()) }
 
 // Returns a week's row from Trial to Close, with one space between its cells.
@@ -631,8 +613,6 @@ fn Typed.row(self, week: Int) -> Text {
 }
 
 fn Typed.says(self, text: Str) -> Bool { @screen.words().list().join(" ").contains(text) }
-
-const to_opening_stock = "\t" + down + down + down
 
 fn emptied() -> Text { flow_of(1) + pasted("-35\n-35\n-30") }
 
@@ -686,9 +666,6 @@ test "Backspace and d start from a record, and never from the plan's flow" {
   expect typing("{to_flow}-12\r{up}{backspace}3\r{up}dd").records() == [-13, -13, -13]
 }
 
-// Presses r in this week, and moves to the next week's Flow.
-fn recorded_until(week: Int) -> Text { flow_of(week) + "r" + down }
-
 test "r records the plan so far, and a reading that's over the limit is planned from" {
   planned = typing(recorded_until(7), example())
   expect planned.records() == [-35, -35, 29, 60, 60, 60, 60]
@@ -720,7 +697,7 @@ test "what's short is added up, and the capacity has to hold what was recorded" 
   expect typed.row(35).starts_with("· short 30 ")
   expect typed.says("35 is short, first in week 34") and typed.says("€12,284.80")
 
-  refused = typing("{keys}\t{down}{down}999\r", example())
+  refused = typing("{keys}{to_capacity}999\r", example())
   expect refused.state.season() == typed.state.season() and refused.says("week 29 would close")
 }
 
@@ -760,11 +737,11 @@ test "the example keeps every column and its gauge, with the widest records" {
 }
 
 test "the fee is below Final stock, comes off the profit, and is undone like any setting" {
-  lines = typing(to_fee(), example()).screen.lines().map(line => line.words().list().join(" "))
+  lines = typing(to_fee, example()).screen.lines().map(line => line.words().list().join(" "))
   at = lines.find("Final stock 100") else panic("there's no final stock")
   expect lines[at + 1] == "Injection fee 0.00"
 
-  keys = "{to_fee()}0.4\r"
+  keys = "{to_fee}0.4\r"
   typed = typing(keys, example())
   expect typed.says("Injection fee 0.40")
   expect typed.says("Every promise is kept. Best profit: €12,005.30")
@@ -776,7 +753,7 @@ test "the fee is below Final stock, comes off the profit, and is undone like any
 }
 
 test "the fee comes off the earnings so far once a record adds gas" {
-  keys = "{to_fee()}0,40\t{recorded_until(2)}"
+  keys = "{to_fee}0,40\t{recorded_until(2)}"
   expect typing(keys, example()).says("Earned so far: €2,164.75.")
   expect typing(keys + recorded_until(7), example()).says("Earned so far: -€5,658.95.")
   expect typing("{keys}{recorded_until(7)}52\r", example())
@@ -788,19 +765,18 @@ test "with no plan, a pasted fee changes the earnings so far, and not the reason
   reason = "No plan: the promises can't all be met. In week 45 (7 Feb), 55 is promised, "
     + "but at most 35 can be delivered."
   expect typing(keys, example()).says("{reason} Earned so far: €550.80.")
-  expect typing(keys + to_fee() + pasted("0.40"), example())
-    .says("{reason} Earned so far: €162.80.")
+  expect typing(keys + to_fee + pasted("0.40"), example()).says("{reason} Earned so far: €162.80.")
 }
 
 test "a season that's all recorded pays the fee, however large it is" {
   (fee, loss) = each(("20", "-€8,182.70"), ("999999.99", "-€1,029,987,572.40"))
-  expect typing("{recorded_until(52)}{to_fee()}{fee}\r", example())
+  expect typing("{recorded_until(52)}{to_fee}{fee}\r", example())
     .says("Best profit: {loss} Earned so far: {loss}.")
 }
 
 test "a fee that doesn't fit is refused, with the range" {
   fee = each("-0.01", "0.125", "1000000", "1e3")
-  typed = typing(to_fee() + each("{fee}\r", pasted(fee)), example())
+  typed = typing(to_fee + each("{fee}\r", pasted(fee)), example())
   expect typed.state.season() == example() and typed.says("A fee is from 0 to 999999.99")
 }
 
@@ -809,14 +785,13 @@ test "the fee is paid at a negative price, and in a locked week" {
   typed = typing("-1\r", blank)
   expect typed.row(1).ends_with("+60 60") and typed.says("Best profit: €60.00")
 
-  keys = "-1\r{to_fee()}0.25\t"
+  keys = "-1\r{to_fee}0.25\t"
   expect typing(keys, blank).says("Best profit: €45.00")
   expect typing("{keys}{to_trial}10\r", blank).says("Best profit: €42.50")
 }
 
 test "at a fee that no sale repays, the example adds only what it has promised" {
-  plan =
-    typing("{to_fee()}20\r", example()).state.forecast().outcome.plan() else panic("it has one")
+  plan = typing("{to_fee}20\r", example()).state.forecast().outcome.plan() else panic("it has one")
   expect plan.moves.sum(move => Int(move.added)) == 605 and plan.profit == -3032.60
 }
 
@@ -865,10 +840,6 @@ test "at any width, an entry can be seen in every kind of cell" (columns: Narrow
     in_sight = if entry.size < columns { entry } else { entry.last_bytes(columns - 2) }
     expect render(edit session, edit state).text().contains("{in_sight}_")
   }
-}
-
-fn click(column: Int, row: Int) -> Text {
-  "\x1b[<0;{column + 1};{row + 1}M\x1b[<0;{column + 1};{row + 1}m"
 }
 
 // Returns a click under this title, in the row that starts with this word.
@@ -980,7 +951,7 @@ test "a click anywhere in a week's row goes to the cell under it, or keeps the c
 
 test "a click anywhere in a band's row goes to the figure under it, or keeps the column" {
   columns = each(40, 45, 50, 80)
-  before = typing(to_second_band + right, columns: columns)
+  before = typing(to_last_band + right, columns: columns)
   lines = before.screen.lines()
   top = lines.find_where(line => line.contains("From stock")) else panic("there's no header")
   titles = BandField.all.map(field => field.title)
