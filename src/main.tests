@@ -20,17 +20,20 @@ fn screen(program: HostProcess) -> Text {
   pane.frame(0).text()
 }
 
-// Types the keys, and waits for the screen to show the text.
-fn press(program: HostProcess, keys: Str, expected: Str) {
+fn wait_to_see(program: HostProcess, text: Str) {
+  expect becomes_true(5s, () => screen(program).contains(text))
+}
+
+fn type_and_see(program: HostProcess, keys: Str, text: Str) {
   program.type_text(keys)
-  expect becomes_true(5s, () => screen(program).contains(expected))
+  wait_to_see(program, text)
 }
 
 const all_saved = "plan.json  saved"
 
 fn open(arguments: Str = "plan.json") -> HostProcess {
   program = start_command(arguments, has_terminal: true)
-  press(program, "", all_saved)
+  wait_to_see(program, all_saved)
   program
 }
 
@@ -46,7 +49,7 @@ test "a change is saved without asking, and is there after a kill" with scenario
     first.type_text("12.34\r")
     scenarios.wait(100ms)
     expect screen(first).contains("not saved yet")
-    press(first, "", all_saved)
+    wait_to_see(first, all_saved)
     first.signal(:kill)
     expect screen(open()).contains("12.34")
   })
@@ -56,7 +59,7 @@ test "records are saved with the schedule, and are there when the file is opened
     with scenarios {
   scenarios.run(main, autostart: false, () => {
     first = open("--example plan.json")
-    press(first, "{recorded_until(33)}-25\r", "short 5")
+    type_and_see(first, "{recorded_until(33)}-25\r", "short 5")
     shown = screen(first).lines()[1..]
     first.type_text("q")
     expect first.wait_for_exit(5s) == 0 and saved_weeks()[33].actual == -25
@@ -68,7 +71,7 @@ test "records are saved with the schedule, and are there when the file is opened
     expect marks == List.filled_by(52, week => week < 34)
 
     second = open()
-    press(second, flow_of(35), "for week 35")
+    type_and_see(second, flow_of(35), "for week 35")
     expect screen(second).lines()[1..] == shown
   })
 }
@@ -76,7 +79,7 @@ test "records are saved with the schedule, and are there when the file is opened
 test "the fee is saved, and comes off the file's profit and earnings" with scenarios {
   scenarios.run(main, autostart: false, () => {
     first = open("--example plan.json")
-    press(first, "{to_fee}0,40\t{recorded_until(7)}52\r", "Earned so far: -€7,096.75.")
+    type_and_see(first, "{to_fee}0,40\t{recorded_until(7)}52\r", "Earned so far: -€7,096.75.")
     first.type_text("q")
     expect first.wait_for_exit(5s) == 0
 
@@ -86,7 +89,7 @@ test "the fee is saved, and comes off the file's profit and earnings" with scena
     expect file.at("schedule").at("earned").json() == "-7096.75"
 
     second = open()
-    press(second, "\t", "Injection fee            0.40")
+    type_and_see(second, "\t", "Injection fee            0.40")
     expect screen(second).contains("Best profit: €12,004.40\nEarned so far: -€7,096.75.")
   })
 }
@@ -115,31 +118,31 @@ test "a character that isn't sent as UTF-8 is refused like any other" with scena
   scenarios.run(main, autostart: false, () => {
     program = open()
     program.type_bytes(['5', 0xbd])  // This is 5½ in Latin-1.
-    press(program, "\r", "A price is from")
+    type_and_see(program, "\r", "A price is from")
   })
 }
 
 test "O is an ordinary character unless there's a file to overwrite" with scenarios {
-  scenarios.run(main, autostart: false, () => press(open(), "1O0\r", "A price is from"))
+  scenarios.run(main, autostart: false, () => type_and_see(open(), "1O0\r", "A price is from"))
 }
 
 // Opens the example, and has another program replace its file.
 fn open_in_conflict() -> HostProcess {
   program = open("--example plan.json")
   write_file("plan.json", "someone else's")
-  press(program, "", "NOT SAVED")
+  wait_to_see(program, "NOT SAVED")
   program
 }
 
 test "an O in the middle of a price doesn't overwrite another program's work" with scenarios {
   scenarios.run(main, autostart: false, () => {
     program = open_in_conflict()
-    press(program, "3O", ": 3O_")
+    type_and_see(program, "3O", ": 3O_")
     expect read_file("plan.json") == "someone else's"
 
     program.type_text(escape)
     scenarios.wait(1s)
-    press(program, "O", all_saved)
+    type_and_see(program, "O", all_saved)
     expect first_price() == "31.20"
   })
 }
@@ -149,7 +152,7 @@ test "no letter in an entry overwrites the file or ends the program" with scenar
     program = open_in_conflict()
     program.type_text(each("", "\t") + each("3", backspace))
     for letter in "abcdefghijklmnopqrstuvwxyzABCDEFGHIJKLMNOPQRSTUVWXYZ".chars {
-      press(program, "{backspace}{letter}", "{letter}_")
+      type_and_see(program, "{backspace}{letter}", "{letter}_")
       expect read_file("plan.json") == "someone else's"
     }
   })
@@ -158,7 +161,7 @@ test "no letter in an entry overwrites the file or ends the program" with scenar
 test "however it's ended, the last change is saved" with scenarios {
   scenarios.run(main, autostart: false, () => {
     program = open()
-    press(program, "7\r", "7.00")
+    type_and_see(program, "7\r", "7.00")
     code = each(0, 130, 143)
     match code {
       0 => program.type_text("q")
@@ -225,7 +228,7 @@ test "ending the program at the question about weeks saves the whole season" wit
   scenarios.run(main, autostart: false, () => {
     program = open("--example plan.json")
     keys = to_week(45) + "l" + to_weeks + pasted("40")
-    press(program, keys, "Drop weeks 41 to 52, with 9 promises and 1 locked week?")
+    type_and_see(program, keys, "Drop weeks 41 to 52, with 9 promises and 1 locked week?")
     code = each(130, 143)
     if code == 130 { program.type_text(ctrl_c) } else { program.signal(:term) }
     expect program.wait_for_exit(5s) == code
@@ -236,7 +239,7 @@ test "ending the program at the question about weeks saves the whole season" wit
 test "the file keeps its weeks until the answer is y" with scenarios {
   scenarios.run(main, autostart: false, () => {
     program = open("--example plan.json")
-    press(program, "{to_weeks}5\r\n", "Drop weeks 6 to 52")
+    type_and_see(program, "{to_weeks}5\r\n", "Drop weeks 6 to 52")
     scenarios.wait(10s)
     expect saved_weeks().size == 52
     program.type_text("yq")
@@ -247,9 +250,9 @@ test "the file keeps its weeks until the answer is y" with scenarios {
 test "a key that answers the question doesn't overwrite, suspend or start an entry" with scenarios {
   scenarios.run(main, autostart: false, () => {
     program = open_in_conflict()
-    press(program, "{to_weeks}5\r", "Drop weeks 6 to 52")
+    type_and_see(program, "{to_weeks}5\r", "Drop weeks 6 to 52")
     program.type_bytes([each('O', 'q', 0x1a, 0x0c, 0xbd)])
-    press(program, "", "q quit")
+    wait_to_see(program, "q quit")
     expect read_file("plan.json") == "someone else's"
   })
 }
@@ -271,7 +274,7 @@ test "two copies on one file don't lose each other's work unasked" with scenario
     }
 
     expect first_price() == kept
-    press(loser, "O", all_saved)
+    type_and_see(loser, "O", all_saved)
     expect first_price() == lost
   })
 }
@@ -279,11 +282,11 @@ test "two copies on one file don't lose each other's work unasked" with scenario
 test "work that another program has overwritten isn't called saved" with scenarios {
   scenarios.run(main, autostart: false, () => {
     program = open()
-    press(program, "7\r", "7.00")
-    press(program, "", all_saved)
+    type_and_see(program, "7\r", "7.00")
+    wait_to_see(program, all_saved)
     write_file("plan.json", "someone else's")
     if each(true, false) {
-      press(program, "", "NOT SAVED: another program has changed the file")
+      wait_to_see(program, "NOT SAVED: another program has changed the file")
     }
 
     program.type_text("q")
@@ -309,10 +312,10 @@ test "whatever else touches the file, the work ends up in it or printed" (
       match step {
         :enter_price => {
           price += 1
-          press(program, "{price}\r{up}", " {price}.00")
+          type_and_see(program, "{price}\r{up}", " {price}.00")
         }
         :insist => if screen(program).contains("Shift-O") {
-          press(program, "O", all_saved)
+          type_and_see(program, "O", all_saved)
           is_theirs = false
         }
         :replace_file => {
@@ -351,9 +354,9 @@ test "a full disk is reported, and the save is tried again" with scenarios {
   scenarios.run(main, autostart: false, () => {
     program = open()
     main_host().edit_disk(disk => disk.free_bytes = 0)
-    press(program, "7\r", "NOT SAVED")
+    type_and_see(program, "7\r", "NOT SAVED")
     main_host().edit_disk(disk => disk.free_bytes = 1_000_000)
-    press(program, "", all_saved)
+    wait_to_see(program, all_saved)
     expect first_price() == "7.00" and not screen(program).contains("NOT SAVED")
   })
 }
@@ -400,7 +403,7 @@ test "a file from before there was a fee opens with a fee of 0" with scenarios {
   scenarios.run(main, autostart: false, () => {
     write_file("plan.json", example_file(""))
     program = open()
-    press(program, "\t", "Injection fee            0.00")
+    type_and_see(program, "\t", "Injection fee            0.00")
     expect screen(program).contains("Best profit: €12,417.30")
   })
 }

@@ -2,16 +2,13 @@
 // and words stop at each cell's text, so these cover its way from there to the screen. Nothing here
 // calls sheet or words.
 import random
-import extra/term_ui as ui
-import ./app { App }
+import ./driver { Driver, typing }
 import ./forecast { Forecast }
 import ./keystrokes {
   delete, escape, left, to_fee, to_flow, to_price, to_promise, to_trial, to_week,
 }
 import ./model
 import ./season { Band, Cavern, Closure, Euros, Season, Week }
-import ./view
-import ./work { Work }
 
 // What should be shown for a season. The lists have an item for each week.
 data Expected { season: Season, flows: List<Int>?, safe: List<List<Int>>, trials: List<List<Int>> }
@@ -243,18 +240,6 @@ fn check_screen(screen: Str, expected: Expected, week: Size) {
   expect screen.words().list().join("").contains(details.replace(" ", ""))
 }
 
-fn press(edit session: ui.Session, edit state: App, keys: Str) -> Text {
-  session.send_keys(keys, uses_alt: false)
-  frame = session.render((edit provider) => with ui.View = edit provider {
-    view.show(edit state)
-    if not state.work.is_planned() { state.accept_plan(state.work.planned()) }
-  })
-
-  frame.text()
-}
-
-fn App.forecast(self) -> read Forecast { @work.forecast else panic("it has been planned") }
-
 type Few = Int where -4 <= it <= 4
 
 type Edit =
@@ -294,9 +279,8 @@ test "after each edit, the screen says what trying every plan does" (
 ) {
   first = model.small_season(seed, has_records: each(false, true))
   var expected = by_trying_every_plan(first), earlier = List<Season>()
-  var state = App.new(Work.new(expected.season).planned())
-  var session = ui.Session.new((80, 24), view.theme)
-  check_screen(press(edit session, edit state, ""), expected, 0)
+  var driver = typing("", first)
+  check_screen(driver.screen, expected, 0)
   for (choice, change) in edits {
     var season = copy expected.season
     at = choice % season.weeks.size
@@ -326,11 +310,12 @@ test "after each edit, the screen says what trying every plan does" (
     undoes_fee = change is :undo and season.injection_fee != expected.season.injection_fee
     if change is not :undo and season != expected.season { earlier.push(expected.season) }
     expected = by_trying_every_plan(season)
-    _ = press(edit session, edit state, to_week(at + 1) + keys_for(change))
+    driver.press(to_week(at + 1) + keys_for(change))
 
     // Undoing a fee goes back to the cavern's page.
     to_table = if undoes_fee { "\t" } else { "" }
-    check_screen(press(edit session, edit state, to_table + to_week(at + 1)), expected, at)
+    driver.press(to_table + to_week(at + 1))
+    check_screen(driver.screen, expected, at)
   }
 }
 
@@ -371,19 +356,19 @@ test "a large season is shown as it's forecast" (
 ) {
   var season = large_season(seed), rng = random.new(seed)
   if has_records { model.record_some_weeks(edit season, edit rng) }
-  var state = App.new(Work.new(season).planned())
-  var session = ui.Session.new((width, 24), view.theme)
-  week = choice % state.season().weeks.size
-  state.click(:cell(:week(week, :price)))
-  check_screen(press(edit session, edit state, ""), by_forecast(state.forecast()), week)
+  var driver = Driver.new(season, (width, 24))
+  week = choice % season.weeks.size
+  driver.app().click(:cell(:week(week, :price)))
+  driver.press("")
+  check_screen(driver.screen, by_forecast(driver.forecast()), week)
 }
 
 // Returns the screen at this width, if it doesn't ask for a wider one. It may only ask if it's
 // narrower than `enough`.
-fn page_at(edit state: App, width: Size, enough: Size) -> Text? {
-  var session = ui.Session.new((width, 60), view.theme)
-  screen = press(edit session, edit state, "")
-  if not screen.words().list().join(" ").contains("wider window") { return screen }
+fn page_at(edit driver: Driver, width: Size, enough: Size) -> Text? {
+  driver.resize((width, 60))
+  screen = driver.screen
+  if not driver.says("wider window") { return screen }
   expect width < enough and not screen.contains("Wk") and not screen.contains("Capacity")
   none
 }
@@ -404,11 +389,11 @@ test "at any width, the table's figures are whole, and its columns go in their o
 ) {
   var season = large_season(seed), rng = random.new(seed)
   if has_records { model.record_some_weeks(edit season, edit rng) }
-  var state = App.new(Work.new(season).planned())
-  expected = by_forecast(state.forecast())
+  var driver = Driver.new(season)
+  expected = by_forecast(driver.forecast())
   spare = ["Limits", "Starts", "Close", "Open"]
   for width in 36 + rng.below(3)..80 by 3 {
-    screen = page_at(edit state, width, expected.least_width()) else continue
+    screen = page_at(edit driver, width, expected.least_width()) else continue
     header = screen.lines().first_where(line => line.contains("Wk ")) else panic("there's none")
     missing = spare.count(title => not header.words().has(title))
     check_table(screen, expected, 0, spare[..missing])
@@ -420,9 +405,9 @@ type Narrow = Int where 20 <= it <= 80
 
 test "at any width, the cavern's figures and notes are whole" (seed: model.Seed, width: Narrow) {
   season = large_season(seed)
-  var state = App.new(Work.new(season).planned())
-  state.switch_page()
-  screen = page_at(edit state, width, enough: 40) else return
+  var driver = Driver.new(season)
+  driver.app().switch_page()
+  screen = page_at(edit driver, width, enough: 40) else return
   lines = screen.lines().map(line => line.words().list().join(" "))
   top = lines.find("First day {season.first_day}") else panic("there's no first day")
   expect lines[top + 1..top + 6] == [
@@ -491,10 +476,10 @@ test "however many gaps there are, the table stays and each list is true" (
   width: Width,
   height: Height,
 ) {
-  var state = App.new(Work.new(season_with_gaps(seed)).planned())
-  var session = ui.Session.new((width, height), view.theme)
-  (at, expected) = (if is_second_week { 1 } else { 0 }, by_forecast(state.forecast()))
-  screen = press(edit session, edit state, to_week(at + 1))
+  var driver = Driver.new(season_with_gaps(seed), (width, height))
+  (at, expected) = (if is_second_week { 1 } else { 0 }, by_forecast(driver.forecast()))
+  driver.press(to_week(at + 1))
+  screen = driver.screen
   check_table(screen, expected, at)
 
   text = screen.words().list().join("")

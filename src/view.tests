@@ -1,5 +1,5 @@
 // A Session runs the view with no terminal.
-import extra/tui { Frame }
+import ./driver { Driver, every_kind_of_cell, example, in_use, three_weeks, typing, weeks_after }
 import ./keystrokes {
   backspace, click, ctrl_down, delete, down, end, escape, flow_of, home, left, page_down, page_up,
   pasted, recorded_until, right, shift_tab, to_capacity, to_fee, to_flow, to_last_band,
@@ -8,33 +8,6 @@ import ./keystrokes {
 import ./model
 import ./season { Band, Cavern, Season, Week }
 import ./starting
-
-fn three_weeks() -> Season {
-  weeks = [Week { price: 20 }, Week { price: 25 }, Week { price: 30.50, promise: 8 }]
-  model.two_bands(weeks, opening_stock: 45)
-}
-
-// Each change is planned before the next key.
-fn render(edit session: ui.Session, edit state: App) -> Frame {
-  session.render((edit provider) => with ui.View = edit provider {
-    show(edit state)
-    if not state.work.is_planned() { state.accept_plan(state.work.planned()) }
-  })
-}
-
-fn App.forecast(self) -> read Forecast { @work.forecast else panic("it has been planned") }
-
-data Typed { state: App, screen: Text, highlighted: Text, has_quit: Bool }
-
-fn typing(keys: Str, season: Season = three_weeks(), columns: Size = 80) -> Typed {
-  var state = App.new(Work.new(season).planned()), session = ui.Session.new((columns, 24), theme)
-  session.send_keys(keys, uses_alt: false)
-  frame = render(edit session, edit state)
-  highlighted = ui.highlighted_text(frame).trim()
-  Typed { state, screen: frame.text(), highlighted, has_quit: session.has_quit() }
-}
-
-fn weeks_after(keys: Str) -> List<Week> { typing(keys).state.season().weeks }
 
 test "the screen has the verdict, the table and the selected week's details" {
   typed = typing(down)
@@ -87,13 +60,13 @@ test "every key that moves enters what was typed, from any edge and with any mod
     (to_fee, "7.00"),
     (to_last_band + right + right, "7"),
   )
-  before = typing(to_cell + entry).state
+  before = typing(to_cell + entry)
   for key in moving_keys {
     for mods in [tui.Mods.plain, :shift, :ctrl, :alt] {
-      var state = copy before, session = ui.Session.new((80, 24), theme)
-      session.send_event(:key(key, mods))
-      _ = render(edit session, edit state)
-      expect state.typed is none and entries.text_in(state.season(), before.cursor) == entry
+      var moved = copy before
+      moved.send(:key(key, mods))
+      expect moved.app().typed is none
+      expect entries.text_in(moved.season(), before.app().cursor) == entry
     }
   }
 }
@@ -101,14 +74,14 @@ test "every key that moves enters what was typed, from any edge and with any mod
 test "keys mean the same however a terminal sends Enter and Backspace" (keys: Keys) {
   // This makes entries of two digits, and corrects some of them.
   spelled = keys.map(key => "{key % 10}{if key % 3 == 0 { "9<" } else { "" }}{key / 26}>").join("")
-  usual = typing(spelled.replace(">", "\r").replace("<", backspace)).state
-  other = typing(spelled.replace(">", each("\n", "\r\n")).replace("<", "\x08")).state
+  usual = typing(spelled.replace(">", "\r").replace("<", backspace)).app()
+  other = typing(spelled.replace(">", each("\n", "\r\n")).replace("<", "\x08")).app()
   expect other.season() == usual.season() and other.cursor == usual.cursor
 }
 
 test "the cursor stops at the table's edges" {
-  expect typing("{left}{up}").state.cursor == :week(0, :price)
-  expect typing("{to_flow}{right}\r\r\r").state.cursor == :week(2, :actual)
+  expect typing("{left}{up}").app().cursor == :week(0, :price)
+  expect typing("{to_flow}{right}\r\r\r").app().cursor == :week(2, :actual)
 }
 
 test "Backspace corrects an entry or a cell, Esc drops the entry, and Delete clears the cell" {
@@ -119,18 +92,18 @@ test "Backspace corrects an entry or a cell, Esc drops the entry, and Delete cle
 }
 
 test "Delete drops an unfinished entry, and also clears the cell or removes the band" {
-  cleared = typing("35{delete}").state
+  cleared = typing("35{delete}").app()
   expect cleared.typed is none and cleared.season().weeks[0].price == 0
 
-  removed = typing("{to_last_band}3{delete}").state
+  removed = typing("{to_last_band}3{delete}").app()
   expect removed.typed is none and removed.season().cavern.bands.size == 1
 }
 
 test "a refused entry stays, to be corrected" {
   typed = typing("{to_promise}1.5{each("\r", down, left, "\t")}")
-  expect typed.state.season() == three_weeks() and typed.state.cursor == :week(0, :promise)
+  expect typed.season() == three_weeks() and typed.app().cursor == :week(0, :promise)
   expect typed.screen.contains("Enter whole units") and typed.screen.contains("delivery: 1.5_")
-  expect not typed.has_quit
+  expect not typed.has_quit()
 }
 
 test "a key that no number has is shown, and the entry is refused" {
@@ -144,11 +117,9 @@ test "a key that no number has is shown, and the entry is refused" {
     (to_capacity, "1x000"),
   )
   typed = typing("{to_cell}{entry}\r")
-  expect typed.state.season() == three_weeks() and not typed.state.notice.is_empty()
-  expect typed.screen.contains(": {entry}_") and typed.screen.contains(typed.state.notice)
+  expect typed.season() == three_weeks() and not typed.app().notice.is_empty()
+  expect typed.screen.contains(": {entry}_") and typed.screen.contains(typed.app().notice)
 }
-
-fn example() -> Season { starting.example(model.monday) }
 
 test "an x in the middle of a price doesn't free the locked weeks" {
   keys = "l{down}l{down}l{down}1x000\r"
@@ -156,20 +127,20 @@ test "an x in the middle of a price doesn't free the locked weeks" {
   expect refused.screen.contains("A price is from") and refused.screen.contains(": 1x000_")
 
   dropped = typing(keys + escape, example())
-  weeks = dropped.state.season().weeks
+  weeks = dropped.season().weeks
   expect weeks[3].price == 29.40 and weeks[..3].map(week => week.trial) == [-35, -35, 29]
   expect dropped.screen.contains("€12,417.30")
 }
 
 test "a q in the middle of a price doesn't quit, and can be corrected" {
   slipped = typing("3q", example())
-  expect not slipped.has_quit and slipped.screen.contains(": 3q_")
+  expect not slipped.has_quit() and slipped.screen.contains(": 3q_")
 
   corrected = typing("3q{backspace}1\r", example())
-  expect corrected.state.season().weeks[0].price == 31 and corrected.screen.contains("€12,410.30")
+  expect corrected.season().weeks[0].price == 31 and corrected.screen.contains("€12,410.30")
 
   ended = typing("3q{backspace}1\ruq", example())
-  expect ended.state.season().weeks[0].price == 31.20 and ended.has_quit
+  expect ended.season().weeks[0].price == 31.20 and ended.has_quit()
 }
 
 test "an entry with a command's letter in it is refused" {
@@ -183,43 +154,28 @@ test "an entry with a command's letter in it is refused" {
     (to_capacity, "15a0"),
   )
   typed = typing("{to_cell}{entry}\r", example())
-  expect typed.state.season() == example() and not typed.state.notice.is_empty()
+  expect typed.season() == example() and not typed.app().notice.is_empty()
   expect typed.screen.contains(": {entry}_")
 }
 
-// Has something for each command to change: a locked week, a second band and a change to undo.
-fn in_use(cell: Cell) -> App {
-  var state = typing("l").state
-  state.click(:cell(cell))
-  state
-}
-
-fn every_kind_of_cell() -> List<Cell> {
-  WeekField.all.map(field => Cell.week(1, field))
-    + Setting.all.map(setting => Cell.setting(setting))
-    + BandField.all.map(field => Cell.band(1, field))
-}
-
 test "in an unfinished entry, every character but ? is added to it and does nothing else" {
-  var before = in_use(each(every_kind_of_cell())), session = ui.Session.new((80, 24), theme)
+  var before = in_use(each(every_kind_of_cell()))
 
   // The entry is begun, begun by Backspace, erased, refused, or left open behind the help.
-  session.send_keys(each("3", backspace, "3{backspace}", "3k\r", "3?{escape}"), uses_alt: false)
-  _ = render(edit session, edit before)
-  entry = before.typed else panic("the entry is unfinished")
+  before.press(each("3", backspace, "3{backspace}", "3k\r", "3?{escape}"))
+  entry = before.app().typed else panic("the entry is unfinished")
   for char in printable_chars().filter(char => char != '?') {
-    var state = copy before
-    session.send_keys("{char}", uses_alt: false)
-    _ = render(edit session, edit state)
-    expect state.typed == "{entry}{char}" and not session.has_quit()
-    expect state.season() == before.season() and state.cursor == before.cursor
+    var typed = copy before
+    typed.press("{char}")
+    expect typed.app().typed == "{entry}{char}" and not typed.has_quit()
+    expect typed.season() == before.season() and typed.app().cursor == before.app().cursor
   }
 }
 
 test "every character that isn't a command of its page begins an entry" {
   (to_page, commands) = each(("", "clrdxuq?"), ("\t", "auq?"))
   for char in printable_chars() {
-    expect (typing("{to_page}{char}").state.typed == "{char}") == not commands.char_list().has(char)
+    expect (typing("{to_page}{char}").app().typed == "{char}") == not commands.char_list().has(char)
   }
 }
 
@@ -267,7 +223,7 @@ test "keys enter just the number that they spell, or are refused with a notice" 
     (to_trial, 0, -100_000, 100_000),
     (to_fee, 2, 0, 99_999_999),
   )
-  state = typing(to_cell + chars.map(char => "{char}").join("") + "\r").state
+  state = typing(to_cell + chars.map(char => "{char}").join("") + "\r").app()
   week = state.season().weeks[0]
   if plain_number(chars, places) is some(number) and low <= number <= high {
     held: Int? = if to_cell == to_fee {
@@ -291,7 +247,7 @@ test "Backspace takes back a whole character" {
 }
 
 test "a trial locks its week, and the others are filled around it" {
-  forecast = typing("{to_trial}3\r").state.forecast()
+  forecast = typing("{to_trial}3\r").forecast()
   expect List.filled_by(3, week => forecast.move(week)?.flow() else 99) == [3, 2, -10]
 }
 
@@ -310,7 +266,7 @@ test "l locks a week at the plan's flow or frees it, and x frees them all" {
   expect weeks_after("l")[0].trial == 10 and weeks_after("ll")[0].trial is none
   expect weeks_after("l{down}lx") == three_weeks().weeks
   expect typing("{end}cc{up}l").screen.contains("There's no plan to lock this week at.")
-  expect typing("{end}cc{up}ll").state.notice == "There's no plan to lock this week at."
+  expect typing("{end}cc{up}ll").app().notice == "There's no plan to lock this week at."
 }
 
 test "d copies a cell down, as far as the last week" {
@@ -321,7 +277,7 @@ test "d copies a cell down, as far as the last week" {
 test "u takes back each change" {
   expect weeks_after("1\r2\ru").map(week => week.price) == [1, 25, 30.50]
   typed = typing("1\r2\ruuu")
-  expect typed.state.season() == three_weeks() and typed.state.cursor == :week(0, :price)
+  expect typed.season() == three_weeks() and typed.app().cursor == :week(0, :price)
   expect typed.screen.contains("There's nothing to undo.")
 }
 
@@ -354,11 +310,11 @@ test "Tab goes to the cavern's page, and back to the same cell" {
   expect typed.screen.contains("Opening stock              45")
     and typed.highlighted == "2027-04-05"
   expect typed.screen.contains("50               5              10   for 50–100")
-  expect typing("{down}{right}\t\t").state.cursor == :week(1, :closure)
+  expect typing("{down}{right}\t\t").app().cursor == :week(1, :closure)
 }
 
 test "the settings are entered like any other cell" {
-  season = typing("\t2028-01-03\r5\r200\r60\r70\r").state.season()
+  season = typing("\t2028-01-03\r5\r200\r60\r70\r").season()
   expect "{season.first_day}" == "2028-01-03" and season.weeks.size == 5
   expect season.cavern.capacity == 200 and season.opening_stock == 60 and season.final_stock == 70
 }
@@ -368,29 +324,28 @@ test "a changed limit changes the verdict" {
 }
 
 test "bands are added and removed, but the first one stays" {
-  expect typing("\ta").state.cursor == :band(2, :from)
-  expect typing("\ta{delete}").state.season() == three_weeks()
+  expect typing("\ta").app().cursor == :band(2, :from)
+  expect typing("\ta{delete}").season() == three_weeks()
   typed = typing("{to_last_band}{delete}{delete}")
-  expect typed.state.season().cavern.bands.size == 1
+  expect typed.season().cavern.bands.size == 1
   expect typed.screen.contains("The first band has to start at 0.")
 }
 
 test "shortening the season moves the cursor, and can be undone" {
-  expect typing("{end}\t{down}1\ty\t").state.cursor == :week(0, :price)
-  expect typing("{end}\t{down}1\ty\tu").state.season() == three_weeks()
+  expect typing("{end}\t{down}1\ty\t").app().cursor == :week(0, :price)
+  expect typing("{end}\t{down}1\ty\tu").season() == three_weeks()
 }
 
 test "whatever is pressed, the cursor is on a cell and undo leads back" (choices: List<u8>) {
-  var state = App.new(Work.new(three_weeks()).planned()), session = ui.Session.new((80, 24), theme)
-  _ = render(edit session, edit state)
+  var typed = typing("")
   for choice in choices {
-    events = session.active_events().filter(event => event is not :key(:char('q'), _))
+    events = typed.session.active_events().filter(event => event is not :key(:char('q'), _))
       + "0123456789+-.,ky".char_list().map(char => tui.Event.key(:char(char), :plain))
-    session.send_event(events[choice % events.size])
-    _ = render(edit session, edit state)
-    _ = entries.text_in(state.season(), state.cursor)  // This panics if there's no such cell.
+    typed.send(events[choice % events.size])
+    _ = entries.text_in(typed.season(), typed.app().cursor)  // This panics if there's no such cell.
   }
 
+  edit state = typed.app()
   state.cancel()
   state.keep_weeks()
   for _ in 0..=2 * choices.size { state.undo() }
@@ -398,17 +353,16 @@ test "whatever is pressed, the cursor is on a cell and undo leads back" (choices
 }
 
 test "a screen of any size can be drawn" (columns: u8, rows: u8, shows_cavern: Bool) {
-  var state = App.new(Work.new(three_weeks()).planned())
-  var session = ui.Session.new((Int(columns), Int(rows)), theme)
-  if shows_cavern { state.switch_page() }
-  _ = render(edit session, edit state)
+  var driver = Driver.new(three_weeks(), (Int(columns), Int(rows)))
+  if shows_cavern { driver.app().switch_page() }
+  driver.press("")
 }
 
 test "a pasted column fills the weeks from the cursor down, as one change" {
   keys = down + pasted(each("1,5\n2", "1.5\r2\r", " 1.5\r\n2 \r\n"))
   expect weeks_after(keys).map(week => "{week.price}") == ["20.00", "1.50", "2.00"]
   expect weeks_after(keys + "u") == three_weeks().weeks
-  expect typing("\t{down}{pasted("9\n")}").state.season().weeks.size == 9
+  expect typing("\t{down}{pasted("9\n")}").season().weeks.size == 9
 }
 
 test "a paste that doesn't fit changes nothing" {
@@ -419,14 +373,14 @@ test "a paste that doesn't fit changes nothing" {
     ("\t" + pasted("1\n2"), "Only one line"),
   )
   typed = typing(keys)
-  expect typed.state.season() == three_weeks() and typed.screen.contains(notice)
+  expect typed.season() == three_weeks() and typed.screen.contains(notice)
 }
 
 test "a paste with a tab is refused, even if each line fills just one of its columns" {
   (to_cell, text, line) =
     each((to_flow, "\t35\n\t35\n29\t", 1), ("", "31.5\n32\t", 2), (to_fee, "\t0.40", 1))
   typed = typing(to_cell + pasted(text), example())
-  expect typed.state.season() == example()
+  expect typed.season() == example()
   expect typed.says("because of line {line}.") and typed.says("Paste one column at a time.")
 }
 
@@ -436,23 +390,23 @@ test "spaces around a pasted number are accepted" {
 
 test "a paste doesn't drop what was typed before it" {
   typed = typing("{to_trial}-{pasted("20")}")
-  expect typed.state.season() == three_weeks() and typed.state.typed == "-"
+  expect typed.season() == three_weeks() and typed.app().typed == "-"
   expect typed.screen.contains("Nothing was pasted")
 }
 
 test "shortening the season asks before it drops promises" {
   asked = typing("{to_weeks}5\r", example())
-  expect asked.state.season() == example() and asked.screen.contains("€12,417.30")
+  expect asked.season() == example() and asked.screen.contains("€12,417.30")
   expect asked.screen.contains("Drop weeks 6 to 52, with 16 promises and no locked week?")
 
   kept = typing("{to_weeks}5\r\r", example())
-  expect kept.state.season() == example() and not kept.screen.contains("Drop weeks")
+  expect kept.season() == example() and not kept.screen.contains("Drop weeks")
 
   dropped = typing("{to_weeks}5\r\r5\ry", example())
-  expect dropped.state.season().weeks.size == 5 and dropped.screen.contains("€160.75")
+  expect dropped.season().weeks.size == 5 and dropped.screen.contains("€160.75")
 
   undone = typing("{to_weeks}5\r\r5\ryu", example())
-  expect undone.state.season() == example() and undone.screen.contains("€12,417.30")
+  expect undone.season() == example() and undone.screen.contains("€12,417.30")
 }
 
 test "it asks about weeks that hold only prices, but not about empty ones" {
@@ -460,10 +414,10 @@ test "it asks about weeks that hold only prices, but not about empty ones" {
   expect asked.screen.contains("Drop weeks 50 to 52, with no promise and no locked week?")
 
   dropped = typing("{to_weeks}49{down}y", example())
-  expect dropped.state.season().weeks.size == 49 and dropped.screen.contains("€12,294.05")
+  expect dropped.season().weeks.size == 49 and dropped.screen.contains("€12,294.05")
 
   blank = typing("{to_weeks}40\r", starting.blank(model.monday))
-  expect blank.state.season().weeks.size == 40 and not blank.screen.contains("Drop weeks")
+  expect blank.season().weeks.size == 40 and not blank.screen.contains("Drop weeks")
 }
 
 test "it asks about weeks that hold only records, and says how many" {
@@ -476,7 +430,7 @@ test "it asks about weeks that hold only records, and says how many" {
   expect typing(keys, blank).says(question) and typing(keys + "n", blank).records().size == 10
   expect typing(keys + "y", blank).records().size == count
   expect typing(keys + "yu", blank).records().size == 10
-  expect typing("{recorded_until(10)}{to_weeks}10\r", blank).state.season().weeks.size == 10
+  expect typing("{recorded_until(10)}{to_weeks}10\r", blank).season().weeks.size == 10
 }
 
 type Content = empty | price | negative_price | closure | promise | trial | trial_of_zero
@@ -533,7 +487,7 @@ test "however Weeks is changed, it asks exactly when a week that would go holds 
   typed = typing(keys, season)
   going = contents[min(count, contents.size)..]
   if going.all(content => content is :empty) {
-    expect typed.state.season() == wanted and not typed.screen.contains("Drop week")
+    expect typed.season() == wanted and not typed.screen.contains("Drop week")
     return
   }
 
@@ -542,17 +496,17 @@ test "however Weeks is changed, it asks exactly when a week that would go holds 
   weeks = if going.size == 1 { "week {count + 1}" } else { "weeks {count + 1} to {contents.size}" }
   question =
     "Drop {weeks}, with {how_many(promises, "promise")} and {how_many(locked, "locked week")}?"
-  expect typed.state.season() == season and typed.screen.contains(question)
+  expect typed.season() == season and typed.screen.contains(question)
 
-  agreed = typing(keys + "y", season).state
+  agreed = typing(keys + "y", season).app()
   expect agreed.season() == wanted and agreed.cursor == :setting(:week_count)
-  expect agreed.typed is none and typing(keys + "yu", season).state.season() == season
+  expect agreed.typed is none and typing(keys + "yu", season).season() == season
 }
 
 test "every way to enter it asks, and leaves the cursor on Weeks" {
   keys = "{to_weeks}2{each(ways_to_enter)}"
   expect typing(keys).screen.contains("Drop week 3, with 1 promise and no locked week?")
-  expect typing(keys + each("y", "n")).state.cursor == :setting(:week_count)
+  expect typing(keys + each("y", "n")).app().cursor == :setting(:week_count)
 }
 
 test "any key but y, or a paste, keeps the weeks and does nothing else" {
@@ -565,13 +519,13 @@ test "any key but y, or a paste, keeps the weeks and does nothing else" {
     + [:paste("y"), :paste("1"), :unknown([0xbd]), :unknown(copy "\x1b[E".bytes)]
   for event in events {
     if event is :key(:char('y'), :plain) | :key(:char('c'), :ctrl) { continue }
-    var state = copy before.state, session = ui.Session.new((80, 24), theme)
-    session.send_keys("2\r")
-    expect render(edit session, edit state).text().contains("Drop week 3")
-    session.advance(1s)
-    session.send_event(event)
-    expect render(edit session, edit state).text() == before.screen and not session.has_quit()
-    expect state.season() == before.state.season() and state.cursor == before.state.cursor
+    var asked = copy before
+    asked.press("2\r")
+    expect asked.screen.contains("Drop week 3")
+    asked.session.advance(1s)
+    asked.send(event)
+    expect asked.screen == before.screen and not asked.has_quit()
+    expect asked.season() == before.season() and asked.app().cursor == before.app().cursor
   }
 }
 
@@ -584,9 +538,9 @@ test "? shows all of the help, which takes the keys until it's closed" {
   typed = typing("?5{delete}c")
   expect typed.screen.contains("Maintenance stops") and typed.screen.contains("saved as it's made")
   expect typed.screen.contains("what really flowed") and typed.screen.contains("Record every week")
-  expect typed.state.season() == three_weeks() and typed.state.typed is none
+  expect typed.season() == three_weeks() and typed.app().typed is none
   closed = typing("?{each(escape, "q")}")
-  expect not closed.screen.contains("Maintenance stops") and not closed.has_quit
+  expect not closed.screen.contains("Maintenance stops") and not closed.has_quit()
 }
 
 test "an opening stock or a capacity that a record doesn't fit is refused" {
@@ -597,22 +551,8 @@ test "an opening stock or a capacity that a record doesn't fit is refused" {
     ("{down}{down}{down}{pasted("96")}", "week 2 would close at 101, which is above full"),
   )
   typed = typing("\t{keys}", season)
-  expect typed.state.season() == season and typed.screen.contains("Nothing was changed: {fault}.")
+  expect typed.season() == season and typed.screen.contains("Nothing was changed: {fault}.")
 }
-
-fn Typed.records(self) -> List<Int> { model.recorded_flows(@state.season()) }
-
-// Returns a week's row from Trial to Close, with one space between its cells.
-fn Typed.row(self, week: Int) -> Text {
-  lines = @screen.lines()
-  header = lines.first_where(line => line.contains("Wk ")) else panic("there's no header")
-  line = lines.first_where(line => line.words().first() == "{week}") else panic("it isn't shown")
-  from = header.find_bytes("Trial") else panic("there's no Trial")
-  to = header.find_bytes("Stock") else panic("there's no gauge")
-  line.char_list()[from..to].map(char => "{char}").join("").words().list().join(" ")
-}
-
-fn Typed.says(self, text: Str) -> Bool { @screen.words().list().join(" ").contains(text) }
 
 fn emptied() -> Text { flow_of(1) + pasted("-35\n-35\n-30") }
 
@@ -620,7 +560,7 @@ test "a pasted column of flows records those weeks, as one change" {
   typed = typing(emptied(), example())
   expect typed.row(3) == "· done 30 +60/-35 -30 0" and typed.says("€12,382.95")
   expect typed.highlighted == "-35"
-  expect typing(emptied() + "u", example()).state.season() == example()
+  expect typing(emptied() + "u", example()).season() == example()
 }
 
 test "a change that leaves a gap or an impossible stock is refused, with the first week at fault" {
@@ -635,14 +575,14 @@ test "a change that leaves a gap or an impossible stock is refused, with the fir
   )
   typed = typing(emptied() + keys, example())
   expect typed.records() == [-35, -35, -30] and typed.says("Nothing was changed: {fault}.")
-  expect typing(emptied() + keys + escape + "u", example()).state.season() == example()
+  expect typing(emptied() + keys + escape + "u", example()).season() == example()
 }
 
 test "a paste is judged by its result, and Delete removes the last record" {
   keys = emptied() + pasted("-40\n-35\n-25")
   expect typing(keys, example()).records() == [-40, -35, -25]
   expect typing(keys + flow_of(3) + delete, example()).records() == [-40, -35]
-  expect typing(keys + pasted("\n\n\n"), example()).state.season() == example()
+  expect typing(keys + pasted("\n\n\n"), example()).season() == example()
 }
 
 test "a recorded week's trial is ignored until the record goes, and x leaves the record" {
@@ -657,12 +597,12 @@ test "a recorded week's trial is ignored until the record goes, and x leaves the
   expect typing(deleted, example()).says("€12,296.80")
 
   freed = typing(deleted + "0\rx", example())
-  expect freed.state.season().weeks[0].trial is none and freed.records() == [0]
+  expect freed.season().weeks[0].trial is none and freed.records() == [0]
 }
 
 test "Backspace and d start from a record, and never from the plan's flow" {
-  expect typing("{to_flow}{backspace}").state.typed == ""
-  expect typing("{to_flow}dd").state.season() == three_weeks()
+  expect typing("{to_flow}{backspace}").app().typed == ""
+  expect typing("{to_flow}dd").season() == three_weeks()
   expect typing("{to_flow}-12\r{up}{backspace}3\r{up}dd").records() == [-13, -13, -13]
 }
 
@@ -676,7 +616,7 @@ test "r records the plan so far, and a reading that's over the limit is planned 
   metered = typing(keys, example())
   expect metered.row(8) == "· over 299 +50/-55 +52 351" and metered.row(9).ends_with("+48 399")
   expect metered.says("Every promise is kept. Best profit: €12,416.40 Earned so far: -€6,968.35.")
-  expect typing(keys + "uu", example()).state.season() == example()
+  expect typing(keys + "uu", example()).season() == example()
 }
 
 test "a week that fell short is reported until its promise is corrected" {
@@ -698,7 +638,7 @@ test "what's short is added up, and the capacity has to hold what was recorded" 
   expect typed.says("35 is short, first in week 34") and typed.says("€12,284.80")
 
   refused = typing("{keys}{to_capacity}999\r", example())
-  expect refused.state.season() == typed.state.season() and refused.says("week 29 would close")
+  expect refused.season() == typed.season() and refused.says("week 29 would close")
 }
 
 test "a record that leaves no plan is accepted, and r is then refused" {
@@ -714,7 +654,7 @@ test "a record that leaves no plan is accepted, and r is then refused" {
 test "the final stock still counts when every week is recorded" {
   all_done = typing(recorded_until(52), example())
   for week in 0..52 {
-    expect sheet.cell(all_done.state.forecast(), week, :safe) == "done"
+    expect sheet.cell(all_done.forecast(), week, :safe) == "done"
   }
 
   expect all_done.says("Best profit: €12,417.30 Earned so far: €12,417.30.")
@@ -745,7 +685,7 @@ test "the fee is below Final stock, comes off the profit, and is undone like any
   typed = typing(keys, example())
   expect typed.says("Injection fee 0.40")
   expect typed.says("Every promise is kept. Best profit: €12,005.30")
-  expect typed.state.forecast().outcome.plan()?.moves.sum(move => Int(move.added)) == 1030
+  expect typed.forecast().outcome.plan()?.moves.sum(move => Int(move.added)) == 1030
   expect typing(keys + "\t", example()).highlighted == "31.20"
 
   undone = typing(keys + "u", example())
@@ -777,7 +717,7 @@ test "a season that's all recorded pays the fee, however large it is" {
 test "a fee that doesn't fit is refused, with the range" {
   fee = each("-0.01", "0.125", "1000000", "1e3")
   typed = typing(to_fee + each("{fee}\r", pasted(fee)), example())
-  expect typed.state.season() == example() and typed.says("A fee is from 0 to 999999.99")
+  expect typed.season() == example() and typed.says("A fee is from 0 to 999999.99")
 }
 
 test "the fee is paid at a negative price, and in a locked week" {
@@ -791,15 +731,8 @@ test "the fee is paid at a negative price, and in a locked week" {
 }
 
 test "at a fee that no sale repays, the example adds only what it has promised" {
-  plan = typing("{to_fee}20\r", example()).state.forecast().outcome.plan() else panic("it has one")
+  plan = typing("{to_fee}20\r", example()).forecast().outcome.plan() else panic("it has one")
   expect plan.moves.sum(move => Int(move.added)) == 605 and plan.profit == -3032.60
-}
-
-// Whether some line has just these words, apart from the scrollbar.
-fn Typed.has_line(self, text: Str) -> Bool {
-  @screen.lines().any(line => {
-    line.words().filter(word => word is not "│" | "┃").map(word => Text(word)).join(" ") == text
-  })
 }
 
 test "a narrow table leaves out Close and then Open, and cuts no figure" {
@@ -816,8 +749,8 @@ test "a narrow table leaves out Close and then Open, and cuts no figure" {
 
 test "a window that's too narrow for the table says so, and the keys still work" {
   typed = typing("35{down}{down}36\rq", example(), columns: 40)
-  expect typed.says("wider") and not typed.says("Wk") and typed.has_quit
-  expect typed.state.season().weeks[..3].map(week => week.price) == [35, 30.65, 36]
+  expect typed.says("wider") and not typed.says("Wk") and typed.has_quit()
+  expect typed.season().weeks[..3].map(week => week.price) == [35, 30.65, 36]
 }
 
 test "a narrow window shows what's being typed, and the bands with no notes" {
@@ -833,17 +766,18 @@ type Narrow = Int where 12 <= it <= 80
 test "at any width, an entry can be seen in every kind of cell" (columns: Narrow, keys: Keys) {
   entry = keys.map(key => "{key % 10}".repeat(1 + key / 32)).join("")
   for cell in every_kind_of_cell() {
-    var state = in_use(cell), session = ui.Session.new((columns, 24), theme)
-    session.send_keys(entry)
+    var typed = in_use(cell)
+    typed.resize((columns, 24))
+    typed.press(entry)
 
     // If it's longer than the screen is wide, its end is shown.
     in_sight = if entry.size < columns { entry } else { entry.last_bytes(columns - 2) }
-    expect render(edit session, edit state).text().contains("{in_sight}_")
+    expect typed.screen.contains("{in_sight}_")
   }
 }
 
 // Returns a click under this title, in the row that starts with this word.
-fn Typed.click_on(self, first_word: Str, title: Str) -> Text {
+fn Driver.click_on(self, first_word: Str, title: Str) -> Text {
   lines = @screen.lines()
   top = lines.find_where(line => line.contains(title)) else panic("there's no {title}")
   row = lines[top..].find_where(line => line.words().first() == first_word)
@@ -855,9 +789,9 @@ test "a click chooses the column too, or keeps it if that can't be edited" {
   shown = typing("", example())
   keys = shown.click_on("5", "Promise") + "40\r"
   typed = typing(keys, example())
-  expect typed.state.season().weeks[4] == Week { price: 28.75, promise: 40 }
+  expect typed.season().weeks[4] == Week { price: 28.75, promise: 40 }
   expect typed.says("€12,193.40")
-  expect typing(keys + shown.click_on("2", "Safe open"), example()).state.cursor
+  expect typing(keys + shown.click_on("2", "Safe open"), example()).app().cursor
     == :week(1, :promise)
 }
 
@@ -869,10 +803,10 @@ test "a click chooses one of a band's figures" {
 test "a click in the same row enters what was typed, and goes nowhere if that's refused" {
   on_trial = typing("", example()).click_on("1", "Trial")
   typed = typing("35{on_trial}10\r", example())
-  expect typed.state.season().weeks[0] == Week { price: 35, trial: 10 } and typed.says("€12,323.80")
+  expect typed.season().weeks[0] == Week { price: 35, trial: 10 } and typed.says("€12,323.80")
 
   refused = typing("3q{on_trial}", example())
-  expect refused.says("A price is from") and refused.state.cursor == :week(0, :price)
+  expect refused.says("A price is from") and refused.app().cursor == :week(0, :price)
 }
 
 // Returns the title that this column of the screen is under, going by the right end of each. The
@@ -890,15 +824,16 @@ fn title_over(header: Str, titles: [Str], column: Int, gap: Int) -> Size? {
 
 // Clicks in the row that starts with this word, and checks that an unfinished entry stays in its
 // own cell, and that the next would go to `wanted`.
-fn check_click(before: App, columns: Size, place: (Text, Int), wanted: Cell, is_on_cursor: Bool) {
+fn check_click(shown: Driver, place: (Text, Int), wanted: Cell, is_on_cursor: Bool) {
   (first_word, column) = place
+  before = shown.app()
   for entry in ["", "70", "7k"] {
-    var state = copy before, session = ui.Session.new((columns, 24), theme)
-    session.send_keys(entry)
-    lines = render(edit session, edit state).text().lines().map(line => Text(line))
-    row = lines.find_where(line => line.words().first() == first_word) else panic("it's hidden")
-    session.send_keys(click(column, row))
-    _ = render(edit session, edit state)
+    var typed = copy shown
+    typed.press(entry)
+    row = typed.screen.lines().find_where(line => line.words().first() == first_word)
+      else panic("it's hidden")
+    typed.press(click(column, row))
+    state = typed.app()
     if not entry.is_empty() and (is_on_cursor or entry == "7k") {
       expect state.typed == entry and state.cursor == before.cursor
       expect state.season() == before.season() and state.notice.is_empty() == is_on_cursor
@@ -944,7 +879,7 @@ test "a click anywhere in a week's row goes to the cell under it, or keeps the c
     for above in [0, 1 + row_choice % 9] {
       wanted = Cell.week(51 - above, field else start)
       is_on_cursor = above == 0 and field == start
-      check_click(before.state, columns, ("{52 - above}", column), wanted, is_on_cursor)
+      check_click(before, ("{52 - above}", column), wanted, is_on_cursor)
     }
   }
 }
@@ -960,21 +895,17 @@ test "a click anywhere in a band's row goes to the figure under it, or keeps the
     for band in 0..2 {
       wanted = Cell.band(band, field else :max_added)
       is_on_cursor = band == 1 and field == :max_added
-      check_click(before.state, columns, ("{50 * band}", column), wanted, is_on_cursor)
+      check_click(before, ("{50 * band}", column), wanted, is_on_cursor)
     }
   }
 }
 
 test "until there's a plan, the table has just my own figures, in the columns where they were" {
   planned = typing("{to_flow}-30\r{left}0\r", example())
-  var state = App.new(Work.new(planned.state.season())), session = ui.Session.new((80, 24), theme)
-  state.column_widths = planned.state.column_widths
-  lines = session
-    .render((edit provider) => with ui.View = edit provider { show(edit state) })
-    .text()
-    .lines()
-    .map(line => line.trim_suffix("┃").trim_end())
-    .map(line => Text(line))
+  var waiting = typing("{to_flow}-30\r{left}", example())
+  waiting.plans_at_once = false
+  waiting.press("0\r")
+  lines = waiting.screen.lines().map(line => Text(line.trim_suffix("┃").trim_end()))
   expect lines[..6] == [
     "Working out the plan.",
     "",
