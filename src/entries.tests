@@ -1,6 +1,6 @@
 import ./model
 
-fn two_weeks() -> Season {
+pub fn two_weeks() -> Season {
   model.two_bands([Week { promise: 3 }, Week { trial: 4 }], 20, 30)
 }
 
@@ -68,7 +68,7 @@ test "a band is split in the middle, if it has one" {
   ) fails Refusal { .. }
 }
 
-fn all_cells() -> List<Cell> {
+pub fn all_cells() -> List<Cell> {
   Setting.all.map(setting => Cell.setting(setting))
     + WeekField.all.flat_map(field => [Cell.week(0, field), Cell.week(1, field)])
     + BandField.all.flat_map(field => [Cell.band(0, field), Cell.band(1, field)])
@@ -90,36 +90,4 @@ test "an entry is refused, or changes only its own cell" (text: Text, number: i8
       }
     }
   }
-}
-
-type Row = List<u8> where 1 <= it.size <= 3
-type Rows = List<Row> where 1 <= it.size <= 4
-
-test "cells from a spreadsheet are entered as if typed, and only if they're one column" (
-  rows: Rows,
-) {
-  contents = rows.map(row => row.map(choice => ["", "7", " 60 ", "x"][choice % 4]))
-  line_end = each("\n", "\r", "\r\n")
-  pasted = contents.map(row => row.join("\t") + line_end).join("")
-  for cell in all_cells() {
-    if contents.find_where(row => row.size > 1) is some(at) {
-      message = "Nothing was pasted, because of line {at + 1}. It has a tab. "
-        + "Paste one column at a time."
-      expect with_pasted(two_weeks(), cell, pasted) fails Refusal { message }
-    } else {
-      expect (with_pasted(two_weeks(), cell, pasted) catch _ { none })
-        == typed_down(cell, contents.map(row => Text(row[0].trim())))
-    }
-  }
-}
-
-// Enters each text in turn, going down a column of weeks. Returns none if any is refused.
-fn typed_down(first: Cell, texts: [Text]) -> Season? {
-  var season = two_weeks(), cell: Cell? = first
-  for text in texts {
-    season = with_entry(season, try cell, text) catch _ { return none }
-    cell = if cell is some(:week(0, field)) { :week(1, field) } else { none }
-  }
-
-  season
 }

@@ -44,3 +44,6 @@ pub fn flow_of(week: Int) -> Text { to_week(week) + to_flow }
 
 // Presses r in this week, and moves to the next week's Flow.
 pub fn recorded_until(week: Int) -> Text { flow_of(week) + "r" + down }
+
+// Records three weeks that leave the example's cavern empty.
+pub const emptied = flow_of(1) + pasted("-35\n-35\n-30")

@@ -1,9 +1,9 @@
 // A Session runs the view with no terminal.
 import ./driver { Driver, every_kind_of_cell, example, in_use, three_weeks, typing, weeks_after }
 import ./keystrokes {
-  backspace, click, ctrl_down, delete, down, end, escape, flow_of, home, left, page_down, page_up,
-  pasted, recorded_until, right, shift_tab, to_capacity, to_fee, to_flow, to_last_band,
-  to_opening_stock, to_promise, to_trial, to_weeks, up, wheel_down,
+  backspace, click, ctrl_down, delete, down, end, escape, home, left, page_down, page_up, pasted,
+  recorded_until, right, shift_tab, to_capacity, to_fee, to_flow, to_last_band, to_promise,
+  to_trial, to_weeks, up, wheel_down,
 }
 import ./model
 import ./season { Band, Cavern, Season, Week }
@@ -358,42 +358,6 @@ test "a screen of any size can be drawn" (columns: u8, rows: u8, shows_cavern: B
   driver.press("")
 }
 
-test "a pasted column fills the weeks from the cursor down, as one change" {
-  keys = down + pasted(each("1,5\n2", "1.5\r2\r", " 1.5\r\n2 \r\n"))
-  expect weeks_after(keys).map(week => "{week.price}") == ["20.00", "1.50", "2.00"]
-  expect weeks_after(keys + "u") == three_weeks().weeks
-  expect typing("\t{down}{pasted("9\n")}").season().weeks.size == 9
-}
-
-test "a paste that doesn't fit changes nothing" {
-  (keys, notice) = each(
-    (pasted("1\nq\n3"), "because of line 2"),
-    (pasted("1\t2"), "because of line 1"),
-    (pasted("1\n2\n3\n4"), "past the last week"),
-    ("\t" + pasted("1\n2"), "Only one line"),
-  )
-  typed = typing(keys)
-  expect typed.season() == three_weeks() and typed.screen.contains(notice)
-}
-
-test "a paste with a tab is refused, even if each line fills just one of its columns" {
-  (to_cell, text, line) =
-    each((to_flow, "\t35\n\t35\n29\t", 1), ("", "31.5\n32\t", 2), (to_fee, "\t0.40", 1))
-  typed = typing(to_cell + pasted(text), example())
-  expect typed.season() == example()
-  expect typed.says("because of line {line}.") and typed.says("Paste one column at a time.")
-}
-
-test "spaces around a pasted number are accepted" {
-  expect typing(pasted(" 31.5 \n32 "), example()).says("€12,475.05")
-}
-
-test "a paste doesn't drop what was typed before it" {
-  typed = typing("{to_trial}-{pasted("20")}")
-  expect typed.season() == three_weeks() and typed.app().typed == "-"
-  expect typed.screen.contains("Nothing was pasted")
-}
-
 test "shortening the season asks before it drops promises" {
   asked = typing("{to_weeks}5\r", example())
   expect asked.season() == example() and asked.screen.contains("€12,417.30")
@@ -541,198 +505,6 @@ test "? shows all of the help, which takes the keys until it's closed" {
   expect typed.season() == three_weeks() and typed.app().typed is none
   closed = typing("?{each(escape, "q")}")
   expect not closed.screen.contains("Maintenance stops") and not closed.has_quit()
-}
-
-test "an opening stock or a capacity that a record doesn't fit is refused" {
-  season = model.two_bands([Week { actual: -5 }, Week { actual: 10 }], opening_stock: 5)
-  (keys, fault) = each(
-    ("{down}{down}9\r", "week 2 would close at 10, which is above full"),
-    ("{down}{down}{down}4\r", "week 1 would close at -1, which is below empty"),
-    ("{down}{down}{down}{pasted("96")}", "week 2 would close at 101, which is above full"),
-  )
-  typed = typing("\t{keys}", season)
-  expect typed.season() == season and typed.screen.contains("Nothing was changed: {fault}.")
-}
-
-fn emptied() -> Text { flow_of(1) + pasted("-35\n-35\n-30") }
-
-test "a pasted column of flows records those weeks, as one change" {
-  typed = typing(emptied(), example())
-  expect typed.row(3) == "· done 30 +60/-35 -30 0" and typed.says("€12,382.95")
-  expect typed.highlighted == "-35"
-  expect typing(emptied() + "u", example()).season() == example()
-}
-
-test "a change that leaves a gap or an impossible stock is refused, with the first week at fault" {
-  (keys, fault) = each(
-    ("-36\r", "week 3 would close at -1, which is below empty"),
-    (to_opening_stock + "99\r", "week 3 would close at -1, which is below empty"),
-    (flow_of(5) + "10\r", "week 4 needs a record before week 5 can have one"),
-    (flow_of(2) + delete, "week 2 needs a record before week 3 can have one"),
-    (pasted("-35\n\n-30"), "week 2 needs a record before week 3 can have one"),
-    (pasted("901\n-2000"), "week 1 would close at 1001, which is above full"),
-    (flow_of(3) + "d", "week 4 would close at -30, which is below empty"),
-  )
-  typed = typing(emptied() + keys, example())
-  expect typed.records() == [-35, -35, -30] and typed.says("Nothing was changed: {fault}.")
-  expect typing(emptied() + keys + escape + "u", example()).season() == example()
-}
-
-test "a paste is judged by its result, and Delete removes the last record" {
-  keys = emptied() + pasted("-40\n-35\n-25")
-  expect typing(keys, example()).records() == [-40, -35, -25]
-  expect typing(keys + flow_of(3) + delete, example()).records() == [-40, -35]
-  expect typing(keys + pasted("\n\n\n"), example()).season() == example()
-}
-
-test "a recorded week's trial is ignored until the record goes, and x leaves the record" {
-  tried = "{to_trial}60\r"
-  expect typing(tried, example()).says("€12,296.80")
-
-  recorded = tried + flow_of(1) + "0\r"
-  typed = typing(recorded, example())
-  expect typed.row(1) == "+60 done 100 +60/-35 0 100" and typed.says("€12,374.80")
-
-  deleted = recorded + up + delete
-  expect typing(deleted, example()).says("€12,296.80")
-
-  freed = typing(deleted + "0\rx", example())
-  expect freed.season().weeks[0].trial is none and freed.records() == [0]
-}
-
-test "Backspace and d start from a record, and never from the plan's flow" {
-  expect typing("{to_flow}{backspace}").app().typed == ""
-  expect typing("{to_flow}dd").season() == three_weeks()
-  expect typing("{to_flow}-12\r{up}{backspace}3\r{up}dd").records() == [-13, -13, -13]
-}
-
-test "r records the plan so far, and a reading that's over the limit is planned from" {
-  planned = typing(recorded_until(7), example())
-  expect planned.records() == [-35, -35, 29, 60, 60, 60, 60]
-  for week in 1..=7 { expect planned.row(week).contains(" done ") }
-  expect planned.says("Best profit: €12,417.30 Earned so far: -€5,551.35.")
-
-  keys = recorded_until(7) + "52\r"
-  metered = typing(keys, example())
-  expect metered.row(8) == "· over 299 +50/-55 +52 351" and metered.row(9).ends_with("+48 399")
-  expect metered.says("Every promise is kept. Best profit: €12,416.40 Earned so far: -€6,968.35.")
-  expect typing(keys + "uu", example()).season() == example()
-}
-
-test "a week that fell short is reported until its promise is corrected" {
-  keys = recorded_until(33) + "-25\r"
-  short = typing(keys, example())
-  expect short.row(34).starts_with("· short 5 ")
-  expect short.row(35) == "· 650–1000 975 +25/-90 -85 890"
-  expect short.says("Every remaining promise is kept. Best profit: €12,421.55")
-  expect short.says("5 is short, first in week 34") and not short.says("Every promise")
-
-  corrected = typing("{keys}{up}{left}{left}25\r", example())
-  expect corrected.row(34).starts_with("· done ") and corrected.says("Every promise is kept")
-}
-
-test "what's short is added up, and the capacity has to hold what was recorded" {
-  keys = recorded_until(33) + pasted("-25\n10")
-  typed = typing(keys + down, example())
-  expect typed.row(35).starts_with("· short 30 ")
-  expect typed.says("35 is short, first in week 34") and typed.says("€12,284.80")
-
-  refused = typing("{keys}{to_capacity}999\r", example())
-  expect refused.season() == typed.season() and refused.says("week 29 would close")
-}
-
-test "a record that leaves no plan is accepted, and r is then refused" {
-  keys = recorded_until(40) + "-200\r"
-  typed = typing(keys + "r", example())
-  expect typed.says("In week 45 (7 Feb), 55 is promised, but at most 35 can be delivered.")
-  expect typed.says("Earned so far: €550.80.") and typed.says("There's no plan to record")
-  expect typed.row(41) == "· over 575 +40/-75 -200 375" and typed.records().size == 41
-  expect typed.row(42).words().count() == 2  // These are its trial and its range.
-  expect typing("{keys}{up}-160\r", example()).says("Best profit: €12,858.05")
-}
-
-test "the final stock still counts when every week is recorded" {
-  all_done = typing(recorded_until(52), example())
-  for week in 0..52 {
-    expect sheet.cell(all_done.forecast(), week, :safe) == "done"
-  }
-
-  expect all_done.says("Best profit: €12,417.30 Earned so far: €12,417.30.")
-
-  corrected = typing(recorded_until(52) + "59\r", example())
-  expect corrected.says("No plan: the season has to end with 100 in stock, but at most 99 can be")
-  expect corrected.says("Earned so far: €12,450.25.")
-}
-
-test "r leaves earlier records alone, and has nothing to undo in a recorded week" {
-  keys = "{to_flow}12\rr{up}r"
-  expect typing(keys).records() == [12, -7]
-  expect typing(keys + "u").records() == [12]
-}
-
-test "the example keeps every column and its gauge, with the widest records" {
-  typed = typing(recorded_until(40) + "-575\r0\r1000\r-1000\r", example())
-  expect typed.screen.contains("Starts") and typed.row(44) == "· over 1000 +25/-90 -1000 0"
-  expect typed.screen.contains("!45") and typed.screen.contains("q quit")
-}
-
-test "the fee is below Final stock, comes off the profit, and is undone like any setting" {
-  lines = typing(to_fee, example()).screen.lines().map(line => line.words().list().join(" "))
-  at = lines.find("Final stock 100") else panic("there's no final stock")
-  expect lines[at + 1] == "Injection fee 0.00"
-
-  keys = "{to_fee}0.4\r"
-  typed = typing(keys, example())
-  expect typed.says("Injection fee 0.40")
-  expect typed.says("Every promise is kept. Best profit: €12,005.30")
-  expect typed.forecast().outcome.plan()?.moves.sum(move => Int(move.added)) == 1030
-  expect typing(keys + "\t", example()).highlighted == "31.20"
-
-  undone = typing(keys + "u", example())
-  expect undone.says("Injection fee 0.00") and undone.says("€12,417.30")
-}
-
-test "the fee comes off the earnings so far once a record adds gas" {
-  keys = "{to_fee}0,40\t{recorded_until(2)}"
-  expect typing(keys, example()).says("Earned so far: €2,164.75.")
-  expect typing(keys + recorded_until(7), example()).says("Earned so far: -€5,658.95.")
-  expect typing("{keys}{recorded_until(7)}52\r", example())
-    .says("Best profit: €12,004.40 Earned so far: -€7,096.75.")
-}
-
-test "with no plan, a pasted fee changes the earnings so far, and not the reason" {
-  keys = recorded_until(40) + "-200\r"
-  reason = "No plan: the promises can't all be met. In week 45 (7 Feb), 55 is promised, "
-    + "but at most 35 can be delivered."
-  expect typing(keys, example()).says("{reason} Earned so far: €550.80.")
-  expect typing(keys + to_fee + pasted("0.40"), example()).says("{reason} Earned so far: €162.80.")
-}
-
-test "a season that's all recorded pays the fee, however large it is" {
-  (fee, loss) = each(("20", "-€8,182.70"), ("999999.99", "-€1,029,987,572.40"))
-  expect typing("{recorded_until(52)}{to_fee}{fee}\r", example())
-    .says("Best profit: {loss} Earned so far: {loss}.")
-}
-
-test "a fee that doesn't fit is refused, with the range" {
-  fee = each("-0.01", "0.125", "1000000", "1e3")
-  typed = typing(to_fee + each("{fee}\r", pasted(fee)), example())
-  expect typed.season() == example() and typed.says("A fee is from 0 to 999999.99")
-}
-
-test "the fee is paid at a negative price, and in a locked week" {
-  blank = starting.blank(model.monday)
-  typed = typing("-1\r", blank)
-  expect typed.row(1).ends_with("+60 60") and typed.says("Best profit: €60.00")
-
-  keys = "-1\r{to_fee}0.25\t"
-  expect typing(keys, blank).says("Best profit: €45.00")
-  expect typing("{keys}{to_trial}10\r", blank).says("Best profit: €42.50")
-}
-
-test "at a fee that no sale repays, the example adds only what it has promised" {
-  plan = typing("{to_fee}20\r", example()).forecast().outcome.plan() else panic("it has one")
-  expect plan.moves.sum(move => Int(move.added)) == 605 and plan.profit == -3032.60
 }
 
 test "a narrow table leaves out Close and then Open, and cuts no figure" {
