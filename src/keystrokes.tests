@@ -1,4 +1,5 @@
 // What a terminal sends for each key, and the keys that lead to each cell.
+import extra/tui
 
 pub const up = "\x1b[A"
 pub const down = "\x1b[B"
@@ -47,3 +48,27 @@ pub fn recorded_until(week: Int) -> Text { flow_of(week) + "r" + down }
 
 // Records three weeks that leave the example's cavern empty.
 pub const emptied = flow_of(1) + pasted("-35\n-35\n-30")
+
+// These are on the cavern's page.
+pub const click_on_capacity = click(29, 4)
+pub const wheel_on_capacity = wheel_down(29, 4)
+
+pub const moving_keys: [tui.Key] = [
+  :enter,
+  :tab,
+  :up,
+  :down,
+  :left,
+  :right,
+  :home,
+  :end,
+  :page_up,
+  :page_down,
+]
+
+pub fn printable_chars() -> List<Char> {
+  List.filled_by(95, at => Char(u8(32 + at))) + "ß½–−€٣５😀".char_list()
+}
+
+// A test turns each of these into a key of its own choosing.
+pub type Keys = List<u8> where 1 <= it.size <= 8

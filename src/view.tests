@@ -1,13 +1,11 @@
 // A Session runs the view with no terminal.
 import ./driver { Driver, every_kind_of_cell, example, in_use, three_weeks, typing, weeks_after }
 import ./keystrokes {
-  backspace, click, ctrl_down, delete, down, end, escape, home, left, page_down, page_up, pasted,
-  recorded_until, right, shift_tab, to_capacity, to_fee, to_flow, to_last_band, to_promise,
-  to_trial, to_weeks, up, wheel_down,
+  Keys, backspace, delete, down, end, escape, left, moving_keys, printable_chars, right,
+  to_capacity, to_fee, to_flow, to_last_band, to_promise, to_trial, up,
 }
 import ./model
 import ./season { Band, Cavern, Season, Week }
-import ./starting
 
 test "the screen has the verdict, the table and the selected week's details" {
   typed = typing(down)
@@ -36,19 +34,6 @@ test "Enter works if it was typed while the program was starting, and so came as
 test "an arrow enters what was typed even if it has nowhere to go" {
   expect weeks_after("{end}5{down}")[2].price == 5
 }
-
-const moving_keys: [tui.Key] = [
-  :enter,
-  :tab,
-  :up,
-  :down,
-  :left,
-  :right,
-  :home,
-  :end,
-  :page_up,
-  :page_down,
-]
 
 test "every key that moves enters what was typed, from any edge and with any modifier" {
   (to_cell, entry) = each(
@@ -190,12 +175,6 @@ test "the line of keys offers Enter and Esc in place of the letters" {
     == "delete remove the band  tab weeks  ? help  enter accept  escape drop it"
 }
 
-fn printable_chars() -> List<Char> {
-  List.filled_by(95, at => Char(u8(32 + at))) + "ß½–−€٣５😀".char_list()
-}
-
-type Keys = List<u8> where 1 <= it.size <= 8
-
 // Reads a sign and digits, with one mark and at most `places` digits after it if that isn't 0. The
 // result counts in the last of those places.
 fn plain_number(chars: [Char], places: Int) -> Int? {
@@ -331,11 +310,6 @@ test "bands are added and removed, but the first one stays" {
   expect typed.screen.contains("The first band has to start at 0.")
 }
 
-test "shortening the season moves the cursor, and can be undone" {
-  expect typing("{end}\t{down}1\ty\t").app().cursor == :week(0, :price)
-  expect typing("{end}\t{down}1\ty\tu").season() == three_weeks()
-}
-
 test "whatever is pressed, the cursor is on a cell and undo leads back" (choices: List<u8>) {
   var typed = typing("")
   for choice in choices {
@@ -358,146 +332,6 @@ test "a screen of any size can be drawn" (columns: u8, rows: u8, shows_cavern: B
   driver.press("")
 }
 
-test "shortening the season asks before it drops promises" {
-  asked = typing("{to_weeks}5\r", example())
-  expect asked.season() == example() and asked.screen.contains("€12,417.30")
-  expect asked.screen.contains("Drop weeks 6 to 52, with 16 promises and no locked week?")
-
-  kept = typing("{to_weeks}5\r\r", example())
-  expect kept.season() == example() and not kept.screen.contains("Drop weeks")
-
-  dropped = typing("{to_weeks}5\r\r5\ry", example())
-  expect dropped.season().weeks.size == 5 and dropped.screen.contains("€160.75")
-
-  undone = typing("{to_weeks}5\r\r5\ryu", example())
-  expect undone.season() == example() and undone.screen.contains("€12,417.30")
-}
-
-test "it asks about weeks that hold only prices, but not about empty ones" {
-  asked = typing("{to_weeks}49{down}", example())
-  expect asked.screen.contains("Drop weeks 50 to 52, with no promise and no locked week?")
-
-  dropped = typing("{to_weeks}49{down}y", example())
-  expect dropped.season().weeks.size == 49 and dropped.screen.contains("€12,294.05")
-
-  blank = typing("{to_weeks}40\r", starting.blank(model.monday))
-  expect blank.season().weeks.size == 40 and not blank.screen.contains("Drop weeks")
-}
-
-test "it asks about weeks that hold only records, and says how many" {
-  blank = starting.blank(model.monday)
-  (count, question) = each(
-    (6, "Drop weeks 7 to 52, with no promise, no locked week and 4 recorded weeks?"),
-    (9, "Drop weeks 10 to 52, with no promise, no locked week and 1 recorded week?"),
-  )
-  keys = "{recorded_until(10)}{to_weeks}{count}\r"
-  expect typing(keys, blank).says(question) and typing(keys + "n", blank).records().size == 10
-  expect typing(keys + "y", blank).records().size == count
-  expect typing(keys + "yu", blank).records().size == 10
-  expect typing("{recorded_until(10)}{to_weeks}10\r", blank).season().weeks.size == 10
-}
-
-type Content = empty | price | negative_price | closure | promise | trial | trial_of_zero
-type Contents = List<Content> where 1 <= it.size <= 6
-
-table week_holding(content: Content) -> Week {
-  :empty          => Week {}
-  :price          => Week { price: 0.01 }
-  :negative_price => Week { price: -0.01 }
-  :closure        => Week { closure: :withdrawal }
-  :promise        => Week { promise: 1 }
-  :trial          => Week { trial: -1 }
-  :trial_of_zero  => Week { trial: 0 }
-}
-
-const click_on_capacity = click(29, 4)
-const wheel_on_capacity = wheel_down(29, 4)
-
-// Each of these finishes an entry.
-const ways_to_enter = [
-  "\r",
-  "\n",
-  "\r\n",
-  "\t",
-  shift_tab,
-  up,
-  down,
-  left,
-  right,
-  home,
-  end,
-  page_up,
-  page_down,
-  ctrl_down,
-  click_on_capacity,
-  wheel_on_capacity,
-]
-
-fn how_many(count: Int, noun: Str) -> Text {
-  ["no {noun}", "1 {noun}", "{count} {noun}s"][min(count, 2)]
-}
-
-test "however Weeks is changed, it asks exactly when a week that would go holds something" (
-  contents: Contents,
-  choice: u8,
-  way: u8,
-) {
-  season = model.two_bands(contents.map(week_holding), opening_stock: 45)
-  count = 1 + choice % (contents.size + 1)
-  ways = ways_to_enter.map(key => "{count}{key}") + [pasted("{count}"), pasted("{count}\n")]
-  keys = to_weeks + ways[way % ways.size]
-  wanted = Season { ..season, weeks: (season.weeks + [Week {}]).first_items(count) }
-
-  typed = typing(keys, season)
-  going = contents[min(count, contents.size)..]
-  if going.all(content => content is :empty) {
-    expect typed.season() == wanted and not typed.screen.contains("Drop week")
-    return
-  }
-
-  promises = going.count(content => content is :promise)
-  locked = going.count(content => content is :trial | :trial_of_zero)
-  weeks = if going.size == 1 { "week {count + 1}" } else { "weeks {count + 1} to {contents.size}" }
-  question =
-    "Drop {weeks}, with {how_many(promises, "promise")} and {how_many(locked, "locked week")}?"
-  expect typed.season() == season and typed.screen.contains(question)
-
-  agreed = typing(keys + "y", season).app()
-  expect agreed.season() == wanted and agreed.cursor == :setting(:week_count)
-  expect agreed.typed is none and typing(keys + "yu", season).season() == season
-}
-
-test "every way to enter it asks, and leaves the cursor on Weeks" {
-  keys = "{to_weeks}2{each(ways_to_enter)}"
-  expect typing(keys).screen.contains("Drop week 3, with 1 promise and no locked week?")
-  expect typing(keys + each("y", "n")).app().cursor == :setting(:week_count)
-}
-
-test "any key but y, or a paste, keeps the weeks and does nothing else" {
-  // There's a change for u to undo.
-  before = typing("7\r{to_weeks}")
-  keys = moving_keys
-    + [:backspace, :escape, :insert, :delete, :function(1)]
-    + printable_chars().map(char => tui.Key.char(char))
-  events = keys.flat_map(key => [tui.Event.key(key, :plain), :key(key, :ctrl)])
-    + [:paste("y"), :paste("1"), :unknown([0xbd]), :unknown(copy "\x1b[E".bytes)]
-  for event in events {
-    if event is :key(:char('y'), :plain) | :key(:char('c'), :ctrl) { continue }
-    var asked = copy before
-    asked.press("2\r")
-    expect asked.screen.contains("Drop week 3")
-    asked.session.advance(1s)
-    asked.send(event)
-    expect asked.screen == before.screen and not asked.has_quit()
-    expect asked.season() == before.season() and asked.app().cursor == before.app().cursor
-  }
-}
-
-test "the mouse neither answers the question nor moves the cursor" {
-  typed = typing("{to_weeks}2\r{each(click_on_capacity, wheel_on_capacity)}")
-  expect typed.screen.contains("Drop week 3") and typed.highlighted == "3"
-}
-
 test "? shows all of the help, which takes the keys until it's closed" {
   typed = typing("?5{delete}c")
   expect typed.screen.contains("Maintenance stops") and typed.screen.contains("saved as it's made")
@@ -505,171 +339,6 @@ test "? shows all of the help, which takes the keys until it's closed" {
   expect typed.season() == three_weeks() and typed.app().typed is none
   closed = typing("?{each(escape, "q")}")
   expect not closed.screen.contains("Maintenance stops") and not closed.has_quit()
-}
-
-test "a narrow table leaves out Close and then Open, and cuts no figure" {
-  (columns, titles, figures) = each(
-    (56, "Open Flow Close", "970 -80 890"),
-    (55, "Open Flow", "970 -80"),
-    (50, "Open Flow", "970 -80"),
-    (45, "Flow", "-80"),
-  )
-  typed = typing(down.repeat(34), example(), columns)
-  expect typed.has_line("Wk Price Closed Promise Trial Safe open {titles}")
-  expect typed.has_line("35 39.50 · 30 · 650–1000 {figures}")
-}
-
-test "a window that's too narrow for the table says so, and the keys still work" {
-  typed = typing("35{down}{down}36\rq", example(), columns: 40)
-  expect typed.says("wider") and not typed.says("Wk") and typed.has_quit()
-  expect typed.season().weeks[..3].map(week => week.price) == [35, 30.65, 36]
-}
-
-test "a narrow window shows what's being typed, and the bands with no notes" {
-  columns = each(50, 45)
-  expect typing("{down.repeat(40)}{to_trial}-4", example(), columns).says(": -4_")
-
-  typed = typing("\t{down.repeat(7)}30", example(), columns)
-  expect typed.has_line("250 50 55") and typed.says(": 30_")
-}
-
-type Narrow = Int where 12 <= it <= 80
-
-test "at any width, an entry can be seen in every kind of cell" (columns: Narrow, keys: Keys) {
-  entry = keys.map(key => "{key % 10}".repeat(1 + key / 32)).join("")
-  for cell in every_kind_of_cell() {
-    var typed = in_use(cell)
-    typed.resize((columns, 24))
-    typed.press(entry)
-
-    // If it's longer than the screen is wide, its end is shown.
-    in_sight = if entry.size < columns { entry } else { entry.last_bytes(columns - 2) }
-    expect typed.screen.contains("{in_sight}_")
-  }
-}
-
-// Returns a click under this title, in the row that starts with this word.
-fn Driver.click_on(self, first_word: Str, title: Str) -> Text {
-  lines = @screen.lines()
-  top = lines.find_where(line => line.contains(title)) else panic("there's no {title}")
-  row = lines[top..].find_where(line => line.words().first() == first_word)
-    else panic("it's hidden")
-  click(lines[top].find_bytes(title) else 0, top + row)
-}
-
-test "a click chooses the column too, or keeps it if that can't be edited" {
-  shown = typing("", example())
-  keys = shown.click_on("5", "Promise") + "40\r"
-  typed = typing(keys, example())
-  expect typed.season().weeks[4] == Week { price: 28.75, promise: 40 }
-  expect typed.says("€12,193.40")
-  expect typing(keys + shown.click_on("2", "Safe open"), example()).app().cursor
-    == :week(1, :promise)
-}
-
-test "a click chooses one of a band's figures" {
-  on_band = typing("\t", example()).click_on("250", "Most withdrawn")
-  expect typing("\t{on_band}60\r", example()).says("€12,593.55")
-}
-
-test "a click in the same row enters what was typed, and goes nowhere if that's refused" {
-  on_trial = typing("", example()).click_on("1", "Trial")
-  typed = typing("35{on_trial}10\r", example())
-  expect typed.season().weeks[0] == Week { price: 35, trial: 10 } and typed.says("€12,323.80")
-
-  refused = typing("3q{on_trial}", example())
-  expect refused.says("A price is from") and refused.app().cursor == :week(0, :price)
-}
-
-// Returns the title that this column of the screen is under, going by the right end of each. The
-// space that parts two of the table's columns is under neither.
-fn title_over(header: Str, titles: [Str], column: Int, gap: Int) -> Size? {
-  var start = 0
-  for at, title in titles {
-    after = start + (header[start..].find_bytes(title) else continue) + title.size
-    if start + gap <= column < after { return at }
-    start = after
-  }
-
-  none
-}
-
-// Clicks in the row that starts with this word, and checks that an unfinished entry stays in its
-// own cell, and that the next would go to `wanted`.
-fn check_click(shown: Driver, place: (Text, Int), wanted: Cell, is_on_cursor: Bool) {
-  (first_word, column) = place
-  before = shown.app()
-  for entry in ["", "70", "7k"] {
-    var typed = copy shown
-    typed.press(entry)
-    row = typed.screen.lines().find_where(line => line.words().first() == first_word)
-      else panic("it's hidden")
-    typed.press(click(column, row))
-    state = typed.app()
-    if not entry.is_empty() and (is_on_cursor or entry == "7k") {
-      expect state.typed == entry and state.cursor == before.cursor
-      expect state.season() == before.season() and state.notice.is_empty() == is_on_cursor
-      continue
-    }
-
-    entered = if entry.is_empty() {
-      before.season()
-    } else {
-      entries.with_entry(before.season(), before.cursor, entry)
-    }
-
-    expect state.season() == entered and state.cursor == wanted and state.typed is none
-  }
-}
-
-type Wide = Int where 48 <= it <= 100
-
-test "a click anywhere in a week's row goes to the cell under it, or keeps the column" (
-  columns: Wide,
-  column_choice: u8,
-  row_choice: u8,
-  has_promise: Bool,
-) {
-  start = if has_promise { WeekField.promise } else { :price }
-  before = typing(end + right.repeat(Int(start)), starting.blank(model.monday), columns)
-  lines = before.screen.lines()
-  top = lines.find_where(line => line.starts_with("Wk ")) else panic("there's no header")
-  titles = [
-    "Wk", "Starts", "Price", "Closed", "Promise", "Trial", "Safe open", "Open", "Limits", "Flow",
-  ]
-
-  for column in Int(column_choice % 4)..columns - 1 by 4 {
-    field: WeekField? = match title_over(lines[top], titles, column, gap: 1).map(at => titles[at]) {
-      some("Price") => :price
-      some("Closed") => :closure
-      some("Promise") => :promise
-      some("Trial") => :trial
-      some("Flow") => :actual
-      else => none
-    }
-
-    for above in [0, 1 + row_choice % 9] {
-      wanted = Cell.week(51 - above, field else start)
-      is_on_cursor = above == 0 and field == start
-      check_click(before, ("{52 - above}", column), wanted, is_on_cursor)
-    }
-  }
-}
-
-test "a click anywhere in a band's row goes to the figure under it, or keeps the column" {
-  columns = each(40, 45, 50, 80)
-  before = typing(to_last_band + right, columns: columns)
-  lines = before.screen.lines()
-  top = lines.find_where(line => line.contains("From stock")) else panic("there's no header")
-  titles = BandField.all.map(field => field.title)
-  for column in 0..columns - 1 {
-    field = title_over(lines[top], titles, column, gap: 0).map(at => BandField.all[at])
-    for band in 0..2 {
-      wanted = Cell.band(band, field else :max_added)
-      is_on_cursor = band == 1 and field == :max_added
-      check_click(before, ("{50 * band}", column), wanted, is_on_cursor)
-    }
-  }
 }
 
 test "until there's a plan, the table has just my own figures, in the columns where they were" {
