@@ -1,6 +1,6 @@
 // The cavern's settings and bands. The fee is in fee.tests, and Weeks in shortening.tests.
-import ./driver { three_weeks, typing }
-import ./keystrokes { delete, down, right, to_last_band }
+import ./driver { example, three_weeks, typing }
+import ./keystrokes { delete, down, end, right, to_capacity, to_last_band, up }
 
 test "Tab goes to the cavern's page, and back to the same cell" {
   typed = typing("{down}{right}\t")
@@ -26,4 +26,19 @@ test "bands are added and removed, but the first one stays" {
   typed = typing("{to_last_band}{delete}{delete}")
   expect typed.season().cavern.bands.size == 1
   expect typed.screen.contains("The first band has to start at 0.")
+}
+
+test "a band above the capacity stays and can't be split, and a setting can't be deleted" {
+  keys = "{to_capacity}700\r"
+  smaller = typing(keys, example())
+  expect smaller.says("Best profit: €9,704.95")
+  expect smaller.has_line("500 40 75 for 500–700")
+  expect smaller.has_line("800 25 90 above the capacity")
+
+  (attempt, notice) = each(
+    (end + "a", "This band is too narrow to split."),
+    (up + delete, "Type a new value to replace this one."),
+  )
+  refused = typing(keys + attempt, example())
+  expect refused.has_line(notice) and refused.season() == smaller.season()
 }

@@ -361,6 +361,20 @@ test "a full disk is reported, and the save is tried again" with scenarios {
   })
 }
 
+test "a missing folder is reported, and the file is saved once it's made" with scenarios {
+  scenarios.run(main, autostart: false, () => {
+    program = start_command("--example new/plan.json", has_terminal: true)
+    wait_to_see(program, "Best profit: €12,417.30")
+    lines = screen(program).lines().map(line => Text(line))
+    expect lines[0].ends_with("not saved yet") and lines[1].starts_with("NOT SAVED")
+    expect lines[1].ends_with("no such file or folder. Still trying.")
+
+    main_host().edit_disk(disk => disk.folders["new"] = true)
+    wait_to_see(program, all_saved)
+    expect not screen(program).contains("NOT SAVED") and read_file("new/plan.json") is not none
+  })
+}
+
 test "figures that can't be saved are printed at the end" with scenarios {
   scenarios.run(main, autostart: false, () => {
     program = open()
@@ -570,6 +584,21 @@ test "however late each plan comes, keys do what they would if it came at once" 
   expect late.season() == wanted.season() and late.cursor == wanted.cursor
   expect late.typed == wanted.typed and late.shortening_to == wanted.shortening_to
   expect late.notice == wanted.notice and has_quit_late == has_quit
+}
+
+test "l waits for the plan and says so, and later keys wait behind it"
+    with Fs, Disk, FileInfo, FileControl = FakeDisk.new() {
+  work = Work.new(starting.example(model.monday)).planned()
+  var state = State { app: App.new(work), document: Document.new("plan.json") }
+  var session = ui.Session.new((80, 24), view.theme)
+  waiting = press_keys(edit session, edit state, "50\rl{down}35\r")
+  expect waiting.contains("Working out the plan.") and not waiting.contains("q quit")
+  expect waiting.contains("Waiting for the plan. Later keys will follow.")
+  expect waiting.contains(" 3 19 Apr 29.90") and state.app.season().weeks[2].price == 29.90
+
+  while not state.app.work.is_planned() { _ = plan_arrives(edit state) }
+  expect state.app.season().weeks[1].trial == -35 and state.app.season().weeks[2].price == 35
+  expect press_keys(edit session, edit state, "").contains("Best profit: €13,193.95")
 }
 
 test "the mouse waits its turn behind a command that needs the plan"

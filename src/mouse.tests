@@ -32,6 +32,12 @@ test "a click chooses one of a band's figures" {
   expect typing("\t{on_band}60\r", example()).says("€12,593.55")
 }
 
+test "a click on a setting's title chooses that setting" {
+  on_title = typing("\t", example()).click_on("Final", "Final stock")
+  typed = typing("\t{on_title}300\r", example())
+  expect typed.season().final_stock == 300 and typed.says("Best profit: €5,396.30")
+}
+
 test "a click in the same row enters what was typed, and goes nowhere if that's refused" {
   on_trial = typing("", example()).click_on("1", "Trial")
   typed = typing("35{on_trial}10\r", example())

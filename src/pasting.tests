@@ -1,7 +1,9 @@
 // Pasting a column. Dropping weeks by a paste is in shortening.tests.
 import ./driver { example, three_weeks, typing, weeks_after }
 import ./entries { Cell, Refusal, all_cells, two_weeks, with_entry, with_pasted }
-import ./keystrokes { delete, down, emptied, flow_of, pasted, to_fee, to_flow, to_trial }
+import ./keystrokes {
+  delete, down, emptied, flow_of, pasted, to_fee, to_flow, to_promise, to_trial, to_week,
+}
 import ./season { Season }
 
 test "a pasted column fills the weeks from the cursor down, as one change" {
@@ -13,6 +15,12 @@ test "a pasted column fills the weeks from the cursor down, as one change" {
 
 test "spaces around a pasted number are accepted" {
   expect typing(pasted(" 31.5 \n32 "), example()).says("€12,475.05")
+}
+
+test "a blank line in a pasted column clears its cell" {
+  typed = typing(to_week(34) + to_promise + pasted("20\n\n25"), example())
+  expect typed.season().weeks[33..37].map(week => Int(week.promise)) == [20, 0, 25, 30]
+  expect typed.says("Best profit: €12,425.80")
 }
 
 test "a paste that doesn't fit changes nothing" {

@@ -48,6 +48,18 @@ test "a recorded week's trial is ignored until the record goes, and x leaves the
   expect freed.season().weeks[0].trial is none and freed.records() == [0]
 }
 
+test "l in a recorded week sets its trial to the record, which locks it once the record goes" {
+  keys = "{to_flow}-20\r{up}l"
+  recorded = typing(keys, example())
+  expect recorded.row(1) == "-20 done 100 +60/-35 -20 80"
+  expect recorded.says("Best profit: €12,397.80 Earned so far: €624.00.")
+
+  deleted = typing(keys + delete, example())
+  expect deleted.records() == [] and not deleted.says("Earned so far")
+  expect deleted.season().weeks[0].trial == -20 and deleted.row(1).ends_with("-20 80")
+  expect deleted.says("Best profit: €12,397.80")
+}
+
 test "a week that fell short is reported until its promise is corrected" {
   keys = recorded_until(33) + "-25\r"
   short = typing(keys, example())
