@@ -1,17 +1,11 @@
 #!/usr/bin/env python3
 """Opens large seasons whose ranges have thousands of gaps in the built program, $PROGRAM.
 
-Keys aren't read while a plan is worked out, so a slow one looks like a hang.
+Each has to get its plan within a limit on processor time.
 """
-import fcntl
-import json
-import os
-import pty
 import random
-import resource
-import struct
-import subprocess
-import termios
+
+from driver import Run, write_season
 
 CAPACITY = 100_000
 WEEKS = 156
@@ -27,31 +21,12 @@ def check(name, bands, weeks):
 
 
 def check_season(name, season):
-    with open("gaps.json", "w") as file:
-        json.dump({"season": season}, file)
-
-    keyboard, terminal = pty.openpty()
-    fcntl.ioctl(terminal, termios.TIOCSWINSZ, struct.pack("4H", 24, 80, 0, 0))
-    program = subprocess.Popen(
-        [os.environ["PROGRAM"], "gaps.json"],
-        stdin=terminal,
-        stdout=terminal,
-        preexec_fn=lambda: resource.setrlimit(resource.RLIMIT_CPU, (CPU_SECONDS, CPU_SECONDS)),
-    )
-    os.close(terminal)
-
-    screen = b""
-    try:
-        while b"quit" not in screen and (output := os.read(keyboard, 4096)):
-            screen += output
-        os.write(keyboard, b"q")
-        while os.read(keyboard, 4096):
-            pass
-    except OSError:
-        pass  # On Linux, this is how a read says that the program has closed the terminal.
-    os.close(keyboard)
-    assert program.wait() == 0, f"{name}: no plan within {CPU_SECONDS} s"
-    assert b"Every promise is kept" in screen and b"Close" in screen, name
+    write_season(season)
+    run = Run(cpu_seconds=CPU_SECONDS)
+    run.wait_until(f"a plan for {name}, within {CPU_SECONDS} s", lambda: b"quit" in run.output)
+    assert b"Every promise is kept" in run.output and b"Close" in run.output, name
+    run.press(b"q")
+    assert run.wait_for_end() == 0, f"{name}: it didn't end cleanly within {CPU_SECONDS} s"
 
 
 def bands_with_stalls(count, width, max_withdrawn):

@@ -1,14 +1,9 @@
 #!/usr/bin/env python3
 """Opens the largest season in the built program, $PROGRAM, and checks the schedule that it saves."""
-import fcntl
-import json
-import os
-import pty
-import struct
-import subprocess
-import termios
 import time
 from decimal import Decimal
+
+from driver import DOWN, END, RIGHT, Run, pasted, saved, write_season
 
 CAPACITY = 100_000
 WEEKS = 156
@@ -35,35 +30,17 @@ season = {
 }
 
 
-def start_over():
-    with open("largest.json", "w") as file:
-        json.dump({"season": season}, file)
-
-
 def schedule_after(keys):
     """Opens the file, types the keys, quits, and returns the schedule that was saved."""
-    keyboard, terminal = pty.openpty()
-    fcntl.ioctl(terminal, termios.TIOCSWINSZ, struct.pack("4H", 24, 80, 0, 0))
     started = time.monotonic()
-    program = subprocess.Popen([os.environ["PROGRAM"], "largest.json"], stdin=terminal, stdout=terminal)
-    os.close(terminal)
+    run = Run()
+    run.wait_to_see("quit")
+    assert b"Close" in run.output and "…".encode() not in run.output, "the table doesn't fit 80 columns"
 
-    screen = b""
-    while b"quit" not in screen:
-        screen += os.read(keyboard, 4096)
-    assert b"Close" in screen and "…".encode() not in screen, "the table doesn't fit 80 columns"
-
-    os.write(keyboard, keys + b"q")
-    try:
-        while os.read(keyboard, 4096):
-            pass
-    except OSError:
-        pass  # On Linux, this is how a read says that the program has closed the terminal.
-    assert program.wait() == 0
+    run.press(keys + b"q")
+    assert run.wait_for_end() == 0
     print(f"opened, planned and saved in {time.monotonic() - started:.1f} s")
-
-    with open("largest.json") as file:
-        return json.load(file, parse_float=Decimal)["schedule"]
+    return saved(parse_float=Decimal)["schedule"]
 
 
 def check_plan(schedule, fee):
@@ -81,11 +58,9 @@ def check_plan(schedule, fee):
     assert stock >= season["final_stock"] and profit == schedule["profit"] > 0
 
 
-DOWN, RIGHT, END = b"\x1b[B", b"\x1b[C", b"\x1b[F"
-
 # Lock the first week at a withdrawal of 1234.
 LOCK = RIGHT * 3 + b"-1234\r"
-start_over()
+write_season(season)
 schedule = schedule_after(LOCK)
 check_plan(schedule, 0)
 assert schedule["weeks"][0]["withdrawn"] == 1234
@@ -97,7 +72,7 @@ assert recorded["earned"] == recorded["profit"] == schedule["profit"] and record
 
 # Replace the records with the largest there can be, which fill and empty the cavern by turns.
 flows = [CAPACITY - season["opening_stock"]] + [CAPACITY * (-1) ** n for n in range(1, WEEKS)]
-emptied = schedule_after(RIGHT * 4 + b"\x1b[200~" + "\n".join(map(str, flows)).encode() + b"\x1b[201~")
+emptied = schedule_after(RIGHT * 4 + pasted(flows))
 assert emptied["status"] == "no_plan" and "at most 0 can be left" in emptied["reason"]
 assert emptied["earned"] == -sum(Decimal(str(week["price"])) * flow for week, flow in zip(weeks, flows))
 assert emptied["short"] == sum(week["promise"] for week, flow in zip(weeks, flows) if flow > 0)
@@ -110,7 +85,7 @@ charged = schedule_after(ENTER_FEE)
 assert charged == {**emptied, "earned": emptied["earned"] - FEE * sum(flow for flow in flows if flow > 0)}
 
 # With no records, the whole season is planned for that fee, which beats paying it on the first plan.
-start_over()
+write_season(season)
 planned = schedule_after(LOCK + ENTER_FEE)
 check_plan(planned, FEE)
 assert planned["profit"] > schedule["profit"] - FEE * sum(row["added"] for row in schedule["weeks"])
