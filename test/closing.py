@@ -8,8 +8,9 @@ import os
 import re
 import signal
 import sys
+import time
 
-from driver import CTRL_L, DOWN, FILE, UP, Run, pasted, prices_in, remove_file, saved, write_season
+from driver import CTRL_C, CTRL_L, DOWN, FILE, UP, Run, pasted, prices_in, remove_file, saved, write_season
 
 MOST_BANDS = int(sys.argv[1]) if sys.argv[1:] else 100
 
@@ -168,6 +169,22 @@ def ending_that_wait_keeps_the_figures_and_reopening_adds_the_schedule(way, whol
     assert saved() == whole_file, "the file isn't what waiting would have left"
 
 
+def ctrl_c_after_quitting_ends_it_at_once_and_keeps_the_figures():
+    run = open_large_season(1000)  # This never waits for the plan, so the gate can afford it too.
+    run.press(b"35\rq")
+    run.wait_until("the terminal to be put back", run.has_put_terminal_back)
+    run.pause(1)
+    assert not run.has_ended(), "it didn't wait for the schedule"
+
+    pressed = time.monotonic()
+    run.press(CTRL_C)
+    assert run.wait_for_end() == -signal.SIGINT, f"it ended with {run.program.returncode}"
+    assert time.monotonic() - pressed < 3, "it went on planning"
+    assert run.has_put_terminal_back(), "the terminal wasn't put back"
+    expect_prices([35] + [0] * 155)
+    assert not has_schedule(), "it waited for the schedule"
+
+
 def a_paste_that_is_cut_short_leaves_the_file_as_it_was():
     run = open_large_season(MOST_BANDS)
     before = saved()
@@ -208,5 +225,6 @@ for way in [signal.SIGHUP, signal.SIGTERM]:
     check(every_press_of_a_held_key_is_kept, way, presses=60)
 
 check(a_lock_and_the_keys_behind_it_outlast_any_number_of_signals)
+check(ctrl_c_after_quitting_ends_it_at_once_and_keeps_the_figures)
 check(a_paste_that_is_cut_short_leaves_the_file_as_it_was)
 check(under_not_saved_the_file_is_left_alone_and_the_prices_are_printed)
