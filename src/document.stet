@@ -18,12 +18,19 @@ pub Problem is Shown {
   }
 }
 
+// The work that a save was for. If it hadn't been planned, its schedule is still to be saved.
+data SavedWork { season: Season, was_planned: Bool }
+
+fn SavedWork.of(work: Work) -> SavedWork {
+  SavedWork { season: work.season, was_planned: work.is_planned() }
+}
+
 pub type Document {
   pub readonly path: Path,
   // Why the last save failed, if it did.
   pub readonly problem: Problem? = none,
-  // The season that the file held after the last save, and whether it had been planned by then.
-  holds: (Season, Bool)? = none,
+  // What the file held after the last save, if that succeeded.
+  holds: SavedWork? = none,
   // The contents that a save may replace. A save that failed may still have taken effect, so there
   // can be several.
   ours: List<List<u8>> = [],
@@ -39,7 +46,12 @@ pub fn Document.load(edit self) -> Work? {
   work
 }
 
-pub fn Document.is_saved(self, work: Work) -> Bool { @holds == (work.season, work.is_planned()) }
+// Whether the file has all of this work that there is so far. Until there's a plan, that's just the
+// figures.
+pub fn Document.is_up_to_date(self, work: Work) -> Bool { @holds == SavedWork.of(work) }
+
+// Whether the file has the figures and their schedule. This is what the title calls saved.
+pub fn Document.is_saved(self, work: Work) -> Bool { work.is_planned() and @is_up_to_date(work) }
 
 // Whether this call has written the file, or has read this work from it: the forecast's exact text,
 // or the figures if there's none yet.
@@ -65,13 +77,13 @@ fn is_enough_for(work: Work, contents: [u8]) -> Bool {
 // unless `overwrites` is set. A file that's still as it was saved is only read, so it may be one
 // that can't be written.
 pub fn Document.save(edit self, work: Work, overwrites: Bool = false) {
-  claim @is_saved(work) == (@problem is none)
+  claim @is_up_to_date(work) == (@problem is none)
   claim if @problem is none { was_just_saved(@path, work) } else { @holds is none }
 
   contents = saved.encode_work(work).into_bytes()
   if @problem is none and (io.read(@path) catch _ { none }) is some(found) {
     if @ours == [found] and (found == contents or is_enough_for(work, found)) {
-      @holds = (work.season, work.is_planned())
+      @holds = SavedWork.of(work)
       return
     }
   }
@@ -95,5 +107,5 @@ pub fn Document.save(edit self, work: Work, overwrites: Bool = false) {
     return
   }
 
-  (@holds, @ours, @problem) = ((work.season, work.is_planned()), [contents], none)
+  (@holds, @ours, @problem) = (SavedWork.of(work), [contents], none)
 }

@@ -20,7 +20,7 @@ test "what's saved is there when the file is opened again" {
   var document = Document.new("plan.json")
   expect document.load() is none
   document.save(promising(3))
-  expect document.is_saved(promising(3)) and not document.is_saved(promising(4))
+  expect document.is_up_to_date(promising(3)) and not document.is_up_to_date(promising(4))
   expect document.load()?.season == promising(3).season
 }
 
@@ -29,9 +29,10 @@ test "figures that are still being planned are saved with no schedule, and then 
   document.save(promising(3))
   document.save(unplanned(4))
   expect promise_on_disk() == 4 and not io.read("plan.json").contains("schedule")
-  expect document.is_saved(unplanned(4)) and not document.is_saved(promising(4))
+  expect document.is_up_to_date(unplanned(4)) and not document.is_up_to_date(promising(4))
+  expect not document.is_saved(unplanned(4))
   document.save(promising(4))
-  expect io.read("plan.json") == saved.encode_work(promising(4))
+  expect io.read("plan.json") == saved.encode_work(promising(4)) and document.is_saved(promising(4))
 }
 
 test "a file that's opened again isn't written to, before or after it's planned" {
@@ -41,7 +42,7 @@ test "a file that's opened again isn't written to, before or after it's planned"
   var second = opened()
   for work in [unplanned(3), promising(3)] {
     second.save(work)
-    expect second.is_saved(work) and Fs.changes_tried == changes
+    expect second.is_up_to_date(work) and Fs.changes_tried == changes
   }
 }
 
@@ -59,13 +60,13 @@ test "a file that's still as it was saved isn't written to" {
   document.save(promising(3))
   changes = Fs.changes_tried
   document.save(promising(3))
-  expect document.is_saved(promising(3)) and Fs.changes_tried == changes
+  expect document.is_up_to_date(promising(3)) and Fs.changes_tried == changes
 }
 
 test "a file whose figures were edited by hand needs its schedule saved again" {
   io.save("plan.json", saved.encode_work(promising(3)).replace(`"promise": 3`, `"promise": 11`))
   var document = opened()
-  expect not document.is_saved(promising(11))
+  expect not document.is_up_to_date(promising(11))
   document.save(promising(11))
   expect io.read("plan.json").contains("no_plan")
 }
@@ -79,7 +80,7 @@ test "a schedule that was tampered with is replaced by the right one" {
   )
   io.save("plan.json", right.replace(before, after))
   var document = opened()
-  expect not document.is_saved(promising(3))
+  expect not document.is_up_to_date(promising(3))
   document.save(promising(3))
   expect io.read("plan.json") == right
 }
@@ -88,7 +89,7 @@ test "another copy's work is only overwritten on request" {
   var first = opened(), second = opened()
   first.save(promising(1))
   second.save(promising(2))
-  expect second.problem == :changed_elsewhere and not second.is_saved(promising(2))
+  expect second.problem == :changed_elsewhere and not second.is_up_to_date(promising(2))
   expect promise_on_disk() == 1
 
   second.save(promising(2), overwrites: true)
@@ -99,7 +100,7 @@ test "two copies that save the same figures aren't in each other's way" {
   var first = opened(), second = opened()
   first.save(promising(1))
   second.save(promising(1))
-  expect second.problem is none and second.is_saved(promising(1))
+  expect second.problem is none and second.is_up_to_date(promising(1))
 }
 
 type Few = Int where 0 <= it <= 2
@@ -128,7 +129,7 @@ test "wherever a save fails, the file is whole and the next save works" {
   Fs.failing_changes = [each(0..30)]
   document.save(promising(2))
   expect promise_on_disk() is 1 | 2
-  expect document.is_saved(promising(2)) == (document.problem is none)
+  expect document.is_up_to_date(promising(2)) == (document.problem is none)
   if document.problem is none { expect promise_on_disk() == 2 }
 
   Fs.failing_changes = []
@@ -144,5 +145,5 @@ test "a power cut leaves the old file or the new one" {
   Disk.restart(each(0..10))
   contents = io.read("plan.json")
   expect contents == saved.encode_work(promising(2))
-    or (contents == saved.encode_work(promising(1)) and not document.is_saved(promising(2)))
+    or (contents == saved.encode_work(promising(1)) and not document.is_up_to_date(promising(2)))
 }

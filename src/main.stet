@@ -62,7 +62,7 @@ fn first_work(edit file: Document, wants_example: Bool) -> Work {
 // Saves soon after a change, and every few seconds otherwise. That tries a failed save again, and
 // notices if another program has replaced or removed the file.
 fn autosave(edit state: State) {
-  has_change = state.document.problem is none and not state.document.is_saved(state.app.work)
+  has_change = state.document.problem is none and not state.document.is_up_to_date(state.app.work)
   is_due = if has_change { ui.every("save", save_delay) } else { ui.every("check", check_delay) }
   if is_due { state.document.save(state.app.work) }
 }
@@ -152,7 +152,7 @@ fn save_and_plan(edit state: State) {
 
 fn save_or_print(edit state: State) {
   claim state.app.season() == old state.app.season()
-  claim if succeeds { state.document.is_saved(state.app.work) }
+  claim if succeeds { state.document.is_up_to_date(state.app.work) }
 
   // An earlier save won't do, since another program may have replaced the file after it.
   claim if succeeds { document.was_just_saved(state.document.path, state.app.work) }

@@ -29,7 +29,7 @@ const min_weeks_shown = 10
 const line_feed_delay = 50ms
 
 pub fn title_bar(file: Document, work: Work) {
-  status = if file.is_saved(work) and work.is_planned() { "saved" } else { "not saved yet" }
+  status = if file.is_saved(work) { "saved" } else { "not saved yet" }
   ui.row(gap: 2, () => {
     ui.label("Filling the Gas Cavern", style: Style { bold: true })
     ui.label(file.path.display(), style: Style { dim: true }, align: :right, width: :fill)
