@@ -15,13 +15,20 @@ pub type Latest { work: Work }
 
 pub fn Latest.new(take work: Work) -> Latest { Latest { work } }
 
-// Returns true if these are new figures, and the last ones had been planned.
-fn Latest.ask(edit self, work: Work) -> Bool {
-  if work.season == @work.season { return false }
-  was_idle = @work.is_planned()
-  @work = work
+// What came of asking for a plan.
+pub type Asked =
+  // These figures had been asked about before.
+  | already_asked
+  // They're new, and the last ones had got their plan.
+  | started
+  // They're new, and the planning of the last ones is given up for them.
+  | restarted
+
+fn Latest.ask(edit self, work: Work) -> Asked {
+  if work.season == @work.season { return :already_asked }
+  earlier = replace(edit @work, work)
   asked.wake_all()
-  was_idle
+  if earlier.is_planned() { :started } else { :restarted }
 }
 
 fn Latest.answer(edit self, take planned: Work) {

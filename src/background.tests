@@ -17,3 +17,12 @@ test "whatever was asked before, the answer is for the figures that were asked a
     }, plan_when_asked)
   )
 }
+
+test "asking says whether the figures are new, and whether they interrupt a plan"
+    with Requests = Latest.new(promising(0).planned()) {
+  expect Requests.ask(promising(0)) == :already_asked
+  expect Requests.ask(promising(1)) == :started
+  expect Requests.ask(promising(2)) == :restarted
+  Requests.answer(promising(2).planned())
+  expect Requests.ask(promising(3)) == :started
+}

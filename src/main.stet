@@ -103,7 +103,11 @@ fn replay_held(edit state: State) -> Bool {
 // Has each change planned, and takes up the plan once it's ready.
 fn keep_planned(edit state: State) {
   if state.app.work.is_planned() { return }
-  if Requests.ask(state.app.work) and state.app.held.is_empty() {
+
+  // The screen stands still for a moment, in case the plan is quick. It doesn't after a restart,
+  // which shows that changes are coming faster than plans: it would stall at each, and fall behind
+  // a key that's held down. Nor does it while input is held, which only a late plan replays.
+  if Requests.ask(state.app.work) is :started and state.app.held.is_empty() {
     return state.app.accept_plan(background.wait_for(state.app.work, quick_plan))
   }
 
