@@ -18,6 +18,7 @@ import ./saved
 import ./starting
 import ./view
 import ./work { Work }
+import ./keys
 
 // Plans a gas cavern's season. The figures and the schedule are kept in FILE, which is created if
 // it's missing.
@@ -69,7 +70,7 @@ fn autosave(edit state: State) {
 
 // This has to come before the view, which would type the O into a cell.
 fn overwrite_key(edit state: State) {
-  if state.document.problem is :changed_elsewhere and view.is_command(state.app, 'O') {
+  if state.document.problem is :changed_elsewhere and keys.is_command(state.app, 'O') {
     state.document.save(state.app.work, overwrites: true)
   }
 }

@@ -12,6 +12,8 @@ import ./season { Cavern }
 import ./sheet { Column, Layout }
 import ./words
 import ./work { Work }
+import ./keys
+import ./shortening
 
 // The cursor is one cell in reverse video, so its row is only bold.
 pub const theme = ui.Theme { selection: Style { bold: true } }
@@ -24,9 +26,6 @@ const scrollbar_width = 1
 
 // The lists below the table are shortened to leave it this many rows.
 const min_weeks_shown = 10
-
-// Some terminals send a line feed after Enter. One that comes this soon isn't a key of its own.
-const line_feed_delay = 50ms
 
 pub fn title_bar(file: Document, work: Work) {
   status = if file.is_saved(work) { "saved" } else { "not saved yet" }
@@ -55,30 +54,26 @@ pub fn show(edit state: App) {
     :band(band, _) => cavern_page(edit state, Setting.all.size + band)
   }
 
-  if state.shortening_to is some(count) { return ask_before_shortening(edit state, count) }
+  if state.shortening_to is some(count) { return shortening.ask(edit state, count) }
+
   if not state.held.is_empty() { return hold_keys(edit state) }
 
-  entry_line(state)
+  keys.entry_line(state)
   ui.key_help()
 
-  if is_command(state, 'u', "undo") { state.undo() }
+  if keys.is_command(state, 'u', "undo") { state.undo() }
   if ui.is_pressed(:char('?'), help: "help") { state.shows_help = true }
-  if is_command(state, 'q', "quit") { ui.quit() }
-  enter_before_moving(edit state)
-  entry_keys(edit state)
+  if keys.is_command(state, 'q', "quit") { ui.quit() }
+  keys.enter_before_moving(edit state)
+  keys.handle_entry(edit state)
   if state.shows_help and help.show() { state.shows_help = false }
-}
-
-// While an entry is unfinished, a letter is part of it. The line of keys then leaves it out too.
-pub fn is_command(state: App, letter: Char, description: Str = "") -> Bool {
-  state.typed is none and ui.is_pressed(:char(letter), help: description)
 }
 
 // If the plan for these figures isn't ready, the command is held until it is.
 fn is_plan_command(edit state: App, letter: Char, description: Str) -> Bool {
   claim if result { state.typed is none and state.work.is_planned() }
 
-  if not is_command(state, letter, description) { return false }
+  if not keys.is_command(state, letter, description) { return false }
   if not state.work.is_planned() { state.held.push(:event(:key(:char(letter), :plain))) }
   state.work.is_planned()
 }
@@ -163,11 +158,11 @@ fn weeks_page(edit state: App, week: Size, field: WeekField) {
     steady_lines(details, Style { color: :cyan })
   })
 
-  if is_command(state, 'c', "closure") { state.cycle_closure() }
+  if keys.is_command(state, 'c', "closure") { state.cycle_closure() }
   if is_plan_command(edit state, 'l', "lock") { state.toggle_lock() }
   if is_plan_command(edit state, 'r', "record") { state.record_as_planned() }
-  if is_command(state, 'd', "copy down") { state.copy_down() }
-  if is_command(state, 'x') { state.unlock_all() }
+  if keys.is_command(state, 'd', "copy down") { state.copy_down() }
+  if keys.is_command(state, 'x') { state.unlock_all() }
   if ui.is_pressed(:tab, help: "cavern") { state.switch_page() }
 }
 
@@ -244,7 +239,7 @@ fn cavern_page(edit state: App, row: Size) {
     if selected != row { follow(edit state, :scroll(selected - row)) }
   })
 
-  if is_command(state, 'a', "add a band") { state.add_band() }
+  if keys.is_command(state, 'a', "add a band") { state.add_band() }
   removal = if state.typed is none { "remove it" } else { "remove the band" }
   if state.cursor is :band(_, _) and ui.is_pressed(:delete, help: removal) { state.delete() }
   if ui.is_pressed(:tab, help: "weeks") { state.switch_page() }
@@ -288,85 +283,4 @@ fn widest_note(cavern: Cavern) -> Size {
   var width = 0
   for band in 0..cavern.bands.size { width = max(width, band_note(cavern, band).char_count()) }
   width
-}
-
-// Takes every key but Ctrl-C, before the page or the title bar's Shift-O can act on it.
-fn ask_before_shortening(edit state: App, count: Size) {
-  question = words.shortening_question(state.season(), count)
-  ui.text(question, style: Style { color: :yellow, bold: true })
-  ui.text("Press y to drop, or any other key to keep the season as it is.")
-
-  is_just_after_enter = state.last_enter is some(at) and ui.elapsed() - at < line_feed_delay
-  ui.intercept_keys(event => {
-    match event {
-      :key(:char('c'), :ctrl) => return false
-      :key(:char('j'), :ctrl) if is_just_after_enter => {}
-      :key(:char('y'), :plain) => state.drop_weeks()
-      :key(_, _) | :paste(_) => state.keep_weeks()
-      else => return false
-    }
-
-    true
-  })
-
-  // A key that the terminal library has no name for can't be intercepted.
-  ui.on_event(event => {
-    if event is :unknown(_) { state.keep_weeks() }
-    event is :unknown(_)
-  })
-}
-
-fn entry_line(state: App) {
-  if not state.notice.is_empty() {
-    ui.text(state.notice, style: Style { color: :red, bold: true })
-  }
-
-  prompt = words.prompt(state.cursor)
-  text = state.typed else return ui.label(prompt, style: Style { dim: true })
-  ui.with_size(height: :fixed(1), (columns, _) => {
-    // The prompt gives way to the entry, and then the entry's start gives way to its end.
-    entry = "{text}_"
-    room = columns - tui.display_width(entry)
-    line = if room > 2 { "{tui.truncate(prompt, room - 2)}: {entry}" } else { entry }
-    ui.label(line, style: Style { color: :yellow, bold: true }, first_column: max(-room, 0))
-  })
-}
-
-// A key that moves enters what was typed even if it has nowhere to go, or the next digit would join
-// the same entry. It goes no further if the entry is refused.
-fn enter_before_moving(edit state: App) {
-  ui.intercept_keys(event => {
-    :key(key, _) = event else return false
-    if key is :enter { state.last_enter = ui.elapsed() }
-    is_move =
-      key is :enter | :tab | :up | :down | :left | :right | :home | :end | :page_up | :page_down
-    is_move and not state.shows_help and not state.finish_entry()
-  })
-}
-
-// Every character that isn't a command goes into the entry, even if no number has it. Dropping the
-// k of "5k" would enter 5. So this has to come after all the commands.
-fn entry_keys(edit state: App) {
-  is_typing = state.typed is not none
-  if ui.is_pressed(:backspace) or ui.is_pressed(:char('h'), mods: :ctrl) { state.erase_char() }
-  if ui.is_pressed(:enter, help: if is_typing { "accept" } else { "" }) { state.step(1, 0) }
-  if ui.is_pressed(:escape, help: if is_typing { "drop it" } else { "" }) { state.cancel() }
-  if ui.is_pressed(:delete) { state.delete() }
-
-  // An Enter that's typed before the screen appears comes as a line feed, which is Ctrl-J. One that
-  // follows a carriage return mustn't skip a row.
-  if is_typing and ui.is_pressed(:char('j'), mods: :ctrl) { state.step(1, 0) }
-  if ui.is_pressed(:left) { state.step(0, -1) }
-  if ui.is_pressed(:right) { state.step(0, 1) }
-  ui.on_event(event => {
-    match event {
-      :key(:char(char), :plain | :shift) => state.type_char(char)
-      // A terminal that doesn't use UTF-8 sends these for a character such as ½.
-      :unknown(bytes) if not bytes.is_ascii() => state.type_char('\u{fffd}')
-      :paste(text) => state.paste(text)
-      else => return false
-    }
-
-    true
-  })
 }
