@@ -143,7 +143,8 @@ pub fn cell(forecast: Forecast, at: Size, column: Column) -> Text {
 
   claim match (forecast.outcome, column) {
     (:planned(plan), :opening) => parsed_int(result) == plan.moves[at].opening
-    (:planned(plan), :limits) => shows_limits(result, forecast.season, at, plan.moves[at].opening)
+    (:planned(plan), :limits) =>
+      words.shows_limits(result, forecast.season, at, plan.moves[at].opening)
     (:planned(plan), :flow) => parsed_int(result) == plan.moves[at].added - plan.moves[at].withdrawn
     (:planned(plan), :closing) => parsed_int(result) == plan.moves[at].closing
     (:blocked(_), :opening | :limits | :flow | :closing) =>
@@ -156,7 +157,7 @@ pub fn cell(forecast: Forecast, at: Size, column: Column) -> Text {
       :safe => words.is_worst_remark(result, forecast.season, at)
       :opening => parsed_int(result) == rules.recorded_stock(forecast.season, at)
       :limits =>
-        shows_limits(result, forecast.season, at, rules.recorded_stock(forecast.season, at))
+        words.shows_limits(result, forecast.season, at, rules.recorded_stock(forecast.season, at))
       :flow => parsed_int(result) == actual
       :closing => parsed_int(result) == rules.recorded_stock(forecast.season, at + 1)
       else => true
@@ -180,22 +181,12 @@ pub fn cell(forecast: Forecast, at: Size, column: Column) -> Text {
       words.remarks(forecast, at)[0]
     }
     :opening => move.map(planned => "{planned.opening}")
-    :limits => limits(forecast, at)
+    :limits => words.limits(forecast, at)
     :flow => move.map(planned => words.signed(planned.flow()))
     :closing => move.map(planned => "{planned.closing}")
   }
 
   shown else column.blank
-}
-
-// Whether the text gives the limits of this stock's band, with 0 for a direction that's closed.
-pub spec fn shows_limits(text: [u8], season: Season, week: Size, opening: Int) -> Bool {
-  week < season.weeks.size and any at, band in season.cavern.bands {
-    added = if rules.respects_closure(season.weeks[week], 1) { band.max_added } else { 0 }
-    withdrawn = if rules.respects_closure(season.weeks[week], -1) { band.max_withdrawn } else { 0 }
-    rules.is_in_band(season.cavern, at, opening)
-      and text == "{if added > 0 { "+" } else { "" }}{added}/{-withdrawn}".bytes
-  }
 }
 
 // Whether the text gives a whole run of safe stocks, which has the plan's in it, with a star if
@@ -240,19 +231,6 @@ fn safe_range(forecast: Forecast, week: Size) -> Text {
   prove rules.can_keep_promises(forecast.season, week, shown.low)
 
   "{if parts.size > 1 { "*" } else { "" }}{words.stock_range(shown)}"
-}
-
-// The most that its opening stock and its closure let this week add and withdraw.
-pub fn limits(forecast: Forecast, week: Size) -> Text? {
-  require week < forecast.season.weeks.size
-  claim match forecast.move(week) {
-    some(move) => result is some(text) and shows_limits(text, forecast.season, week, move.opening)
-    none => result is none
-  }
-
-  band = forecast.season.cavern.band_at(try forecast.move(week)?.opening)
-  flows = pumping.limits(band, forecast.season.weeks[week])
-  "{words.signed(flows.high)}/{flows.low}"
 }
 
 // Runs from empty to full. It's shaded where some stock is safe, and solid at the opening stock. A

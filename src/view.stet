@@ -204,25 +204,10 @@ fn details_that_fit(forecast: Forecast, week: Size, columns: Size, rows: Size) -
   longest = max(forecast.safe[week].parts.size, forecast.workable_trials[week].parts.size)
   var most = max(min(longest, columns * rows), 1)
   loop {
-    text = week_details(forecast, week, most)
+    text = words.week_details(forecast, week, most)
     if most == 1 or tui.wrap([Run { text }], columns).size <= rows { return text }
     most = most * 3 / 4
   }
-}
-
-fn week_details(forecast: Forecast, week: Size, most: Size) -> Text {
-  limits = if sheet.limits(forecast, week) is some(text) { " Limits: {text}." } else { "" }
-  if week < forecast.recorded.size {
-    remarks = words.remarks(forecast, week).join(", ")
-    return "Recorded for {words.week_name(forecast.season, week)}: {remarks}.{limits}"
-  }
-
-  last_known = forecast.recorded.last()?.closing else forecast.season.opening_stock
-  stock = forecast.move(week)?.opening else last_known
-  flow = forecast.move(week)?.flow() else forecast.season.weeks[week].trial else 0
-  "Safe opening stock for {words.week_name(forecast.season, week)}: "
-    + "{words.stocks(forecast.safe[week], stock, most)}.{limits}\n"
-    + "Trials that work here: {words.flows(forecast.workable_trials[week], flow, most)}."
 }
 
 fn cavern_page(edit state: App, row: Size) {

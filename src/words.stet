@@ -3,6 +3,7 @@ import zone
 import ./advice { Obstacle }
 import ./entries { Cell }
 import ./forecast { Forecast, only_a_record_falls_short }
+import ./pumping
 import ./records { Tally }
 import ./rules
 import ./season { Closure, Euros, Season }
@@ -34,7 +35,7 @@ pub fn day(season: Season, week: Size) -> Text {
   zone.format("%-d %b", season.start_of(week).start_of_day())
 }
 
-pub fn week_name(season: Season, week: Size) -> Text { "week {week + 1} ({day(season, week)})" }
+fn week_name(season: Season, week: Size) -> Text { "week {week + 1} ({day(season, week)})" }
 
 pub fn stock_range(span: Span) -> Text {
   if span.low == span.high { "{span.low}" } else { "{span.low}–{span.high}" }
@@ -44,13 +45,9 @@ fn flow_range(span: Span) -> Text {
   if span.low == span.high { signed(span.low) } else { "{signed(span.low)} to {signed(span.high)}" }
 }
 
-pub fn stocks(spans: Spans, focus: Int, most: Size) -> Text {
-  listed(spans, focus, most, stock_range)
-}
+fn stocks(spans: Spans, focus: Int, most: Size) -> Text { listed(spans, focus, most, stock_range) }
 
-pub fn flows(spans: Spans, focus: Int, most: Size) -> Text {
-  listed(spans, focus, most, flow_range)
-}
+fn flows(spans: Spans, focus: Int, most: Size) -> Text { listed(spans, focus, most, flow_range) }
 
 // There can be thousands of parts. So this lists at most `most`, around `focus`, and counts the
 // rest.
@@ -154,6 +151,45 @@ pub spec fn is_worst_remark(text: [u8], season: Season, at: Size) -> Bool {
   if short > 0 { return text == "short {short}".bytes }
   is_over = rules.is_over(season.cavern, season.weeks[at], rules.recorded_stock(season, at))
   if is_over { text == "over".bytes } else { text == "done".bytes }
+}
+
+// The most that its opening stock and its closure let this week add and withdraw.
+pub fn limits(forecast: Forecast, week: Size) -> Text? {
+  require week < forecast.season.weeks.size
+  claim match forecast.move(week) {
+    some(move) => result is some(text) and shows_limits(text, forecast.season, week, move.opening)
+    none => result is none
+  }
+
+  band = forecast.season.cavern.band_at(try forecast.move(week)?.opening)
+  flows = pumping.limits(band, forecast.season.weeks[week])
+  "{signed(flows.high)}/{flows.low}"
+}
+
+// Whether the text gives the limits of this stock's band, with 0 for a direction that's closed.
+pub spec fn shows_limits(text: [u8], season: Season, week: Size, opening: Int) -> Bool {
+  week < season.weeks.size and any at, band in season.cavern.bands {
+    added = if rules.respects_closure(season.weeks[week], 1) { band.max_added } else { 0 }
+    withdrawn = if rules.respects_closure(season.weeks[week], -1) { band.max_withdrawn } else { 0 }
+    rules.is_in_band(season.cavern, at, opening)
+      and text == "{if added > 0 { "+" } else { "" }}{added}/{-withdrawn}".bytes
+  }
+}
+
+// What the lines below the table say of a week. Each list has at most `most` parts.
+pub fn week_details(forecast: Forecast, week: Size, most: Size) -> Text {
+  limits_note = if limits(forecast, week) is some(text) { " Limits: {text}." } else { "" }
+  if week < forecast.recorded.size {
+    how = remarks(forecast, week).join(", ")
+    return "Recorded for {week_name(forecast.season, week)}: {how}.{limits_note}"
+  }
+
+  last_known = forecast.recorded.last()?.closing else forecast.season.opening_stock
+  stock = forecast.move(week)?.opening else last_known
+  flow = forecast.move(week)?.flow() else forecast.season.weeks[week].trial else 0
+  "Safe opening stock for {week_name(forecast.season, week)}: "
+    + "{stocks(forecast.safe[week], stock, most)}.{limits_note}\n"
+    + "Trials that work here: {flows(forecast.workable_trials[week], flow, most)}."
 }
 
 // Asks whether to keep just this many weeks.
