@@ -14,11 +14,12 @@ import ./app { App }
 import ./background { Requests }
 import ./document { Document }
 import ./keyboard
+import ./keys
 import ./saved
 import ./starting
 import ./view
+import ./waiting
 import ./work { Work }
-import ./keys
 
 // Plans a gas cavern's season. The figures and the schedule are kept in FILE, which is created if
 // it's missing.
@@ -94,7 +95,7 @@ fn replay_held(edit state: State) -> Bool {
       _ = session.render((edit provider) => with ui.View = edit provider { show(edit state) })
       if session.has_quit() { return true }
     } else {
-      view.follow(edit state.app, input)
+      waiting.follow(edit state.app, input)
     }
   }
 
