@@ -2,6 +2,7 @@
 import extra/term_ui as ui
 import extra/tui
 import ./app { App }
+import ./document { Document }
 import ./entries { BandField, Cell, Setting, WeekField }
 import ./forecast { Forecast }
 import ./model
@@ -11,7 +12,7 @@ import ./view
 import ./work { Work }
 
 pub data Driver {
-  state: App,
+  state: view.State,
   session: ui.Session,
   // If this is set, each change is planned before the next key. Otherwise the test plans it.
   plans_at_once: Bool = true,
@@ -21,14 +22,16 @@ pub data Driver {
 
 // The season starts with its plan. Nothing is drawn until the first `press`.
 pub fn Driver.new(season: Season, size: (Int, Int) = (80, 24)) -> Driver {
-  Driver { state: App.new(Work.new(season).planned()), session: ui.Session.new(size, view.theme) }
+  state = view.State.new(Work.new(season).planned(), Document.new("plan.json"))
+  Driver { state, session: ui.Session.new(size, view.theme) }
 }
 
 pub fn Driver.press(edit self, keys: Str) {
   @session.send_keys(keys, uses_alt: false)
   frame = @session.render((edit provider) => with ui.View = edit provider {
     view.show(edit @state)
-    if @plans_at_once and not @state.work.is_planned() { @state.accept_plan(@state.work.planned()) }
+    edit app = @state.app
+    if @plans_at_once and not app.work.is_planned() { app.accept_plan(app.work.planned()) }
   })
 
   (@screen, @highlighted) = (frame.text(), ui.highlighted_text(frame).trim())
@@ -44,7 +47,7 @@ pub fn Driver.resize(edit self, size: (Int, Int)) {
   @press("")
 }
 
-pub fn Driver.app(self) -> edit App { @state }
+pub fn Driver.app(self) -> edit App { @state.app }
 
 pub fn Driver.season(self) -> read Season { @app().season() }
 
@@ -55,6 +58,8 @@ pub fn Driver.forecast(self) -> read Forecast {
 pub fn Driver.records(self) -> List<Int> { model.recorded_flows(@season()) }
 
 pub fn Driver.has_quit(self) -> Bool { @session.has_quit() }
+
+pub fn Driver.below_title(self) -> Str { @screen.cut('\n').1 else "" }
 
 // Whether the screen has these words, however they're spaced or wrapped.
 pub fn Driver.says(self, text: Str) -> Bool { @screen.words().list().join(" ").contains(text) }

@@ -50,8 +50,8 @@ pub fn recorded_until(week: Int) -> Text { flow_of(week) + "r" + down }
 pub const emptied = flow_of(1) + pasted("-35\n-35\n-30")
 
 // These are on the cavern's page.
-pub const click_on_capacity = click(29, 4)
-pub const wheel_on_capacity = wheel_down(29, 4)
+pub const click_on_capacity = click(29, 5)
+pub const wheel_on_capacity = wheel_down(29, 5)
 
 pub const moving_keys: [tui.Key] = [
   :enter,

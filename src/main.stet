@@ -10,14 +10,13 @@ import terminal
 import time
 import unix
 import extra/term_ui as ui
-import ./app { App }
 import ./background { Requests }
 import ./document { Document }
 import ./keyboard
-import ./keys
 import ./saved
+import ./saving
 import ./starting
-import ./view
+import ./view { State }
 import ./waiting
 import ./work { Work }
 
@@ -36,15 +35,10 @@ const quick_plan = 25ms
 
 const stop_signals: [unix.SignalKind] = [:term, :int, :hup, :quit]
 
-const save_delay = 250ms
-const check_delay = 3s
-
 // Nothing else touches the file, so what Document knows of it is all that this program has done.
 claim never uses files except [Document.load, Document.save]
 
 type Failure { message: LogLine }
-
-type State { app: App, document: Document, screen_size: (Int, Int) = (0, 0) }
 
 fn first_work(edit file: Document, wants_example: Bool) -> Work {
   loaded = file.load() catch e { fail Failure { message: "can't open {file.path}: {e}" } }
@@ -61,38 +55,14 @@ fn first_work(edit file: Document, wants_example: Bool) -> Work {
   Work.new(if wants_example { starting.example(first_day) } else { starting.blank(first_day) })
 }
 
-// Saves soon after a change, and every few seconds otherwise. That tries a failed save again, and
-// notices if another program has replaced or removed the file.
-fn autosave(edit state: State) {
-  has_change = state.document.problem is none and not state.document.is_up_to_date(state.app.work)
-  is_due = if has_change { ui.every("save", save_delay) } else { ui.every("check", check_delay) }
-  if is_due { state.document.save(state.app.work) }
-}
-
-// This has to come before the view, which would type the O into a cell.
-fn overwrite_key(edit state: State) {
-  if state.document.problem is :changed_elsewhere and keys.is_command(state.app, 'O') {
-    state.document.save(state.app.work, overwrites: true)
-  }
-}
-
-fn show(edit state: State) {
-  ui.with_size((columns, rows) => {
-    state.screen_size = (columns, rows)
-    view.title_bar(state.document, state.app.work)
-    overwrite_key(edit state)
-    view.show(edit state.app)
-  })
-}
-
 // Handles what was held for the plan, on a screen that nobody sees. If a later command needs a new
 // plan, it's held again with all that follows it. Returns true if the planner has quit.
 fn replay_held(edit state: State) -> Bool {
-  var session = ui.Session.new(state.screen_size, view.theme)
+  var session = ui.Session.new(state.size, view.theme)
   for input in replace(edit state.app.held, []) {
     if input is :event(event) and state.app.held.is_empty() {
       session.send_event(event)
-      _ = session.render((edit provider) => with ui.View = edit provider { show(edit state) })
+      _ = session.render((edit provider) => with ui.View = edit provider { view.show(edit state) })
       if session.has_quit() { return true }
     } else {
       waiting.follow(edit state.app, input)
@@ -134,9 +104,9 @@ fn run_view(edit state: State) -> ui.Ending {
   // With uses_alt, Esc and a quick 5 would be read as Alt-5, and both keys would be lost.
   options = ui.Options { theme: view.theme, uses_alt: false, redraw_on: background.answered }
   ui.run(edit state, options, (edit draft, edit provider) => with ui.View = edit provider {
-    show(edit draft)
+    view.show(edit draft)
     keep_planned(edit draft)
-    autosave(edit draft)
+    saving.autosave(edit draft.document, draft.app.work)
   })
 }
 
@@ -204,7 +174,7 @@ fn run(options: Options) -> ui.Ending {
 
   var file = Document.new(options.file.path())
   work = first_work(edit file, options.example)
-  var state = State { app: App.new(work), document: file }
+  var state = State.new(work, file)
 
   // A signal may end the screen or the last wait for a plan, but nothing that comes between them.
   with Requests = background.Latest.new(work) {

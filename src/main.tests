@@ -6,6 +6,8 @@ import server/scenarios {
   HostProcess, becomes_true, main_host, read_file, read_file_bytes, remove_file, run_command,
   start_command, write_file,
 }
+import ./app { App }
+import ./driver { Driver, example }
 import ./forecast { Forecast }
 import ./keystrokes {
   backspace, click, ctrl_c, delete, down, end, escape, flow_of, page_down, pasted, recorded_until,
@@ -544,11 +546,6 @@ const inputs: List<Text> = changes + [
 
 type Turns = List<(u8, u8)> where it.size <= 30
 
-fn press_keys(edit session: ui.Session, edit state: State, keys: Str) -> Text {
-  session.send_keys(keys, uses_alt: false)
-  session.render((edit provider) => with ui.View = edit provider { show(edit state) }).text()
-}
-
 // Returns true if the planner has quit.
 fn plan_arrives(edit state: State) -> Bool {
   state.app.accept_plan(state.app.work.planned())
@@ -557,22 +554,23 @@ fn plan_arrives(edit state: State) -> Bool {
 
 // Presses each of the keys, and then lets that many plans arrive.
 fn after_turns(turns: [(Text, Int)]) -> (App, Bool) {
-  work = Work.new(starting.example(model.monday)).planned()
-  var state = State { app: App.new(work), document: Document.new("plan.json") }
-  var session = ui.Session.new((120, 24), view.theme)
+  var driver = Driver.new(example(), (120, 24))
+  driver.plans_at_once = false
   for (keys, plans) in turns {
-    _ = press_keys(edit session, edit state, keys)
-    if session.has_quit() { return (state.app, true) }
+    driver.press(keys)
+    if driver.has_quit() { return (driver.app(), true) }
     for _ in 0..plans {
-      if not state.app.work.is_planned() and plan_arrives(edit state) { return (state.app, true) }
+      if not driver.app().work.is_planned() and plan_arrives(edit driver.state) {
+        return (driver.app(), true)
+      }
     }
   }
 
-  while not state.app.held.is_empty() {
-    if plan_arrives(edit state) { return (state.app, true) }
+  while not driver.app().held.is_empty() {
+    if plan_arrives(edit driver.state) { return (driver.app(), true) }
   }
 
-  (state.app, false)
+  (driver.app(), false)
 }
 
 test "however late each plan comes, keys do what they would if it came at once" (turns: Turns)
@@ -588,17 +586,18 @@ test "however late each plan comes, keys do what they would if it came at once" 
 
 test "l waits for the plan and says so, and later keys wait behind it"
     with Fs, Disk, FileInfo, FileControl = FakeDisk.new() {
-  work = Work.new(starting.example(model.monday)).planned()
-  var state = State { app: App.new(work), document: Document.new("plan.json") }
-  var session = ui.Session.new((80, 24), view.theme)
-  waiting = press_keys(edit session, edit state, "50\rl{down}35\r")
-  expect waiting.contains("Working out the plan.") and not waiting.contains("q quit")
-  expect waiting.contains("Waiting for the plan. Later keys will follow.")
-  expect waiting.contains(" 3 19 Apr 29.90") and state.app.season().weeks[2].price == 29.90
+  var driver = Driver.new(example())
+  driver.plans_at_once = false
+  driver.press("50\rl{down}35\r")
+  shown = driver.screen
+  expect shown.contains("Working out the plan.") and not shown.contains("q quit")
+  expect shown.contains("Waiting for the plan. Later keys will follow.")
+  expect shown.contains(" 3 19 Apr 29.90") and driver.season().weeks[2].price == 29.90
 
-  while not state.app.work.is_planned() { _ = plan_arrives(edit state) }
-  expect state.app.season().weeks[1].trial == -35 and state.app.season().weeks[2].price == 35
-  expect press_keys(edit session, edit state, "").contains("Best profit: €13,193.95")
+  while not driver.app().work.is_planned() { _ = plan_arrives(edit driver.state) }
+  expect driver.season().weeks[1].trial == -35 and driver.season().weeks[2].price == 35
+  driver.press("")
+  expect driver.says("Best profit: €13,193.95")
 }
 
 test "the mouse waits its turn behind a command that needs the plan"

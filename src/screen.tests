@@ -280,7 +280,7 @@ test "after each edit, the screen says what trying every plan does" (
   first = model.small_season(seed, has_records: each(false, true))
   var expected = by_trying_every_plan(first), earlier = List<Season>()
   var driver = typing("", first)
-  check_screen(driver.screen, expected, 0)
+  check_screen(driver.below_title(), expected, 0)
   for (choice, change) in edits {
     var season = copy expected.season
     at = choice % season.weeks.size
@@ -315,7 +315,7 @@ test "after each edit, the screen says what trying every plan does" (
     // Undoing a fee goes back to the cavern's page.
     to_table = if undoes_fee { "\t" } else { "" }
     driver.press(to_table + to_week(at + 1))
-    check_screen(driver.screen, expected, at)
+    check_screen(driver.below_title(), expected, at)
   }
 }
 
@@ -360,14 +360,14 @@ test "a large season is shown as it's forecast" (
   week = choice % season.weeks.size
   driver.app().click(:cell(:week(week, :price)))
   driver.press("")
-  check_screen(driver.screen, by_forecast(driver.forecast()), week)
+  check_screen(driver.below_title(), by_forecast(driver.forecast()), week)
 }
 
 // Returns the screen at this width, if it doesn't ask for a wider one. It may only ask if it's
 // narrower than `enough`.
 fn page_at(edit driver: Driver, width: Size, enough: Size) -> Text? {
   driver.resize((width, 60))
-  screen = driver.screen
+  screen = driver.below_title()
   if not driver.says("wider window") { return screen }
   expect width < enough and not screen.contains("Wk") and not screen.contains("Capacity")
   none
@@ -479,7 +479,7 @@ test "however many gaps there are, the table stays and each list is true" (
   var driver = Driver.new(season_with_gaps(seed), (width, height))
   (at, expected) = (if is_second_week { 1 } else { 0 }, by_forecast(driver.forecast()))
   driver.press(to_week(at + 1))
-  screen = driver.screen
+  screen = driver.below_title()
   check_table(screen, expected, at)
 
   text = screen.words().list().join("")

@@ -1,4 +1,4 @@
-// What the screen shows, and what each key does.
+// The whole screen: which parts it has, and the order in which they get each key.
 import extra/term_ui as ui
 import extra/tui { Style }
 import ./app { App }
@@ -9,6 +9,7 @@ import ./help
 import ./keys
 import ./page
 import ./records
+import ./saving
 import ./shortening
 import ./waiting
 import ./weeks_page
@@ -18,45 +19,41 @@ import ./work { Work }
 // The cursor is one cell in reverse video, so its row is only bold.
 pub const theme = ui.Theme { selection: Style { bold: true } }
 
-pub fn title_bar(file: Document, work: Work) {
-  status = if file.is_saved(work) { "saved" } else { "not saved yet" }
-  ui.row(gap: 2, () => {
-    ui.label("Filling the Gas Cavern", style: Style { bold: true })
-    ui.label(file.path.display(), style: Style { dim: true }, align: :right, width: :fill)
-    ui.label(status)
-  })
+pub data State { app: App, document: Document, size: (Int, Int) = (0, 0) }
 
-  if file.problem is some(problem) {
-    remedy = if problem is :changed_elsewhere {
-      "Press Shift-O to overwrite it"
-    } else {
-      "Still trying"
-    }
-
-    ui.text("NOT SAVED: {problem}. {remedy}.", style: Style { color: :red, bold: true })
-  }
+pub fn State.new(take work: Work, take document: Document) -> State {
+  State { app: App.new(work), document }
 }
 
-pub fn show(edit state: App) {
-  verdict(state.work)
-  match state.cursor {
-    :week(week, field) => weeks_page.show(edit state, week, field)
-    :setting(setting) => cavern_page.show(edit state, Int(setting))
-    :band(band, _) => cavern_page.show(edit state, Setting.all.size + band)
+pub fn show(edit state: State) {
+  ui.with_size((columns, rows) => {
+    state.size = (columns, rows)
+    saving.title_bar(state.document, state.app.work)
+    saving.overwrite_key(edit state.document, state.app)
+    below_title(edit state)
+  })
+}
+
+fn below_title(edit state: State) {
+  verdict(state.app.work)
+  match state.app.cursor {
+    :week(week, field) => weeks_page.show(edit state.app, week, field)
+    :setting(setting) => cavern_page.show(edit state.app, Int(setting))
+    :band(band, _) => cavern_page.show(edit state.app, Setting.all.size + band)
   }
 
-  if state.shortening_to is some(count) { return shortening.ask(edit state, count) }
-  if not state.held.is_empty() { return waiting.hold_keys(edit state) }
+  if state.app.shortening_to is some(count) { return shortening.ask(edit state.app, count) }
+  if not state.app.held.is_empty() { return waiting.hold_keys(edit state.app) }
 
-  keys.entry_line(state)
+  keys.entry_line(state.app)
   ui.key_help()
 
-  if keys.is_command(state, 'u', "undo") { state.undo() }
-  if ui.is_pressed(:char('?'), help: "help") { state.shows_help = true }
-  if keys.is_command(state, 'q', "quit") { ui.quit() }
-  keys.enter_before_moving(edit state)
-  keys.handle_entry(edit state)
-  if state.shows_help and help.show() { state.shows_help = false }
+  if keys.is_command(state.app, 'u', "undo") { state.app.undo() }
+  if ui.is_pressed(:char('?'), help: "help") { state.app.shows_help = true }
+  if keys.is_command(state.app, 'q', "quit") { ui.quit() }
+  keys.enter_before_moving(edit state.app)
+  keys.handle_entry(edit state.app)
+  if state.app.shows_help and help.show() { state.app.shows_help = false }
 }
 
 fn verdict(work: Work) {

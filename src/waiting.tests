@@ -7,11 +7,11 @@ test "until there's a plan, the table has just my own figures, in the columns wh
   var waiting = typing("{to_flow}-30\r{left}", example())
   waiting.plans_at_once = false
   waiting.press("0\r")
-  lines = waiting.screen.lines().map(line => Text(line.trim_suffix("┃").trim_end()))
+  lines = waiting.below_title().lines().map(line => Text(line.trim_suffix("┃").trim_end()))
   expect lines[..6] == [
     "Working out the plan.",
     "",
-    planned.screen.lines()[2],
+    planned.below_title().lines()[2],
     " 1  5 Apr 31.20      ·       ·     ·                         -30",
     " 2 12 Apr 30.65      ·       ·     0",
     " 3 19 Apr 29.90      ·       ·     ·",
