@@ -2,7 +2,6 @@
 // mean, or about the screen.
 part proofs/app
 
-import extra/tui
 import ./entries { BandField, Cell, Refusal, Setting, WeekField }
 import ./records
 import ./rules
@@ -11,9 +10,6 @@ import ./work { Work }
 
 // Where a click landed: on a cell that can be edited, or elsewhere in a week's or a band's row.
 pub type Spot = cell(Cell) | week(Size) | band(Size)
-
-// What the planner does with the mouse is kept as what it meant on the screen that they saw.
-pub type Input = event(tui.Event) | click(Spot) | scroll(Int)
 
 pub type App {
   pub readonly work: Work,
@@ -24,8 +20,6 @@ pub type App {
   pub readonly shortening_to: Size? = none,
   // Why the last thing that was tried was refused.
   pub readonly notice: Text = "",
-  // A command that's waiting for the plan, and all that has come after it.
-  pub held: List<Input> = [],
   pub shows_help: Bool = false,
   // Only the view uses this. It's how long the program had been running at the last Enter.
   pub last_enter: Duration? = none,

@@ -7,33 +7,33 @@ import ./keys
 import ./page
 import ./pumping
 import ./season { Cavern }
-import ./waiting
+import ./waiting { Queue }
 import ./words
 
 // The widths of the cavern's columns. A setting's title and value are in the first two.
 const roomy_widths: [Size; 3] = [16, 16, 16]
 const closed_up_widths: [Size; 3] = [13, 11, 15]
 
-pub fn show(edit state: App, row: Size) {
+pub fn show(edit app: App, edit queue: Queue, row: Size) {
   ui.with_size((columns, _) => {
     room = columns - page.scrollbar_width
     widths = if roomy_widths.sum() <= room { roomy_widths } else { closed_up_widths }
-    has_notes = roomy_widths.sum() + widest_note(state.season().cavern) <= room
-    count = Setting.all.size + state.season().cavern.bands.size
+    has_notes = roomy_widths.sum() + widest_note(app.season().cavern) <= room
+    count = Setting.all.size + app.season().cavern.bands.size
     selected = page.rows("cavern", count, row, widths.sum() <= room, at => {
       if at == Setting.all.size { bands_header(widths) }
-      if cavern_row(state, at, widths, has_notes) is some(spot) {
-        waiting.follow(edit state, :click(spot))
+      if cavern_row(app, at, widths, has_notes) is some(spot) {
+        queue.follow(edit app, :click(spot))
       }
     })
 
-    if selected != row { waiting.follow(edit state, :scroll(selected - row)) }
+    if selected != row { queue.follow(edit app, :scroll(selected - row)) }
   })
 
-  if keys.is_command(state, 'a', "add a band") { state.add_band() }
-  removal = if state.typed is none { "remove it" } else { "remove the band" }
-  if state.cursor is :band(_, _) and ui.is_pressed(:delete, help: removal) { state.delete() }
-  if ui.is_pressed(:tab, help: "weeks") { state.switch_page() }
+  if keys.is_command(app, 'a', "add a band") { app.add_band() }
+  removal = if app.typed is none { "remove it" } else { "remove the band" }
+  if app.cursor is :band(_, _) and ui.is_pressed(:delete, help: removal) { app.delete() }
+  if ui.is_pressed(:tab, help: "weeks") { app.switch_page() }
 }
 
 fn bands_header(widths: [Size; 3]) {
@@ -44,25 +44,25 @@ fn bands_header(widths: [Size; 3]) {
 }
 
 // Returns where the row was clicked, if it was.
-fn cavern_row(state: App, row: Size, widths: [Size; 3], has_notes: Bool) -> Spot? {
+fn cavern_row(app: App, row: Size, widths: [Size; 3], has_notes: Bool) -> Spot? {
   if Setting.all.get(row) is some(setting) {
     title = Run { text: setting.title.pad_start(widths[0]) }
-    runs = [title, cavern_value(state, :setting(setting), widths[1])]
+    runs = [title, cavern_value(app, :setting(setting), widths[1])]
     return page.clickable_row(runs, :cell(:setting(setting)), _ => none)
   }
 
   band = row - Setting.all.size
-  var runs = BandField.all.map(field => cavern_value(state, :band(band, field), widths[Int(field)]))
+  var runs = BandField.all.map(field => cavern_value(app, :band(band, field), widths[Int(field)]))
   if has_notes {
-    runs.push(Run { text: band_note(state.season().cavern, band), style: Style { dim: true } })
+    runs.push(Run { text: band_note(app.season().cavern, band), style: Style { dim: true } })
   }
 
   page.clickable_row(runs, :band(band), run => :band(band, try BandField.all.get(run)))
 }
 
-fn cavern_value(state: App, cell: Cell, width: Size) -> Run {
-  text = entries.text_in(state.season(), cell).pad_start(width)
-  Run { text, style: Style { reverse: cell == state.cursor } }
+fn cavern_value(app: App, cell: Cell, width: Size) -> Run {
+  text = entries.text_in(app.season(), cell).pad_start(width)
+  Run { text, style: Style { reverse: cell == app.cursor } }
 }
 
 fn band_note(cavern: Cavern, band: Size) -> Text {

@@ -72,3 +72,19 @@ pub fn printable_chars() -> List<Char> {
 
 // A test turns each of these into a key of its own choosing.
 pub type Keys = List<u8> where 1 <= it.size <= 8
+
+// Entries, a paste, and commands that do and don't need a plan.
+pub const changes: List<Text> = [
+  "7\r",
+  "45\r",
+  pasted("60\n1"),
+  up,
+  down,
+  right,
+  "d",
+  "c",
+  "l",
+  "r",
+  "x",
+  "u",
+]

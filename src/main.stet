@@ -29,10 +29,6 @@ data Options {
 
 Options is cli.Cli { file as "FILE" }
 
-// A plan that takes no longer than this is drawn along with its change, so the table doesn't
-// flicker.
-const quick_plan = 25ms
-
 const stop_signals: [unix.SignalKind] = [:term, :int, :hup, :quit]
 
 // Nothing else touches the file, so what Document knows of it is all that this program has done.
@@ -55,48 +51,8 @@ fn first_work(edit file: Document, wants_example: Bool) -> Work {
   Work.new(if wants_example { starting.example(first_day) } else { starting.blank(first_day) })
 }
 
-// Handles what was held for the plan, on a screen that nobody sees. If a later command needs a new
-// plan, it's held again with all that follows it. Returns true if the planner has quit.
-fn replay_held(edit state: State) -> Bool {
-  var session = ui.Session.new(state.size, view.theme)
-  for input in replace(edit state.app.held, []) {
-    if input is :event(event) and state.app.held.is_empty() {
-      session.send_event(event)
-      _ = session.render((edit provider) => with ui.View = edit provider { view.show(edit state) })
-      if session.has_quit() { return true }
-    } else {
-      waiting.follow(edit state.app, input)
-    }
-  }
-
-  false
-}
-
-// Has each change planned, and takes up the plan once it's ready.
-fn keep_planned(edit state: State) {
-  if state.app.work.is_planned() { return }
-
-  // The screen stands still for a moment, in case the plan is quick. It doesn't after a restart,
-  // which shows that changes are coming faster than plans: it would stall at each, and fall behind
-  // a key that's held down. Nor does it while input is held, which only a late plan replays.
-  if Requests.ask(state.app.work) is :started and state.app.held.is_empty() {
-    return state.app.accept_plan(background.wait_for(state.app.work, quick_plan))
-  }
-
-  // The timer makes a late plan an event of its own, so the screen can't change under a key.
-  if Requests.is_ready() and ui.every("plan", 1ms) {
-    state.app.accept_plan(Requests.work())
-    if replay_held(edit state) { ui.quit() }
-  }
-}
-
 fn run_view(edit state: State) -> ui.Ending {
-  // The screen opens with its first plan, unless there's input to see to before that.
-  _ = tasks.race(
-    () => background.wait_for(state.app.work, forever),
-    () => keyboard.wait_for_input(),
-  )
-  state.app.accept_plan(Requests.work())
+  waiting.wait_to_open(edit state.app)
 
   // After an edit by hand the schedule may be out of date. If it's not, this only reads the file.
   state.document.save(state.app.work)
@@ -105,7 +61,7 @@ fn run_view(edit state: State) -> ui.Ending {
   options = ui.Options { theme: view.theme, uses_alt: false, redraw_on: background.answered }
   ui.run(edit state, options, (edit draft, edit provider) => with ui.View = edit provider {
     view.show(edit draft)
-    keep_planned(edit draft)
+    waiting.keep_planned(edit draft)
     saving.autosave(edit draft.document, draft.app.work)
   })
 }
@@ -118,12 +74,6 @@ fn run_on_screen(edit state: State) -> (ui.Ending, unix.SignalKind?) {
       keyboard.read_ahead(() => with ScreenIo = keyboard.Buffered {} { run_view(edit state) })
     }
   })
-}
-
-// Waits for the plan, but saves the figures first, in case the program is killed meanwhile.
-fn save_and_plan(edit state: State) {
-  state.document.save(state.app.work)
-  state.app.accept_plan(background.wait_for(state.app.work, forever))
 }
 
 fn save_or_print(edit state: State) {
@@ -154,14 +104,12 @@ fn edit_and_save(edit state: State) -> ui.Ending {
   // If a signal stopped the program, it exits by that signal once main has returned.
   if received is some(signal) { Signals.exit_with_signal(signal) }
 
-  while not state.app.held.is_empty() {
-    save_and_plan(edit state)
-    _ = replay_held(edit state)
-  }
+  waiting.finish_held(edit state)
 
   // Only the schedule is left to wait for, and a signal does without it.
   if received is none and not state.app.work.is_planned() {
-    (_, later) = sockets.until_signal(stop_signals, forever, () => save_and_plan(edit state))
+    (_, later) =
+      sockets.until_signal(stop_signals, forever, () => waiting.save_and_plan(edit state))
     if later is some(signal) { Signals.exit_with_signal(signal) }
   }
 

@@ -1,17 +1,14 @@
 // These tests run the real main on a simulated machine, where waiting takes no time.
 import json
-import system { FakeDisk }
 import extra/tui
 import server/scenarios {
   HostProcess, becomes_true, main_host, read_file, read_file_bytes, remove_file, run_command,
   start_command, write_file,
 }
-import ./app { App }
-import ./driver { Driver, example }
 import ./forecast { Forecast }
 import ./keystrokes {
-  backspace, click, ctrl_c, delete, down, end, escape, flow_of, page_down, pasted, recorded_until,
-  right, to_fee, to_week, to_weeks, up, wheel_down,
+  backspace, changes, ctrl_c, escape, flow_of, pasted, recorded_until, to_fee, to_week, to_weeks,
+  up,
 }
 import ./model
 import ./season
@@ -174,22 +171,6 @@ test "however it's ended, the last change is saved" with scenarios {
     expect program.wait_for_exit(5s) == code and first_price() == "7.00"
   })
 }
-
-// Entries, a paste, and commands that do and don't need a plan.
-const changes: List<Text> = [
-  "7\r",
-  "45\r",
-  pasted("60\n1"),
-  up,
-  down,
-  right,
-  "d",
-  "c",
-  "l",
-  "r",
-  "x",
-  "u",
-]
 
 type Changes = List<u8> where it.size <= 8
 
@@ -520,92 +501,4 @@ test "it says so if there's no terminal" with scenarios {
     expect result.exit_code == 1 and result.stderr.contains("can't use the terminal")
     expect read_file("plan.json") is none
   })
-}
-
-// Keys of every kind, with more of those that need a plan.
-const inputs: List<Text> = changes + [
-  "l",
-  "r",
-  "l{down}",
-  "3",
-  "-2",
-  "\r",
-  backspace,
-  delete,
-  escape,
-  "\t",
-  "a",
-  "?",
-  "q",
-  "y",
-  "½",
-  "{to_weeks}2\r",
-  page_down,
-  end,
-]
-
-type Turns = List<(u8, u8)> where it.size <= 30
-
-// Returns true if the planner has quit.
-fn plan_arrives(edit state: State) -> Bool {
-  state.app.accept_plan(state.app.work.planned())
-  replay_held(edit state)
-}
-
-// Presses each of the keys, and then lets that many plans arrive.
-fn after_turns(turns: [(Text, Int)]) -> (App, Bool) {
-  var driver = Driver.new(example(), (120, 24))
-  driver.plans_at_once = false
-  for (keys, plans) in turns {
-    driver.press(keys)
-    if driver.has_quit() { return (driver.app(), true) }
-    for _ in 0..plans {
-      if not driver.app().work.is_planned() and plan_arrives(edit driver.state) {
-        return (driver.app(), true)
-      }
-    }
-  }
-
-  while not driver.app().held.is_empty() {
-    if plan_arrives(edit driver.state) { return (driver.app(), true) }
-  }
-
-  (driver.app(), false)
-}
-
-test "however late each plan comes, keys do what they would if it came at once" (turns: Turns)
-    with Fs, Disk, FileInfo, FileControl = FakeDisk.new() {
-  keys = turns.map(((choice, _)) => Text(inputs[choice % inputs.size]))
-  (wanted, has_quit) = after_turns(keys.map(key => (key, 1)))
-  (late, has_quit_late) =
-    after_turns(List.filled_by(keys.size, at => (keys[at], turns[at].1 % 8 / 7)))
-  expect late.season() == wanted.season() and late.cursor == wanted.cursor
-  expect late.typed == wanted.typed and late.shortening_to == wanted.shortening_to
-  expect late.notice == wanted.notice and has_quit_late == has_quit
-}
-
-test "l waits for the plan and says so, and later keys wait behind it"
-    with Fs, Disk, FileInfo, FileControl = FakeDisk.new() {
-  var driver = Driver.new(example())
-  driver.plans_at_once = false
-  driver.press("50\rl{down}35\r")
-  shown = driver.screen
-  expect shown.contains("Working out the plan.") and not shown.contains("q quit")
-  expect shown.contains("Waiting for the plan. Later keys will follow.")
-  expect shown.contains(" 3 19 Apr 29.90") and driver.season().weeks[2].price == 29.90
-
-  while not driver.app().work.is_planned() { _ = plan_arrives(edit driver.state) }
-  expect driver.season().weeks[1].trial == -35 and driver.season().weeks[2].price == 35
-  driver.press("")
-  expect driver.says("Best profit: €13,193.95")
-}
-
-test "the mouse waits its turn behind a command that needs the plan"
-    with Fs, Disk, FileInfo, FileControl = FakeDisk.new() {
-  (on_promise, beside_it, wheel) = (click(25, 8), click(0, 11), wheel_down(0, 8))
-  keys: List<Text> = ["50\r", "l", on_promise, "40", beside_it, "5", wheel, "6\r"]
-  (late, _) = after_turns(keys.map(key => (key, 0)))
-  weeks = late.season().weeks
-  expect weeks[1].trial == -35 and weeks[4].promise == 40 and weeks[7].promise == 5
-  expect late.season() == after_turns(keys.map(key => (key, 1))).0.season()
 }

@@ -2,11 +2,12 @@
 import ./driver { Driver, example, typing }
 import ./entries { BandField, Cell, WeekField }
 import ./keystrokes {
-  click, click_on_capacity, end, right, to_last_band, to_weeks, wheel_on_capacity,
+  click, click_on_capacity, end, right, to_last_band, to_weeks, wheel_down, wheel_on_capacity,
 }
 import ./model
 import ./season { Week }
 import ./starting
+import ./waiting { after_turns }
 
 // Returns a click under this title, in the row that starts with this word.
 fn Driver.click_on(self, first_word: Str, title: Str) -> Text {
@@ -141,4 +142,13 @@ test "a click anywhere in a band's row goes to the figure under it, or keeps the
 test "the mouse neither answers the question nor moves the cursor" {
   typed = typing("{to_weeks}2\r{each(click_on_capacity, wheel_on_capacity)}")
   expect typed.screen.contains("Drop week 3") and typed.highlighted == "3"
+}
+
+test "the mouse waits its turn behind a command that needs the plan" {
+  (on_promise, beside_it, wheel) = (click(25, 8), click(0, 11), wheel_down(0, 8))
+  keys: List<Text> = ["50\r", "l", on_promise, "40", beside_it, "5", wheel, "6\r"]
+  (late, _) = after_turns(keys.map(key => (key, 0)))
+  weeks = late.season().weeks
+  expect weeks[1].trial == -35 and weeks[4].promise == 40 and weeks[7].promise == 5
+  expect late.season() == after_turns(keys.map(key => (key, 1))).0.season()
 }

@@ -8,18 +8,18 @@ import ./words
 const line_feed_delay = 50ms
 
 // Takes every key but Ctrl-C, before the page or the title bar's Shift-O can act on it.
-pub fn ask(edit state: App, count: Size) {
-  question = words.shortening_question(state.season(), count)
+pub fn ask(edit app: App, count: Size) {
+  question = words.shortening_question(app.season(), count)
   ui.text(question, style: Style { color: :yellow, bold: true })
   ui.text("Press y to drop, or any other key to keep the season as it is.")
 
-  is_just_after_enter = state.last_enter is some(at) and ui.elapsed() - at < line_feed_delay
+  is_just_after_enter = app.last_enter is some(at) and ui.elapsed() - at < line_feed_delay
   ui.intercept_keys(event => {
     match event {
       :key(:char('c'), :ctrl) => return false
       :key(:char('j'), :ctrl) if is_just_after_enter => {}
-      :key(:char('y'), :plain) => state.drop_weeks()
-      :key(_, _) | :paste(_) => state.keep_weeks()
+      :key(:char('y'), :plain) => app.drop_weeks()
+      :key(_, _) | :paste(_) => app.keep_weeks()
       else => return false
     }
 
@@ -28,7 +28,7 @@ pub fn ask(edit state: App, count: Size) {
 
   // A key that the terminal library has no name for can't be intercepted.
   ui.on_event(event => {
-    if event is :unknown(_) { state.keep_weeks() }
+    if event is :unknown(_) { app.keep_weeks() }
     event is :unknown(_)
   })
 }

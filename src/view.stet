@@ -11,7 +11,7 @@ import ./page
 import ./records
 import ./saving
 import ./shortening
-import ./waiting
+import ./waiting { Queue }
 import ./weeks_page
 import ./words
 import ./work { Work }
@@ -19,7 +19,12 @@ import ./work { Work }
 // The cursor is one cell in reverse video, so its row is only bold.
 pub const theme = ui.Theme { selection: Style { bold: true } }
 
-pub data State { app: App, document: Document, size: (Int, Int) = (0, 0) }
+pub data State {
+  app: App,
+  document: Document,
+  queue: Queue = Queue.new(),
+  size: (Int, Int) = (0, 0),
+}
 
 pub fn State.new(take work: Work, take document: Document) -> State {
   State { app: App.new(work), document }
@@ -37,13 +42,13 @@ pub fn show(edit state: State) {
 fn below_title(edit state: State) {
   verdict(state.app.work)
   match state.app.cursor {
-    :week(week, field) => weeks_page.show(edit state.app, week, field)
-    :setting(setting) => cavern_page.show(edit state.app, Int(setting))
-    :band(band, _) => cavern_page.show(edit state.app, Setting.all.size + band)
+    :week(week, field) => weeks_page.show(edit state.app, edit state.queue, week, field)
+    :setting(setting) => cavern_page.show(edit state.app, edit state.queue, Int(setting))
+    :band(band, _) => cavern_page.show(edit state.app, edit state.queue, Setting.all.size + band)
   }
 
   if state.app.shortening_to is some(count) { return shortening.ask(edit state.app, count) }
-  if not state.app.held.is_empty() { return waiting.hold_keys(edit state.app) }
+  if not state.queue.is_empty() { return state.queue.hold_keys() }
 
   keys.entry_line(state.app)
   ui.key_help()

@@ -7,46 +7,46 @@ import ./forecast { Forecast }
 import ./keys
 import ./page
 import ./sheet { Column, Layout }
-import ./waiting
+import ./waiting { Queue }
 import ./words
 
 // The lists below the table are shortened to leave it this many rows.
 const min_weeks_shown = 10
 
-pub fn show(edit state: App, week: Size, field: WeekField) {
+pub fn show(edit app: App, edit queue: Queue, week: Size, field: WeekField) {
   ui.with_size((columns, rows) => {
-    state.column_widths = sheet.column_widths(state.work, state.column_widths)
-    layout = Layout.new(state.season(), state.column_widths, columns - page.scrollbar_width)
+    app.column_widths = sheet.column_widths(app.work, app.column_widths)
+    layout = Layout.new(app.season(), app.column_widths, columns - page.scrollbar_width)
     fits = layout.width() <= columns - page.scrollbar_width
     if fits {
       ui.label(layout.header(), style: Style { bold: true, underline: true })
     }
 
-    selected = page.rows("weeks", state.season().weeks.size, week, fits, at => {
+    selected = page.rows("weeks", app.season().weeks.size, week, fits, at => {
       cursor: Column? = if at == week { column_of(field) } else { none }
-      clicked = page.clickable_row(layout.row(state.work, at, cursor), :week(at), run => {
+      clicked = page.clickable_row(layout.row(app.work, at, cursor), :week(at), run => {
         column = try layout.column_of_run(run)
         :week(at, try WeekField.all.first_where(editable => column_of(editable) == column))
       })
 
-      if clicked is some(spot) { waiting.follow(edit state, :click(spot)) }
+      if clicked is some(spot) { queue.follow(edit app, :click(spot)) }
     })
 
-    if selected != week { waiting.follow(edit state, :scroll(selected - week)) }
+    if selected != week { queue.follow(edit app, :scroll(selected - week)) }
     if not fits { return }
 
-    spare_rows = rows - 1 - min(state.season().weeks.size, min_weeks_shown)
-    forecast = state.work.forecast else return page.steady_lines("", Style {})
+    spare_rows = rows - 1 - min(app.season().weeks.size, min_weeks_shown)
+    forecast = app.work.forecast else return page.steady_lines("", Style {})
     details = details_that_fit(forecast, week, columns, max(spare_rows, 2))
     page.steady_lines(details, Style { color: :cyan })
   })
 
-  if keys.is_command(state, 'c', "closure") { state.cycle_closure() }
-  if waiting.is_plan_command(edit state, 'l', "lock") { state.toggle_lock() }
-  if waiting.is_plan_command(edit state, 'r', "record") { state.record_as_planned() }
-  if keys.is_command(state, 'd', "copy down") { state.copy_down() }
-  if keys.is_command(state, 'x') { state.unlock_all() }
-  if ui.is_pressed(:tab, help: "cavern") { state.switch_page() }
+  if keys.is_command(app, 'c', "closure") { app.cycle_closure() }
+  if queue.is_plan_command(app, 'l', "lock") { app.toggle_lock() }
+  if queue.is_plan_command(app, 'r', "record") { app.record_as_planned() }
+  if keys.is_command(app, 'd', "copy down") { app.copy_down() }
+  if keys.is_command(app, 'x') { app.unlock_all() }
+  if ui.is_pressed(:tab, help: "cavern") { app.switch_page() }
 }
 
 table column_of(field: WeekField) -> Column {
