@@ -20,11 +20,6 @@ pub type App {
   pub readonly shortening_to: Size? = none,
   // Why the last thing that was tried was refused.
   pub readonly notice: Text = "",
-  pub shows_help: Bool = false,
-  // Only the view uses this. It's how long the program had been running at the last Enter.
-  pub last_enter: Duration? = none,
-  // Only the view uses this. It's how wide each of the table's columns was last drawn.
-  pub column_widths: List<Size> = [],
   // The week that the cursor goes back to when it leaves the cavern's page.
   last_week: Size = 0,
   last_field: WeekField = :price,

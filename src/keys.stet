@@ -27,14 +27,15 @@ pub fn entry_line(app: App) {
 }
 
 // A key that moves enters what was typed even if it has nowhere to go, or the next digit would join
-// the same entry. It goes no further if the entry is refused.
-pub fn enter_before_moving(edit app: App) {
+// the same entry. It goes no further if the entry is refused. This also notes when Enter was last
+// pressed, which shortening.stet needs.
+pub fn enter_before_moving(edit app: App, edit last_enter: Duration?, shows_help: Bool) {
   ui.intercept_keys(event => {
     :key(key, _) = event else return false
-    if key is :enter { app.last_enter = ui.elapsed() }
+    if key is :enter { last_enter = ui.elapsed() }
     is_move =
       key is :enter | :tab | :up | :down | :left | :right | :home | :end | :page_up | :page_down
-    is_move and not app.shows_help and not app.finish_entry()
+    is_move and not shows_help and not app.finish_entry()
   })
 }
 

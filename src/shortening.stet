@@ -8,12 +8,12 @@ import ./words
 const line_feed_delay = 50ms
 
 // Takes every key but Ctrl-C, before the page or the title bar's Shift-O can act on it.
-pub fn ask(edit app: App, count: Size) {
+pub fn ask(edit app: App, count: Size, last_enter: Duration?) {
   question = words.shortening_question(app.season(), count)
   ui.text(question, style: Style { color: :yellow, bold: true })
   ui.text("Press y to drop, or any other key to keep the season as it is.")
 
-  is_just_after_enter = app.last_enter is some(at) and ui.elapsed() - at < line_feed_delay
+  is_just_after_enter = last_enter is some(at) and ui.elapsed() - at < line_feed_delay
   ui.intercept_keys(event => {
     match event {
       :key(:char('c'), :ctrl) => return false

@@ -19,11 +19,18 @@ import ./work { Work }
 // The cursor is one cell in reverse video, so its row is only bold.
 pub const theme = ui.Theme { selection: Style { bold: true } }
 
-pub data State {
-  app: App,
-  document: Document,
-  queue: Queue = Queue.new(),
-  size: (Int, Int) = (0, 0),
+// The planner's work and its file, and what only the screen has to remember.
+pub type State {
+  pub app: App,
+  pub document: Document,
+  pub queue: Queue = Queue.new(),
+  // The screen's columns and rows, when it was last drawn.
+  pub readonly size: (Int, Int) = (0, 0),
+  shows_help: Bool = false,
+  // How long the program had been running at the last Enter.
+  last_enter: Duration? = none,
+  // How wide each of the table's columns was last drawn.
+  column_widths: List<Size> = [],
 }
 
 pub fn State.new(take work: Work, take document: Document) -> State {
@@ -40,25 +47,28 @@ pub fn show(edit state: State) {
 }
 
 fn below_title(edit state: State) {
-  verdict(state.app.work)
-  match state.app.cursor {
-    :week(week, field) => weeks_page.show(edit state.app, edit state.queue, week, field)
-    :setting(setting) => cavern_page.show(edit state.app, edit state.queue, Int(setting))
-    :band(band, _) => cavern_page.show(edit state.app, edit state.queue, Setting.all.size + band)
+  edit app = state.app
+  edit queue = state.queue
+  verdict(app.work)
+  match app.cursor {
+    :week(week, field) =>
+      weeks_page.show(edit app, edit queue, edit state.column_widths, week, field)
+    :setting(setting) => cavern_page.show(edit app, edit queue, Int(setting))
+    :band(band, _) => cavern_page.show(edit app, edit queue, Setting.all.size + band)
   }
 
-  if state.app.shortening_to is some(count) { return shortening.ask(edit state.app, count) }
-  if not state.queue.is_empty() { return state.queue.hold_keys() }
+  if app.shortening_to is some(count) { return shortening.ask(edit app, count, state.last_enter) }
+  if not queue.is_empty() { return queue.hold_keys() }
 
-  keys.entry_line(state.app)
+  keys.entry_line(app)
   ui.key_help()
 
-  if keys.is_command(state.app, 'u', "undo") { state.app.undo() }
-  if ui.is_pressed(:char('?'), help: "help") { state.app.shows_help = true }
-  if keys.is_command(state.app, 'q', "quit") { ui.quit() }
-  keys.enter_before_moving(edit state.app)
-  keys.handle_entry(edit state.app)
-  if state.app.shows_help and help.show() { state.app.shows_help = false }
+  if keys.is_command(app, 'u', "undo") { app.undo() }
+  if ui.is_pressed(:char('?'), help: "help") { state.shows_help = true }
+  if keys.is_command(app, 'q', "quit") { ui.quit() }
+  keys.enter_before_moving(edit app, edit state.last_enter, state.shows_help)
+  keys.handle_entry(edit app)
+  if state.shows_help and help.show() { state.shows_help = false }
 }
 
 fn verdict(work: Work) {

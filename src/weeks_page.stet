@@ -13,10 +13,17 @@ import ./words
 // The lists below the table are shortened to leave it this many rows.
 const min_weeks_shown = 10
 
-pub fn show(edit app: App, edit queue: Queue, week: Size, field: WeekField) {
+// `widths` has the columns' widths from one drawing to the next.
+pub fn show(
+  edit app: App,
+  edit queue: Queue,
+  edit widths: List<Size>,
+  week: Size,
+  field: WeekField,
+) {
   ui.with_size((columns, rows) => {
-    app.column_widths = sheet.column_widths(app.work, app.column_widths)
-    layout = Layout.new(app.season(), app.column_widths, columns - page.scrollbar_width)
+    widths = sheet.column_widths(app.work, widths)
+    layout = Layout.new(app.season(), widths, columns - page.scrollbar_width)
     fits = layout.width() <= columns - page.scrollbar_width
     if fits {
       ui.label(layout.header(), style: Style { bold: true, underline: true })
