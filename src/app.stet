@@ -2,7 +2,8 @@
 // mean, or about the screen.
 part proofs/app
 
-import ./entries { BandField, Cell, Refusal, Setting, WeekField }
+import ./entries { Cell, Refusal, WeekField }
+import ./grid
 import ./records
 import ./rules
 import ./season { Closure, Move, Season, Week }
@@ -163,24 +164,7 @@ pub fn App.click(edit self, spot: Spot) {
 // Moves by rows and columns, and stops at the edges.
 pub fn App.step(edit self, down: Int, right: Int) {
   if not @finish_entry() { return }
-  @cursor = match @cursor {
-    :week(week, field) => :week(
-      (week + down).clamp(0, @season().weeks.size - 1),
-      WeekField.all.get(Int(field) + right) else field,
-    )
-    :setting(setting) => cavern_cell(@season(), Int(setting) + down, :from)
-    :band(band, field) => cavern_cell(
-      @season(),
-      Setting.all.size + band + down,
-      BandField.all.get(Int(field) + right) else field,
-    )
-  }
-}
-
-// The cavern's page has a row for each setting, and then one for each band.
-fn cavern_cell(season: Season, row: Int, field: BandField) -> Cell {
-  if row < Setting.all.size { return :setting(Setting.all[max(row, 0)]) }
-  :band(min(row - Setting.all.size, season.cavern.bands.size - 1), field)
+  @cursor = grid.moved(@season(), @cursor, down, right)
 }
 
 pub fn App.switch_page(edit self) {

@@ -2,7 +2,8 @@
 import extra/term_ui as ui
 import extra/tui { Run, Style }
 import ./app { App, Spot }
-import ./entries { BandField, Cell, Setting }
+import ./entries { BandField, Cell }
+import ./grid
 import ./keys
 import ./page
 import ./pumping
@@ -14,15 +15,17 @@ import ./words
 const roomy_widths: [Size; 3] = [16, 16, 16]
 const closed_up_widths: [Size; 3] = [13, 11, 15]
 
-pub fn show(edit app: App, edit queue: Queue, row: Size) {
+pub fn show(edit app: App, edit queue: Queue) {
+  row = grid.row_of(app.cursor)
   ui.with_size((columns, _) => {
     room = columns - page.scrollbar_width
     widths = if roomy_widths.sum() <= room { roomy_widths } else { closed_up_widths }
     has_notes = roomy_widths.sum() + widest_note(app.season().cavern) <= room
-    count = Setting.all.size + app.season().cavern.bands.size
+    count = grid.cavern_row_count(app.season())
     selected = page.rows("cavern", count, row, widths.sum() <= room, at => {
-      if at == Setting.all.size { bands_header(widths) }
-      if cavern_row(app, at, widths, has_notes) is some(spot) {
+      kind = grid.cavern_row(at)
+      if kind is :band(0) { bands_header(widths) }
+      if cavern_row(app, kind, widths, has_notes) is some(spot) {
         queue.follow(edit app, :click(spot))
       }
     })
@@ -44,14 +47,14 @@ fn bands_header(widths: [Size; 3]) {
 }
 
 // Returns where the row was clicked, if it was.
-fn cavern_row(app: App, row: Size, widths: [Size; 3], has_notes: Bool) -> Spot? {
-  if Setting.all.get(row) is some(setting) {
+fn cavern_row(app: App, row: grid.CavernRow, widths: [Size; 3], has_notes: Bool) -> Spot? {
+  if row is :setting(setting) {
     title = Run { text: setting.title.pad_start(widths[0]) }
     runs = [title, cavern_value(app, :setting(setting), widths[1])]
     return page.clickable_row(runs, :cell(:setting(setting)), _ => none)
   }
 
-  band = row - Setting.all.size
+  :band(band) = row else return none
   var runs = BandField.all.map(field => cavern_value(app, :band(band, field), widths[Int(field)]))
   if has_notes {
     runs.push(Run { text: band_note(app.season().cavern, band), style: Style { dim: true } })

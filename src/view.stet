@@ -4,7 +4,6 @@ import extra/tui { Style }
 import ./app { App }
 import ./cavern_page
 import ./document { Document }
-import ./entries { Setting }
 import ./help
 import ./keys
 import ./page
@@ -53,8 +52,7 @@ fn below_title(edit state: State) {
   match app.cursor {
     :week(week, field) =>
       weeks_page.show(edit app, edit queue, edit state.column_widths, week, field)
-    :setting(setting) => cavern_page.show(edit app, edit queue, Int(setting))
-    :band(band, _) => cavern_page.show(edit app, edit queue, Setting.all.size + band)
+    :setting(_) | :band(_, _) => cavern_page.show(edit app, edit queue)
   }
 
   if app.shortening_to is some(count) { return shortening.ask(edit app, count, state.last_enter) }

@@ -1,6 +1,7 @@
 // The screen as a whole. Each page and each subject, such as pasting, has a file of its own.
 import ./driver { Driver, three_weeks, typing, weeks_after }
 import ./keystrokes { backspace, delete, down, end, escape }
+import ./entries
 
 test "the screen has the verdict, the table and the selected week's details" {
   typed = typing(down)
