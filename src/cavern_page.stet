@@ -8,6 +8,7 @@ import ./keys
 import ./page
 import ./pumping
 import ./season { Cavern }
+import ./sheet { Piece }
 import ./waiting { Queue }
 import ./words
 
@@ -50,17 +51,27 @@ fn bands_header(widths: [Size; 3]) {
 fn cavern_row(app: App, row: grid.CavernRow, widths: [Size; 3], has_notes: Bool) -> Spot? {
   if row is :setting(setting) {
     title = Run { text: setting.title.pad_start(widths[0]) }
-    runs = [title, cavern_value(app, :setting(setting), widths[1])]
-    return page.clickable_row(runs, :cell(:setting(setting)), _ => none)
+    value = cavern_value(app, :setting(setting), widths[1])
+    return page.clickable_row(
+      [Piece { run: title }, Piece { run: value }],
+      :cell(:setting(setting)),
+    )
   }
 
   :band(band) = row else return none
-  var runs = BandField.all.map(field => cavern_value(app, :band(band, field), widths[Int(field)]))
+  var pieces = BandField.all.map(field => {
+    Piece {
+      run: cavern_value(app, :band(band, field), widths[Int(field)]),
+      cell: :band(band, field),
+    }
+  })
+
   if has_notes {
-    runs.push(Run { text: band_note(app.season().cavern, band), style: Style { dim: true } })
+    note = Run { text: band_note(app.season().cavern, band), style: Style { dim: true } }
+    pieces.push(Piece { run: note })
   }
 
-  page.clickable_row(runs, :band(band), run => :band(band, try BandField.all.get(run)))
+  page.clickable_row(pieces, :band(band))
 }
 
 fn cavern_value(app: App, cell: Cell, width: Size) -> Run {

@@ -2,7 +2,7 @@
 import extra/term_ui as ui
 import extra/tui { Run, Style }
 import ./app { Spot }
-import ./entries { Cell }
+import ./sheet { Piece }
 
 pub const scrollbar_width = 1
 
@@ -16,23 +16,26 @@ pub inline fn rows(name: Str, count: Size, selected: Size, fits: Bool, row: fn(S
   ui.list(name, count, selected, height: if fits { :fill } else { :fixed(0) }, row)
 }
 
-// Draws a row whose runs may be cells that can be edited, and returns where it was clicked, if it
-// was. A handler for all events would cost a pass of the view for each row, at every key.
-pub fn clickable_row(runs: [Run], elsewhere: Spot, cell_of: fn(Size) -> Cell?) -> Spot? {
-  var clicked: Spot? = none, drawn = 0
+// Draws a row, and returns where it was clicked, if it was. A handler for all events would cost a
+// pass of the view for each row, at every key.
+pub fn clickable_row(pieces: [Piece], elsewhere: Spot) -> Spot? {
+  var clicked: Spot? = none
   ui.row(() => {
-    for at in 0..runs.size {
-      cell = cell_of(at) else continue
-      ui.styled_text(copy runs[drawn..at], wraps: false)
+    var between_cells = List<Run>()
+    for piece in pieces {
+      cell = piece.cell else {
+        between_cells.push(piece.run)
+        continue
+      }
+
+      ui.styled_text(replace(edit between_cells, []), wraps: false)
       ui.row(() => {
-        ui.styled_text([runs[at]], wraps: false)
+        ui.styled_text([piece.run], wraps: false)
         if ui.is_clicked() { clicked = :cell(cell) }
       })
-
-      drawn = at + 1
     }
 
-    ui.styled_text(runs[drawn..], wraps: false)
+    ui.styled_text(between_cells, wraps: false)
     if ui.is_clicked() { clicked = elsewhere }
   })
 

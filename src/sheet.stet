@@ -1,5 +1,6 @@
 // The storage table: what each cell says, and which columns fit the screen.
 import extra/tui { Run, Style }
+import ./entries { Cell, WeekField }
 import ./forecast { Forecast, a_plan_never_leaves_the_ranges, the_plan_goes_on_from_the_records }
 import ./pumping
 import ./records
@@ -23,6 +24,19 @@ pub table Column | title: Str  | blank: Str {
   flow           | "Flow"      | ""
   closing        | "Close"     | ""
 }
+
+// The columns that can be edited.
+table field_in(column: Column) -> WeekField? {
+  :price   => :price
+  :closure => :closure
+  :promise => :promise
+  :trial   => :trial
+  :flow    => :actual
+  else     => none
+}
+
+// A stretch of a row. If it has a cell, a click on it puts the cursor there.
+pub data Piece { run: Run, cell: Cell? = none }
 
 // On a narrow screen these are left out, in this order.
 const spare_columns: [Column] = [:limits, :day, :closing, :opening]
@@ -68,38 +82,35 @@ fn total_width(columns: [(Column, Size)]) -> Int { columns.sum(((_, width)) => w
 // Without the gauge. This is above the screen's width if even the fewest columns don't fit.
 pub fn Layout.width(self) -> Int { total_width(@columns) }
 
-// Returns the column that one of a row's runs shows, or none for a space or the gauge.
-pub fn Layout.column_of_run(self, run: Size) -> Column? {
-  if run % 2 == 0 { @columns.get(run / 2)?.0 } else { none }
-}
-
 pub fn Layout.header(self) -> Text {
   titles = @columns.map(((column, width)) => column.title.pad_start(width)).join(" ")
   if @gauge_width == 0 { titles } else { "{titles} Stock" }
 }
 
-// `cursor` is the column to highlight, if the cursor is in this row.
-pub fn Layout.row(self, work: Work, week: Size, cursor: Column?) -> List<Run> {
+pub fn Layout.row(self, work: Work, week: Size, cursor: Cell) -> List<Piece> {
   require week < work.season.weeks.size
   claim 2 * @columns.size - 1 <= result.size
   claim every at, placed in @columns {
-    result[2 * at].text == text_of(work, week, placed.0).pad_start(placed.1)
+    result[2 * at].run.text == text_of(work, week, placed.0).pad_start(placed.1)
   }
 
-  var runs = List<Run>()
+  var pieces = List<Piece>()
   for at, (column, width) in @columns {
-    invariant runs.size == max(2 * at - 1, 0)
+    invariant pieces.size == max(2 * at - 1, 0)
 
-    if at > 0 { runs.push(Run { text: " " }) }
-    style = Style { ..cell_style(work, week, column), reverse: cursor == column }
-    runs.push(Run { text: text_of(work, week, column).pad_start(width), style })
+    if at > 0 { pieces.push(Piece { run: Run { text: " " } }) }
+    editable = field_in(column).map(field => Cell.week(week, field))
+    style = Style { ..cell_style(work, week, column), reverse: editable == cursor }
+    text = text_of(work, week, column).pad_start(width)
+    pieces.push(Piece { run: Run { text, style }, cell: editable })
   }
 
   if @gauge_width > 0 and work.forecast is some(forecast) {
-    runs.push(Run { text: " {gauge(forecast, week, @gauge_width)}", style: Style { color: :cyan } })
+    text = " {gauge(forecast, week, @gauge_width)}"
+    pieces.push(Piece { run: Run { text, style: Style { color: :cyan } } })
   }
 
-  runs
+  pieces
 }
 
 // Until there's a plan, a row has just the planner's own figures.

@@ -5,7 +5,7 @@ fn lines(season: Season, width: Int) -> List<Text> {
   work = Work.new(season).planned()
   layout = Layout.new(season, column_widths(work), width)
   [layout.header()] + List.filled_by(season.weeks.size, week => {
-    layout.row(work, week, none).map(run => run.text).join("")
+    layout.row(work, week, cursor: :week(0, :price)).map(piece => piece.run.text).join("")
   })
 }
 

@@ -50,8 +50,7 @@ fn below_title(edit state: State) {
   edit queue = state.queue
   verdict(app.work)
   match app.cursor {
-    :week(week, field) =>
-      weeks_page.show(edit app, edit queue, edit state.column_widths, week, field)
+    :week(week, _) => weeks_page.show(edit app, edit queue, edit state.column_widths, week)
     :setting(_) | :band(_, _) => cavern_page.show(edit app, edit queue)
   }
 

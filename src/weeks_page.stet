@@ -2,11 +2,10 @@
 import extra/term_ui as ui
 import extra/tui { Run, Style }
 import ./app { App }
-import ./entries { WeekField }
 import ./forecast { Forecast }
 import ./keys
 import ./page
-import ./sheet { Column, Layout }
+import ./sheet { Layout }
 import ./waiting { Queue }
 import ./words
 
@@ -14,13 +13,7 @@ import ./words
 const min_weeks_shown = 10
 
 // `widths` has the columns' widths from one drawing to the next.
-pub fn show(
-  edit app: App,
-  edit queue: Queue,
-  edit widths: List<Size>,
-  week: Size,
-  field: WeekField,
-) {
+pub fn show(edit app: App, edit queue: Queue, edit widths: List<Size>, week: Size) {
   ui.with_size((columns, rows) => {
     widths = sheet.column_widths(app.work, widths)
     layout = Layout.new(app.season(), widths, columns - page.scrollbar_width)
@@ -30,12 +23,7 @@ pub fn show(
     }
 
     selected = page.rows("weeks", app.season().weeks.size, week, fits, at => {
-      cursor: Column? = if at == week { column_of(field) } else { none }
-      clicked = page.clickable_row(layout.row(app.work, at, cursor), :week(at), run => {
-        column = try layout.column_of_run(run)
-        :week(at, try WeekField.all.first_where(editable => column_of(editable) == column))
-      })
-
+      clicked = page.clickable_row(layout.row(app.work, at, app.cursor), elsewhere: :week(at))
       if clicked is some(spot) { queue.follow(edit app, :click(spot)) }
     })
 
@@ -54,14 +42,6 @@ pub fn show(
   if keys.is_command(app, 'd', "copy down") { app.copy_down() }
   if keys.is_command(app, 'x') { app.unlock_all() }
   if ui.is_pressed(:tab, help: "cavern") { app.switch_page() }
-}
-
-table column_of(field: WeekField) -> Column {
-  :price   => :price
-  :closure => :closure
-  :promise => :promise
-  :trial   => :trial
-  :actual  => :flow
 }
 
 // Lists every part of the week's ranges if there's room, and otherwise fewer, but always one.
