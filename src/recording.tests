@@ -95,7 +95,7 @@ test "a record that leaves no plan is accepted, and r is then refused" {
 test "the final stock still counts when every week is recorded" {
   all_done = typing(recorded_until(52), example())
   for week in 0..52 {
-    expect sheet.cell(all_done.forecast(), week, :safe) == "done"
+    expect sheet.cell_text(all_done.app().work, week, :safe) == "done"
   }
 
   expect all_done.says("Best profit: €12,417.30 Earned so far: €12,417.30.")

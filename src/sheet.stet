@@ -71,7 +71,7 @@ pub fn column_widths(work: Work, earlier: [Size] = []) -> List<Size> {
 fn width_of(work: Work, column: Column) -> Size {
   var width = column.title.size
   for week in 0..work.season.weeks.size {
-    width = max(width, text_of(work, week, column).char_count())
+    width = max(width, cell_text(work, week, column).char_count())
   }
 
   width
@@ -91,7 +91,7 @@ pub fn Layout.row(self, work: Work, week: Size, cursor: Cell) -> List<Piece> {
   require week < work.season.weeks.size
   claim 2 * @columns.size - 1 <= result.size
   claim every at, placed in @columns {
-    result[2 * at].run.text == text_of(work, week, placed.0).pad_start(placed.1)
+    result[2 * at].run.text == cell_text(work, week, placed.0).pad_start(placed.1)
   }
 
   var pieces = List<Piece>()
@@ -101,7 +101,7 @@ pub fn Layout.row(self, work: Work, week: Size, cursor: Cell) -> List<Piece> {
     if at > 0 { pieces.push(Piece { run: Run { text: " " } }) }
     editable = field_in(column).map(field => Cell.week(week, field))
     style = Style { ..cell_style(work, week, column), reverse: editable == cursor }
-    text = text_of(work, week, column).pad_start(width)
+    text = cell_text(work, week, column).pad_start(width)
     pieces.push(Piece { run: Run { text, style }, cell: editable })
   }
 
@@ -113,87 +113,67 @@ pub fn Layout.row(self, work: Work, week: Size, cursor: Cell) -> List<Piece> {
   pieces
 }
 
-// Until there's a plan, a row has just the planner's own figures.
-pub fn text_of(work: Work, at: Size, column: Column) -> Text {
+// Until there's a forecast, a row has just the planner's own figures.
+pub fn cell_text(work: Work, at: Size, column: Column) -> Text {
   require at < work.season.weeks.size
-  claim match (work.forecast, column) {
-    (some(forecast), _) => result == cell(forecast, at, column)
-    (none, :safe | :opening | :limits | :closing) => result.is_empty()
-    (none, :flow) => if work.season.weeks[at].actual is some(actual) {
-      parsed_int(result) == actual
-    } else {
-      result.is_empty()
-    }
-    else => true
-  }
-
-  if work.forecast is some(forecast) { return cell(forecast, at, column) }
-  entered(work.season, at, column) else column.blank
-}
-
-// Returns what can be shown without a forecast.
-fn entered(season: Season, at: Size, column: Column) -> Text? {
-  week = season.weeks[at]
-  match column {
-    :week => "{at + 1}"
-    :day => words.day(season, at)
-    :price => "{week.price}"
-    :closure => if week.closure is :open { none } else { words.closure(week.closure) }
-    :promise => if week.promise == 0 { none } else { "{week.promise}" }
-    :trial => week.trial.map(trial => words.signed(trial))
-    :flow => week.actual.map(actual => words.signed(actual))
-    :safe | :opening | :limits | :closing => none
-  }
-}
-
-pub fn cell(forecast: Forecast, at: Size, column: Column) -> Text {
-  require at < forecast.season.weeks.size
-  claim if column is :safe and forecast.season.weeks[at].actual is none {
-    shows_safe_range(result, forecast, at)
-  }
-
-  claim match (forecast.outcome, column) {
-    (:planned(plan), :opening) => parsed_int(result) == plan.moves[at].opening
-    (:planned(plan), :limits) =>
-      words.shows_limits(result, forecast.season, at, plan.moves[at].opening)
-    (:planned(plan), :flow) => parsed_int(result) == plan.moves[at].added - plan.moves[at].withdrawn
-    (:planned(plan), :closing) => parsed_int(result) == plan.moves[at].closing
-    (:blocked(_), :opening | :limits | :flow | :closing) =>
-      result.is_empty() == (forecast.season.weeks[at].actual is none)
-    else => true
-  }
-
-  claim if forecast.season.weeks[at].actual is some(actual) {
-    match column {
-      :safe => words.is_worst_remark(result, forecast.season, at)
-      :opening => parsed_int(result) == rules.recorded_stock(forecast.season, at)
-      :limits =>
-        words.shows_limits(result, forecast.season, at, rules.recorded_stock(forecast.season, at))
-      :flow => parsed_int(result) == actual
-      :closing => parsed_int(result) == rules.recorded_stock(forecast.season, at + 1)
+  claim if work.forecast is none {
+    match (column, work.season.weeks[at].actual) {
+      (:flow, some(actual)) => parsed_int(result) == actual
+      (:safe | :opening | :limits | :flow | :closing, _) => result.is_empty()
       else => true
     }
   }
 
-  prove if at < forecast.recorded.size {
-    forecast.move(at)?.opening == forecast.recorded[at].opening
-  } by {
-    the_plan_goes_on_from_the_records(forecast, at)
+  claim if work.forecast is some(forecast)
+      and column is :safe
+      and work.season.weeks[at].actual is none {
+    shows_safe_range(result, forecast, at)
   }
 
-  week = forecast.season.weeks[at]
-  move = forecast.move(at)
-  shown: Text? = match column {
-    :week => "{if is_blamed(forecast, at) { "!" } else { "" }}{at + 1}"
-    :day | :price | :closure | :promise | :trial => entered(forecast.season, at, column)
-    :safe => if week.actual is none {
-      safe_range(forecast, at)
-    } else {
-      words.remarks(forecast, at)[0]
+  claim match (work.forecast?.outcome, column) {
+    (some(:planned(plan)), :opening) => parsed_int(result) == plan.moves[at].opening
+    (some(:planned(plan)), :limits) =>
+      words.shows_limits(result, work.season, at, plan.moves[at].opening)
+    (some(:planned(plan)), :flow) =>
+      parsed_int(result) == plan.moves[at].added - plan.moves[at].withdrawn
+    (some(:planned(plan)), :closing) => parsed_int(result) == plan.moves[at].closing
+    (some(:blocked(_)), :opening | :limits | :flow | :closing) =>
+      result.is_empty() == (work.season.weeks[at].actual is none)
+    else => true
+  }
+
+  claim if work.is_planned() and work.season.weeks[at].actual is some(actual) {
+    match column {
+      :safe => words.is_worst_remark(result, work.season, at)
+      :opening => parsed_int(result) == rules.recorded_stock(work.season, at)
+      :limits => words.shows_limits(result, work.season, at, rules.recorded_stock(work.season, at))
+      :flow => parsed_int(result) == actual
+      :closing => parsed_int(result) == rules.recorded_stock(work.season, at + 1)
+      else => true
     }
+  }
+
+  prove if work.forecast is some(forecast) and at < forecast.recorded.size {
+    forecast.move(at)?.opening == forecast.recorded[at].opening
+  } by {
+    if work.forecast is some(forecast) { the_plan_goes_on_from_the_records(forecast, at) }
+  }
+
+  week = work.season.weeks[at]
+  move = work.forecast?.move(at)
+  shown: Text? = match column {
+    :week => "{if is_blamed(work, at) { "!" } else { "" }}{at + 1}"
+    :day => words.day(work.season, at)
+    :price => "{week.price}"
+    :closure => if week.closure is :open { none } else { words.closure(week.closure) }
+    :promise => if week.promise == 0 { none } else { "{week.promise}" }
+    :trial => week.trial.map(trial => words.signed(trial))
+    :safe => work.forecast.map(forecast => {
+      if week.actual is none { safe_range(forecast, at) } else { words.remarks(forecast, at)[0] }
+    })
     :opening => move.map(planned => "{planned.opening}")
-    :limits => words.limits(forecast, at)
-    :flow => move.map(planned => words.signed(planned.flow()))
+    :limits => if work.forecast is some(forecast) { words.limits(forecast, at) } else { none }
+    :flow => (move?.flow() else week.actual).map(flow => words.signed(flow))
     :closing => move.map(planned => "{planned.closing}")
   }
 
@@ -263,13 +243,14 @@ fn gauge_position(forecast: Forecast, stock: Int, width: Size) -> Int {
   stock * width / (forecast.season.cavern.capacity + 1)
 }
 
-fn is_blamed(forecast: Forecast, week: Size) -> Bool {
-  forecast.outcome is :blocked(:promise(blamed, _) | :trial(blamed, _)) and blamed == week
+fn is_blamed(work: Work, week: Size) -> Bool {
+  work.forecast?.outcome is some(:blocked(:promise(blamed, _) | :trial(blamed, _)))
+    and blamed == week
 }
 
 fn cell_style(work: Work, week: Size, column: Column) -> Style {
   forecast = work.forecast else return Style { dim: column is :week | :day }
-  if is_blamed(forecast, week) { return Style { color: :red, bold: true } }
+  if is_blamed(work, week) { return Style { color: :red, bold: true } }
   is_recorded = week < forecast.recorded.size
   match column {
     :week | :day | :limits => Style { dim: true }

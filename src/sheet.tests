@@ -54,8 +54,8 @@ test "a recorded row says how it went, and keeps its quantities with no plan" {
 
 test "a range never spans a gap" {
   for (opening_stock, shown) in [(48, "*48–49"), (60, "*53–100"), (51, "*53–100")] {
-    forecast = Forecast.new(model.two_bands([Week {}], opening_stock, final_stock: 58))
-    expect cell(forecast, 0, :safe) == shown
+    work = Work.new(model.two_bands([Week {}], opening_stock, final_stock: 58)).planned()
+    expect cell_text(work, 0, :safe) == shown
   }
 }
 
