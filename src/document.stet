@@ -58,12 +58,8 @@ pub fn Document.is_saved(self, work: Work) -> Bool { work.is_planned() and @is_u
 pub spec fn was_just_saved(path: Path, work: Work) -> Bool {
   (any io.update(to, _, _, _) returned _ { to == path }) or any io.read(from, _) returned found {
     from == path
-      and if work.forecast is some(forecast) {
-        found == saved.encode(forecast).bytes
-      } else {
-        found == saved.encode_work(work).bytes
-          or ((saved.decode(found) == work.season) catch _ { false })
-      }
+      and (found == saved.encode_file(work).bytes
+        or (work.forecast is none and ((saved.decode(found) == work.season) catch _ { false })))
   }
 }
 
@@ -80,7 +76,7 @@ pub fn Document.save(edit self, work: Work, overwrites: Bool = false) {
   claim @is_up_to_date(work) == (@problem is none)
   claim if @problem is none { was_just_saved(@path, work) } else { @holds is none }
 
-  contents = saved.encode_work(work).into_bytes()
+  contents = saved.encode_file(work).into_bytes()
   if @problem is none and (io.read(@path) catch _ { none }) is some(found) {
     if @ours == [found] and (found == contents or is_enough_for(work, found)) {
       @holds = SavedWork.of(work)

@@ -32,7 +32,7 @@ test "figures that are still being planned are saved with no schedule, and then 
   expect document.is_up_to_date(unplanned(4)) and not document.is_up_to_date(promising(4))
   expect not document.is_saved(unplanned(4))
   document.save(promising(4))
-  expect io.read("plan.json") == saved.encode_work(promising(4)) and document.is_saved(promising(4))
+  expect io.read("plan.json") == saved.encode_file(promising(4)) and document.is_saved(promising(4))
 }
 
 test "a file that's opened again isn't written to, before or after it's planned" {
@@ -64,7 +64,7 @@ test "a file that's still as it was saved isn't written to" {
 }
 
 test "a file whose figures were edited by hand needs its schedule saved again" {
-  io.save("plan.json", saved.encode_work(promising(3)).replace(`"promise": 3`, `"promise": 11`))
+  io.save("plan.json", saved.encode_file(promising(3)).replace(`"promise": 3`, `"promise": 11`))
   var document = opened()
   expect not document.is_up_to_date(promising(11))
   document.save(promising(11))
@@ -72,7 +72,7 @@ test "a file whose figures were edited by hand needs its schedule saved again" {
 }
 
 test "a schedule that was tampered with is replaced by the right one" {
-  right = saved.encode_work(promising(3))
+  right = saved.encode_file(promising(3))
   (before, after) = each(
     (`"added": 0`, `"added": -1`),
     (`"withdrawn": 3`, `"withdrawn": 4`),
@@ -144,6 +144,6 @@ test "a power cut leaves the old file or the new one" {
   document.save(promising(2))
   Disk.restart(each(0..10))
   contents = io.read("plan.json")
-  expect contents == saved.encode_work(promising(2))
-    or (contents == saved.encode_work(promising(1)) and not document.is_up_to_date(promising(2)))
+  expect contents == saved.encode_file(promising(2))
+    or (contents == saved.encode_file(promising(1)) and not document.is_up_to_date(promising(2)))
 }

@@ -84,12 +84,12 @@ fn save_or_print(edit state: State) {
   claim if succeeds { document.was_just_saved(state.document.path, state.app.work) }
 
   claim if fails {
-    any Console.print(line) returned _ { line == saved.encode_figures(state.app.season()) }
+    any Console.print(line) returned _ { line == saved.encode_one_line(state.app.season()) }
   }
 
   state.document.save(state.app.work)
   if state.document.problem is some(problem) {
-    Console.print(saved.encode_figures(state.app.season()))
+    Console.print(saved.encode_one_line(state.app.season()))
     fail Failure { message: "not saved: {problem}. Put the line above in a file to open it again" }
   }
 }

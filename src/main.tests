@@ -5,7 +5,6 @@ import server/scenarios {
   HostProcess, becomes_true, main_host, read_file, read_file_bytes, remove_file, run_command,
   start_command, write_file,
 }
-import ./forecast { Forecast }
 import ./keystrokes {
   backspace, changes, ctrl_c, escape, flow_of, pasted, recorded_until, to_fee, to_week, to_weeks,
   up,
@@ -385,11 +384,11 @@ fn refusal_of(contents: [u8]) -> Text {
   result.stderr
 }
 
-fn example_figures() -> Text { saved.encode_figures(starting.example(model.monday)) }
+fn example_figures() -> Text { saved.encode_one_line(starting.example(model.monday)) }
 
 // Returns the example's file, with this in place of its fee's line.
 fn example_file(fee_line: Str) -> Text {
-  file = saved.encode(Forecast.new(starting.example(model.monday)))
+  file = saved.encode_file(Work.new(starting.example(model.monday)).planned())
   (before, some(after)) =
     file.cut_text("    \"injection_fee\": 0.00,\n") else panic("it has no fee")
   expect before.ends_with("\"final_stock\": 100,\n")

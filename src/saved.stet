@@ -36,34 +36,30 @@ data Row {
   recorded: Bool? = none,
 }
 
-pub fn encode(forecast: Forecast) -> Text {
-  claim any file: Saved {
-    json.means_as_saved(result, file)
-      and file.season == forecast.season
-      and file.schedule is some(written)
-      and is_schedule_of(written, forecast)
-  }
-
-  claim decode(result) == forecast.season
-
-  json.pretty(json.encode(Saved { season: forecast.season, schedule: schedule(forecast) })) + "\n"
-}
-
-// Figures that are still being planned have no schedule.
-pub fn encode_work(work: Work) -> Text {
+// The whole file, as it's saved. Figures that are still being planned have no schedule.
+pub fn encode_file(work: Work) -> Text {
   claim match work.forecast {
-    some(forecast) => result == encode(forecast)
+    some(forecast) => any file: Saved {
+      json.means_as_saved(result, file)
+        and file.season == work.season
+        and file.schedule is some(written)
+        and is_schedule_of(written, forecast)
+    }
     none => json.means_as_saved(result, Saved { season: work.season })
   }
 
   claim decode(result) == work.season
 
-  if work.forecast is some(forecast) { return encode(forecast) }
-  json.pretty(json.encode(Saved { season: work.season })) + "\n"
+  contents = Saved {
+    season: work.season,
+    schedule: work.forecast.map(forecast => schedule(forecast)),
+  }
+
+  json.pretty(json.encode(contents)) + "\n"
 }
 
-// One line that `decode` reads, for when the file can't be written.
-pub fn encode_figures(season: Season) -> Text {
+// Just the figures, to be printed when the file can't be written. `decode` reads this too.
+pub fn encode_one_line(season: Season) -> Text {
   claim if rules.has_sound_records(season) { decode(result) == season }
 
   json.encode(Saved { season })

@@ -13,6 +13,8 @@ const by_hand = """
   }}
   """
 
+fn planned_file(season: Season) -> Text { encode_file(Work.new(season).planned()) }
+
 fn schedule_in(file: Str) -> Text {
   json.parse(file).at("schedule").json().words().list().join("")
 }
@@ -20,21 +22,21 @@ fn schedule_in(file: Str) -> Text {
 test "a file that's written by hand is read, and saved with its schedule" {
   weeks = [Week { price: 20, trial: 5 }, Week { price: 30.50, promise: 8, closure: :injection }]
   expect decode(by_hand) == model.two_bands(weeks, opening_stock: 45)
-  expect schedule_in(encode(Forecast.new(decode(by_hand))))
+  expect schedule_in(planned_file(decode(by_hand)))
     == `{"status":"planned","profit":205.00,"weeks":[`
       + `{"week":1,"starts":"2027-04-05","opening":45,"added":5,"withdrawn":0,"closing":50},`
       + `{"week":2,"starts":"2027-04-12","opening":50,"added":0,"withdrawn":10,"closing":40}]}`
 }
 
 test "with no plan, the file says why and has no quantities" {
-  written = schedule_in(encode(Forecast.new(model.two_bands([Week { promise: 1 }]))))
+  written = schedule_in(planned_file(model.two_bands([Week { promise: 1 }])))
   expect written.starts_with(`{"status":"no_plan","reason":"Noplan:`)
   expect not written.contains("weeks")
 }
 
 test "a record is marked in its row, and the schedule adds the records up" {
   season = decode(by_hand.replace(`"trial": 5`, `"trial": 5, "promise": 2, "actual": 12`))
-  expect schedule_in(encode(Forecast.new(season)))
+  expect schedule_in(planned_file(season))
     == `{"status":"planned","profit":65.00,"earned":-240.00,"short":2,"weeks":[`
       + `{"week":1,"starts":"2027-04-05","opening":45,"added":12,"withdrawn":0,"closing":57,`
       + `"recorded":true},`
@@ -43,12 +45,12 @@ test "a record is marked in its row, and the schedule adds the records up" {
 
 test "with no plan, the schedule still adds the records up, even to nothing" {
   season = decode(by_hand.replace(`"trial": 5`, `"actual": 0`))
-  expect schedule_in(encode(Forecast.new(season)))
+  expect schedule_in(planned_file(season))
     .ends_with(`atmost5canbedelivered.","earned":0.00,"short":0}`)
 }
 
 test "a season with no records is saved with no word of them" (seed: model.Seed) {
-  file = encode(Forecast.new(model.small_season(seed)))
+  file = planned_file(model.small_season(seed))
   expect not ["actual", "recorded", "earned", "short"].any(name => file.contains(name))
 }
 
@@ -114,6 +116,6 @@ test "a name that's repeated is refused" {
 
 test "a saved season reads back the same" (seed: model.Seed) {
   season = model.small_season(seed, has_records: each(false, true))
-  expect decode(encode(Forecast.new(season))) == season
-  expect decode(encode_figures(season)) == season
+  expect decode(planned_file(season)) == season
+  expect decode(encode_one_line(season)) == season
 }
