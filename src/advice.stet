@@ -3,6 +3,7 @@
 part proofs/advice
 
 import ./pumping
+import ./ranges
 import ./rules
 import ./season { Cavern, Season, Week }
 import ./spans { Span, Spans }
@@ -72,8 +73,7 @@ fn promise_obstacle(season: Season) -> Obstacle? {
 
     invariant not stocks.is_empty()
 
-    free = Week { ..week, trial: none }
-    closings = stocks_after(season.cavern, free, stocks)
+    closings = stocks_after(season.cavern, week, stocks, with_trials: false)
     if closings.is_empty() {
       // A recorded week always has a closing.
       prove week.actual is none by {
@@ -119,9 +119,25 @@ fn trial_obstacle(season: Season, safe: [Spans]) -> Obstacle? {
 
     invariant not stocks.is_empty()
 
-    closings = stocks_after(season.cavern, week, stocks).overlap(safe[at + 1])
+    closings = stocks_after(season.cavern, week, stocks, with_trials: true).overlap(safe[at + 1])
     if closings.is_empty() {
-      return :trial(at, flows_between(season.cavern, week, stocks, safe[at + 1]))
+      workable = flows_between(season.cavern, week, stocks, safe[at + 1])
+
+      // Each of these stocks has a safe closing, so it's the trial that rules that out.
+      prove every opening: Int {
+        every closing: Int {
+          if stocks.has(opening)
+              and rules.is_allowed(season.cavern, week, opening, closing)
+              and rules.can_keep_promises(season, at + 1, closing) {
+            is_step(season.cavern, week, stocks, safe[at + 1], opening, closing - opening)
+              and workable.has(closing - opening)
+              and not closings.has(closing)
+              and not rules.follows_trial(week, closing - opening)
+          }
+        }
+      }
+
+      return :trial(at, workable)
     }
 
     stocks = closings
@@ -143,18 +159,7 @@ pub spec fn are_workable_trials(season: Season, trials: [Spans], count: Int) -> 
 pub fn workable_trials(season: Season) -> List<Spans> {
   claim are_workable_trials(season, result, season.weeks.size)
 
-  ending = Spans.of(Span { low: season.final_stock, high: season.cavern.capacity })
-  var needed = List.filled(season.weeks.size + 1, ending)
-  for at, week in reverse season.weeks {
-    invariant every later in at..needed.size {
-      every stock: Int {
-        needed[later].has(stock) == rules.can_finish(season, later, stock)
-      }
-    }
-
-    needed[at] = stocks_before(season.cavern, week, needed[at + 1])
-  }
-
+  needed = ranges.needed_stocks(season, with_trials: true)
   var stocks = opening_stock(season), trials = List<Spans>()
   for at, week in season.weeks {
     invariant every stock: Int {
@@ -165,7 +170,7 @@ pub fn workable_trials(season: Season) -> List<Spans> {
     invariant are_workable_trials(season, trials, at)
 
     trials.push(flows_between(season.cavern, week, stocks, needed[at + 1]))
-    stocks = stocks_after(season.cavern, week, stocks)
+    stocks = stocks_after(season.cavern, week, stocks, with_trials: true)
   }
 
   trials
@@ -186,10 +191,10 @@ fn in_band(cavern: Cavern, band: Size, stocks: Spans) -> Spans {
   stocks.overlap(Spans.of(pumping.stocks_in(cavern, band)))
 }
 
-fn stocks_after(cavern: Cavern, week: Week, openings: Spans) -> Spans {
+fn stocks_after(cavern: Cavern, week: Week, openings: Spans, with_trials: Bool) -> Spans {
   claim every closing: Int {
     result.has(closing) == any opening: Int {
-      openings.has(opening) and rules.can_close(cavern, week, opening, closing)
+      openings.has(opening) and rules.can_step(cavern, week, opening, closing, with_trials)
     }
   }
 
@@ -198,36 +203,16 @@ fn stocks_after(cavern: Cavern, week: Week, openings: Spans) -> Spans {
     invariant every closing: Int {
       closings.has(closing) == any opening: Int {
         openings.has(opening)
-          and rules.can_close(cavern, week, opening, closing)
+          and rules.can_step(cavern, week, opening, closing, with_trials)
           and is_below_band(cavern, at, opening)
       }
     }
 
-    flows = pumping.flows_with_trial(band, week)
+    flows = pumping.flows(band, week, with_trials)
     closings.add_sums(in_band(cavern, at, openings), flows, Span { low: 0, high: cavern.capacity })
   }
 
   closings
-}
-
-fn stocks_before(cavern: Cavern, week: Week, closings: Spans) -> Spans {
-  proved require are_stocks(cavern, closings)
-  claim every opening: Int {
-    result.has(opening) == leads_to(cavern, week, opening, closings)
-  }
-
-  var openings = Spans.new()
-  for at, band in cavern.bands {
-    invariant every opening: Int {
-      openings.has(opening)
-        == (leads_to(cavern, week, opening, closings) and is_below_band(cavern, at, opening))
-    }
-
-    flows = pumping.flows_with_trial(band, week)
-    openings.add_sums(closings, flows.negated(), pumping.stocks_in(cavern, at))
-  }
-
-  openings
 }
 
 // Returns the flows that lead from one of `openings` to one of `closings`, whatever the trial is.
@@ -247,7 +232,8 @@ fn flows_between(cavern: Cavern, week: Week, openings: Spans, closings: Spans) -
       }
     }
 
-    flows.add_differences(closings, in_band(cavern, at, openings), pumping.flows(band, week))
+    allowed = pumping.flows(band, week, with_trials: false)
+    flows.add_differences(closings, in_band(cavern, at, openings), allowed)
   }
 
   flows

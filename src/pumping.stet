@@ -22,19 +22,18 @@ pub fn limits(band: Band, week: Week) -> Span {
   }
 }
 
-// Returns the flows that also keep the week's promise. A recorded week has only the one that it
-// pumped, so everything that's planned goes on from the records.
-pub fn flows(band: Band, week: Week) -> Span {
+// Returns the flows that also keep the week's promise, and follow its trial if `with_trials` is
+// set. A recorded week has only the one that it pumped, so everything that's planned goes on from
+// the records.
+pub fn flows(band: Band, week: Week, with_trials: Bool) -> Span {
   if week.actual is some(actual) { return Span { low: actual, high: actual } }
   possible = limits(band, week)
-  if week.promise == 0 { possible } else { Span { ..possible, high: -week.promise } }
-}
-
-// Returns the flows that also follow the week's trial, if it has one and isn't recorded.
-pub fn flows_with_trial(band: Band, week: Week) -> Span {
-  if week.actual is not none { return flows(band, week) }
-  trial = week.trial else return flows(band, week)
-  flows(band, week).overlap(Span { low: trial, high: trial })
+  keeping = if week.promise == 0 { possible } else { Span { ..possible, high: -week.promise } }
+  if with_trials and week.trial is some(trial) {
+    keeping.overlap(Span { low: trial, high: trial })
+  } else {
+    keeping
+  }
 }
 
 // Returns the stocks that a week can close on, keeping its promise and following its trial.
@@ -46,6 +45,6 @@ pub fn closings(cavern: Cavern, week: Week, opening: Units) -> Span {
         and rules.follows_trial(week, closing - opening))
   }
 
-  steps = flows_with_trial(cavern.band_at(opening), week)
+  steps = flows(cavern.band_at(opening), week, with_trials: true)
   Span { low: max(opening + steps.low, 0), high: min(opening + steps.high, cavern.capacity) }
 }

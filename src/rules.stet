@@ -95,6 +95,21 @@ pub spec fn can_close(cavern: Cavern, week: Week, opening: Int, closing: Int) ->
   is_allowed(cavern, week, opening, closing) and follows_trial(week, closing - opening)
 }
 
+// That's `can_close` if trials count, and `is_allowed` if they don't.
+pub spec fn can_step(
+  cavern: Cavern,
+  week: Week,
+  opening: Int,
+  closing: Int,
+  with_trials: Bool,
+) -> Bool {
+  if with_trials {
+    can_close(cavern, week, opening, closing)
+  } else {
+    is_allowed(cavern, week, opening, closing)
+  }
+}
+
 // Whether every promise from this week on can be kept, if the week opens with this stock.
 pub spec fn can_keep_promises(season: Season, week: Int, stock: Int) -> Bool {
   require 0 <= week <= season.weeks.size

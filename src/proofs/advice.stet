@@ -12,12 +12,6 @@ spec fn are_stocks(cavern: Cavern, stocks: Spans) -> Bool {
   }
 }
 
-spec fn leads_to(cavern: Cavern, week: Week, opening: Int, closings: Spans) -> Bool {
-  any closing in 0..=cavern.capacity {
-    rules.can_close(cavern, week, opening, closing) and closings.has(closing)
-  }
-}
-
 // Whether this flow leads from this one of `openings` to one of `closings`.
 spec fn is_step(
   cavern: Cavern,
