@@ -18,11 +18,11 @@ pub inline fn rows(name: Str, count: Size, selected: Size, fits: Bool, row: fn(S
 
 // Draws a row, and returns where it was clicked, if it was. A handler for all events would cost a
 // pass of the view for each row, at every key.
-pub fn clickable_row(pieces: [Piece], elsewhere: Spot) -> Spot? {
+pub fn clickable_row(take pieces: List<Piece>, elsewhere: Spot) -> Spot? {
   var clicked: Spot? = none
   ui.row(() => {
     var between_cells = List<Run>()
-    for piece in pieces {
+    for piece in take replace(edit pieces, []) {
       cell = piece.cell else {
         between_cells.push(piece.run)
         continue

@@ -22,18 +22,19 @@ pub fn limits(band: Band, week: Week) -> Span {
   }
 }
 
-// Returns the flows that also keep the week's promise, and follow its trial if `with_trials` is
-// set. A recorded week has only the one that it pumped, so everything that's planned goes on from
-// the records.
-pub fn flows(band: Band, week: Week, with_trials: Bool) -> Span {
+// Returns the flows that also keep the week's promise. A recorded week has only the one that it
+// pumped, so everything that's planned goes on from the records.
+fn free_flows(band: Band, week: Week) -> Span {
   if week.actual is some(actual) { return Span { low: actual, high: actual } }
   possible = limits(band, week)
-  keeping = if week.promise == 0 { possible } else { Span { ..possible, high: -week.promise } }
-  if with_trials and week.trial is some(trial) {
-    keeping.overlap(Span { low: trial, high: trial })
-  } else {
-    keeping
-  }
+  if week.promise == 0 { possible } else { Span { ..possible, high: -week.promise } }
+}
+
+// Returns the flows that also follow the week's trial, if trials count and it isn't recorded.
+pub fn flows(band: Band, week: Week, with_trials: Bool) -> Span {
+  if not with_trials or week.actual is not none { return free_flows(band, week) }
+  trial = week.trial else return free_flows(band, week)
+  free_flows(band, week).overlap(Span { low: trial, high: trial })
 }
 
 // Returns the stocks that a week can close on, keeping its promise and following its trial.
