@@ -76,10 +76,7 @@ fn promise_obstacle(season: Season) -> Obstacle? {
     closings = stocks_after(season.cavern, week, stocks, with_trials: false)
     if closings.is_empty() {
       // A recorded week always has a closing.
-      prove week.actual is none by {
-        records_are_in_reach(season, at)
-        prove if week.actual is not none { closings.has(rules.recorded_stock(season, at + 1)) }
-      }
+      prove week.actual is none by { records_are_in_reach(season, at) }
 
       most = most_delivered(season.cavern, week, stocks)
 

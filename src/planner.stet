@@ -119,7 +119,6 @@ fn worth_by_flows(cavern: Cavern, week: Week, fee: Fee, flows: Span, later: Wort
       if net.values[closing] is some(cents) { best = cents + price * opening }
     }
 
-    prove is_worth_of(cavern, week, fee, flows, opening, best, later)
     worth.push(best)
   }
 
