@@ -1,5 +1,5 @@
 #!/bin/sh
-# Ends the built program, $PROGRAM, during plans that take about 8 s each. Run `stet build` first.
+# Ends the built program, $PROGRAM, during plans that take 8 s or more. Run `stet build` first.
 set -e
 top=$(cd "$(dirname "$0")/.." && pwd)
 folder=$(mktemp -d)
