@@ -85,8 +85,8 @@ list the parts. If they don't all fit, you see those around the plan's, and how 
 A recorded row has no range. It says "short 5" if it delivered 5 less than it promised, else "over"
 if it broke a limit or a closure, else "done".
 
-A narrow window leaves out whole columns: the gauge, Limits, Starts, Close and then Open. If the rest
-still doesn't fit, it asks for a wider window.
+A narrow window leaves out whole columns: the gauge, Limits, Starts, Close and then Open. If the
+rest still doesn't fit, it asks for a wider window.
 
 ## The keys
 | Key | What it does |
@@ -212,7 +212,7 @@ and that a save follows each change and comes last when you quit.
 - Another program's changes to the file are noticed, and are only overwritten on request.
 - The terminal is put back and the work is saved after `q`, Ctrl-C or a signal, and the work is
   saved if the window is closed. The built program is run for those, idle and while it's planning.
-  slow/closing.sh does it all with 1,000 bands, and isn't part of `stet test`.
+  slow/closing.sh repeats the latter with 1,000 bands, and isn't part of `stet test`.
 
 ## How long a plan takes
 A cavern can hold up to 100,000 units, over up to 156 weeks, and can have any number of bands with

@@ -18,7 +18,8 @@ pub fn safe_stocks(season: Season) -> List<Spans> {
   needed_stocks(season, with_trials: false)
 }
 
-// The same, if `with_trials` isn't set. If it is, the remaining trials have to be followed too.
+// Steps back through the weeks, for the stocks from which each can keep the remaining promises. If
+// `with_trials` is set, it has to follow the remaining trials too.
 pub fn needed_stocks(season: Season, with_trials: Bool) -> List<Spans> {
   claim result.size == season.weeks.size + 1
   claim every week, needed in result {
